@@ -1,0 +1,91 @@
+// How a skin is divided into levels and tiles.
+
+// The limits keep a level in 5 bits of a table entry, and any pool's size in bytes in a Size.
+pub const max_side = 1 << 24
+pub const max_level = 24
+pub const max_tile_size = 4096
+
+pub const default_tile_size = 128
+
+// A texel is a byte each of red, green, blue and alpha.
+pub const texel_bytes = 4
+
+// A skin's width or height, in texels.
+pub type Side = Int where 1 <= it <= max_side
+
+// A tile's width and height, in texels, without its border.
+pub type TileSize = Int where 1 <= it <= max_tile_size and it.is_power_of_two()
+
+// Level 0 is the image as it was painted, and each level after it is half as wide and half as high.
+pub type Level = Int where 0 <= it <= max_level
+
+pub data Tile { level: Level, column: Int, row: Int }
+
+// The tiles of one level. `first` is the index of the one at the top left.
+pub data Grid { columns: Side, rows: Side, first: Size }
+
+pub type Layout {
+  pub readonly width: Side,
+  pub readonly height: Side,
+  pub readonly tile_size: TileSize,
+
+  // The first level that fits in a single tile.
+  pub readonly coarsest: Level,
+
+  // The number of tiles in all of the levels together.
+  pub readonly tile_count: Size,
+
+  grids: [Grid; max_level + 1],
+}
+
+pub fn Layout.new(width: Side, height: Side, tile_size: TileSize = default_tile_size) -> Layout {
+  coarsest = (max(width, height).ceil_div(tile_size) - 1).bit_width()
+  var grids = [Grid { columns: 1, rows: 1, first: 0 }; max_level + 1], tile_count = 0
+  for level in reverse 0..=coarsest {
+    columns = width.ceil_div(tile_size << level)
+    rows = height.ceil_div(tile_size << level)
+    grids[level] = Grid { columns, rows, first: tile_count }
+    tile_count += columns * rows
+  }
+
+  Layout { width, height, tile_size, coarsest, tile_count, grids }
+}
+
+// A level's size is rounded up, so that each texel lies wholly inside one of the next level's.
+pub fn Layout.width_at(self, level: Level) -> Side { ((@width - 1) >> level) + 1 }
+pub fn Layout.height_at(self, level: Level) -> Side { ((@height - 1) >> level) + 1 }
+
+pub fn Layout.grid(self, level: Level) -> Grid { @grids[level] }
+
+pub fn Layout.has(self, tile: Tile) -> Bool {
+  grid = @grid(tile.level)
+  tile.level <= @coarsest and 0 <= tile.column < grid.columns and 0 <= tile.row < grid.rows
+}
+
+// Numbers the tiles from 0, starting with the coarsest and going row by row through each level.
+pub fn Layout.index_of(self, tile: Tile) -> Size {
+  require @has(tile)
+
+  grid = @grid(tile.level)
+  grid.first + tile.row * grid.columns + tile.column
+}
+
+pub fn Layout.tile_at(self, index: Size) -> Tile {
+  require index < @tile_count
+
+  level = @grids.find_where(grid => grid.first <= index) else panic("the coarsest grid starts at 0")
+  grid = @grid(level)
+  offset = index - grid.first
+  Tile { level, column: offset % grid.columns, row: offset / grid.columns }
+}
+
+// The size of one stored tile.
+pub fn Layout.tile_bytes(self) -> Size { tile_bytes(@tile_size) }
+
+// A stored tile has a border of one texel on each side, which is copied from its neighbors in the
+// skin. So a sample can blend across a tile's edge without reading any other tile.
+pub fn bordered_side(tile_size: TileSize) -> Size { tile_size + 2 }
+
+pub fn tile_bytes(tile_size: TileSize) -> Size {
+  bordered_side(tile_size) * bordered_side(tile_size) * texel_bytes
+}
