@@ -2,16 +2,21 @@
 
 pub module
 
+import ./src/colors
 import ./src/cutter
+import ./src/storage
 import ./src/tiling
 
 pub type Grid = tiling.Grid
 
+pub type Color = colors.Color
 pub type Side = tiling.Side
 pub type TileSize = tiling.TileSize
 pub type Level = tiling.Level
 pub type Tile = tiling.Tile
 pub type Layout = tiling.Layout
+pub type SimulatedStorage = storage.SimulatedStorage
+pub trait Storage = storage.Storage
 
 // Cuts an image into tiles at every level. It calls `read_row` for each row in turn, from the top,
 // and `write_tile` for each tile as soon as it's complete. Both are RGBA bytes. It never holds more

@@ -1,0 +1,6 @@
+// Colors, and how texels are blended.
+
+// The channels are treated alike, so a skin with transparent parts should have premultiplied alpha.
+pub data Color { r: u8, g: u8, b: u8, a: u8 = 255 }
+
+pub fn Color.bytes(self) -> [u8; 4] { [@r, @g, @b, @a] }
