@@ -1,4 +1,4 @@
-// Colors, and how texels are blended.
+// The color of a texel or a sample.
 
 // The channels are treated alike, so a skin with transparent parts should have premultiplied alpha.
 pub data Color { r: u8, g: u8, b: u8, a: u8 = 255 }

@@ -65,3 +65,29 @@ pub fn Image.bordered_tile(self, column: Int, row: Int, tile_size: Int) -> List<
 
   bytes
 }
+
+// The blend of the four texels whose centers are nearest to x and y, which are in texels. The
+// position is first rounded down to a 256th of a texel, and the answer to the nearest byte.
+pub fn Image.bilinear(self, x: F64, y: F64) -> Texel {
+  (left, right_weight) = whole_and_fraction(x - 0.5)
+  (top, lower_weight) = whole_and_fraction(y - 0.5)
+  texel_by(channel => {
+    var sum = 0.0
+    for (row, row_weight) in [(top, 1.0 - lower_weight), (top + 1, lower_weight)] {
+      for (column, weight) in [(left, 1.0 - right_weight), (left + 1, right_weight)] {
+        sum += F64(@at(column, row)[channel]) * weight * row_weight
+      }
+    }
+
+    whole(sum.round())
+  })
+}
+
+fn whole_and_fraction(x: F64) -> (Int, F64) {
+  rounded = (x * 256.0).floor() / 256.0
+  (whole(rounded), rounded - rounded.floor())
+}
+
+pub fn whole(x: F64) -> Int {
+  x.floor().to_int() else panic("a position is a small number")
+}

@@ -1,0 +1,55 @@
+// Reads a color from one stored tile, by blending the four nearest texels.
+
+import ./colors { Color }
+import ./tiling { TileSize, bordered_side, texel_bytes, tile_bytes }
+
+// Positions are fixed-point numbers, in 256ths of a texel.
+pub const fraction_bits = 8
+const one = 1 << fraction_bits
+
+// x and y are measured from the top left of the tile's level, and the tile is the one they're in.
+pub inline fn color_in_tile(tile: [u8], tile_size: TileSize, x: Size, y: Size) -> Color {
+  require tile.size == tile_bytes(tile_size)
+
+  across = from_first_center(x, tile_size)
+  down = from_first_center(y, tile_size)
+  stride = bordered_side(tile_size) * texel_bytes
+  at = (down >> fraction_bits) * stride + (across >> fraction_bits) * texel_bytes
+  blend(tile.load_le64(at), tile.load_le64(at + stride), u8.wrap(across), u8.wrap(down))
+}
+
+// Measures a position from the center of its tile's first stored texel, which is in the border.
+inline fn from_first_center(position: Size, tile_size: TileSize) -> Size {
+  // The texel there and the one after it both belong to the stored tile.
+  claim (result >> fraction_bits) + 1 < tile_size + 2
+
+  (position & (tile_size * one - 1)) + one / 2
+}
+
+// `upper` and `lower` each hold two texels that are side by side, and `right` and `down` are the
+// weights of the second column and the second row. Only the final answer is rounded.
+inline fn blend(upper: u64, lower: u64, right: u8, down: u8) -> Color {
+  red_blue = blend_down(upper, lower, down)
+  green_alpha = blend_down(upper >> 8, lower >> 8, down)
+  Color {
+    r: blend_across(red_blue, right),
+    g: blend_across(green_alpha, right),
+    b: blend_across(red_blue >> 16, right),
+    a: blend_across(green_alpha >> 16, right),
+  }
+}
+
+// Blends the four even bytes at once, into 16 bits each. A difference may borrow from the lane
+// above it, but the sum pays that back.
+inline fn blend_down(upper: u64, lower: u64, down: u8) -> u64 {
+  even_bytes: u64 = 0x00ff_00ff_00ff_00ff
+  start = upper & even_bytes
+  (start << 8) +% ((lower & even_bytes) -% start) *% u64(down)
+}
+
+// Blends lanes 0 and 2. One multiplication leaves the sum of both products in the high half.
+inline fn blend_across(lanes: u64, right: u8) -> u8 {
+  weights = (u64(one - Int(right)) << 32) | u64(right)
+  half: u64 = 1 << 47
+  u8.wrap(((lanes & 0x0000_ffff_0000_ffff) *% weights +% half) >> 48)
+}
