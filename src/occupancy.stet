@@ -1,0 +1,68 @@
+// What each of the pool's slots holds, and which to give up first.
+
+import ./indirection { Slot, max_slots }
+import ./tiling { Tile }
+
+pub type SlotCount = Int where 1 <= it <= max_slots
+
+// `skin` is the skin's position in the pool.
+pub data Occupant { skin: Size, tile: Tile }
+
+// A pinned slot holds a skin's coarsest tile.
+type Content = empty | pinned | evictable(Occupant)
+
+// `last_used` is the last frame that sampled or loaded the slot's tile, or 0 if it's empty.
+type Record { content: Content = :empty, last_used: Size = 0 }
+
+// `uses` counts this frame's samples. It's apart from the records because every sample writes it.
+pub type Slots { records: List<Record>, uses: List<Size>, frame: Size = 1 }
+
+// A slot that could be given to another tile, and what that would cost.
+pub data Victim { slot: Slot, uses: Size, last_used: Size }
+
+pub fn Slots.new(count: SlotCount) -> Slots {
+  Slots { records: List.filled(count, Record {}), uses: List.filled(count, Size(0)) }
+}
+
+pub inline fn Slots.count_use(edit self, slot: Slot) { @uses[slot] += 1 }
+
+// Every slot but the pinned ones, as a heap in the order of `goes_first`.
+pub fn Slots.victims(self) -> Heap<Victim> {
+  var victims = List<Victim>()
+  for slot, record in @records {
+    if record.content is :pinned { continue }
+    victims.push(Victim { slot, uses: @uses[slot], last_used: record.last_used })
+  }
+
+  Heap.of(victims, goes_first)
+}
+
+// Empty slots go first, then the tiles that have been idle longest, and then the least sampled.
+pub fn goes_first(a: Victim, b: Victim) -> Bool {
+  (a.uses, a.last_used, a.slot) < (b.uses, b.last_used, b.slot)
+}
+
+// Gives a slot to a skin's coarsest tile for good, and returns the tile that it evicts.
+pub fn Slots.pin(edit self, slot: Slot) -> Occupant? { @assign(slot, :pinned) }
+
+// Gives a slot to a finer tile, and returns the tile that it evicts.
+pub fn Slots.fill(edit self, slot: Slot, occupant: Occupant) -> Occupant? {
+  @assign(slot, :evictable(occupant))
+}
+
+fn Slots.assign(edit self, slot: Slot, content: Content) -> Occupant? {
+  require @records[slot].content is not :pinned
+
+  before = replace(edit @records[slot], Record { content, last_used: @frame })
+  @uses[slot] = 0
+  if before.content is :evictable(occupant) { occupant } else { none }
+}
+
+pub fn Slots.start_next_frame(edit self) {
+  for slot, edit record in @records {
+    if @uses[slot] > 0 { record.last_used = @frame }
+  }
+
+  @uses.fill(0)
+  @frame += 1
+}

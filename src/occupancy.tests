@@ -1,0 +1,36 @@
+fn occupant(column: Int) -> Occupant {
+  Occupant { skin: 0, tile: Tile { level: 0, column, row: 0 } }
+}
+
+fn Slots.eviction_order(self) -> List<Int> {
+  var victims = @victims(), order = List<Int>()
+  while victims.pop(goes_first) is some(victim) { order.push(victim.slot) }
+  order
+}
+
+test "empty slots go first, then the longest idle, then the least sampled, and never a pinned one" {
+  var slots = Slots(6)
+  _ = slots.pin(0)
+  for slot in 1..=4 { _ = slots.fill(slot, occupant(slot)) }
+  slots.start_next_frame()
+  slots.count_use(3)
+  slots.start_next_frame()
+  for slot in [1, 1, 2] { slots.count_use(slot) }
+  expect slots.eviction_order() == [5, 4, 3, 2, 1]
+}
+
+test "a tile that was just loaded outlasts an idle one" {
+  var slots = Slots(2)
+  _ = slots.fill(1, occupant(1))
+  slots.start_next_frame()
+  _ = slots.fill(0, occupant(0))
+  slots.start_next_frame()
+  expect slots.eviction_order() == [1, 0]
+}
+
+test "giving a slot away returns the tile that was in it" {
+  var slots = Slots(1)
+  expect slots.fill(0, occupant(1)) is none
+  expect slots.fill(0, occupant(2)) == occupant(1)
+  expect slots.pin(0) == occupant(2)
+}
