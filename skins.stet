@@ -4,8 +4,12 @@ pub module
 
 import ./src/colors
 import ./src/cutter
+import ./src/filter { fraction_bits }
+import ./src/indirection { Slot, Table }
+import ./src/occupancy { Occupant, Slots, goes_first }
 import ./src/storage
 import ./src/tiling
+import ./src/wanted { Misses }
 
 pub type Grid = tiling.Grid
 
@@ -15,6 +19,7 @@ pub type TileSize = tiling.TileSize
 pub type Level = tiling.Level
 pub type Tile = tiling.Tile
 pub type Layout = tiling.Layout
+pub type SlotCount = occupancy.SlotCount
 pub type SimulatedStorage = storage.SimulatedStorage
 pub trait Storage = storage.Storage
 
@@ -27,4 +32,109 @@ pub fn cut<E>(
   write_tile: fn(Tile, [u8]) fails E,
 ) fails E {
   cutter.cut(layout, read_row, write_tile)
+}
+
+// Refers to a skin in a pool. Use it only with the pool that it came from.
+pub type Skin { index: Size }
+
+pub Skin is Equal
+
+// `level` is the level that the color came from, which is coarser than the one that was asked for
+// if that tile isn't loaded.
+pub data Sample { color: Color, level: Level }
+
+pub type AddError = pool_full | other_tile_size
+
+AddError is Shown {
+  fn text(self) -> LogLine {
+    match self {
+      :pool_full => "each of the pool's slots already holds a skin's coarsest tile"
+      :other_tile_size => "the skin was cut into tiles of another size than the pool's"
+    }
+  }
+}
+
+// A fixed number of slots for tiles, which any number of skins share. S is where their tiles are
+// stored.
+pub type Pool<S: Storage> {
+  tile_size: TileSize,
+  slots: Slots,
+
+  // The slots' tiles, one after another.
+  texels: List<u8>,
+
+  // A tile is read here first, so that a read that fails halfway spoils no slot.
+  incoming: List<u8>,
+
+  skins: List<Mapping<S>>,
+}
+
+type Mapping<S: Storage> { table: Table, misses: Misses, source: S }
+
+// Each skin keeps one of the slots for its coarsest tile, and the rest go to whatever is wanted.
+pub fn Pool.new(slots: SlotCount, tile_size: TileSize = tiling.default_tile_size) -> Pool<S> {
+  Pool {
+    tile_size,
+    slots: Slots(slots),
+    texels: List.filled(slots * tiling.tile_bytes(tile_size), u8(0)),
+    incoming: List.filled(tiling.tile_bytes(tile_size), u8(0)),
+    skins: [],
+  }
+}
+
+// Adds a skin and loads its coarsest tile, which is never evicted. If it fails, the pool is as it
+// was.
+pub fn Pool.add(edit self, take source: S) -> Skin fails AddError | S.Failure {
+  layout = source.layout()
+  if layout.tile_size != @tile_size { fail AddError.other_tile_size }
+  slot = (@slots.victims().peek() else fail AddError.pool_full).slot
+
+  var mapping = Mapping { table: Table(layout, slot), misses: Misses(layout.tile_count), source }
+  mapping.source.read_tile(layout.tile_at(0), edit @incoming)
+  @install(slot, evicted: @slots.pin(slot))
+  @skins.push(mapping)
+  Skin { index: @skins.size - 1 }
+}
+
+// Returns the color at u and v, which run from 0 at the skin's top left to 1 at its bottom right.
+// It comes from the finest loaded tile at `level` or coarser. If that isn't the tile at `level`,
+// the miss is recorded for the end of the frame.
+//
+// As on a GPU, a position beyond the skin gets its edge, and a level beyond its levels gets the
+// nearest one. NaN counts as 0.
+pub fn Pool.sample(edit self, skin: Skin, u: F64, v: F64, level: Int = 0) -> Sample {
+  edit mapping = @skins[skin.index]
+  x = fixed_point(u, mapping.table.layout.width)
+  y = fixed_point(v, mapping.table.layout.height)
+  wanted_level = level.clamp(0, mapping.table.layout.coarsest)
+  index = mapping.table.layout.index_at(wanted_level, x >> fraction_bits, y >> fraction_bits)
+
+  best = mapping.table.best(index)
+  if best.level() != wanted_level { mapping.misses.record(index) }
+  @slots.count_use(best.slot())
+
+  start = best.slot() * tiling.tile_bytes(@tile_size)
+  tile = @texels[start..start + tiling.tile_bytes(@tile_size)]
+  color = filter.color_in_tile(tile, @tile_size, x >> best.level(), y >> best.level())
+  Sample { color, level: best.level() }
+}
+
+pub fn Pool.layout(self, skin: Skin) -> read Layout { @skins[skin.index].table.layout }
+
+pub fn Pool.storage(self, skin: Skin) -> read S { @skins[skin.index].source }
+
+pub fn Pool.is_loaded(self, skin: Skin, tile: Tile) -> Bool {
+  @layout(skin).has(tile) and @skins[skin.index].table.is_loaded(tile)
+}
+
+// Moves the incoming tile into a slot, and unmaps the tile that was there.
+fn Pool.install(edit self, slot: Slot, evicted: Occupant?) {
+  if evicted is some(occupant) { @skins[occupant.skin].table.evict(occupant.tile) }
+  @texels[slot * @incoming.size..(slot + 1) * @incoming.size].copy_from(@incoming)
+}
+
+// Turns a fraction of a skin's side into a fixed-point position that's inside the skin.
+inline fn fixed_point(fraction: F64, side: Side) -> Size {
+  end = side << fraction_bits
+  (fraction * F64(end)).to_int_clamped(0, end - 1)
 }

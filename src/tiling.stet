@@ -70,6 +70,15 @@ pub fn Layout.index_of(self, tile: Tile) -> Size {
   grid.first + tile.row * grid.columns + tile.column
 }
 
+// The index of the tile at `level` that covers the painted image's texel at x and y.
+pub inline fn Layout.index_at(self, level: Level, x: Size, y: Size) -> Size {
+  require level <= @coarsest, x < @width, y < @height
+
+  grid = @grid(level)
+  shift = level + @tile_size.trailing_zeros()
+  grid.first + (y >> shift) * grid.columns + (x >> shift)
+}
+
 pub fn Layout.tile_at(self, index: Size) -> Tile {
   require index < @tile_count
 

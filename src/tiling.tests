@@ -35,3 +35,10 @@ test "the last index is the bottom right tile, at any size" (width: Side, height
   corner = Tile { level: 0, column: (width - 1) / size, row: (height - 1) / size }
   expect layout.tile_at(layout.tile_count - 1) == corner
 }
+
+test "a texel is in the tile that covers it, at each level" {
+  layout = Layout(9, 5, 2)
+  (level, x, y) = (each(0..=3), each(0..9), each(0..5))
+  tile = Tile { level, column: x / (2 << level), row: y / (2 << level) }
+  expect layout.tile_at(layout.index_at(level, x, y)) == tile
+}
