@@ -9,7 +9,7 @@ import ./src/indirection { Slot, Table }
 import ./src/occupancy { Occupant, Slots, goes_first }
 import ./src/storage
 import ./src/tiling
-import ./src/wanted { Misses }
+import ./src/wanted { Misses, Request, is_more_wanted }
 
 pub type Grid = tiling.Grid
 
@@ -42,6 +42,11 @@ pub Skin is Equal
 // `level` is the level that the color came from, which is coarser than the one that was asked for
 // if that tile isn't loaded.
 pub data Sample { color: Color, level: Level }
+
+// `missing` is how many different tiles a frame's samples missed, and `loaded` is how many of those
+// were then loaded. If some are missing and none is loaded, though the budget allowed it, the view
+// needs a larger pool or coarser levels.
+pub data FrameReport { missing: Size, loaded: Size }
 
 pub type AddError = pool_full | other_tile_size
 
@@ -119,12 +124,51 @@ pub fn Pool.sample(edit self, skin: Skin, u: F64, v: F64, level: Int = 0) -> Sam
   Sample { color, level: best.level() }
 }
 
+// Loads at most `budget` of the tiles that were missed since the last call, most missed first, and
+// forgets the other misses.
+pub fn Pool.end_frame(edit self, budget: Size) -> FrameReport fails S.Failure {
+  var requests = @take_requests(), victims = @slots.victims()
+  missing = requests.size
+  @slots.end_frame()
+
+  var loaded = 0
+  while loaded < budget {
+    request = requests.pop(is_more_wanted) else break
+    victim = victims.pop(goes_first) else break
+
+    // Without this, a view that needs more than the pool would trade the same tiles forever.
+    if request.misses <= victim.uses { break }
+
+    @load(request, victim.slot)
+    loaded += 1
+  }
+
+  FrameReport { missing, loaded }
+}
+
 pub fn Pool.layout(self, skin: Skin) -> read Layout { @skins[skin.index].table.layout }
 
 pub fn Pool.storage(self, skin: Skin) -> read S { @skins[skin.index].source }
 
 pub fn Pool.is_loaded(self, skin: Skin, tile: Tile) -> Bool {
   @layout(skin).has(tile) and @skins[skin.index].table.is_loaded(tile)
+}
+
+fn Pool.take_requests(edit self) -> Heap<Request> {
+  var requests = List<Request>()
+  for skin, edit mapping in @skins {
+    mapping.misses.drain((index, misses) => requests.push(Request { skin, index, misses }))
+  }
+
+  Heap.of(requests, is_more_wanted)
+}
+
+fn Pool.load(edit self, request: Request, slot: Slot) fails S.Failure {
+  skin = request.skin
+  tile = @skins[skin].table.layout.tile_at(request.index)
+  @skins[skin].source.read_tile(tile, edit @incoming)
+  @install(slot, evicted: @slots.fill(slot, Occupant { skin, tile }))
+  @skins[skin].table.load(tile, slot)
 }
 
 // Moves the incoming tile into a slot, and unmaps the tile that was there.

@@ -44,3 +44,115 @@ test "any position and level has an answer" (u: F64, v: F64, level: Int) {
   skin = pool.add(flat(red))
   expect pool.sample(skin, u, v, level) == Sample { color: red, level: 2 }
 }
+
+// Samples the middle of one of the top row of a flat skin's finest tiles, and returns the level.
+fn Pool.look(edit self, skin: Skin, column: Int, times: Int = 1) -> Level {
+  u = (F64(column) + 0.5) / 4.0
+  for _ in 1..times { _ = @sample(skin, u, 0.1) }
+  @sample(skin, u, 0.1).level
+}
+
+fn Pool.loaded_columns(self, skin: Skin) -> List<Int> {
+  [0, 1, 2, 3].filter(column => @is_loaded(skin, Tile { level: 0, column, row: 0 }))
+}
+
+test "a sample falls back to coarser detail until its tile arrives" {
+  var pool = new_pool(4)
+  skin = pool.add(flat(red))
+  expect pool.sample(skin, 0.1, 0.1, level: 1).level == 2
+  expect pool.end_frame(budget: 9) == FrameReport { missing: 1, loaded: 1 }
+  expect pool.look(skin, 0) == 1
+  expect pool.end_frame(budget: 9) == FrameReport { missing: 1, loaded: 1 }
+  expect pool.look(skin, 0) == 0
+  expect pool.end_frame(budget: 9) == FrameReport { missing: 0, loaded: 0 }
+
+  // A sample never gets more detail than it asked for.
+  expect pool.sample(skin, 0.1, 0.1, level: 1).level == 1
+}
+
+test "the budget goes to the most missed tiles" {
+  var pool = new_pool(8)
+  skin = pool.add(flat(red))
+  for column, times in [2, 4, 1, 3] { _ = pool.look(skin, column, times) }
+  budget = each(0..=5)
+  expect pool.end_frame(budget) == FrameReport { missing: 4, loaded: min(budget, 4) }
+  expect pool.loaded_columns(skin) == [1, 3, 0, 2].first_items(budget).sorted()
+  expect pool.storage(skin).reads == 1 + min(budget, 4)
+
+  // What didn't fit is forgotten, unless it's sampled again.
+  expect pool.end_frame(budget: 9) == FrameReport { missing: 0, loaded: 0 }
+}
+
+test "a tie goes to the coarser tile" {
+  var pool = new_pool(8)
+  skin = pool.add(flat(red))
+  for level in [0, 1] { _ = pool.sample(skin, 0.1, 0.1, level) }
+  _ = pool.end_frame(budget: 1)
+  expect pool.look(skin, 0) == 1
+}
+
+test "the tile that has been idle longest makes room" {
+  var pool = new_pool(3)
+  skin = pool.add(flat(red))
+  for column in [0, 1, 0, 2] {
+    _ = pool.look(skin, column)
+    _ = pool.end_frame(budget: 1)
+  }
+
+  expect pool.loaded_columns(skin) == [0, 2]
+  expect pool.look(skin, 1) == 2
+}
+
+test "a view that needs more than the pool keeps its most sampled tiles, and stops loading" {
+  var pool = new_pool(3), loads = List<Int>()
+  skin = pool.add(flat(red))
+  for view in [[3, 3, 1, 1], [3, 3, 3, 3], [2, 3, 4, 3], [2, 3, 4, 3]] {
+    for column, times in view { _ = pool.look(skin, column, times) }
+    loads.push(pool.end_frame(budget: 9).loaded)
+  }
+
+  expect loads == [2, 0, 1, 0] and pool.loaded_columns(skin) == [1, 2]
+}
+
+test "a coarsest tile stays, however long it's idle and however much else is wanted" {
+  var pool = new_pool(each(2, 3))
+  idle = pool.add(flat(blue))
+  busy = pool.add(flat(red))
+  for frame in 0..20 {
+    _ = pool.look(busy, frame % 4, times: 100)
+    _ = pool.end_frame(budget: 9)
+  }
+
+  expect pool.sample(idle, 0.5, 0.5) == Sample { color: blue, level: 2 }
+  expect pool.storage(idle).reads == 1
+}
+
+test "a skin that's added to a busy pool takes a finer tile's slot" {
+  var pool = new_pool(2)
+  first = pool.add(flat(red))
+  _ = pool.look(first, 0)
+  _ = pool.end_frame(budget: 1)
+  second = pool.add(flat(blue))
+  expect pool.sample(first, 0.1, 0.1) == Sample { color: red, level: 2 }
+  expect pool.sample(second, 0.1, 0.1) == Sample { color: blue, level: 2 }
+}
+
+test "a tile's edges and corners take nothing from the slots beside it" {
+  var pool = new_pool(34)
+  skins = [(pool.add(flat(red)), red), (pool.add(flat(blue)), blue)]
+
+  // Loading one tile at a time makes the skins alternate in the pool.
+  for tile in 0..16 {
+    for (skin, _) in skins {
+      _ = pool.sample(skin, F64(tile % 4) / 4.0, F64(tile / 4) / 4.0)
+      _ = pool.end_frame(budget: 1)
+    }
+  }
+
+  edges = [0.0, 0.2499, 0.25, 0.4999, 0.5, 0.7499, 0.75, 1.0]
+  for (skin, color) in skins {
+    for u in edges {
+      for v in edges { expect pool.sample(skin, u, v) == Sample { color, level: 0 } }
+    }
+  }
+}

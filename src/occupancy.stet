@@ -11,14 +11,14 @@ pub data Occupant { skin: Size, tile: Tile }
 // A pinned slot holds a skin's coarsest tile.
 type Content = empty | pinned | evictable(Occupant)
 
-// `last_used` is the last frame that sampled or loaded the slot's tile, or 0 if it's empty.
-type Record { content: Content = :empty, last_used: Size = 0 }
+// `last_used` is the last frame that sampled the slot's tile or had it loaded, or -1 if it's empty.
+type Record { content: Content = :empty, last_used: Int = -1 }
 
 // `uses` counts this frame's samples. It's apart from the records because every sample writes it.
-pub type Slots { records: List<Record>, uses: List<Size>, frame: Size = 1 }
+pub type Slots { records: List<Record>, uses: List<Size>, frames_ended: Size = 0 }
 
 // A slot that could be given to another tile, and what that would cost.
-pub data Victim { slot: Slot, uses: Size, last_used: Size }
+pub data Victim { slot: Slot, uses: Size, last_used: Int }
 
 pub fn Slots.new(count: SlotCount) -> Slots {
   Slots { records: List.filled(count, Record {}), uses: List.filled(count, Size(0)) }
@@ -53,16 +53,17 @@ pub fn Slots.fill(edit self, slot: Slot, occupant: Occupant) -> Occupant? {
 fn Slots.assign(edit self, slot: Slot, content: Content) -> Occupant? {
   require @records[slot].content is not :pinned
 
-  before = replace(edit @records[slot], Record { content, last_used: @frame })
+  before = replace(edit @records[slot], Record { content, last_used: @frames_ended })
   @uses[slot] = 0
   if before.content is :evictable(occupant) { occupant } else { none }
 }
 
-pub fn Slots.start_next_frame(edit self) {
+// A tile that's loaded after this counts as used by the frame that has just ended, which wanted it.
+pub fn Slots.end_frame(edit self) {
+  @frames_ended += 1
   for slot, edit record in @records {
-    if @uses[slot] > 0 { record.last_used = @frame }
+    if @uses[slot] > 0 { record.last_used = @frames_ended }
   }
 
   @uses.fill(0)
-  @frame += 1
 }

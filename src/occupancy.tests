@@ -12,9 +12,9 @@ test "empty slots go first, then the longest idle, then the least sampled, and n
   var slots = Slots(6)
   _ = slots.pin(0)
   for slot in 1..=4 { _ = slots.fill(slot, occupant(slot)) }
-  slots.start_next_frame()
+  slots.end_frame()
   slots.count_use(3)
-  slots.start_next_frame()
+  slots.end_frame()
   for slot in [1, 1, 2] { slots.count_use(slot) }
   expect slots.eviction_order() == [5, 4, 3, 2, 1]
 }
@@ -22,9 +22,9 @@ test "empty slots go first, then the longest idle, then the least sampled, and n
 test "a tile that was just loaded outlasts an idle one" {
   var slots = Slots(2)
   _ = slots.fill(1, occupant(1))
-  slots.start_next_frame()
+  slots.end_frame()
   _ = slots.fill(0, occupant(0))
-  slots.start_next_frame()
+  slots.end_frame()
   expect slots.eviction_order() == [1, 0]
 }
 

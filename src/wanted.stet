@@ -1,4 +1,4 @@
-// Counts how many of this frame's samples missed each of a skin's tiles.
+// Which tiles this frame's samples missed, and which of those to load first.
 
 // Both lists have room for every tile, so a miss is never dropped and never allocates. The first
 // `size` items of `indexes` are the tiles that were missed, so nothing has to scan the others.
@@ -23,4 +23,13 @@ pub inline fn Misses.record(edit self, index: Size) {
 pub fn Misses.drain(edit self, visit: fn(Size, Size)) {
   for index in @indexes[..@size] { visit(index, replace(edit @counts[index], 0)) }
   @size = 0
+}
+
+// A tile that was missed. `skin` is its skin's position in the pool, and `index` its own in the
+// skin.
+pub data Request { skin: Size, index: Size, misses: Size }
+
+// A tie goes to the skin that was added first, and then to the coarser tile, whose index is lower.
+pub fn is_more_wanted(a: Request, b: Request) -> Bool {
+  (-a.misses, a.skin, a.index) < (-b.misses, b.skin, b.index)
 }
