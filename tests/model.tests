@@ -1,0 +1,169 @@
+// Drives a pool through its public calls, and judges each answer by the spec's rules. The model
+// knows only whole images and a set of loaded tiles.
+
+import random
+import skins { Layout, Pool, SimulatedStorage, Skin, Tile }
+import /src/plain
+
+const tile_size = 2
+
+// Odd, even and thin skins, and one that's only a coarsest tile.
+const shapes = [(11, 7), (8, 8), (1, 9), (2, 2)]
+
+data Key { skin: Int, tile: Tile }
+
+type World {
+  pool: Pool<SimulatedStorage>,
+  slots: Int,
+  handles: List<Skin> = [],
+  images: List<List<plain.Image>> = [],
+
+  // The loaded tiles, apart from the coarsest ones, and the last frame that used each.
+  last_used: Map<Key, Int> = Map(),
+  frame: Int = 0,
+
+  // This frame's samples.
+  misses: Map<Key, Int> = Map(),
+  uses: Map<Key, Int> = Map(),
+}
+
+fn World.new(slots: Int) -> World {
+  var world = World { pool: Pool.new(slots, tile_size), slots }
+  world.add_skin()
+  world
+}
+
+fn World.add_skin(edit self) {
+  (width, height) = shapes.get(@handles.size) else return
+  image = plain.noise(width, height, seed: @handles.size)
+  layout = Layout(width, height, tile_size)
+  storage = SimulatedStorage.from_rows(layout, (y, edit row) => image.read_row(y, edit row))
+  if @handles.size == @slots {
+    expect @pool.add(storage) fails :pool_full
+    return
+  }
+
+  was_full = @free_slots() == 0
+  @handles.push(@pool.add(storage))
+  @images.push(image.levels(tile_size))
+  expect @forget_evicted().size == Int(was_full)
+}
+
+fn World.free_slots(self) -> Int { @slots - @handles.size - @last_used.size }
+
+fn World.sample(edit self, skin: Int, u: F64, v: F64, level: Int) {
+  coarsest = @images[skin].size - 1
+  wanted = level.clamp(0, coarsest)
+  x = inside(u, @images[skin][0].width)
+  y = inside(v, @images[skin][0].height)
+  var found = wanted
+  while found < coarsest and not @last_used.has(covering(skin, found, x, y)) { found += 1 }
+
+  sample = @pool.sample(@handles[skin], u, v, level)
+  scale = F64(2.pow(found))
+  expect sample.level == found
+  expect sample.color.bytes() == @images[skin][found].bilinear(x / scale, y / scale)
+
+  @uses.increment(covering(skin, found, x, y))
+  if found != wanted { @misses.increment(covering(skin, wanted, x, y)) }
+}
+
+fn inside(fraction: F64, side: Int) -> F64 {
+  (fraction * F64(side)).clamp(0.0, F64(side) - 1.0 / 256.0)
+}
+
+fn covering(skin: Int, level: Int, x: F64, y: F64) -> Key {
+  span = tile_size * 2.pow(level)
+  Key { skin, tile: Tile { level, column: plain.whole(x) / span, row: plain.whole(y) / span } }
+}
+
+fn World.end_frame(edit self, budget: Int) {
+  reads_before = @reads()
+  free_before = @free_slots()
+  report = @pool.end_frame(budget)
+  arrived = @misses.keys().filter(key => @is_loaded(key))
+  passed_over = @misses.keys().filter(key => not @is_loaded(key))
+  evicted = @forget_evicted()
+
+  expect @reads() - reads_before == arrived.size and arrived.size <= budget
+  expect report.missing == @misses.size and report.loaded == arrived.size
+  expect evicted.size == max(arrived.size - free_before, 0)
+  for key in arrived {
+    expect passed_over.all(other => @missed(other) <= @missed(key))
+    expect evicted.all(other => @used(other) < @missed(key))
+  }
+
+  // Budget is only left over if no missing tile was worth a slot.
+  if arrived.size < budget and not passed_over.is_empty() {
+    expect arrived.size >= free_before
+    for kept, _ in @last_used { expect passed_over.all(key => @missed(key) <= @used(kept)) }
+  }
+
+  for key in @last_used.keys().filter(key => @used(key) > 0) + arrived { @last_used[key] = @frame }
+  @misses.clear()
+  @uses.clear()
+  @frame += 1
+}
+
+// Returns the tiles that have left the pool, which have to be the least used.
+fn World.forget_evicted(edit self) -> List<Key> {
+  evicted = @last_used.keys().filter(key => not @is_loaded(key))
+  kept = @last_used.keys().filter(key => @is_loaded(key))
+  for key in evicted { expect kept.all(other => @worth(key) <= @worth(other)) }
+  for key in evicted { _ = @last_used.swap_remove(key) }
+  evicted
+}
+
+fn World.is_loaded(self, key: Key) -> Bool { @pool.is_loaded(@handles[key.skin], key.tile) }
+fn World.reads(self) -> Int { @handles.sum(skin => @pool.storage(skin).reads) }
+fn World.missed(self, key: Key) -> Int { @misses.get(key) else 0 }
+fn World.used(self, key: Key) -> Int { @uses.get(key) else 0 }
+
+fn World.worth(self, key: Key) -> (Int, Int) {
+  (@used(key), @last_used.get(key) else panic("the tile was loaded"))
+}
+
+type Small = Int where 0 <= it <= 5
+type Step = sample(Small, u8, u8, Small) | end_frame(Small) | add_skin
+
+// Positions and levels reach a little beyond the skin's, on both sides.
+fn World.take_step(edit self, step: Step) {
+  match step {
+    :sample(skin, u, v, level) => {
+      @sample(skin % @handles.size, F64(u) / 211.0 - 0.1, F64(v) / 211.0 - 0.1, level - 1)
+    }
+    :end_frame(budget) => @end_frame(budget)
+    :add_skin => @add_skin()
+  }
+}
+
+test "a pool keeps the rules through any steps" (extra_slots: Small, steps: List<Step>) {
+  var world = World(1 + extra_slots)
+  for step in steps { world.take_step(step) }
+}
+
+test "and through a long run, from a starved pool to one that holds everything" {
+  slots = each(3, 6, 12, 30, 80)
+  var world = World(slots), rng = random.new(slots)
+  for frame in 0..120 {
+    for _ in 0..rng.below(30) {
+      world.take_step(:sample(rng.below(6), u8(rng.below(256)), u8(rng.below(256)), rng.below(6)))
+    }
+
+    if frame % 20 == 10 { world.take_step(:add_skin) }
+    world.take_step(:end_frame(rng.below(6)))
+  }
+}
+
+test "a view that doesn't change stops loading, even in a pool that's too small" (seed: u8) {
+  var world = World(each(2, 5, 9)), reads = List<Int>()
+  for _ in 0..25 {
+    var rng = random.new(seed)
+    for _ in 0..20 { world.sample(0, rng.float(), rng.float(), rng.below(3)) }
+    world.end_frame(budget: 2)
+    reads.push(world.reads())
+  }
+
+  // Each load gives more of the 20 samples their own tile, so there can't be more than 20.
+  expect reads[24] == reads[20] and reads[24] <= 1 + 20
+}
