@@ -74,7 +74,14 @@ pub type Pool<S: Storage> {
   skins: List<Mapping<S>>,
 }
 
-type Mapping<S: Storage> { table: Table, misses: Misses, source: S }
+type Mapping<S: Storage> {
+  table: Table,
+  misses: Misses,
+  source: S,
+
+  // How many times in a row a tile couldn't be read, by its index.
+  failed_reads: Map<Size, Int> = Map(),
+}
 
 // Each skin keeps one of the slots for its coarsest tile, and the rest go to whatever is wanted.
 pub fn Pool.new(slots: SlotCount, tile_size: TileSize = tiling.default_tile_size) -> Pool<S> {
@@ -126,6 +133,9 @@ pub fn Pool.sample(edit self, skin: Skin, u: F64, v: F64, level: Int = 0) -> Sam
 
 // Loads at most `budget` of the tiles that were missed since the last call, most missed first, and
 // forgets the other misses.
+//
+// It stops at a tile that can't be read, and passes the storage's failure on. The frame has still
+// ended, the earlier loads stand, and the pool can go on being used.
 pub fn Pool.end_frame(edit self, budget: Size) -> FrameReport fails S.Failure {
   var requests = @take_requests(), victims = @slots.victims()
   missing = requests.size
@@ -134,12 +144,13 @@ pub fn Pool.end_frame(edit self, budget: Size) -> FrameReport fails S.Failure {
   var loaded = 0
   while loaded < budget {
     request = requests.pop(is_more_wanted) else break
-    victim = victims.pop(goes_first) else break
+    victim = victims.peek() else break
 
     // Without this, a view that needs more than the pool would trade the same tiles forever.
-    if request.misses <= victim.uses { break }
+    if request.misses <= victim.uses { continue }
 
     @load(request, victim.slot)
+    victims.pop(goes_first)
     loaded += 1
   }
 
@@ -157,7 +168,10 @@ pub fn Pool.is_loaded(self, skin: Skin, tile: Tile) -> Bool {
 fn Pool.take_requests(edit self) -> Heap<Request> {
   var requests = List<Request>()
   for skin, edit mapping in @skins {
-    mapping.misses.drain((index, misses) => requests.push(Request { skin, index, misses }))
+    mapping.misses.drain((index, misses) => {
+      failed_reads = mapping.failed_reads.get(index) else 0
+      requests.push(Request { skin, index, misses, failed_reads })
+    })
   }
 
   Heap.of(requests, is_more_wanted)
@@ -166,7 +180,12 @@ fn Pool.take_requests(edit self) -> Heap<Request> {
 fn Pool.load(edit self, request: Request, slot: Slot) fails S.Failure {
   skin = request.skin
   tile = @skins[skin].table.layout.tile_at(request.index)
-  @skins[skin].source.read_tile(tile, edit @incoming)
+  @skins[skin].source.read_tile(tile, edit @incoming) catch failure {
+    @skins[skin].failed_reads.increment(request.index)
+    fail failure
+  }
+
+  _ = @skins[skin].failed_reads.swap_remove(request.index)
   @install(slot, evicted: @slots.fill(slot, Occupant { skin, tile }))
   @skins[skin].table.load(tile, slot)
 }

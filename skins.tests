@@ -156,3 +156,66 @@ test "a tile's edges and corners take nothing from the slots beside it" {
     }
   }
 }
+
+data Unreadable { tile: Tile }
+
+// Storage that scribbles on the buffer and then fails, the first few times that one tile is read.
+type Damaged { intact: SimulatedStorage, bad_tile: Tile, failures_left: Int }
+
+Damaged is Storage {
+  fn layout(self) -> Layout { @intact.layout() }
+
+  fn read_tile(edit self, tile: Tile, edit texels: [u8]) fails Unreadable {
+    if tile == @bad_tile and @failures_left > 0 {
+      @failures_left -= 1
+      texels.fill(77)
+      fail Unreadable { tile }
+    }
+
+    @intact.read_tile(tile, edit texels)
+  }
+}
+
+const corner_tile = Tile { level: 0, column: 0, row: 0 }
+
+fn damaged(failures: Int, bad_tile: Tile = corner_tile) -> Damaged {
+  Damaged { intact: flat(red), bad_tile, failures_left: failures }
+}
+
+test "a read that fails evicts nothing and spoils nothing, and is tried again" {
+  var pool = Pool<Damaged>.new(2, tile_size: 4)
+  skin = pool.add(damaged(failures: 1))
+  _ = pool.look(skin, 1)
+  _ = pool.end_frame(budget: 1)
+  _ = pool.look(skin, 0)
+  expect pool.end_frame(budget: 1) fails Unreadable { tile: corner_tile }
+  expect pool.sample(skin, 0.4, 0.1) == Sample { color: red, level: 0 }
+  expect pool.sample(skin, 0.1, 0.1) == Sample { color: red, level: 2 }
+
+  // It's retried even behind a tile that isn't worth the slot.
+  _ = (pool.look(skin, 0), pool.look(skin, 2))
+  expect pool.end_frame(budget: 1) == FrameReport { missing: 2, loaded: 1 }
+  expect pool.sample(skin, 0.1, 0.1) == Sample { color: red, level: 0 }
+  expect pool.skins[0].failed_reads.is_empty()
+}
+
+test "a tile that can never be read doesn't keep the others from loading" {
+  var pool = Pool<Damaged>.new(8, tile_size: 4), outcomes = List<Int>()
+  skin = pool.add(damaged(failures: 1000))
+  for _ in 0..5 {
+    for column, times in [9, 1, 1, 1] { _ = pool.look(skin, column, times) }
+    outcomes.push(pool.end_frame(budget: 1).loaded catch _ { -1 })
+  }
+
+  expect outcomes == [-1, 1, 1, 1, -1] and pool.loaded_columns(skin) == [1, 2, 3]
+}
+
+test "a skin whose coarsest tile can't be read leaves the pool as it was" {
+  var pool = Pool<Damaged>.new(2, tile_size: 4)
+  skin = pool.add(damaged(failures: 0))
+  _ = pool.look(skin, 0)
+  _ = pool.end_frame(budget: 1)
+  expect pool.add(damaged(1, Tile { ..corner_tile, level: 2 })) fails Unreadable { .. }
+  expect pool.sample(skin, 0.1, 0.1) == Sample { color: red, level: 0 }
+  expect pool.add(damaged(failures: 0)) succeeds
+}

@@ -27,9 +27,10 @@ pub fn Misses.drain(edit self, visit: fn(Size, Size)) {
 
 // A tile that was missed. `skin` is its skin's position in the pool, and `index` its own in the
 // skin.
-pub data Request { skin: Size, index: Size, misses: Size }
+pub data Request { skin: Size, index: Size, misses: Size, failed_reads: Int }
 
-// A tie goes to the skin that was added first, and then to the coarser tile, whose index is lower.
+// A tile that couldn't be read waits behind the others, or it could spoil every frame's loading. A
+// tie goes to the skin that was added first, and then to the coarser tile, whose index is lower.
 pub fn is_more_wanted(a: Request, b: Request) -> Bool {
-  (-a.misses, a.skin, a.index) < (-b.misses, b.skin, b.index)
+  (a.failed_reads, -a.misses, a.skin, a.index) < (b.failed_reads, -b.misses, b.skin, b.index)
 }
