@@ -2,18 +2,21 @@
 
 pub module
 
+import ./src/block_filter
 import ./src/colors
 import ./src/cutter
-import ./src/filter { fraction_bits }
+import ./src/filter
 import ./src/indirection { Slot, Table }
 import ./src/occupancy { Occupant, Slots, goes_first }
+import ./src/sampling { Sampler }
 import ./src/storage
-import ./src/tiling
+import ./src/tiling { texel_bytes }
 import ./src/wanted { Misses, Request, is_more_wanted }
 
 pub type Grid = tiling.Grid
 
 pub type Color = colors.Color
+pub type Sample = sampling.Sample
 pub type Side = tiling.Side
 pub type TileSize = tiling.TileSize
 pub type Level = tiling.Level
@@ -38,10 +41,6 @@ pub fn cut<E>(
 pub type Skin { index: Size }
 
 pub Skin is Equal
-
-// `level` is the level that the color came from, which is coarser than the one that was asked for
-// if that tile isn't loaded.
-pub data Sample { color: Color, level: Level }
 
 // `missing` is how many different tiles a frame's samples missed, and `loaded` is how many of those
 // were then loaded. If some are missing and none is loaded, though the budget allowed it, the view
@@ -75,8 +74,7 @@ pub type Pool<S: Storage> {
 }
 
 type Mapping<S: Storage> {
-  table: Table,
-  misses: Misses,
+  sampler: Sampler,
   source: S,
 
   // How many times in a row a tile couldn't be read, by its index.
@@ -101,7 +99,8 @@ pub fn Pool.add(edit self, take source: S) -> Skin fails AddError | S.Failure {
   if layout.tile_size != @tile_size { fail AddError.other_tile_size }
   slot = (@slots.victims().peek() else fail AddError.pool_full).slot
 
-  var mapping = Mapping { table: Table(layout, slot), misses: Misses(layout.tile_count), source }
+  sampler = Sampler { table: Table(layout, slot), misses: Misses(layout.tile_count) }
+  var mapping = Mapping { sampler, source }
   mapping.source.read_tile(layout.tile_at(0), edit @incoming)
   @install(slot, evicted: @slots.pin(slot))
   @skins.push(mapping)
@@ -115,20 +114,43 @@ pub fn Pool.add(edit self, take source: S) -> Skin fails AddError | S.Failure {
 // As on a GPU, a position beyond the skin gets its edge, and a level beyond its levels gets the
 // nearest one. NaN counts as 0.
 pub fn Pool.sample(edit self, skin: Skin, u: F64, v: F64, level: Int = 0) -> Sample {
-  edit mapping = @skins[skin.index]
-  x = fixed_point(u, mapping.table.layout.width)
-  y = fixed_point(v, mapping.table.layout.height)
-  wanted_level = level.clamp(0, mapping.table.layout.coarsest)
-  index = mapping.table.layout.index_at(wanted_level, x >> fraction_bits, y >> fraction_bits)
+  edit sampler = @skins[skin.index].sampler
+  x = filter.position_of(u, sampler.table.layout.width)
+  y = filter.position_of(v, sampler.table.layout.height)
+  sampler.sample(edit @slots, @texels, x, y, level.clamp(0, sampler.table.layout.coarsest))
+}
 
-  best = mapping.table.best(index)
-  if best.level() != wanted_level { mapping.misses.record(index) }
-  @slots.count_use(best.slot())
+// Does just what a `sample` at each of the positions would, but several times as fast if they're
+// close together, as in a row of pixels. For each, it writes four bytes of `rgba`, and the level
+// that was used in `levels`.
+pub fn Pool.sample_all(
+  edit self,
+  skin: Skin,
+  us: [F64],
+  vs: [F64],
+  level: Int,
+  edit rgba: [u8],
+  edit levels: [u8],
+) {
+  require vs.size == us.size, levels.size == us.size, rgba.size == us.size * texel_bytes
 
-  start = best.slot() * tiling.tile_bytes(@tile_size)
-  tile = @texels[start..start + tiling.tile_bytes(@tile_size)]
-  color = filter.color_in_tile(tile, @tile_size, x >> best.level(), y >> best.level())
-  Sample { color, level: best.level() }
+  edit sampler = @skins[skin.index].sampler
+  end = us.size.round_down(block_filter.lanes)
+  sampler.sample_blocks(
+    edit @slots,
+    @texels,
+    us[..end],
+    vs[..end],
+    level.clamp(0, sampler.table.layout.coarsest),
+    edit rgba[..end * texel_bytes],
+    edit levels[..end],
+  )
+
+  for at in end..us.size {
+    sample = @sample(skin, us[at], vs[at], level)
+    sample.color.write(edit rgba, at)
+    levels[at] = u8(sample.level)
+  }
 }
 
 // Loads at most `budget` of the tiles that were missed since the last call, most missed first, and
@@ -157,18 +179,18 @@ pub fn Pool.end_frame(edit self, budget: Size) -> FrameReport fails S.Failure {
   FrameReport { missing, loaded }
 }
 
-pub fn Pool.layout(self, skin: Skin) -> read Layout { @skins[skin.index].table.layout }
+pub fn Pool.layout(self, skin: Skin) -> read Layout { @skins[skin.index].sampler.table.layout }
 
 pub fn Pool.storage(self, skin: Skin) -> read S { @skins[skin.index].source }
 
 pub fn Pool.is_loaded(self, skin: Skin, tile: Tile) -> Bool {
-  @layout(skin).has(tile) and @skins[skin.index].table.is_loaded(tile)
+  @layout(skin).has(tile) and @skins[skin.index].sampler.table.is_loaded(tile)
 }
 
 fn Pool.take_requests(edit self) -> Heap<Request> {
   var requests = List<Request>()
   for skin, edit mapping in @skins {
-    mapping.misses.drain((index, misses) => {
+    mapping.sampler.misses.drain((index, misses) => {
       failed_reads = mapping.failed_reads.get(index) else 0
       requests.push(Request { skin, index, misses, failed_reads })
     })
@@ -179,7 +201,7 @@ fn Pool.take_requests(edit self) -> Heap<Request> {
 
 fn Pool.load(edit self, request: Request, slot: Slot) fails S.Failure {
   skin = request.skin
-  tile = @skins[skin].table.layout.tile_at(request.index)
+  tile = @skins[skin].sampler.table.layout.tile_at(request.index)
   @skins[skin].source.read_tile(tile, edit @incoming) catch failure {
     @skins[skin].failed_reads.increment(request.index)
     fail failure
@@ -187,17 +209,11 @@ fn Pool.load(edit self, request: Request, slot: Slot) fails S.Failure {
 
   _ = @skins[skin].failed_reads.swap_remove(request.index)
   @install(slot, evicted: @slots.fill(slot, Occupant { skin, tile }))
-  @skins[skin].table.load(tile, slot)
+  @skins[skin].sampler.table.load(tile, slot)
 }
 
 // Moves the incoming tile into a slot, and unmaps the tile that was there.
 fn Pool.install(edit self, slot: Slot, evicted: Occupant?) {
-  if evicted is some(occupant) { @skins[occupant.skin].table.evict(occupant.tile) }
+  if evicted is some(occupant) { @skins[occupant.skin].sampler.table.evict(occupant.tile) }
   @texels[slot * @incoming.size..(slot + 1) * @incoming.size].copy_from(@incoming)
-}
-
-// Turns a fraction of a skin's side into a fixed-point position that's inside the skin.
-inline fn fixed_point(fraction: F64, side: Side) -> Size {
-  end = side << fraction_bits
-  (fraction * F64(end)).to_int_clamped(0, end - 1)
 }

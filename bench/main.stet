@@ -22,64 +22,72 @@ Generated is Storage {
 
 fn main() {
   time_cutting(32_768)
-  Console.print("   side  ns a sample: screen  scattered   end_frame: mean  worst")
+  Console.print("   side  ns a sample: in rows  singly  scattered  end_frame: mean    worst")
   for side in [1 << 10, 1 << 14, 1 << 17, 1 << 20] { time_pool(side) }
 }
 
 fn time_cutting(side: Int) {
-  start = Clock.monotonic()
   var tiles = 0
-  skins.cut(Layout(side, side), (y, edit row) => row.fill(u8.wrap(y)), (_, _) => { tiles += 1 })
-  Console.print("cut {side} x {side} texels into {tiles} tiles in {Clock.monotonic() - start}\n")
+  time = timed(() => {
+    skins.cut(Layout(side, side), (y, edit row) => row.fill(u8.wrap(y)), (_, _) => { tiles += 1 })
+  })
+
+  Console.print("cut {side} x {side} texels into {tiles} tiles in {time}\n")
 }
 
-// The camera zooms from the whole skin in to its finest level, and then drifts across it.
+// The camera zooms from the whole skin in to its finest level, while it drifts across it.
 fn time_pool(side: Int) {
   var pool = Pool<Generated>.new(slots)
   skin = pool.add(Generated { shape: Layout(side, side) })
-  frames = 120
-  var drawing = 0s, loading = 0s, worst_loading = 0s, checksum = 0
-  for frame in 0..frames {
+  var in_rows = List<Duration>(), singly = List<Duration>(), pauses = List<Duration>(), checksum = 0
+  for frame in 0..120 {
     level = max((side / screen).bit_width() - 1 - frame / 8, 0)
     pixel = F64(1 << level) / F64(side)
-    start = Clock.monotonic()
-    checksum += draw(edit pool, skin, 0.5 + F64(frame - screen / 2) * pixel, pixel, level)
-    drawn = Clock.monotonic()
-    _ = pool.end_frame(budget)
-    pause = Clock.monotonic() - drawn
-    drawing += drawn - start
-    loading += pause
-    worst_loading = max(worst_loading, pause)
+    positions = List.filled_by(screen, x => 0.5 + F64(frame + x - screen / 2) * pixel)
+    in_rows.push(timed(() => { checksum += draw_in_rows(edit pool, skin, positions, level) }))
+    singly.push(timed(() => { checksum += draw_singly(edit pool, skin, positions, level) }))
+    pauses.push(timed(() => { checksum += pool.end_frame(budget).loaded }))
   }
 
   // Scattered samples are the worst case: nearly each one misses, and in a different tile.
-  var rng = random.new(1)
+  var rng = random.new(1), scattered = List<Duration>()
   points = List.filled_by(screen * screen, _ => (rng.float(), rng.float()))
-  var scattered = 0s
   for _ in 0..10 {
-    start = Clock.monotonic()
-    for (u, v) in points { checksum += total(pool.sample(skin, u, v)) }
-    scattered += Clock.monotonic() - start
+    scattered.push(timed(() => {
+      for (u, v) in points { checksum += total(pool.sample(skin, u, v)) }
+    }))
+
     _ = pool.end_frame(budget)
   }
 
   columns = [
     "{side}".pad_start(7),
-    nanoseconds_each(drawing, frames * screen * screen).pad_start(21),
-    nanoseconds_each(scattered, 10 * points.size).pad_start(11),
-    "{(loading / frames).micros()}us".pad_start(18),
-    "{worst_loading.micros()}us".pad_start(8),
+    nanoseconds_a_pixel(in_rows).pad_start(22),
+    nanoseconds_a_pixel(singly).pad_start(8),
+    nanoseconds_a_pixel(scattered).pad_start(11),
+    "{mean(pauses).micros()}us".pad_start(17),
+    "{(pauses.max() else panic("there were frames")).micros()}us".pad_start(9),
   ]
 
-  Console.print("{columns.join("")}   (checksum {checksum})")
+  Console.print("{columns.join("")}  (checksum {checksum})")
 }
 
-fn draw(edit pool: Pool<Generated>, skin: Skin, corner: F64, pixel: F64, level: Int) -> Int {
+fn draw_in_rows(edit pool: Pool<Generated>, skin: Skin, positions: [F64], level: Int) -> Int {
+  var vs = List.filled(screen, 0.0), checksum = 0
+  var rgba = List.filled(screen * 4, u8(0)), levels = List.filled(screen, u8(0))
+  for v in positions {
+    vs.fill(v)
+    pool.sample_all(skin, positions, vs, level, edit rgba, edit levels)
+    checksum += Int(rgba[0]) + levels[0]
+  }
+
+  checksum
+}
+
+fn draw_singly(edit pool: Pool<Generated>, skin: Skin, positions: [F64], level: Int) -> Int {
   var checksum = 0
-  for y in 0..screen {
-    for x in 0..screen {
-      checksum += total(pool.sample(skin, corner + F64(x) * pixel, corner + F64(y) * pixel, level))
-    }
+  for v in positions {
+    for u in positions { checksum += total(pool.sample(skin, u, v, level)) }
   }
 
   checksum
@@ -91,6 +99,18 @@ fn total(sample: skins.Sample) -> Int {
   Int(color.r) + color.g + color.b + color.a + sample.level
 }
 
-fn nanoseconds_each(time: Duration, count: Int) -> Text {
-  (time.float_seconds() * 1e9 / F64(count)).to_fixed(1)
+fn timed(work: fn()) -> Duration {
+  start = Clock.monotonic()
+  work()
+  Clock.monotonic() - start
+}
+
+fn mean(times: [Duration]) -> Duration {
+  var sum = 0s
+  for time in times { sum += time }
+  sum / times.size
+}
+
+fn nanoseconds_a_pixel(frames: [Duration]) -> Text {
+  (mean(frames).float_seconds() * 1e9 / F64(screen * screen)).to_fixed(1)
 }

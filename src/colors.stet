@@ -4,3 +4,8 @@
 pub data Color { r: u8, g: u8, b: u8, a: u8 = 255 }
 
 pub fn Color.bytes(self) -> [u8; 4] { [@r, @g, @b, @a] }
+
+// Sets the texel at x in a row of RGBA bytes.
+pub inline fn Color.write(self, edit rgba: [u8], x: Size) {
+  rgba[x * 4..x * 4 + 4].copy_from(@bytes())
+}

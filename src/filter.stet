@@ -1,11 +1,16 @@
 // Reads a color from one stored tile, by blending the four nearest texels.
 
 import ./colors { Color }
-import ./tiling { TileSize, bordered_side, texel_bytes, tile_bytes }
+import ./tiling { Side, TileSize, bordered_side, texel_bytes, tile_bytes }
 
 // Positions are fixed-point numbers, in 256ths of a texel.
 pub const fraction_bits = 8
-const one = 1 << fraction_bits
+pub const one = 1 << fraction_bits
+
+// Turns a fraction of a skin's side into a position that's inside the skin. NaN gives 0.
+pub inline fn position_of(fraction: F64, side: Side) -> Size {
+  (fraction * F64(side * one)).to_int_clamped(0, side * one - 1)
+}
 
 // x and y are measured from the top left of the tile's level, and the tile is the one they're in.
 pub inline fn color_in_tile(tile: [u8], tile_size: TileSize, x: Size, y: Size) -> Color {

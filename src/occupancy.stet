@@ -24,7 +24,7 @@ pub fn Slots.new(count: SlotCount) -> Slots {
   Slots { records: List.filled(count, Record {}), uses: List.filled(count, Size(0)) }
 }
 
-pub inline fn Slots.count_use(edit self, slot: Slot) { @uses[slot] += 1 }
+pub inline fn Slots.count_use(edit self, slot: Slot, samples: u32 = 1) { @uses[slot] += samples }
 
 // Every slot but the pinned ones, as a heap in the order of `goes_first`.
 pub fn Slots.victims(self) -> Heap<Victim> {

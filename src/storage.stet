@@ -2,7 +2,7 @@
 
 import ./colors { Color }
 import ./cutter
-import ./tiling { Layout, Tile, texel_bytes }
+import ./tiling { Layout, Tile }
 
 // The tiles of one skin. To keep them somewhere of your own, such as a file, save what `cut` hands
 // over, and implement this to read it back.
@@ -37,9 +37,7 @@ pub fn SimulatedStorage.from_rows<E>(
 // Cuts up the image whose texel at each x and y is `color_at(x, y)`.
 pub fn SimulatedStorage.paint(layout: Layout, color_at: fn(Int, Int) -> Color) -> SimulatedStorage {
   SimulatedStorage.from_rows(layout, (y, edit row) => {
-    for x in 0..layout.width {
-      row[x * texel_bytes..(x + 1) * texel_bytes].copy_from(color_at(x, y).bytes())
-    }
+    for x in 0..layout.width { color_at(x, y).write(edit row, x) }
   })
 }
 

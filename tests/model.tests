@@ -52,6 +52,24 @@ fn World.add_skin(edit self) {
 fn World.free_slots(self) -> Int { @slots - @handles.size - @last_used.size }
 
 fn World.sample(edit self, skin: Int, u: F64, v: F64, level: Int) {
+  sample = @pool.sample(@handles[skin], u, v, level)
+  expect (sample.color.bytes(), sample.level) == @plain_sample(skin, u, v, level)
+}
+
+// Samples along a slanted line, whose points are close enough that many share a tile.
+fn World.sample_line(edit self, skin: Int, u: F64, v: F64, level: Int, count: Int) {
+  us = List.filled_by(count, k => u + F64(k) / 199.0)
+  vs = List.filled_by(count, k => v - F64(k) / 307.0)
+  var rgba = List.filled(count * 4, u8(0)), levels = List.filled(count, u8(0))
+  @pool.sample_all(@handles[skin], us, vs, level, edit rgba, edit levels)
+  for k in 0..count {
+    (color, found) = @plain_sample(skin, us[k], vs[k], level)
+    expect rgba[k * 4..k * 4 + 4] == color and levels[k] == found
+  }
+}
+
+// Returns the color and the level that a sample should have, and counts it.
+fn World.plain_sample(edit self, skin: Int, u: F64, v: F64, level: Int) -> (plain.Texel, Int) {
   coarsest = @images[skin].size - 1
   wanted = level.clamp(0, coarsest)
   x = inside(u, @images[skin][0].width)
@@ -59,13 +77,10 @@ fn World.sample(edit self, skin: Int, u: F64, v: F64, level: Int) {
   var found = wanted
   while found < coarsest and not @last_used.has(covering(skin, found, x, y)) { found += 1 }
 
-  sample = @pool.sample(@handles[skin], u, v, level)
-  scale = F64(2.pow(found))
-  expect sample.level == found
-  expect sample.color.bytes() == @images[skin][found].bilinear(x / scale, y / scale)
-
   @uses.increment(covering(skin, found, x, y))
   if found != wanted { @misses.increment(covering(skin, wanted, x, y)) }
+  scale = F64(2.pow(found))
+  (@images[skin][found].bilinear(x / scale, y / scale), found)
 }
 
 fn inside(fraction: F64, side: Int) -> F64 {
@@ -124,13 +139,23 @@ fn World.worth(self, key: Key) -> (Int, Int) {
 }
 
 type Small = Int where 0 <= it <= 5
-type Step = sample(Small, u8, u8, Small) | end_frame(Small) | add_skin
+data Spot { skin: Small, u: u8, v: u8, level: Small }
+type Step = sample(Spot) | sample_line(Spot, Small) | end_frame(Small) | add_skin
 
 // Positions and levels reach a little beyond the skin's, on both sides.
+fn fraction(n: u8) -> F64 { F64(n) / 211.0 - 0.1 }
+
 fn World.take_step(edit self, step: Step) {
   match step {
-    :sample(skin, u, v, level) => {
-      @sample(skin % @handles.size, F64(u) / 211.0 - 0.1, F64(v) / 211.0 - 0.1, level - 1)
+    :sample(at) => @sample(at.skin % @handles.size, fraction(at.u), fraction(at.v), at.level - 1)
+    :sample_line(at, length) => {
+      @sample_line(
+        at.skin % @handles.size,
+        fraction(at.u),
+        fraction(at.v),
+        at.level - 1,
+        length * 8,
+      )
     }
     :end_frame(budget) => @end_frame(budget)
     :add_skin => @add_skin()
@@ -147,7 +172,14 @@ test "and through a long run, from a starved pool to one that holds everything" 
   var world = World(slots), rng = random.new(slots)
   for frame in 0..120 {
     for _ in 0..rng.below(30) {
-      world.take_step(:sample(rng.below(6), u8(rng.below(256)), u8(rng.below(256)), rng.below(6)))
+      at = Spot {
+        skin: rng.below(6),
+        u: u8(rng.below(256)),
+        v: u8(rng.below(256)),
+        level: rng.below(6),
+      }
+
+      world.take_step(if rng.below(10) == 0 { :sample_line(at, rng.below(6)) } else { :sample(at) })
     }
 
     if frame % 20 == 10 { world.take_step(:add_skin) }
