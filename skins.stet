@@ -7,11 +7,12 @@ import ./src/colors
 import ./src/cutter
 import ./src/filter
 import ./src/indirection { Slot, Table }
-import ./src/occupancy { Occupant, Slots, goes_first }
+import ./src/occupancy { Occupant, Slots }
+import ./src/planning { Request }
 import ./src/sampling { Sampler }
 import ./src/storage
 import ./src/tiling { texel_bytes }
-import ./src/wanted { Misses, Request, is_more_wanted }
+import ./src/wanted { Misses }
 
 pub type Grid = tiling.Grid
 
@@ -159,24 +160,14 @@ pub fn Pool.sample_all(
 // It stops at a tile that can't be read, and passes the storage's failure on. The frame has still
 // ended, the earlier loads stand, and the pool can go on being used.
 pub fn Pool.end_frame(edit self, budget: Size) -> FrameReport fails S.Failure {
-  var requests = @take_requests(), victims = @slots.victims()
+  claim if succeeds { result.loaded <= budget }
+
+  requests = @take_requests()
   missing = requests.size
+  loads = planning.plan(requests, @slots.victims(), budget)
   @slots.end_frame()
-
-  var loaded = 0
-  while loaded < budget {
-    request = requests.pop(is_more_wanted) else break
-    victim = victims.peek() else break
-
-    // Without this, a view that needs more than the pool would trade the same tiles forever.
-    if request.misses <= victim.uses { continue }
-
-    @load(request, victim.slot)
-    victims.pop(goes_first)
-    loaded += 1
-  }
-
-  FrameReport { missing, loaded }
+  for load in loads { @load(load.request, load.victim.slot) }
+  FrameReport { missing, loaded: loads.size }
 }
 
 pub fn Pool.layout(self, skin: Skin) -> read Layout { @skins[skin.index].sampler.table.layout }
@@ -187,7 +178,7 @@ pub fn Pool.is_loaded(self, skin: Skin, tile: Tile) -> Bool {
   @layout(skin).has(tile) and @skins[skin.index].sampler.table.is_loaded(tile)
 }
 
-fn Pool.take_requests(edit self) -> Heap<Request> {
+fn Pool.take_requests(edit self) -> List<Request> {
   var requests = List<Request>()
   for skin, edit mapping in @skins {
     mapping.sampler.misses.drain((index, misses) => {
@@ -196,7 +187,7 @@ fn Pool.take_requests(edit self) -> Heap<Request> {
     })
   }
 
-  Heap.of(requests, is_more_wanted)
+  requests
 }
 
 fn Pool.load(edit self, request: Request, slot: Slot) fails S.Failure {

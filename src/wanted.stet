@@ -1,4 +1,4 @@
-// Which tiles this frame's samples missed, and which of those to load first.
+// Counts how many of this frame's samples missed each of a skin's tiles.
 
 // Both lists have room for every tile, so a miss is never dropped and never allocates. The first
 // `size` items of `indexes` are the tiles that were missed, so nothing has to scan the others.
@@ -25,14 +25,4 @@ pub inline fn Misses.record(edit self, index: Size, samples: u32 = 1) {
 pub fn Misses.drain(edit self, visit: fn(Size, Size)) {
   for index in @indexes[..@size] { visit(index, replace(edit @counts[index], 0)) }
   @size = 0
-}
-
-// A tile that was missed. `skin` is its skin's position in the pool, and `index` its own in the
-// skin.
-pub data Request { skin: Size, index: Size, misses: Size, failed_reads: Int }
-
-// A tile that couldn't be read waits behind the others, or it could spoil every frame's loading. A
-// tie goes to the skin that was added first, and then to the coarser tile, whose index is lower.
-pub fn is_more_wanted(a: Request, b: Request) -> Bool {
-  (a.failed_reads, -a.misses, a.skin, a.index) < (b.failed_reads, -b.misses, b.skin, b.index)
 }
