@@ -2,6 +2,7 @@
 
 pub module
 
+import cost
 import ./src/block_filter
 import ./src/colors
 import ./src/cutter
@@ -14,14 +15,13 @@ import ./src/storage
 import ./src/tiling { texel_bytes }
 import ./src/wanted { Misses }
 
-pub type Grid = tiling.Grid
-
 pub type Color = colors.Color
 pub type Sample = sampling.Sample
 pub type Side = tiling.Side
 pub type TileSize = tiling.TileSize
 pub type Level = tiling.Level
 pub type Tile = tiling.Tile
+pub type Grid = tiling.Grid
 pub type Layout = tiling.Layout
 pub type SlotCount = occupancy.SlotCount
 pub type SimulatedStorage = storage.SimulatedStorage
@@ -98,7 +98,7 @@ pub fn Pool.new(slots: SlotCount, tile_size: TileSize = tiling.default_tile_size
 pub fn Pool.add(edit self, take source: S) -> Skin fails AddError | S.Failure {
   layout = source.layout()
   if layout.tile_size != @tile_size { fail AddError.other_tile_size }
-  slot = (@slots.victims().peek() else fail AddError.pool_full).slot
+  slot = (@slots.victims().min_by(victim => victim.rank()) else fail AddError.pool_full).slot
 
   sampler = Sampler { table: Table(layout, slot), misses: Misses(layout.tile_count) }
   var mapping = Mapping { sampler, source }
@@ -115,6 +115,10 @@ pub fn Pool.add(edit self, take source: S) -> Skin fails AddError | S.Failure {
 // As on a GPU, a position beyond the skin gets its edge, and a level beyond its levels gets the
 // nearest one. NaN counts as 0.
 pub fn Pool.sample(edit self, skin: Skin, u: F64, v: F64, level: Int = 0) -> Sample {
+  // A step is about one pass of a loop, so a sample does no searching.
+  claim cost.steps() <= 1
+  claim never allocates
+
   edit sampler = @skins[skin.index].sampler
   x = filter.position_of(u, sampler.table.layout.width)
   y = filter.position_of(v, sampler.table.layout.height)
@@ -134,6 +138,8 @@ pub fn Pool.sample_all(
   edit levels: [u8],
 ) {
   require vs.size == us.size, levels.size == us.size, rgba.size == us.size * texel_bytes
+  claim cost.steps() <= 16 * us.size
+  claim never allocates
 
   edit sampler = @skins[skin.index].sampler
   end = us.size.round_down(block_filter.lanes)

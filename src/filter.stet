@@ -16,6 +16,9 @@ pub inline fn position_of(fraction: F64, side: Side) -> Size {
 pub inline fn color_in_tile(tile: [u8], tile_size: TileSize, x: Size, y: Size) -> Color {
   require tile.size == tile_bytes(tile_size)
 
+  // So every read is inside the tile, wherever the position is.
+  claim never panics
+
   across = from_first_center(x, tile_size)
   down = from_first_center(y, tile_size)
   stride = bordered_side(tile_size) * texel_bytes
@@ -34,6 +37,11 @@ inline fn from_first_center(position: Size, tile_size: TileSize) -> Size {
 // `upper` and `lower` each hold two texels that are side by side, and `right` and `down` are the
 // weights of the second column and the second row. Only the final answer is rounded.
 inline fn blend(upper: u64, lower: u64, right: u8, down: u8) -> Color {
+  // No channel spills into another.
+  tested claim every channel in 0..4 {
+    result.bytes()[channel] == exact_blend(upper, lower, right, down, channel)
+  }
+
   red_blue = blend_down(upper, lower, down)
   green_alpha = blend_down(upper >> 8, lower >> 8, down)
   Color {
@@ -57,4 +65,14 @@ inline fn blend_across(lanes: u64, right: u8) -> u8 {
   weights = (u64(one - Int(right)) << 32) | u64(right)
   half: u64 = 1 << 47
   u8.wrap(((lanes & 0x0000_ffff_0000_ffff) *% weights +% half) >> 48)
+}
+
+spec fn exact_blend(upper: u64, lower: u64, right: Int, down: Int, channel: Int) -> Int {
+  left_column = byte(upper, channel) * (256 - down) + byte(lower, channel) * down
+  right_column = byte(upper, channel + 4) * (256 - down) + byte(lower, channel + 4) * down
+  (left_column * (256 - right) + right_column * right + 32768) / 65536
+}
+
+spec fn byte(word: u64, at: Int) -> Int {
+  if 0 <= at < 8 { Int((word >> (8 * at)) & 255) } else { 0 }
 }

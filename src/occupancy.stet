@@ -26,21 +26,23 @@ pub fn Slots.new(count: SlotCount) -> Slots {
 
 pub inline fn Slots.count_use(edit self, slot: Slot, samples: u32 = 1) { @uses[slot] += samples }
 
-// Every slot but the pinned ones, as a heap in the order of `goes_first`.
-pub fn Slots.victims(self) -> Heap<Victim> {
+// Every slot but the pinned ones.
+pub fn Slots.victims(self) -> List<Victim> {
+  claim every victim in result {
+    victim.slot < @records.size and @records[victim.slot].content is not :pinned
+  }
+
   var victims = List<Victim>()
   for slot, record in @records {
     if record.content is :pinned { continue }
     victims.push(Victim { slot, uses: @uses[slot], last_used: record.last_used })
   }
 
-  Heap.of(victims, goes_first)
+  victims
 }
 
 // Empty slots go first, then the tiles that have been idle longest, and then the least sampled.
-pub fn goes_first(a: Victim, b: Victim) -> Bool {
-  (a.uses, a.last_used, a.slot) < (b.uses, b.last_used, b.slot)
-}
+pub fn Victim.rank(self) -> (Int, Int, Int) { (@uses, @last_used, @slot) }
 
 // Gives a slot to a skin's coarsest tile for good, and returns the tile that it evicts.
 pub fn Slots.pin(edit self, slot: Slot) -> Occupant? { @assign(slot, :pinned) }

@@ -3,9 +3,7 @@ fn occupant(column: Int) -> Occupant {
 }
 
 fn Slots.eviction_order(self) -> List<Int> {
-  var victims = @victims(), order = List<Int>()
-  while victims.pop(goes_first) is some(victim) { order.push(victim.slot) }
-  order
+  @victims().sorted_by(victim => victim.rank()).map(victim => victim.slot)
 }
 
 test "empty slots go first, then the longest idle, then the least sampled, and never a pinned one" {

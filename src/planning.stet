@@ -1,24 +1,42 @@
 // Decides which tiles to load between frames, and into which slots.
 
-import ./occupancy { Victim, goes_first }
+import ./occupancy { Victim }
 
 // A tile that was missed. `skin` is its skin's position in the pool, and `index` its own in the
 // skin.
-pub data Request { skin: Size, index: Size, misses: Size, failed_reads: Int }
+pub data Request { skin: Size, index: Size, misses: Size, failed_reads: Size }
 
 pub data Load { request: Request, victim: Victim }
 
 // Pairs the most wanted tiles with the least used slots.
-pub fn plan(take requests: List<Request>, take victims: Heap<Victim>, budget: Size) -> List<Load> {
+pub fn plan(take requests: List<Request>, take victims: List<Victim>, budget: Size) -> List<Load> {
   claim result.size <= budget
-  claim every load in result { (old victims).items().has(load.victim) }
+  claim every load in result { (old victims).has(load.victim) }
+
+  // No readable tile is passed over for one that was missed less.
+  claim every request in old requests {
+    loads_tile(result, request) or is_outranked(request, result)
+  }
 
   // Without this, a view that needs more than the pool would trade the same tiles forever.
   claim every load in result { load.request.misses > load.victim.uses }
 
-  var queue = Heap.of(requests, is_more_wanted), free = victims, loads = List<Load>()
+  var queue = Heap.of(requests, is_more_wanted), free = Heap.of(victims, goes_first)
+  var loads = List<Load>()
   while loads.size < budget {
     decreases queue.size
+    invariant is_heap(queue.items(), is_more_wanted) and is_heap(free.items(), goes_first)
+    invariant every load in loads {
+      every waiting in queue.items() { not is_more_wanted(waiting, load.request) }
+    }
+
+    // A request that was passed over isn't worth any slot that's left, so later ones outrank it.
+    invariant every request in old requests {
+      queue.items().has(request)
+        or loads_tile(loads, request)
+        or (is_outranked(request, loads)
+          and every victim in free.items() { request.misses <= victim.uses })
+    }
 
     request = queue.pop(is_more_wanted) else break
     victim = free.peek() else break
@@ -35,4 +53,14 @@ pub fn plan(take requests: List<Request>, take victims: Heap<Victim>, budget: Si
 // tie goes to the skin that was added first, and then to the coarser tile, whose index is lower.
 fn is_more_wanted(a: Request, b: Request) -> Bool {
   (a.failed_reads, -a.misses, a.skin, a.index) < (b.failed_reads, -b.misses, b.skin, b.index)
+}
+
+fn goes_first(a: Victim, b: Victim) -> Bool { a.rank() < b.rank() }
+
+spec fn loads_tile(loads: [Load], request: Request) -> Bool {
+  any load in loads { load.request == request }
+}
+
+spec fn is_outranked(request: Request, loads: [Load]) -> Bool {
+  request.failed_reads > 0 or every load in loads { load.request.misses >= request.misses }
 }
