@@ -55,6 +55,14 @@ pub fn Layout.new(width: Side, height: Side, tile_size: TileSize = default_tile_
 pub fn Layout.width_at(self, level: Level) -> Side { ((@width - 1) >> level) + 1 }
 pub fn Layout.height_at(self, level: Level) -> Side { ((@height - 1) >> level) + 1 }
 
+// The level to ask for when a pixel spans `du` of the skin's width and `dv` of its height. It's the
+// coarsest whose texels are no larger than the pixel's longer side, or else 0.
+pub fn Layout.level_for(self, du: F64, dv: F64) -> Level {
+  across = (du.abs() * F64(@width)).to_int_clamped(1, max_side)
+  down = (dv.abs() * F64(@height)).to_int_clamped(1, max_side)
+  min(max(across, down).bit_width() - 1, @coarsest)
+}
+
 pub fn Layout.grid(self, level: Level) -> Grid { @grids[level] }
 
 pub fn Layout.has(self, tile: Tile) -> Bool {

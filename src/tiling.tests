@@ -42,3 +42,18 @@ test "a texel is in the tile that covers it, at each level" {
   tile = Tile { level, column: x / (2 << level), row: y / (2 << level) }
   expect layout.tile_at(layout.index_at(level, x, y)) == tile
 }
+
+// The pixel's size is given in texels.
+fn level_for_pixel(across: F64, down: F64) -> Int {
+  Layout(4096, 1024).level_for(across / 4096.0, down / 1024.0)
+}
+
+test level_for_pixel {
+  0.0, 0.0            => 0
+  1.99, 1.0           => 0
+  2.0, 1.0            => 1
+  1.0, 7.9            => 2
+  -8.0, 1.0           => 3
+  0.0 / 0.0, 4.0      => 2
+  F64.infinity(), 1.0 => 5
+}
