@@ -17,3 +17,20 @@
 4. A frame never loads more tiles than its budget.
 5. The tiles that are loaded are the most wanted ones.
 6. A sample takes constant time, however large the skin and whatever is loaded.
+
+## Other rules
+- Misses are counted afresh each frame. A tile that wasn't loaded is forgotten until it's missed again.
+- Of equally missed tiles, the earlier skin's is loaded first, and then the coarser one.
+- A load takes an empty slot, or else that of the tile that has been idle longest. A tile that was
+  sampled in this frame only gives way to one that was missed more often than that, so a view that
+  needs more than the pool settles down, and leaves its budget unused.
+- A read that fails ends that frame's loading, and `end_frame` passes the failure on. Nothing is
+  evicted for it. That tile then waits behind all the others until it has been read.
+- Adding a skin to a full pool evicts the least used tile. It's refused if every slot holds a
+  coarsest tile, or if its tiles are of another size. A skin can't be removed.
+- A position beyond the skin gets the edge, and doesn't wrap around. NaN counts as 0, and a level
+  that the skin doesn't have counts as the nearest one.
+- Positions are rounded down to a 256th of a texel. Levels aren't blended with each other.
+- Each texel of a coarser level is the mean of four, with a half rounded to even. An odd last row or
+  column pairs with itself. Channels are averaged as they're stored, with no gamma and no weighting
+  by alpha, so transparent skins should be premultiplied.

@@ -1,3 +1,87 @@
 # skins
+Virtual textures for painted skins that are far too large for memory. Each image is cut into tiles
+at several levels of detail, and any number of skins share one small pool of tiles. A sample takes
+constant time, and falls back to coarser detail until its tile arrives. Between frames, the most
+wanted tiles are loaded, up to a budget.
 
-Virtual textures for painted skins that are too large for memory. SPEC.md says what it has to do.
+Add it to a project with `stet add PATH/TO/THIS/FOLDER studio/skins`.
+
+```stet
+import studio/skins { Color, Layout, Pool, SimulatedStorage }
+
+fn main() {
+  layout = Layout(4096, 4096)
+  stripes = SimulatedStorage.paint(layout, (x, _) => Color { r: u8(x % 2 * 200), g: 120, b: 0 })
+
+  var pool = Pool<SimulatedStorage>.new(slots: 64)
+  tiger = pool.add(stripes)
+
+  for _ in 0..2 {
+    sample = pool.sample(tiger, u: 1.5 / 4096.0, v: 0.5, level: 0)
+    Console.print("red {sample.color.r} from level {sample.level}")
+    _ = pool.end_frame(budget: 8)
+  }
+}
+```
+This prints `red 100 from level 5`, and then `red 200 from level 0`. Level 0 is the image as it was
+painted, and each level after it is half the size, down to the first that fits in one tile.
+
+| Call | What it does |
+|-|-|
+| `Layout(width, height, tile_size = 128)` | Describes a skin. A side is 1 to 2^24 texels, and a tile's is a power of two up to 4096. |
+| `SimulatedStorage.paint`, `.from_rows` | Cuts an image, given by the texel or by the row, and keeps its tiles in memory. |
+| `Pool<S>.new(slots, tile_size = 128)` | Makes a pool, for skins whose storage is an S. A slot of the default size is 68 KB. |
+| `pool.add(storage)` | Loads a skin's coarsest tile, which keeps its slot for good, and returns a handle. |
+| `pool.sample(skin, u, v, level = 0)` | Returns a bilinear color and the level used, which is the finest that's loaded at `level` or coarser. |
+| `pool.sample_all(skin, us, vs, level, …)` | Does the same for a row of pixels, about four times as fast, and writes RGBA bytes. |
+| `pool.end_frame(budget)` | Loads the most missed tiles, and says how many were missing and how many it loaded. |
+| `layout.level_for(du, dv)` | Chooses the level for a pixel that spans that much of the skin. |
+| `cut(layout, read_row, write_tile)` | Cuts an image without ever holding it whole, for a `Storage` of your own. |
+
+tests/file_storage.tests has a `Storage` that keeps its tiles in a file, in a dozen lines.
+
+## Demo
+    stet build demo/main.stet -o tmp/demo && tmp/demo
+
+It previews a serpent's 268 MB skin through a 4 MB pool, and saves serpent.bmp, which shows the
+frames getting sharper beside the level that each pixel came from.
+
+## Speed
+    stet build bench/main.stet -o tmp/bench && tmp/bench
+
+These times are from one core of a 2.1 GHz Xeon, with a screen of 1024 × 1024 pixels, 256 slots and
+a budget of 16. The storage makes up its tiles, so they don't include a disk.
+
+| Skin's side | `sample_all` | `sample` | `sample`, at random places | `end_frame`, mean and worst |
+|-|-|-|-|-|
+| 1,024 (4 MB) | 6 ns | 26 ns | 40 ns | 0.02 ms, 0.5 ms |
+| 16,384 (1 GB) | 6 ns | 25 ns | 50 ns | 0.1 ms, 0.7 ms |
+| 131,072 (69 GB) | 6 ns | 24 ns | 70 ns | 0.1 ms, 0.5 ms |
+| 1,048,576 (4 TB) | 6 ns | 26 ns | 115 ns | 1.2 ms, 16 ms |
+
+Random samples do the same work, but miss the processor's caches. Loading or evicting a tile rewrites
+the table's entries for all the tiles that it covers, so a coarse tile of a vast skin costs the most.
+Besides the pool, a skin takes 16 bytes for each of its tiles, which is 22 MB at 131,072 a side.
+Cutting a 4 GB image takes about a second.
+
+## What's proved
+- A sample takes a fixed number of steps and never allocates. `sample_all` takes a fixed number for
+  each position, and never allocates either.
+- A frame's plan has no more loads than the budget, and nor does its report. That storage is read
+  just once for each is only tested.
+- The plan never passes over a tile for one that was missed less, unless its last read failed. It
+  never gives up a tile that was sampled in that frame as often as the new one was missed. That
+  misses and uses are counted correctly, and that the budget is used when it can be, is only tested.
+- The plan only takes slots that aren't marked as holding a coarsest tile. Marking them is only
+  tested, and every eviction also checks at run time that its tile isn't a coarsest one.
+- A single sample's blend reads only inside the stored tile that it's given. For a block of
+  `sample_all`, that's checked at run time. That it's given the right tile, with the right border,
+  is only tested.
+
+## What's only tested
+- That each sample comes from the finest loaded tile that covers it, with exactly the color that the
+  whole image would give at that level. tests/model.tests compares a pool with a plain version
+  through generated runs, and also checks each load and eviction.
+- Cutting, against a plain version, and recovery from reads that fail.
+- The built code, on every texel of a 134 MB skin, and on skins with the longest sides and the
+  largest tiles (test/large.stet).
