@@ -65,8 +65,7 @@ Besides the pool, a skin takes 16 bytes for each of its tiles, which is 22 MB at
 Cutting a 4 GB image takes about a second.
 
 ## What's proved
-- A sample takes a fixed number of steps and never allocates. `sample_all` takes a fixed number for
-  each position, and never allocates either.
+- `sample` and `sample_all` always end, and never allocate.
 - A frame's plan has no more loads than the budget, and nor does its report. That storage is read
   just once for each is only tested.
 - The plan never passes over a tile for one that was missed less, unless its last read failed. It
@@ -82,6 +81,8 @@ Cutting a 4 GB image takes about a second.
 - That each sample comes from the finest loaded tile that covers it, with exactly the color that the
   whole image would give at that level. tests/model.tests compares a pool with a plain version
   through generated runs, and also checks each load and eviction.
+- That a sample takes constant time. It's one table lookup and one blend, with no loop, and the
+  benchmark measures it on skins from 4 MB to 4 TB.
 - Cutting, against a plain version, and recovery from reads that fail.
 - The built code, on every texel of a 134 MB skin, and on skins with the longest sides and the
   largest tiles (test/large.stet).

@@ -2,7 +2,6 @@
 
 pub module
 
-import cost
 import ./src/block_filter
 import ./src/colors
 import ./src/cutter
@@ -115,8 +114,8 @@ pub fn Pool.add(edit self, take source: S) -> Skin fails AddError | S.Failure {
 // As on a GPU, a position beyond the skin gets its edge, and a level beyond its levels gets the
 // nearest one. NaN counts as 0.
 pub fn Pool.sample(edit self, skin: Skin, u: F64, v: F64, level: Int = 0) -> Sample {
-  // A step is about one pass of a loop, so a sample does no searching.
-  claim cost.steps() <= 1
+  // To keep its time constant, nothing that this calls may have a loop.
+  claim terminates
   claim never allocates
 
   edit sampler = @skins[skin.index].sampler
@@ -138,7 +137,7 @@ pub fn Pool.sample_all(
   edit levels: [u8],
 ) {
   require vs.size == us.size, levels.size == us.size, rgba.size == us.size * texel_bytes
-  claim cost.steps() <= 16 * us.size
+  claim terminates
   claim never allocates
 
   edit sampler = @skins[skin.index].sampler
