@@ -32,3 +32,11 @@ test "giving a slot away returns the tile that was in it" {
   expect slots.fill(0, occupant(2)) == occupant(1)
   expect slots.pin(0) == occupant(2)
 }
+
+test "a tile doesn't inherit the uses of the one that it replaces" {
+  var slots = Slots(1)
+  _ = slots.fill(0, occupant(1))
+  slots.count_use(0)
+  _ = slots.fill(0, occupant(2))
+  expect slots.victims()[0].uses == 0
+}
