@@ -2,6 +2,7 @@
 
 pub module
 
+import ./src/batch { Batch }
 import ./src/block_filter
 import ./src/colors
 import ./src/cutter
@@ -71,6 +72,7 @@ pub type Pool<S: Storage> {
   incoming: List<u8>,
 
   skins: List<Mapping<S>>,
+  batch: Box<Batch>,
 }
 
 type Mapping<S: Storage> {
@@ -89,6 +91,7 @@ pub fn Pool.new(slots: SlotCount, tile_size: TileSize = tiling.default_tile_size
     texels: List.filled(slots * tiling.tile_bytes(tile_size), u8(0)),
     incoming: List.filled(tiling.tile_bytes(tile_size), u8(0)),
     skins: [],
+    batch: Box.of(Batch()),
   }
 }
 
@@ -124,6 +127,8 @@ pub fn Pool.sample(edit self, skin: Skin, u: F64, v: F64, level: Int = 0) -> Sam
   sampler.sample(edit @slots, @texels, x, y, level.clamp(0, sampler.table.layout.coarsest))
 }
 
+const max_batched_bytes = block_filter.max_texels * texel_bytes
+
 // Does just what a `sample` at each of the positions would, but several times as fast if they're
 // close together, as in a row of pixels. For each, it writes four bytes of `rgba`, and the level
 // that was used in `levels`.
@@ -141,18 +146,26 @@ pub fn Pool.sample_all(
   claim never allocates
 
   edit sampler = @skins[skin.index].sampler
-  end = us.size.round_down(block_filter.lanes)
-  sampler.sample_blocks(
-    edit @slots,
-    @texels,
-    us[..end],
-    vs[..end],
-    level.clamp(0, sampler.table.layout.coarsest),
-    edit rgba[..end * texel_bytes],
-    edit levels[..end],
-  )
+  var done: Size = 0
 
-  for at in end..us.size {
+  // What's too short for a block is sampled singly, and so is all of a pool of over 17 GB.
+  while us.size - done >= block_filter.lanes and @texels.size <= max_batched_bytes {
+    end = min(done + batch.max_size, us.size)
+    sampler.sample_batch(
+      edit @slots,
+      edit @batch,
+      @texels,
+      us[done..end],
+      vs[done..end],
+      level.clamp(0, sampler.table.layout.coarsest),
+      edit rgba[done * texel_bytes..end * texel_bytes],
+      edit levels[done..end],
+    )
+
+    done = end
+  }
+
+  for at in done..us.size {
     sample = @sample(skin, us[at], vs[at], level)
     sample.color.write(edit rgba, at)
     levels[at] = u8(sample.level)

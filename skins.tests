@@ -1,3 +1,5 @@
+import random
+
 const red = Color { r: 255, g: 0, b: 0 }
 const blue = Color { r: 0, g: 0, b: 255 }
 
@@ -218,4 +220,36 @@ test "a skin whose coarsest tile can't be read leaves the pool as it was" {
   expect pool.add(damaged(1, Tile { ..corner_tile, level: 2 })) fails Unreadable { .. }
   expect pool.sample(skin, 0.1, 0.1) == Sample { color: red, level: 0 }
   expect pool.add(damaged(failures: 0)) succeeds
+}
+
+// Returns how often each tile was missed and each slot was used, and then ends the frame.
+fn Pool.counts(edit self) -> (List<Request>, List<Int>) {
+  requests = @take_requests().sorted_by(request => (request.skin, request.index))
+  uses = @slots.victims().map(victim => Int(victim.uses))
+  @slots.end_frame()
+  (requests, uses)
+}
+
+test "a run counts just the misses and uses that its single samples do" (seed: u8) {
+  var pool = new_pool(4), rng = random.new(seed)
+  skin = pool.add(flat(red))
+  _ = (pool.look(skin, 0), pool.look(skin, 2), pool.sample(skin, 0.1, 0.9, level: 1))
+  _ = pool.end_frame(budget: 3)
+
+  // A walk with short steps stays in a tile for a while, and one with long steps is scattered.
+  size = rng.below(600)
+  step = each(0.02, 1.0)
+  var us = List<F64>(), vs = List<F64>(), u = rng.float(), v = rng.float()
+  for _ in 0..size {
+    u = (u + (rng.float() - 0.5) * step).floor_mod(1.0)
+    v = (v + (rng.float() - 0.5) * step).floor_mod(1.0)
+    us.push(u)
+    vs.push(v)
+  }
+
+  var rgba = List.filled(size * 4, u8(0)), levels = List.filled(size, u8(0))
+  pool.sample_all(skin, us, vs, 0, edit rgba, edit levels)
+  counts = pool.counts()
+  for k in 0..size { expect pool.sample(skin, us[k], vs[k]).level == levels[k] }
+  expect pool.counts() == counts
 }

@@ -1,82 +1,162 @@
-// The vector version of filter.stet, for a block of samples that are all in one tile. It gives the
-// same colors, but works in 32 bits, which is slower for one sample and much faster for a block.
+// The vector version of filter.stet, which gives the same colors for a block of samples at a time.
+//
+// Each loop here stands for one or two instructions, so look at `stet asm` after any change.
 
+import masks
 import ./filter { fraction_bits, one }
 import ./tiling { Level, Side, TileSize, bordered_side, texel_bytes }
 
 // This many samples are taken side by side.
 pub const lanes = 16
 
-pub type Positions = [u32; lanes]
+pub type Row = [u32; lanes]
 
-pub inline fn positions_of(fractions: [F64], side: Side) -> Positions {
+// A block counts the pool's texels in 32 bits, with room left for the largest tile.
+pub const max_texels = (1 << 32) - (1 << 25)
+
+pub type TileStart = Int where 0 <= it < max_texels
+
+// Vectors convert floats to integers up to this in one step.
+const max_converted = 1 << 30
+
+pub inline fn positions_of(fractions: [F64], side: Side) -> Row {
   require fractions.size == lanes
 
   end = F64(side * one)
   var positions = [u32(0); lanes]
-  for k in 0..lanes {
-    scaled = fractions[k] * end
-    after_start = if scaled > 0.0 { scaled } else { 0.0 }
-    inside = if after_start < end - 1.0 { after_start } else { end - 1.0 }
+  if side * one <= max_converted {
+    for k in 0..lanes {
+      scaled = (fractions[k] * end).to_int_clamped(0, max_converted)
+      positions[k] = min(u32(scaled), u32(side * one - 1))
+    }
+  } else {
+    for k in 0..lanes {
+      scaled = fractions[k] * end
+      after_start = if scaled > 0.0 { scaled } else { 0.0 }
+      inside = if after_start < end - 1.0 { after_start } else { end - 1.0 }
 
-    // Adding 2^52 leaves a whole number in a float's low bits, where a vector can read it.
-    positions[k] = u32.wrap((inside.floor() + F64(1 << 52)).bits())
+      // Adding 2^52 leaves a whole number in a float's low bits, where a vector can read it.
+      positions[k] = u32.wrap((inside.floor() + F64(1 << 52)).bits())
+    }
   }
 
   positions
 }
 
-// `span` is how many texels of the painted image a tile covers each way, which is a power of two.
-pub inline fn share_a_tile(xs: Positions, ys: Positions, span: Int) -> Bool {
-  var differences: u32 = 0
-  for k in 0..lanes { differences |= (xs[k] ^ xs[0]) | (ys[k] ^ ys[0]) }
-  (differences >> fraction_bits) < span
+// Has a bit for each position that isn't in the same tile as x and y. `within_tile` has the low
+// bits, which are all that positions in one tile can differ in.
+pub inline fn outside_tile(xs: Row, ys: Row, x: u32, y: u32, within_tile: u32) -> u16 {
+  masks.bitmask_x16(k => ((xs[k] ^ x) | (ys[k] ^ y)) > within_tile)
 }
 
-// The positions are in the painted image, and `level` is the tile's.
-pub inline fn colors_in_tile(
-  tile: [u8],
+// What a block's blend needs to know. An offset is the number in the pool of the top left one of a
+// sample's four texels. Its details are the weight of the right column in byte 0, the tile's level
+// in byte 1, and the weight of the lower row in byte 3.
+pub data Spots { offsets: Row, details: Row }
+
+// The positions are in the painted image, and `level` is the tile's. Whatever they are, the texels
+// are the tile's own.
+pub inline fn spots_in_tile(
+  start: TileStart,
   tile_size: TileSize,
   level: Level,
-  xs: Positions,
-  ys: Positions,
+  xs: Row,
+  ys: Row,
+) -> Spots {
+  stride = u32(bordered_side(tile_size))
+  within_tile = u32(tile_size * one - 1)
+  var offsets = [u32(0); lanes], details = [u32(0); lanes]
+  for k in 0..lanes {
+    across = ((xs[k] >> level) & within_tile) + one / 2
+    down = ((ys[k] >> level) & within_tile) + one / 2
+    offsets[k] = u32(start) + (down >> fraction_bits) * stride + (across >> fraction_bits)
+    details[k] = (across % one) | u32(level << 8) | (down <<% 24)
+  }
+
+  Spots { offsets, details }
+}
+
+pub inline fn level_of(details: u32) -> u8 { u8.wrap(details >> 8) }
+
+// `texels` is the whole pool, `below` is the same from its second row on, and `last` is the largest
+// offset that both have two texels at.
+pub inline fn blend(
+  texels: [u8],
+  below: [u8],
+  last: u32,
+  offsets: [u32],
+  details: [u32],
   edit rgba: [u8],
 ) {
-  require rgba.size == lanes * texel_bytes
+  require offsets.size == lanes, details.size == lanes, rgba.size == lanes * texel_bytes
+  require (Int(last) + 2) * texel_bytes <= below.size <= texels.size
 
-  stride = u32(bordered_side(tile_size) * texel_bytes)
-  within_tile = u32(tile_size * one - 1)
-  var across = [u32(0); lanes], down = [u32(0); lanes], offsets = [u32(0); lanes]
+  // This one test takes the place of a guard on each of the 32 reads.
+  if masks.bitmask_x16(k => offsets[k] > last) != 0 { panic("a tile lies inside the pool") }
+
+  var downs = [u8(0); lanes * 4], acrosses = [u32(0); lanes]
+  for k in 0..lanes * 4 { downs[k] = u8.wrap(details[k / 4] >> (k % 4 * 8)) }
   for k in 0..lanes {
-    across[k] = ((xs[k] >> level) & within_tile) + one / 2
-    down[k] = ((ys[k] >> level) & within_tile) + one / 2
-    offsets[k] = (down[k] >> fraction_bits) * stride + (across[k] >> fraction_bits) * texel_bytes
+    acrosses[k] = (one - details[k] % one) | ((details[k] % one) << 16)
   }
 
-  var upper = [u64(0); lanes], lower = [u64(0); lanes]
-  for k in 0..lanes {
-    upper[k] = tile.load_le64(offsets[k])
-    lower[k] = tile.load_le64(Int(offsets[k]) + stride)
+  // Two texels take 64 bits, so a vector holds half of the block.
+  var halves = [[u32(0); lanes]; 2]
+  for half in 0..2 {
+    var upper = [u64(0); lanes / 2], lower = [u64(0); lanes / 2]
+    for k in 0..lanes / 2 {
+      at = Int(offsets[lane_of(half, k)]) * texel_bytes
+      upper[k] = texels.load_le64(at)
+      lower[k] = below.load_le64(at)
+    }
+
+    var down = [u16(0); lanes * 2], across = [i16(0); lanes * 2]
+    for k in 0..lanes * 2 { down[k] = downs[lane_of(half, k / 4) * 4 + 3] }
+    for k in 0..lanes * 2 {
+      across[k] = i16.wrap(acrosses[lane_of(half, k / 4)] >> (k % 2 * 16))
+    }
+
+    even = blend_channels(upper, lower, down, across, first: 0)
+    odd = blend_channels(upper, lower, down, across, first: 1)
+    for k in 0..lanes {
+      halves[half][k] = (even[k] & 0x00ff_0000) | ((odd[k] <<% 8) & 0xff00_ffff)
+    }
   }
 
-  for k in 0..lanes {
-    red_blue = blend_even_bytes(upper[k], lower[k], across[k] % one, down[k] % one)
-    green_alpha = blend_even_bytes(upper[k] >> 8, lower[k] >> 8, across[k] % one, down[k] % one)
-    rgba.store_le32(k * texel_bytes, red_blue | (green_alpha << 8))
-  }
+  var pairs = [u16(0); lanes * 2]
+  for k in 0..lanes * 2 { pairs[k] = u16(halves[k / 4 % 2][k / 8 * 4 + k % 4] >> 16) }
+  for k in 0..lanes * 2 { rgba.store_le16(k * 2, pairs[k] ^ 0x8080) }
 }
 
-// Going down, two channels share a word. Going across, each needs 24 bits and has its own.
-inline fn blend_even_bytes(upper: u64, lower: u64, across: u32, down: u32) -> u32 {
-  mask: u32 = 0x00ff_00ff
-  left = mix(u32.wrap(upper) & mask, u32.wrap(lower) & mask, down)
-  right = mix(u32(upper >> 32) & mask, u32(lower >> 32) & mask, down)
-  low = mix(left & 0xffff, right & 0xffff, across) +% 0x8000
-  high = mix(left >> 16, right >> 16, across) +% 0x8000
-  ((low >> 16) & 0xff) | (high & 0x00ff_0000)
-}
+// The halves take two lanes each in turn, so that a shuffle stays within 16 bytes.
+inline fn lane_of(half: Int, k: Int) -> Int { k / 2 * 4 + half * 2 + k % 2 }
 
-// This is from * (256 - weight) + to * weight. The difference may wrap, but the sum undoes that.
-inline fn mix(from: u32, to: u32, weight: u32) -> u32 {
-  (from <<% fraction_bits) +% (to -% from) *% weight
+// Blends channels `first` and `first + 2` of half a block. Each answer is in byte 2 of its word,
+// with its top bit flipped.
+inline fn blend_channels(
+  upper: [u64; lanes / 2],
+  lower: [u64; lanes / 2],
+  down: [u16; lanes * 2],
+  across: [i16; lanes * 2],
+  first: Int,
+) -> Row {
+  // A channel's left and right texels go side by side.
+  var above = [u16(0); lanes * 2], below = [u16(0); lanes * 2], columns = [i16(0); lanes * 2]
+  for k in 0..lanes * 2 {
+    above[k] = u8.wrap(upper[k / 4] >> ((k % 2 * 4 + (k & 2) + first) * 8))
+  }
+
+  for k in 0..lanes * 2 {
+    below[k] = u8.wrap(lower[k / 4] >> ((k % 2 * 4 + (k & 2) + first) * 8))
+  }
+
+  for k in 0..lanes * 2 { columns[k] = filter.mix_down(above[k], below[k], down[k]) }
+
+  var sums = [u32(0); lanes]
+  for k in 0..lanes {
+    sums[k] =
+      filter.mix_across(columns[2 * k], columns[2 * k + 1], across[2 * k], across[2 * k + 1])
+  }
+
+  sums
 }

@@ -4,7 +4,7 @@ import ./plain
 test "a block's positions are the same as single ones" (fraction: F64, side: Side) {
   odd = [0.0, -0.0, 1.0, 0.5, 1.0 - F64.epsilon(), -1.0, 1e300, F64.infinity(), 0.0 / 0.0, fraction]
   fractions = List.filled_by(lanes, k => odd.get(k) else (fraction + F64(k) / 17.0))
-  width = each(side, tiling.max_side)
+  width = each(side, 1 << 22, (1 << 22) + 1, tiling.max_side)
   for k, position in positions_of(fractions, width) {
     expect Int(position) == filter.position_of(fractions[k], width)
   }
@@ -21,18 +21,26 @@ test "a block's colors are the whole image's" (seed: u8) {
     (xs[k], ys[k]) = (u32(span + rng.below(span)), u32(span + rng.below(span)))
   }
 
-  expect share_a_tile(xs, ys, tile_size << level)
+  expect outside_tile(xs, ys, xs[0], ys[0], u32(span - 1)) == 0
 
-  colors_in_tile(image.bordered_tile(1, 1, tile_size), tile_size, level, xs, ys, edit rgba)
+  // The tile is in the second slot of two.
+  texels = image.bordered_tile(0, 2, tile_size) + image.bordered_tile(1, 1, tile_size)
+  Spots { offsets, details } = spots_in_tile(texels.size / 8, tile_size, level, xs, ys)
+  below = texels[(tile_size + 2) * 4..]
+  blend(texels, below, u32(below.size / 4 - 2), offsets, details, edit rgba)
   texel = F64(one << level)
   for k in 0..lanes {
     expect rgba[k * 4..k * 4 + 4] == image.bilinear(F64(xs[k]) / texel, F64(ys[k]) / texel)
+    expect level_of(details[k]) == level
   }
 }
 
 test "one position that's just over an edge splits a block" {
   inside = [u32(8 * one - 1); lanes]
   var strays = copy inside
-  strays[each(0..lanes)] = each(4 * one - 1, 8 * one)
-  expect not share_a_tile(strays, inside, 4) and not share_a_tile(inside, strays, 4)
+  lane = each(0..lanes)
+  strays[lane] = each(4 * one - 1, 8 * one)
+  for (xs, ys) in [(strays, inside), (inside, strays)] {
+    expect outside_tile(xs, ys, inside[0], inside[0], 4 * one - 1) == u16(1 << lane)
+  }
 }

@@ -67,6 +67,17 @@ inline fn blend_across(lanes: u64, right: u8) -> u8 {
   u8.wrap(((lanes & 0x0000_ffff_0000_ffff) *% weights +% half) >> 48)
 }
 
+// Blends one channel of two texels that are one above the other, in 256ths. It adds 128, which
+// rounds the final answer, and takes off 32768, because vectors multiply across with signs.
+pub inline fn mix_down(upper: u16, lower: u16, down: u16) -> i16 {
+  i16.wrap(upper *% (one -% down) +% lower *% down +% 0x8080)
+}
+
+// Blends two answers of `mix_down`. The channel is in byte 2, with its top bit flipped.
+pub inline fn mix_across(left: i16, right: i16, left_weight: i16, right_weight: i16) -> u32 {
+  u32.wrap(i32(left) * i32(left_weight) +% i32(right) * i32(right_weight))
+}
+
 spec fn exact_blend(upper: u64, lower: u64, right: Int, down: Int, channel: Int) -> Int {
   left_column = byte(upper, channel) * (256 - down) + byte(lower, channel) * down
   right_column = byte(upper, channel + 4) * (256 - down) + byte(lower, channel + 4) * down

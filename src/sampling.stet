@@ -1,11 +1,12 @@
 // Samples one skin: finds the best tile, records its use and any miss, and blends its texels.
 
+import ./batch { Batch, max_size }
 import ./block_filter { lanes }
 import ./colors { Color }
 import ./filter { fraction_bits }
 import ./indirection { Entry, Table }
 import ./occupancy { Slots }
-import ./tiling { Level, texel_bytes }
+import ./tiling { Level, bordered_side, texel_bytes }
 import ./wanted { Misses }
 
 // `level` is the level that the color came from, which is coarser than the one that was asked for
@@ -23,18 +24,20 @@ pub inline fn Sampler.sample(
   y: Size,
   level: Level,
 ) -> Sample {
-  best = @look_up(edit slots, x, y, level, samples: 1)
+  lookup = @look_up(x, y, level)
+  @count(edit slots, lookup, samples: 1)
+  best = lookup.best
   found = best.level()
   color =
     filter.color_in_tile(@tile_in(texels, best), @table.layout.tile_size, x >> found, y >> found)
   Sample { color, level: found }
 }
 
-// Takes whole blocks of samples. Neighboring pixels mostly share a tile, so a block usually needs
-// just one lookup.
-pub simd fn Sampler.sample_blocks(
+// Takes a batch of samples. Neighboring pixels mostly share a tile, so one lookup serves many.
+pub simd fn Sampler.sample_batch(
   edit self,
   edit slots: Slots,
+  edit batch: Batch,
   texels: [u8],
   us: [F64],
   vs: [F64],
@@ -42,52 +45,41 @@ pub simd fn Sampler.sample_blocks(
   edit rgba: [u8],
   edit levels: [u8],
 ) {
-  require us.size % lanes == 0, vs.size == us.size
+  require lanes <= us.size <= max_size, vs.size == us.size
   require levels.size == us.size, rgba.size == us.size * texel_bytes
 
+  batch.place(@table.layout, us, vs)
+
   tile_size = @table.layout.tile_size
-  for at in 0..us.size by lanes {
-    xs = block_filter.positions_of(us[at..at + lanes], @table.layout.width)
-    ys = block_filter.positions_of(vs[at..at + lanes], @table.layout.height)
-    edit block = rgba[at * texel_bytes..(at + lanes) * texel_bytes]
-    if block_filter.share_a_tile(xs, ys, span: tile_size << level) {
-      best = @look_up(edit slots, xs[0], ys[0], level, samples: lanes)
-      block_filter.colors_in_tile(
-        @tile_in(texels, best),
-        tile_size,
-        best.level(),
-        xs,
-        ys,
-        edit block,
-      )
-      for k in 0..lanes { levels[at + k] = u8(best.level()) }
-    } else {
-      for k in 0..lanes {
-        sample = @sample(edit slots, texels, xs[k], ys[k], level)
-        sample.color.write(edit block, k)
-        levels[at + k] = u8(sample.level)
-      }
-    }
+  tile_texels = bordered_side(tile_size) * bordered_side(tile_size)
+  var at: Size = 0
+  while at < us.size {
+    (x, y) = batch.position(at)
+    lookup = @look_up(x, y, level)
+    start = lookup.best.slot() * tile_texels
+    end = batch.follow_tile(at, us.size, tile_size, level, lookup.best.level(), start)
+    @count(edit slots, lookup, samples: u32(end - at))
+    at = end
   }
+
+  batch.blend(texels, tile_size, edit rgba, edit levels)
 }
 
-// Returns the best tile for a position, and records that some samples wanted it.
-inline fn Sampler.look_up(
-  edit self,
-  edit slots: Slots,
-  x: Size,
-  y: Size,
-  level: Level,
-  samples: u32,
-) -> Entry {
+// The tile that a sample wants, by its level and its index in the skin, and the one that it gets.
+data Lookup { level: Level, index: Size, best: Entry }
+
+inline fn Sampler.look_up(self, x: Size, y: Size, level: Level) -> Lookup {
   index = @table.layout.index_at(level, x >> fraction_bits, y >> fraction_bits)
-  best = @table.best(index)
-  if best.level() != level { @misses.record(index, samples) }
-  slots.count_use(best.slot(), samples)
-  best
+  Lookup { level, index, best: @table.best(index) }
 }
 
-// Samples only read texels through this slice, so they can't reach another slot.
+// Records that some samples used a tile, and missed the one that they wanted if that's another.
+inline fn Sampler.count(edit self, edit slots: Slots, lookup: Lookup, samples: u32) {
+  if lookup.best.level() != lookup.level { @misses.record(lookup.index, samples) }
+  slots.count_use(lookup.best.slot(), samples)
+}
+
+// Single samples only read texels through this slice, so they can't reach another slot.
 inline fn Sampler.tile_in(self, texels: [u8], entry: Entry) -> [u8] {
   from texels
 

@@ -187,6 +187,16 @@ test "and through a long run, from a starved pool to one that holds everything" 
   }
 }
 
+// The lengths are around those of one block, and of one and two whole batches.
+test "and for a line of any length, whose samples are each counted once" {
+  var world = World(6)
+  count = each(15, 16, 17, 511, 512, 513, 528, 1030)
+  for budget in [2, 2, 0] {
+    world.sample_line(0, -0.1, 1.1, 0, count)
+    world.end_frame(budget)
+  }
+}
+
 test "a view that doesn't change stops loading, even in a pool that's too small" (seed: u8) {
   var world = World(each(2, 5, 9)), reads = List<Int>()
   for _ in 0..25 {

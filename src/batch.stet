@@ -1,0 +1,103 @@
+// Takes up to a few hundred samples in three passes: it works out their positions, then where their
+// texels are, and then their colors. So a branch at a tile's edge never waits for a texel.
+
+import ./block_filter { Spots, TileStart, lanes }
+import ./filter { one }
+import ./tiling { Layout, Level, TileSize, bordered_side, texel_bytes }
+
+pub const max_size = 512
+
+// A batch has at least one whole block. Its last block may overlap the one before.
+pub type BatchSize = Int where lanes <= it <= max_size
+
+// The second pass starts a block at any sample, so it may run past the last.
+type Column = [u32; max_size + lanes]
+
+// The room that the passes work in. It's kept between calls only so that it needn't be cleared.
+pub type Batch { xs: Column, ys: Column, offsets: Column, details: Column }
+
+pub fn Batch.new() -> Batch {
+  blank = [u32(0); max_size + lanes]
+  Batch { xs: blank, ys: blank, offsets: blank, details: blank }
+}
+
+pub inline fn Batch.place(edit self, layout: Layout, us: [F64], vs: [F64]) {
+  require lanes <= us.size <= max_size, vs.size == us.size
+
+  for start in 0..us.size by lanes {
+    at = min(start, us.size - lanes)
+    xs = block_filter.positions_of(us[at..at + lanes], layout.width)
+    ys = block_filter.positions_of(vs[at..at + lanes], layout.height)
+    for k in 0..lanes { @xs[at + k] = xs[k] }
+    for k in 0..lanes { @ys[at + k] = ys[k] }
+  }
+}
+
+// A sample's position in the painted image.
+pub inline fn Batch.position(self, at: Size) -> (Size, Size) { (@xs[at], @ys[at]) }
+
+// Finds the texels of the samples from `first` on, for as long as they want the same tile at level
+// `wanted`, and returns where they end. The tile that they get is at `start`, and is of level
+// `found`.
+pub inline fn Batch.follow_tile(
+  edit self,
+  first: Size,
+  size: BatchSize,
+  tile_size: TileSize,
+  wanted: Level,
+  found: Level,
+  start: TileStart,
+) -> Size {
+  require first < size
+
+  (x, y) = (@xs[first], @ys[first])
+  within_tile = u32(min(((tile_size * one) << wanted) - 1, u32.max_value()))
+  var at = first
+  while at < size {
+    var xs = [u32(0); lanes], ys = [u32(0); lanes]
+    for k in 0..lanes { (xs[k], ys[k]) = (@xs[at + k], @ys[at + k]) }
+
+    // What this writes for the samples beyond the tile is replaced when it's their turn.
+    Spots { offsets, details } = block_filter.spots_in_tile(start, tile_size, found, xs, ys)
+    for k in 0..lanes { @offsets[at + k] = offsets[k] }
+    for k in 0..lanes { @details[at + k] = details[k] }
+
+    outside = block_filter.outside_tile(xs, ys, x, y, within_tile)
+    if outside != 0 { return min(at + outside.trailing_zeros(), size) }
+    at += lanes
+  }
+
+  size
+}
+
+// `texels` is all of the pool's tiles.
+pub inline fn Batch.blend(
+  self,
+  texels: [u8],
+  tile_size: TileSize,
+  edit rgba: [u8],
+  edit levels: [u8],
+) {
+  below = texels[bordered_side(tile_size) * texel_bytes..]
+  @blend_blocks(texels, below, u32(below.size / texel_bytes - 2), edit rgba, edit levels)
+}
+
+simd fn Batch.blend_blocks(
+  self,
+  texels: [u8],
+  below: [u8],
+  last: u32,
+  edit rgba: [u8],
+  edit levels: [u8],
+) {
+  require lanes <= levels.size <= max_size, rgba.size == levels.size * texel_bytes
+  require (Int(last) + 2) * texel_bytes <= below.size <= texels.size
+
+  for start in 0..levels.size by lanes {
+    at = min(start, levels.size - lanes)
+    details = @details[at..at + lanes]
+    edit block = rgba[at * texel_bytes..(at + lanes) * texel_bytes]
+    block_filter.blend(texels, below, last, @offsets[at..at + lanes], details, edit block)
+    for k in 0..lanes { levels[at + k] = block_filter.level_of(details[k]) }
+  }
+}
