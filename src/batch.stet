@@ -21,11 +21,13 @@ pub fn Batch.new() -> Batch {
   Batch { xs: blank, ys: blank, offsets: blank, details: blank }
 }
 
-pub inline fn Batch.place(edit self, layout: Layout, us: [F64], vs: [F64]) {
+// It also starts to fetch `rgba`, so that the last pass won't wait to write there.
+pub inline fn Batch.place(edit self, layout: Layout, us: [F64], vs: [F64], rgba: [u8]) {
   require lanes <= us.size <= max_size, vs.size == us.size
 
   for start in 0..us.size by lanes {
     at = min(start, us.size - lanes)
+    rgba.prefetch(at * texel_bytes)
     xs = block_filter.positions_of(us[at..at + lanes], layout.width)
     ys = block_filter.positions_of(vs[at..at + lanes], layout.height)
     for k in 0..lanes { @xs[at + k] = xs[k] }

@@ -106,6 +106,7 @@ pub inline fn blend(
     var upper = [u64(0); lanes / 2], lower = [u64(0); lanes / 2]
     for k in 0..lanes / 2 {
       at = Int(offsets[lane_of(half, k)]) * texel_bytes
+      filter.prefetch_corner(texels, at, stride: texels.size - below.size, corner: k + half * 2)
       upper[k] = texels.load_le64(at)
       lower[k] = below.load_le64(at)
     }

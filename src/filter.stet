@@ -67,6 +67,15 @@ inline fn blend_across(lanes: u64, right: u8) -> u8 {
   u8.wrap(((lanes & 0x0000_ffff_0000_ffff) *% weights +% half) >> 48)
 }
 
+// A frame's texels are too many for the processor's caches, and waiting for them takes longer than
+// blending does. The next rows of pixels will want texels near this one, on whichever side the
+// surface is turned to, so this starts to fetch those at one of four corners around it.
+pub inline fn prefetch_corner(texels: [u8], at: Int, stride: Int, corner: Int) {
+  across = (corner % 2 * 2 - 1) * 8 * texel_bytes
+  down = (corner / 2 % 2 * 2 - 1) * 8 * stride
+  texels.prefetch(at + down + across)
+}
+
 // Blends one channel of two texels that are one above the other, in 256ths. It adds 128, which
 // rounds the final answer, and takes off 32768, because vectors multiply across with signs.
 pub inline fn mix_down(upper: u16, lower: u16, down: u16) -> i16 {

@@ -48,7 +48,7 @@ pub simd fn Sampler.sample_batch(
   require lanes <= us.size <= max_size, vs.size == us.size
   require levels.size == us.size, rgba.size == us.size * texel_bytes
 
-  batch.place(@table.layout, us, vs)
+  batch.place(@table.layout, us, vs, rgba)
 
   tile_size = @table.layout.tile_size
   tile_texels = bordered_side(tile_size) * bordered_side(tile_size)
