@@ -6,7 +6,6 @@ import ./src/batch { Batch }
 import ./src/block_filter
 import ./src/colors
 import ./src/cutter
-import ./src/filter
 import ./src/indirection { Slot, Table }
 import ./src/occupancy { Occupant, Slots }
 import ./src/planning { Request }
@@ -14,6 +13,7 @@ import ./src/sampling { Sampler }
 import ./src/storage
 import ./src/tiling { texel_bytes }
 import ./src/wanted { Misses }
+import ./src/window { Key, Window }
 
 pub type Color = colors.Color
 pub type Sample = sampling.Sample
@@ -72,6 +72,7 @@ pub type Pool<S: Storage> {
   incoming: List<u8>,
 
   skins: List<Mapping<S>>,
+  window: Window,
   batch: Box<Batch>,
 }
 
@@ -91,6 +92,7 @@ pub fn Pool.new(slots: SlotCount, tile_size: TileSize = tiling.default_tile_size
     texels: List.filled(slots * tiling.tile_bytes(tile_size), u8(0)),
     incoming: List.filled(tiling.tile_bytes(tile_size), u8(0)),
     skins: [],
+    window: Window.closed(),
     batch: Box.of(Batch()),
   }
 }
@@ -100,6 +102,7 @@ pub fn Pool.new(slots: SlotCount, tile_size: TileSize = tiling.default_tile_size
 pub fn Pool.add(edit self, take source: S) -> Skin fails AddError | S.Failure {
   layout = source.layout()
   if layout.tile_size != @tile_size { fail AddError.other_tile_size }
+  @close_window()
   slot = (@slots.victims().min_by(victim => victim.rank()) else fail AddError.pool_full).slot
 
   sampler = Sampler { table: Table(layout, slot), misses: Misses(layout.tile_count) }
@@ -116,15 +119,35 @@ pub fn Pool.add(edit self, take source: S) -> Skin fails AddError | S.Failure {
 //
 // As on a GPU, a position beyond the skin gets its edge, and a level beyond its levels gets the
 // nearest one. NaN counts as 0.
-pub fn Pool.sample(edit self, skin: Skin, u: F64, v: F64, level: Int = 0) -> Sample {
+pub inline fn Pool.sample(edit self, skin: Skin, u: F64, v: F64, level: Int = 0) -> Sample {
   // To keep its time constant, nothing that this calls may have a loop.
   claim terminates
   claim never allocates
 
-  edit sampler = @skins[skin.index].sampler
-  x = filter.position_of(u, sampler.table.layout.width)
-  y = filter.position_of(v, sampler.table.layout.height)
-  sampler.sample(edit @slots, @texels, x, y, level.clamp(0, sampler.table.layout.coarsest))
+  key = Key { skin: skin.index, level }
+  color = @window.sample(@texels, key, u, v) else @sample_elsewhere(skin.index, level, u, v)
+  Sample { color: colors.color_of(color), level: @window.found }
+}
+
+// Takes a sample that's outside the window, and moves the window there. It's `simd` so that it
+// stays out of the caller's loop.
+simd fn Pool.sample_elsewhere(edit self, skin: Size, level: Int, u: F64, v: F64) -> colors.Word {
+  @count_window()
+  (color, moved) = @skins[skin].sampler.sample(@texels, Key { skin, level }, u, v)
+  @window = moved
+  color
+}
+
+inline fn Pool.count_window(edit self) {
+  if @window.samples > 0 {
+    @skins[@window.skin()].sampler.count(edit @slots, @window.lookup, @window.samples)
+  }
+}
+
+// This has to come before anything that reads the counts, or loads or evicts a tile.
+fn Pool.close_window(edit self) {
+  @count_window()
+  @window = Window.closed()
 }
 
 const max_batched_bytes = block_filter.max_texels * texel_bytes
@@ -197,6 +220,7 @@ pub fn Pool.is_loaded(self, skin: Skin, tile: Tile) -> Bool {
 }
 
 fn Pool.take_requests(edit self) -> List<Request> {
+  @close_window()
   var requests = List<Request>()
   for skin, edit mapping in @skins {
     mapping.sampler.misses.drain((index, misses) => {

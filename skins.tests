@@ -253,3 +253,14 @@ test "a run counts just the misses and uses that its single samples do" (seed: u
   for k in 0..size { expect pool.sample(skin, us[k], vs[k]).level == levels[k] }
   expect pool.counts() == counts
 }
+
+test "samples that came before a skin was added still protect their tile, and still ask for one" {
+  var pool = new_pool(3)
+  skin = pool.add(flat(red))
+  _ = (pool.look(skin, 0), pool.look(skin, 1))
+  _ = pool.end_frame(budget: 2)
+  _ = (pool.look(skin, 3), pool.look(skin, 1), pool.look(skin, 0, times: 2))
+  _ = pool.add(flat(blue))
+  expect pool.loaded_columns(skin) == [0]
+  expect pool.end_frame(budget: 0).missing == 1
+}

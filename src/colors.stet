@@ -9,3 +9,10 @@ pub fn Color.bytes(self) -> [u8; 4] { [@r, @g, @b, @a] }
 pub inline fn Color.write(self, edit rgba: [u8], x: Size) {
   rgba[x * 4..x * 4 + 4].copy_from(@bytes())
 }
+
+// A color's four bytes in one number, with red in the lowest.
+pub type Word = u32
+
+pub inline fn color_of(word: Word) -> Color {
+  Color { r: u8.wrap(word), g: u8.wrap(word >> 8), b: u8.wrap(word >> 16), a: u8(word >> 24) }
+}

@@ -1,6 +1,6 @@
 // Reads a color from one stored tile, by blending the four nearest texels.
 
-import ./colors { Color }
+import ./colors { Word }
 import ./tiling { Side, TileSize, bordered_side, texel_bytes, tile_bytes }
 
 // Positions are fixed-point numbers, in 256ths of a texel.
@@ -13,17 +13,29 @@ pub inline fn position_of(fraction: F64, side: Side) -> Size {
 }
 
 // x and y are measured from the top left of the tile's level, and the tile is the one they're in.
-pub inline fn color_in_tile(tile: [u8], tile_size: TileSize, x: Size, y: Size) -> Color {
+pub inline fn color_in_tile(tile: [u8], tile_size: TileSize, x: Size, y: Size) -> Word {
   require tile.size == tile_bytes(tile_size)
 
   // So every read is inside the tile, wherever the position is.
   claim never panics
 
-  across = from_first_center(x, tile_size)
-  down = from_first_center(y, tile_size)
-  stride = bordered_side(tile_size) * texel_bytes
-  at = (down >> fraction_bits) * stride + (across >> fraction_bits) * texel_bytes
-  blend(tile.load_le64(at), tile.load_le64(at + stride), u8.wrap(across), u8.wrap(down))
+  at = first_texel(tile_size, x, y)
+  blend(
+    tile.load_le64(at),
+    tile.load_le64(at + stride_of(tile_size)),
+    right: u8.wrap(from_first_center(x, tile_size)),
+    down: u8.wrap(from_first_center(y, tile_size)),
+  )
+}
+
+// The bytes from one row of a stored tile to the next.
+pub inline fn stride_of(tile_size: TileSize) -> Size { bordered_side(tile_size) * texel_bytes }
+
+// Where the top left one of a position's four texels is in its stored tile, in bytes.
+pub inline fn first_texel(tile_size: TileSize, x: Size, y: Size) -> Size {
+  row = from_first_center(y, tile_size) >> fraction_bits
+  column = from_first_center(x, tile_size) >> fraction_bits
+  row * stride_of(tile_size) + column * texel_bytes
 }
 
 // Measures a position from the center of its tile's first stored texel, which is in the border.
@@ -36,35 +48,53 @@ inline fn from_first_center(position: Size, tile_size: TileSize) -> Size {
 
 // `upper` and `lower` each hold two texels that are side by side, and `right` and `down` are the
 // weights of the second column and the second row. Only the final answer is rounded.
-inline fn blend(upper: u64, lower: u64, right: u8, down: u8) -> Color {
+pub inline fn blend(upper: u64, lower: u64, right: u8, down: u8) -> Word {
   // No channel spills into another.
   tested claim every channel in 0..4 {
-    result.bytes()[channel] == exact_blend(upper, lower, right, down, channel)
+    byte(result, channel) == exact_blend(upper, lower, right, down, channel)
   }
 
-  red_blue = blend_down(upper, lower, down)
-  green_alpha = blend_down(upper >> 8, lower >> 8, down)
-  Color {
-    r: blend_across(red_blue, right),
-    g: blend_across(green_alpha, right),
-    b: blend_across(red_blue >> 16, right),
-    a: blend_across(green_alpha >> 16, right),
+  // Each loop is over one vector of 16 bytes.
+  var above = [u16(0); 8], below = [u16(0); 8], mixed = [i16(0); 8], columns = [i16(0); 8]
+  for k in 0..8 { above[k] = u8.wrap(upper >> (k * 8)) }
+  for k in 0..8 { below[k] = u8.wrap(lower >> (k * 8)) }
+  downs = weights_of[down].down
+  for k in 0..8 { mixed[k] = mix_down(above[k], below[k], downs[k]) }
+  for k in 0..8 { columns[k] = mixed[k / 2 + k % 2 * 4] }
+
+  weights = weights_of[right].across
+  var sums = [u32(0); 4]
+  for k in 0..4 {
+    sums[k] = mix_across(columns[2 * k], columns[2 * k + 1], weights[2 * k], weights[2 * k + 1])
   }
+
+  var bytes = [u8(0); 16], words = [u32(0); 4]
+  for k in 0..16 { bytes[k] = u8.wrap(sums[k % 4] >> 16) ^ 0x80 }
+  for k in 0..4 {
+    words[k] = u32(bytes[4 * k])
+      | (u32(bytes[4 * k + 1]) << 8)
+      | (u32(bytes[4 * k + 2]) << 16)
+      | (u32(bytes[4 * k + 3]) << 24)
+  }
+
+  words[0]
 }
 
-// Blends the four even bytes at once, into 16 bits each. A difference may borrow from the lane
-// above it, but the sum pays that back.
-inline fn blend_down(upper: u64, lower: u64, down: u8) -> u64 {
-  even_bytes: u64 = 0x00ff_00ff_00ff_00ff
-  start = upper & even_bytes
-  (start << 8) +% ((lower & even_bytes) -% start) *% u64(down)
-}
+// A weight as `blend`'s vectors need it. Reading these is quicker than making them.
+data Weights { across: [i16; 8], down: [u16; 8] }
 
-// Blends lanes 0 and 2. One multiplication leaves the sum of both products in the high half.
-inline fn blend_across(lanes: u64, right: u8) -> u8 {
-  weights = (u64(one - Int(right)) << 32) | u64(right)
-  half: u64 = 1 << 47
-  u8.wrap(((lanes & 0x0000_ffff_0000_ffff) *% weights +% half) >> 48)
+const weights_of = every_weight()
+
+fn every_weight() -> [Weights; one] {
+  var all = [Weights { across: [0; 8], down: [0; 8] }; one]
+  for weight, edit weights in all {
+    weights.down = [u16(weight); 8]
+    for k in 0..8 {
+      weights.across[k] = i16(if k % 2 == 0 { one - weight } else { weight })
+    }
+  }
+
+  all
 }
 
 // A frame's texels are too many for the processor's caches, and waiting for them takes longer than

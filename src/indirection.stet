@@ -15,7 +15,9 @@ pub type Slot = Int where 0 <= it < max_slots
 // The level is in the high bits, so that the finer of two entries is the smaller number.
 pub type Entry { bits: u32 }
 
-fn Entry.new(level: Level, slot: Slot) -> Entry { Entry { bits: u32((level << slot_bits) | slot) } }
+pub fn Entry.new(level: Level, slot: Slot) -> Entry {
+  Entry { bits: u32((level << slot_bits) | slot) }
+}
 
 pub fn Entry.level(self) -> Level { Int(@bits >> slot_bits) }
 pub fn Entry.slot(self) -> Slot { Int(@bits) & (max_slots - 1) }
@@ -29,6 +31,15 @@ pub fn Table.new(layout: Layout, coarsest_slot: Slot) -> Table {
 
 // `index` is a tile's index in the layout.
 pub fn Table.best(self, index: Size) -> Entry { @entries[index] }
+
+// The tile that a sample wants, by its level and its index in the layout, and the one that it gets.
+pub data Lookup { level: Level, index: Size, best: Entry }
+
+// x and y are a texel of the painted image.
+pub inline fn Table.look_up(self, level: Level, x: Size, y: Size) -> Lookup {
+  index = @layout.index_at(level, x, y)
+  Lookup { level, index, best: @best(index) }
+}
 
 pub fn Table.best_for(self, tile: Tile) -> Entry { @best(@layout.index_of(tile)) }
 

@@ -14,7 +14,7 @@ type Content = empty | pinned | evictable(Occupant)
 // `last_used` is the last frame that sampled the slot's tile or had it loaded, or -1 if it's empty.
 type Record { content: Content = :empty, last_used: Int = -1 }
 
-// `uses` counts this frame's samples. It's apart from the records because every sample writes it.
+// `uses` counts this frame's samples. It's apart from the records because sampling writes it.
 pub type Slots { records: List<Record>, uses: List<Size>, frames_ended: Size = 0 }
 
 // A slot that could be given to another tile, and what that would cost.
@@ -24,7 +24,7 @@ pub fn Slots.new(count: SlotCount) -> Slots {
   Slots { records: List.filled(count, Record {}), uses: List.filled(count, Size(0)) }
 }
 
-pub inline fn Slots.count_use(edit self, slot: Slot, samples: u32 = 1) { @uses[slot] += samples }
+pub inline fn Slots.count_use(edit self, slot: Slot, samples: Size = 1) { @uses[slot] += samples }
 
 // Every slot but the pinned ones.
 pub fn Slots.victims(self) -> List<Victim> {

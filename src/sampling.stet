@@ -2,12 +2,13 @@
 
 import ./batch { Batch, max_size }
 import ./block_filter { lanes }
-import ./colors { Color }
+import ./colors { Color, Word }
 import ./filter { fraction_bits }
-import ./indirection { Entry, Table }
+import ./indirection { Entry, Lookup, Table }
 import ./occupancy { Slots }
 import ./tiling { Level, bordered_side, texel_bytes }
 import ./wanted { Misses }
+import ./window { Key, Window }
 
 // `level` is the level that the color came from, which is coarser than the one that was asked for
 // if that tile isn't loaded.
@@ -15,22 +16,17 @@ pub data Sample { color: Color, level: Level }
 
 pub data Sampler { table: Table, misses: Misses }
 
-// Samples a position in the painted image. `texels` is all of the pool's tiles.
-pub inline fn Sampler.sample(
-  edit self,
-  edit slots: Slots,
-  texels: [u8],
-  x: Size,
-  y: Size,
-  level: Level,
-) -> Sample {
-  lookup = @look_up(x, y, level)
-  @count(edit slots, lookup, samples: 1)
-  best = lookup.best
-  found = best.level()
+// Takes a sample that's outside the window, and returns its color and a window on its tile.
+// `texels` is all of the pool's tiles.
+pub inline fn Sampler.sample(self, texels: [u8], key: Key, u: F64, v: F64) -> (Word, Window) {
+  layout = @table.layout
+  x = filter.position_of(u, layout.width)
+  y = filter.position_of(v, layout.height)
+  lookup = @look_up(x, y, key.level.clamp(0, layout.coarsest))
+  found = lookup.best.level()
   color =
-    filter.color_in_tile(@tile_in(texels, best), @table.layout.tile_size, x >> found, y >> found)
-  Sample { color, level: found }
+    filter.color_in_tile(@tile_in(texels, lookup.best), layout.tile_size, x >> found, y >> found)
+  (color, Window.around(layout, key, lookup, x, y))
 }
 
 // Takes a batch of samples. Neighboring pixels mostly share a tile, so one lookup serves many.
@@ -58,28 +54,23 @@ pub simd fn Sampler.sample_batch(
     lookup = @look_up(x, y, level)
     start = lookup.best.slot() * tile_texels
     end = batch.follow_tile(at, us.size, tile_size, level, lookup.best.level(), start)
-    @count(edit slots, lookup, samples: u32(end - at))
+    @count(edit slots, lookup, samples: end - at)
     at = end
   }
 
   batch.blend(texels, tile_size, edit rgba, edit levels)
 }
 
-// The tile that a sample wants, by its level and its index in the skin, and the one that it gets.
-data Lookup { level: Level, index: Size, best: Entry }
-
 inline fn Sampler.look_up(self, x: Size, y: Size, level: Level) -> Lookup {
-  index = @table.layout.index_at(level, x >> fraction_bits, y >> fraction_bits)
-  Lookup { level, index, best: @table.best(index) }
+  @table.look_up(level, x >> fraction_bits, y >> fraction_bits)
 }
 
 // Records that some samples used a tile, and missed the one that they wanted if that's another.
-inline fn Sampler.count(edit self, edit slots: Slots, lookup: Lookup, samples: u32) {
+pub inline fn Sampler.count(edit self, edit slots: Slots, lookup: Lookup, samples: Size) {
   if lookup.best.level() != lookup.level { @misses.record(lookup.index, samples) }
   slots.count_use(lookup.best.slot(), samples)
 }
 
-// Single samples only read texels through this slice, so they can't reach another slot.
 inline fn Sampler.tile_in(self, texels: [u8], entry: Entry) -> [u8] {
   from texels
 

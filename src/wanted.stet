@@ -8,7 +8,7 @@ pub fn Misses.new(tile_count: Size) -> Misses {
   Misses { counts: List.filled(tile_count, u32(0)), indexes: List.filled(tile_count, Size(0)) }
 }
 
-pub inline fn Misses.record(edit self, index: Size, samples: u32 = 1) {
+pub inline fn Misses.record(edit self, index: Size, samples: Size = 1) {
   require samples > 0
 
   count = @counts[index]
@@ -18,7 +18,7 @@ pub inline fn Misses.record(edit self, index: Size, samples: u32 = 1) {
   }
 
   // Tiles that are missed over four billion times in one frame count as equally wanted.
-  @counts[index] = count.saturating_add(samples)
+  @counts[index] = u32(min(count + samples, u32.max_value()))
 }
 
 // Visits the index and the count of each tile that was missed, and forgets them.

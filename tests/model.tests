@@ -56,6 +56,11 @@ fn World.sample(edit self, skin: Int, u: F64, v: F64, level: Int) {
   expect (sample.color.bytes(), sample.level) == @plain_sample(skin, u, v, level)
 }
 
+// Takes single samples that are close together, as neighboring pixels are.
+fn World.walk(edit self, skin: Int, u: F64, v: F64, level: Int) {
+  for k in 0..8 { @sample(skin, u - F64(k) / 41.0, v + F64(k) / 67.0, level) }
+}
+
 // Samples along a slanted line, whose points are close enough that many share a tile.
 fn World.sample_line(edit self, skin: Int, u: F64, v: F64, level: Int, count: Int) {
   us = List.filled_by(count, k => u + F64(k) / 199.0)
@@ -140,7 +145,7 @@ fn World.worth(self, key: Key) -> (Int, Int) {
 
 type Small = Int where 0 <= it <= 5
 data Spot { skin: Small, u: u8, v: u8, level: Small }
-type Step = sample(Spot) | sample_line(Spot, Small) | end_frame(Small) | add_skin
+type Step = sample(Spot) | walk(Spot) | sample_line(Spot, Small) | end_frame(Small) | add_skin
 
 // Positions and levels reach a little beyond the skin's, on both sides.
 fn fraction(n: u8) -> F64 { F64(n) / 211.0 - 0.1 }
@@ -148,6 +153,7 @@ fn fraction(n: u8) -> F64 { F64(n) / 211.0 - 0.1 }
 fn World.take_step(edit self, step: Step) {
   match step {
     :sample(at) => @sample(at.skin % @handles.size, fraction(at.u), fraction(at.v), at.level - 1)
+    :walk(at) => @walk(at.skin % @handles.size, fraction(at.u), fraction(at.v), at.level - 1)
     :sample_line(at, length) => {
       @sample_line(
         at.skin % @handles.size,
@@ -180,6 +186,7 @@ test "and through a long run, from a starved pool to one that holds everything" 
       }
 
       world.take_step(if rng.below(10) == 0 { :sample_line(at, rng.below(6)) } else { :sample(at) })
+      if at.u % 8 == 0 { world.take_step(:walk(at)) }
     }
 
     if frame % 20 == 10 { world.take_step(:add_skin) }
