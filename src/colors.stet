@@ -16,3 +16,7 @@ pub type Word = u32
 pub inline fn color_of(word: Word) -> Color {
   Color { r: u8.wrap(word), g: u8.wrap(word >> 8), b: u8.wrap(word >> 16), a: u8(word >> 24) }
 }
+
+pub inline fn Color.word(self) -> Word {
+  u32(@r) | (u32(@g) << 8) | (u32(@b) << 16) | (u32(@a) << 24)
+}

@@ -2,29 +2,51 @@
 
 import ./tiling { Layout, Level, Tile, bordered_side, texel_bytes }
 
-// Each row goes into the finest level's band, and each pair of rows on into the next level's.
 pub fn cut<E>(
   layout: Layout,
   read_row: fn(Int, edit [u8]) fails E,
   write_tile: fn(Tile, [u8]) fails E,
 ) fails E {
-  var bands = List.filled_by(layout.coarsest + 1, level => Band(layout, level))
   var texels = List.filled(layout.tile_bytes(), u8(0))
+  fill_bands(layout, rows_kept: bordered_side(layout.tile_size), read_row, (edit band) => {
+    while band.next_tile() is some(tile) {
+      band.copy_tile(tile, edit texels)
+      write_tile(tile, texels)
+    }
+  })
+}
+
+// Visits each row of each level, with its number. It holds so few rows that they stay in the cache.
+pub fn each_row<E>(
+  layout: Layout,
+  read_row: fn(Int, edit [u8]) fails E,
+  visit: fn(Level, Size, [u8]),
+) fails E {
+  fill_bands(layout, rows_kept: 2, read_row, (edit band) => {
+    visit(band.level, band.rows_added - 1, band.row(band.rows_added - 1))
+  })
+}
+
+// Each row goes into the finest level's band, and each pair of rows on into the next level's. A
+// band is visited whenever it has gained a row.
+fn fill_bands<E>(
+  layout: Layout,
+  rows_kept: Size,
+  read_row: fn(Int, edit [u8]) fails E,
+  visit: fn(edit Band) fails E,
+) fails E {
+  var bands = List.filled_by(layout.coarsest + 1, level => Band(layout, level, rows_kept))
   for y in 0..layout.height {
     read_row(y, edit bands[0].add_row())
     for level in 0..bands.size {
-      while bands[level].next_tile() is some(tile) {
-        bands[level].copy_tile(tile, edit texels)
-        write_tile(tile, texels)
-      }
-
+      visit(edit bands[level])
       if level == layout.coarsest or not bands[level].ends_a_pair() { break }
       bands.edit_two(level, level + 1, (finer, coarser) => finer.shrink_into(edit coarser))
     }
   }
 }
 
-// The latest rows of one level: as many as a tile has, with its border.
+// The latest rows of one level.
 type Band {
   level: Level,
   width: Size,
@@ -40,11 +62,11 @@ type Band {
   tile_row: Size = 0,
 }
 
-fn Band.new(layout: Layout, level: Level) -> Band {
+fn Band.new(layout: Layout, level: Level, rows_kept: Size) -> Band {
   width = layout.width_at(level)
   height = layout.height_at(level)
   blank_row = List.filled(width * texel_bytes, u8(0))
-  rows = List.filled(min(height, bordered_side(layout.tile_size)), blank_row)
+  rows = List.filled(min(height, rows_kept), blank_row)
   Band { level, width, height, tile_size: layout.tile_size, rows }
 }
 
@@ -83,10 +105,13 @@ fn copy_span(row: [u8], left: Int, edit span: [u8]) {
   start = max(-offset, 0)
   end = min(span.size, row.size - offset)
   span[start..end].copy_from(row[offset + start..offset + end])
-  for at in 0..start by texel_bytes { span.store_le32(at, row.load_le32(0)) }
-  for at in end..span.size by texel_bytes {
-    span.store_le32(at, row.load_le32(row.size - texel_bytes))
-  }
+  repeat_ends(edit span, start, end)
+}
+
+// Fills the rest of `span` with the first and the last of the texels from byte `start` up to `end`.
+pub fn repeat_ends(edit span: [u8], start: Size, end: Size) {
+  for at in 0..start by texel_bytes { span.store_le32(at, span.load_le32(start)) }
+  for at in end..span.size by texel_bytes { span.store_le32(at, span.load_le32(end - texel_bytes)) }
 }
 
 // Whether the latest row completes a row of the next level. An odd last row pairs with itself.
@@ -98,7 +123,7 @@ fn Band.shrink_into(self, edit coarser: Band) {
 }
 
 // Averages each square of four texels into one. An odd last column pairs with itself.
-simd fn shrink_rows(upper: [u8], lower: [u8], edit half: [u8]) {
+pub simd fn shrink_rows(upper: [u8], lower: [u8], edit half: [u8]) {
   require lower.size == upper.size, upper.size <= half.size * 2
 
   for x in 0..upper.size / 8 {

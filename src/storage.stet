@@ -2,7 +2,8 @@
 
 import ./colors { Color }
 import ./cutter
-import ./tiling { Layout, Tile }
+import ./packing { PackedLevel }
+import ./tiling { Layout, Tile, bordered_side, texel_bytes }
 
 // The tiles of one skin. To keep them somewhere of your own, such as a file, save what `cut` hands
 // over, and implement this to read it back.
@@ -16,37 +17,65 @@ pub trait Storage: Owned {
   read_tile(edit self, tile: Tile, edit texels: [u8]) fails Self.Failure
 }
 
-// Stands in for a disk. It keeps every tile in memory, and counts how many have been read. It's
+// Stands in for a disk. It keeps the tiles in memory, and counts how many have been read. It's
 // unique so that gigabytes are never copied by accident.
-pub unique type SimulatedStorage { shape: Layout, tiles: List<u8>, pub readonly reads: Size = 0 }
+pub unique type SimulatedStorage {
+  shape: Layout,
+  levels: List<PackedLevel>,
+  pub readonly reads: Size = 0,
+}
 
 // Cuts up an image. `read_row` is called for each row in turn, and fills it with RGBA bytes.
 pub fn SimulatedStorage.from_rows<E>(
   layout: Layout,
   read_row: fn(Int, edit [u8]) fails E,
 ) -> SimulatedStorage fails E {
-  var tiles = List.filled(layout.tile_count * layout.tile_bytes(), u8(0))
-  cutter.cut(layout, read_row, (tile, texels) => {
-    start = layout.index_of(tile) * texels.size
-    tiles[start..start + texels.size].copy_from(texels)
+  var levels = List.filled_by(layout.coarsest + 1, level => {
+    PackedLevel(layout.width_at(level), layout.height_at(level), layout.tile_size)
   })
 
-  SimulatedStorage { shape: layout, tiles }
+  cutter.each_row(layout, read_row, (level, y, row) => levels[level].write_row(y, row))
+  SimulatedStorage { shape: layout, levels }
 }
 
 // Cuts up the image whose texel at each x and y is `color_at(x, y)`.
 pub fn SimulatedStorage.paint(layout: Layout, color_at: fn(Int, Int) -> Color) -> SimulatedStorage {
-  SimulatedStorage.from_rows(layout, (y, edit row) => {
-    for x in 0..layout.width { color_at(x, y).write(edit row, x) }
-  })
+  SimulatedStorage.from_rows(
+    layout,
+    (y, edit row) => paint_row(u32(layout.width), u32(y), color_at, edit row),
+  )
+}
+
+// As x and y have only 32 bits, a simple `color_at` needs no guards, and is vectorized with the
+// loop.
+simd fn paint_row(width: u32, y: u32, color_at: fn(Int, Int) -> Color, edit row: [u8]) {
+  require row.size == Int(width) * texel_bytes
+
+  for x in 0..width { row.store_le32(Int(x) * texel_bytes, color_at(x, y).word()) }
 }
 
 pub SimulatedStorage is Storage {
   fn layout(self) -> Layout { @shape }
 
   fn read_tile(edit self, tile: Tile, edit texels: [u8]) {
-    start = @shape.index_of(tile) * @shape.tile_bytes()
-    texels.copy_from(@tiles[start..start + @shape.tile_bytes()])
+    @assemble(tile, edit texels)
     @reads += 1
+  }
+}
+
+// Gives a tile its border, which comes from its neighbors. Beyond the skin, its edge is repeated.
+fn SimulatedStorage.assemble(self, tile: Tile, edit texels: [u8]) {
+  require @shape.has(tile), texels.size == @shape.tile_bytes()
+
+  side = bordered_side(@shape.tile_size)
+  left = tile.column * @shape.tile_size - 1
+  top = tile.row * @shape.tile_size - 1
+  start = max(-left, 0) * texel_bytes
+  end = min(@shape.width_at(tile.level) - left, side) * texel_bytes
+  for row in 0..side {
+    y = (top + row).clamp(0, @shape.height_at(tile.level) - 1)
+    edit span = texels.chunk(row, side * texel_bytes)
+    @levels[tile.level].read_span(max(left, 0), y, edit span[start..end])
+    cutter.repeat_ends(edit span, start, end)
   }
 }
