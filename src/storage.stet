@@ -25,6 +25,10 @@ pub unique type SimulatedStorage {
   pub readonly reads: Size = 0,
 }
 
+// This level would be a fifth of the storage, and a tile of it is quickly made from the four that
+// it covers. So it's left empty. Making the next level's from sixteen would slow a frame's loading.
+const derived_level = 1
+
 // Cuts up an image. `read_row` is called for each row in turn, and fills it with RGBA bytes.
 pub fn SimulatedStorage.from_rows<E>(
   layout: Layout,
@@ -34,7 +38,10 @@ pub fn SimulatedStorage.from_rows<E>(
     PackedLevel(layout.width_at(level), layout.height_at(level), layout.tile_size)
   })
 
-  cutter.each_row(layout, read_row, (level, y, row) => levels[level].write_row(y, row))
+  cutter.each_row(layout, read_row, (level, y, row) => {
+    if level != derived_level { levels[level].write_row(y, row) }
+  })
+
   SimulatedStorage { shape: layout, levels }
 }
 
@@ -72,10 +79,25 @@ fn SimulatedStorage.assemble(self, tile: Tile, edit texels: [u8]) {
   top = tile.row * @shape.tile_size - 1
   start = max(-left, 0) * texel_bytes
   end = min(@shape.width_at(tile.level) - left, side) * texel_bytes
+  var finer = List<u8>()
   for row in 0..side {
     y = (top + row).clamp(0, @shape.height_at(tile.level) - 1)
     edit span = texels.chunk(row, side * texel_bytes)
-    @levels[tile.level].read_span(max(left, 0), y, edit span[start..end])
+    if tile.level == derived_level {
+      @derive_span(max(left, 0), y, edit finer, edit span[start..end])
+    } else {
+      @levels[tile.level].read_span(max(left, 0), y, edit span[start..end])
+    }
+
     cutter.repeat_ends(edit span, start, end)
   }
+}
+
+// Fills `span` with the derived level's texels of row y from x on. `finer` is room to work in.
+fn SimulatedStorage.derive_span(self, x: Size, y: Size, edit finer: List<u8>, edit span: [u8]) {
+  size = min(span.size * 2, (@shape.width - x * 2) * texel_bytes)
+  finer.grow_to(size * 2, 0)
+  @levels[0].read_span(x * 2, y * 2, edit finer[..size])
+  @levels[0].read_span(x * 2, min(y * 2 + 1, @shape.height - 1), edit finer[size..size * 2])
+  cutter.shrink_rows(finer[..size], finer[size..size * 2], edit span)
 }
