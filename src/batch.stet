@@ -51,11 +51,14 @@ pub inline fn Batch.follow_tile(
   start: TileStart,
 ) -> Size {
   require first < size
+  claim first < result <= size
 
   (x, y) = (@xs[first], @ys[first])
   within_tile = u32(min(((tile_size * one) << wanted) - 1, u32.max_value()))
   var at = first
   while at < size {
+    decreases size - at
+
     var xs = [u32(0); lanes], ys = [u32(0); lanes]
     for k in 0..lanes { (xs[k], ys[k]) = (@xs[at + k], @ys[at + k]) }
 

@@ -46,6 +46,8 @@ pub inline fn positions_of(fractions: [F64], side: Side) -> Row {
 // Has a bit for each position that isn't in the same tile as x and y. `within_tile` has the low
 // bits, which are all that positions in one tile can differ in.
 pub inline fn outside_tile(xs: Row, ys: Row, x: u32, y: u32, within_tile: u32) -> u16 {
+  claim if xs[0] == x and ys[0] == y { result.trailing_zeros() > 0 }
+
   masks.bitmask_x16(k => ((xs[k] ^ x) | (ys[k] ^ y)) > within_tile)
 }
 
@@ -54,8 +56,7 @@ pub inline fn outside_tile(xs: Row, ys: Row, x: u32, y: u32, within_tile: u32) -
 // in byte 1, and the weight of the lower row in byte 3.
 pub data Spots { offsets: Row, details: Row }
 
-// The positions are in the painted image, and `level` is the tile's. Whatever they are, the texels
-// are the tile's own.
+// The positions are in the painted image, and `level` is the tile's.
 pub inline fn spots_in_tile(
   start: TileStart,
   tile_size: TileSize,
@@ -63,6 +64,12 @@ pub inline fn spots_in_tile(
   xs: Row,
   ys: Row,
 ) -> Spots {
+  // Wherever the positions are, all four texels of each are in the stored tile.
+  claim every offset in result.offsets {
+    start <= offset
+      and Int(offset) + (tile_size + 2) + 1 < start + (tile_size + 2) * (tile_size + 2)
+  }
+
   stride = u32(bordered_side(tile_size))
   within_tile = u32(tile_size * one - 1)
   var offsets = [u32(0); lanes], details = [u32(0); lanes]

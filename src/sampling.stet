@@ -50,6 +50,8 @@ pub simd fn Sampler.sample_batch(
   tile_texels = bordered_side(tile_size) * bordered_side(tile_size)
   var at: Size = 0
   while at < us.size {
+    decreases us.size - at
+
     (x, y) = batch.position(at)
     lookup = @look_up(x, y, level)
     start = lookup.best.slot() * tile_texels
