@@ -5,6 +5,7 @@ import skins { Color, Layout, Pool, Sample, SimulatedStorage, Skin, Storage, Til
 
 fn main() {
   check_painted_skin()
+  for is_opaque in [true, false] { check_storage_matches_cut(is_opaque) }
   longest = 1 << 24
   check_far_corner(Layout(1 << 18, 1 << 18))
   check_far_corner(Layout(longest, 1000))
@@ -48,6 +49,32 @@ fn check_painted_skin() {
   }
 
   check(pool.storage(skin).reads == 1 + 64 * 33, "each tile should be read once")
+}
+
+// The simulated storage packs its tiles, and has to give back just what `cut` makes, at every
+// level.
+fn check_storage_matches_cut(is_opaque: Bool) {
+  layout = Layout(4099, 2053)
+  var storage = SimulatedStorage.paint(layout, (x, y) => speckled(x, y, is_opaque))
+  var stored = List.filled(layout.tile_bytes(), u8(0))
+  skins.cut(
+    layout,
+    (y, edit row) => {
+      for x in 0..layout.width { speckled(x, y, is_opaque).write(edit row, x) }
+    },
+    (tile, texels) => {
+      storage.read_tile(tile, edit stored)
+      check(stored == texels, "a stored tile should be as it was cut")
+    },
+  )
+
+  check(storage.reads == layout.tile_count, "every tile should be compared")
+}
+
+fn speckled(x: Int, y: Int, is_opaque: Bool) -> Color {
+  noise = (u32(x) *% 0x9e37_79b9 +% u32(y)) *% 0x85eb_ca6b
+  alpha = if is_opaque or y % 700 > 100 { 255 } else { u8.wrap(noise >> 4) }
+  Color { r: u8(noise >> 24), g: u8.wrap(noise >> 16), b: u8.wrap(noise >> 8), a: alpha }
 }
 
 // Makes up tiles whose red is their level, and whose other channels are noise.
