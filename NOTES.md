@@ -9,6 +9,9 @@
   when the skin is added, because no sample could be answered without it.
 - **Does a miss also ask for the levels in between?** Here it asks only for its own tile, so the whole
   budget goes on tiles that samples named. An area then goes from blurred to sharp in one step.
+- **Must the simulated storage hold every level?** Here it doesn't hold level 1, or any tile's border.
+  It makes them as a tile is read, which saves a fifth of its memory and gives the same bytes. `cut`
+  still hands over every tile, whole.
 
 ## Rules that must always hold
 1. Every sample comes from the finest loaded tile that covers it, and says which level that was.

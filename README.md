@@ -29,11 +29,11 @@ painted, and each level after it is half the size, down to the first that fits i
 | Call | What it does |
 |-|-|
 | `Layout(width, height, tile_size = 128)` | Describes a skin. A side is 1 to 2^24 texels, and a tile's is a power of two up to 4096. |
-| `SimulatedStorage.paint`, `.from_rows` | Cuts an image, given by the texel or by the row, and keeps its tiles in memory. |
+| `SimulatedStorage.paint`, `.from_rows` | Cuts an image, given by the texel or by the row, and keeps its tiles in memory, at 3.3 bytes a painted texel, or 4.3 with alpha. |
 | `Pool<S>.new(slots, tile_size = 128)` | Makes a pool, for skins whose storage is an S. A slot of the default size is 68 KB. |
 | `pool.add(storage)` | Loads a skin's coarsest tile, which keeps its slot for good, and returns a handle. |
 | `pool.sample(skin, u, v, level = 0)` | Returns a bilinear color and the level used, which is the finest that's loaded at `level` or coarser. |
-| `pool.sample_all(skin, us, vs, level, …)` | Does the same for a row of pixels, about four times as fast, and writes RGBA bytes. |
+| `pool.sample_all(skin, us, vs, level, …)` | Does the same for a row of pixels, about three times as fast, and writes RGBA bytes. |
 | `pool.end_frame(budget)` | Loads the most missed tiles, and says how many were missing and how many it loaded. |
 | `layout.level_for(du, dv)` | Chooses the level for a pixel that spans that much of the skin. |
 | `cut(layout, read_row, write_tile)` | Cuts an image without ever holding it whole, for a `Storage` of your own. |
@@ -47,20 +47,39 @@ It previews a serpent's 268 MB skin through a 4 MB pool, and saves serpent.bmp, 
 frames getting sharper beside the level that each pixel came from.
 
 ## Speed
+    stet build bench/shot.stet -o tmp/shot && tmp/shot
     stet build bench/main.stet -o tmp/bench && tmp/bench
 
-These times are from one core of a 2.1 GHz Xeon, with a screen of 1024 × 1024 pixels, 256 slots and
-a budget of 16. The storage makes up its tiles, so they don't include a disk.
+All times are from one core of a 2.1 GHz Xeon with AVX-512, and include no disk. With only AVX2,
+`sample_all` takes about a third longer.
+
+The first program previews a shot: twelve skins of up to 131,072 texels a side, on curved and turned
+surfaces, through 1,024 slots, for 240 frames of 1920 × 1080. It takes 2.9 s and 950 MB, of which
+870 MB is the simulated storage of the one painted skin.
+
+| Part of the shot | Time | |
+|-|-|-|
+| Painting and cutting 16,384 × 16,384 texels | 0.45 s | |
+| 180 frames by `sample_all` | 1.25 s | 3.4 ns a sample |
+| 60 frames by `sample` | 1.1 s | 8.6 ns a sample |
+| `end_frame` | 0.09 s | 0.4 ms a frame |
+
+The second varies the skin's size, with a screen of 1024 × 1024 pixels, 256 slots and a budget of 16.
 
 | Skin's side | `sample_all` | `sample` | `sample`, at random places | `end_frame`, mean and worst |
 |-|-|-|-|-|
-| 1,024 (4 MB) | 6 ns | 26 ns | 40 ns | 0.02 ms, 0.5 ms |
-| 16,384 (1 GB) | 6 ns | 25 ns | 50 ns | 0.1 ms, 0.7 ms |
-| 131,072 (69 GB) | 6 ns | 24 ns | 70 ns | 0.1 ms, 0.5 ms |
-| 1,048,576 (4 TB) | 6 ns | 26 ns | 115 ns | 1.2 ms, 16 ms |
+| 1,024 (4 MB) | 2 ns | 9 ns | 37 ns | 0.02 ms, 0.4 ms |
+| 16,384 (1 GB) | 2 ns | 7 ns | 40 ns | 0.1 ms, 0.5 ms |
+| 131,072 (69 GB) | 2 ns | 7 ns | 65 ns | 0.1 ms, 0.5 ms |
+| 1,048,576 (4 TB) | 2 ns | 7 ns | 110 ns | 1.1 ms, 12 ms |
 
-Random samples do the same work, but miss the processor's caches. Loading or evicting a tile rewrites
-the table's entries for all the tiles that it covers, so a coarse tile of a vast skin costs the most.
+`sample` is quickest when it wants the same skin, level and tile as the call before it. Otherwise,
+or beyond the skin's edge, it takes about 25 ns. So to read two skins or two levels for each pixel,
+sample a run of one and then a run of the other. `sample_all` is no faster than `sample` for fewer
+than 16 positions, or in a pool of over 17 GB.
+
+Random samples also miss the processor's caches. Loading or evicting a tile rewrites the table's
+entries for all the tiles that it covers, so a coarse tile of a vast skin costs the most.
 Besides the pool, a skin takes 16 bytes for each of its tiles, which is 22 MB at 131,072 a side.
 Cutting a 4 GB image takes about a second.
 
@@ -73,16 +92,17 @@ Cutting a 4 GB image takes about a second.
   misses and uses are counted correctly, and that the budget is used when it can be, is only tested.
 - The plan only takes slots that aren't marked as holding a coarsest tile. Marking them is only
   tested, and every eviction also checks at run time that its tile isn't a coarsest one.
-- A single sample's blend reads only inside the stored tile that it's given. For a block of
-  `sample_all`, that's checked at run time. That it's given the right tile, with the right border,
-  is only tested.
+- A single sample's blend reads only inside the stored tile that it's given, and the places that
+  `sample_all` works out for a block's texels are inside the tile that it's given. That those places
+  are the ones then read, and that either is given the right tile, with the right border, is only
+  tested.
 
 ## What's only tested
 - That each sample comes from the finest loaded tile that covers it, with exactly the color that the
   whole image would give at that level. tests/model.tests compares a pool with a plain version
   through generated runs, and also checks each load and eviction.
-- That a sample takes constant time. It's one table lookup and one blend, with no loop, and the
+- That a sample takes constant time. It's at most one table lookup and one blend, and the
   benchmark measures it on skins from 4 MB to 4 TB.
-- Cutting, against a plain version, and recovery from reads that fail.
+- Cutting and the simulated storage, against a plain version, and recovery from reads that fail.
 - The built code, on every texel of a 134 MB skin, and on skins with the longest sides and the
   largest tiles (test/large.stet).
