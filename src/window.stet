@@ -21,8 +21,9 @@ pub type Window {
   key: [Int; 2],
   axes: [Axis; 2],
 
-  // Where the tile that the samples get starts in the pool, in bytes.
+  // Where the tile that the samples get starts and ends in the pool, in bytes.
   start: Size,
+  end: Size,
   tile_size: TileSize,
 
   pub readonly lookup: Lookup,
@@ -30,7 +31,7 @@ pub type Window {
   // The level of `lookup.best`.
   pub readonly found: Level,
   pub readonly samples: Int,
-}
+} where end == start + tiling.tile_bytes(tile_size)
 
 pub fn Window.skin(self) -> Int { @key[0] }
 
@@ -40,6 +41,7 @@ pub fn Window.closed() -> Window {
     key: [0, 0],
     axes: [Axis { scale: 0.0, start: 0, end: 0 }; 2],
     start: 0,
+    end: tiling.tile_bytes(1),
     tile_size: 1,
     lookup: Lookup { level: 0, index: 0, best: Entry(0, 0) },
     found: 0,
@@ -61,6 +63,7 @@ pub inline fn Window.around(
     key: [key.skin, key.level],
     axes: [axis_around(x, layout.width, span, found), axis_around(y, layout.height, span, found)],
     start: lookup.best.slot() * layout.tile_bytes(),
+    end: lookup.best.slot() * layout.tile_bytes() + layout.tile_bytes(),
     tile_size: layout.tile_size,
     lookup,
     found,
@@ -90,8 +93,11 @@ inline fn Axis.position_of(self, fraction: F64) -> Position? {
   if @start <= position < @end { position } else { none }
 }
 
-// Takes and counts a sample, or returns none if it's outside the window.
+// Takes and counts a sample, or returns none if it's outside the window. `texels` is all of the
+// pool's tiles.
 pub inline fn Window.sample(edit self, texels: [u8], key: Key, u: F64, v: F64) -> Word? {
+  require @end <= texels.size
+
   if key.skin != @key[0] or key.level != @key[1] { return none }
   x = try @axes[0].position_of(u)
   y = try @axes[1].position_of(v)
