@@ -11,11 +11,22 @@ pub data Load { request: Request, victim: Victim }
 // Pairs the most wanted tiles with the least used slots.
 pub fn plan(take requests: List<Request>, take victims: List<Victim>, budget: Size) -> List<Load> {
   claim result.size <= budget
-  claim every load in result { (old victims).has(load.victim) }
+  claim every load in result {
+    (old requests).has(load.request) and (old victims).has(load.victim)
+  }
 
   // No readable tile is passed over for one that was missed less.
   claim every request in old requests {
     loads_tile(result, request) or is_outranked(request, result)
+  }
+
+  // A tile whose reads have failed more often is never tried before one that was worth its slot.
+  claim every request in old requests { is_not_kept_waiting(request, result) }
+
+  // The budget is only left unused if no tile that's still missing is worth a slot that's left.
+  claim result.size == budget or every request in old requests {
+    loads_tile(result, request)
+      or every victim in old victims { takes_slot(result, victim) or request.misses <= victim.uses }
   }
 
   // Without this, a view that needs more than the pool would trade the same tiles forever.
@@ -37,6 +48,9 @@ pub fn plan(take requests: List<Request>, take victims: List<Victim>, budget: Si
         or (is_outranked(request, loads)
           and every victim in free.items() { request.misses <= victim.uses })
     }
+
+    invariant every victim in old victims { free.items().has(victim) or takes_slot(loads, victim) }
+    invariant every request in old requests { is_not_kept_waiting(request, loads) }
 
     request = queue.pop(is_more_wanted) else break
     victim = free.peek() else break
@@ -63,4 +77,16 @@ spec fn loads_tile(loads: [Load], request: Request) -> Bool {
 
 spec fn is_outranked(request: Request, loads: [Load]) -> Bool {
   request.failed_reads > 0 or every load in loads { load.request.misses >= request.misses }
+}
+
+spec fn takes_slot(loads: [Load], victim: Victim) -> Bool {
+  any load in loads { load.victim == victim }
+}
+
+spec fn is_not_kept_waiting(request: Request, loads: [Load]) -> Bool {
+  every at, load in loads {
+    load.request.failed_reads <= request.failed_reads
+      or request.misses <= load.victim.uses
+      or loads_tile(loads[..at], request)
+  }
 }
