@@ -150,8 +150,6 @@ fn Pool.close_window(edit self) {
   @window = Window.closed()
 }
 
-const max_batched_bytes = block_filter.max_texels * texel_bytes
-
 // Does just what a `sample` at each of the positions would, but several times as fast if they're
 // close together, as in a row of pixels. For each, it writes four bytes of `rgba`, and the level
 // that was used in `levels`.
@@ -172,7 +170,7 @@ pub fn Pool.sample_all(
   var done: Size = 0
 
   // What's too short for a block is sampled singly, and so is all of a pool of over 17 GB.
-  while us.size - done >= block_filter.lanes and @texels.size <= max_batched_bytes {
+  while us.size - done >= block_filter.lanes and @texels.size <= batch.max_pool_bytes {
     end = min(done + batch.max_size, us.size)
     sampler.sample_batch(
       edit @slots,

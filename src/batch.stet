@@ -7,6 +7,9 @@ import ./tiling { Layout, Level, TileSize, bordered_side, texel_bytes }
 
 pub const max_size = 512
 
+// The offsets of a larger pool's texels wouldn't fit in a lane.
+pub const max_pool_bytes = block_filter.max_texels * texel_bytes
+
 // A batch has at least one whole block. Its last block may overlap the one before.
 pub type BatchSize = Int where lanes <= it <= max_size
 

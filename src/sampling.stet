@@ -1,6 +1,6 @@
 // Samples one skin: finds the best tile, records its use and any miss, and blends its texels.
 
-import ./batch { Batch, max_size }
+import ./batch { Batch, max_pool_bytes, max_size }
 import ./block_filter { lanes }
 import ./colors { Color, Word }
 import ./filter { fraction_bits }
@@ -43,6 +43,7 @@ pub simd fn Sampler.sample_batch(
 ) {
   require lanes <= us.size <= max_size, vs.size == us.size
   require levels.size == us.size, rgba.size == us.size * texel_bytes
+  proved require texels.size <= max_pool_bytes
 
   batch.place(@table.layout, us, vs, rgba)
 
