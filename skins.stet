@@ -120,7 +120,8 @@ pub fn Pool.add(edit self, take source: S) -> Skin fails AddError | S.Failure {
 // As on a GPU, a position beyond the skin gets its edge, and a level beyond its levels gets the
 // nearest one. NaN counts as 0.
 pub inline fn Pool.sample(edit self, skin: Skin, u: F64, v: F64, level: Int = 0) -> Sample {
-  // To keep its time constant, nothing that this calls may loop, except over a vector's lanes.
+  // It doesn't search. test/constant_time.sh would also notice a loop that went round these calls.
+  claim Layout.index_at.calls.size <= 1 and Table.best.calls.size <= 1
   claim terminates
   claim never allocates
 

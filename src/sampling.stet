@@ -6,7 +6,7 @@ import ./colors { Color, Word }
 import ./filter { fraction_bits }
 import ./indirection { Entry, Lookup, Table }
 import ./occupancy { Slots }
-import ./tiling { Level, bordered_side, texel_bytes }
+import ./tiling { Layout, Level, bordered_side, texel_bytes }
 import ./wanted { Misses }
 import ./window { Key, Window }
 
@@ -44,6 +44,7 @@ pub simd fn Sampler.sample_batch(
   require lanes <= us.size <= max_size, vs.size == us.size
   require levels.size == us.size, rgba.size == us.size * texel_bytes
   proved require texels.size <= max_pool_bytes
+  claim Layout.index_at.calls.size <= us.size and Table.best.calls.size <= us.size
 
   batch.place(@table.layout, us, vs, rgba)
 
@@ -52,6 +53,7 @@ pub simd fn Sampler.sample_batch(
   var at: Size = 0
   while at < us.size {
     decreases us.size - at
+    invariant Layout.index_at.calls.size <= at and Table.best.calls.size <= at
 
     (x, y) = batch.position(at)
     lookup = @look_up(x, y, level)
