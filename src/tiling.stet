@@ -1,5 +1,7 @@
 // How a skin is divided into levels and tiles.
 
+part proofs/tiling
+
 // The limits keep a level in 5 bits of a table entry, and any pool's size in bytes in a Size.
 pub const max_side = 1 << 24
 pub const max_level = 24
@@ -37,13 +39,52 @@ pub type Layout {
 
   grids: [Grid; max_level + 1],
 }
+  // Each level has just the tiles that it takes to cover the skin, and the coarsest has one.
+  claim every level in 0..@coarsest + 1 {
+    @grids[level].columns == tile_along(@width - 1, @tile_size, level) + 1
+      and @grids[level].rows == tile_along(@height - 1, @tile_size, level) + 1
+  }
+  claim @grids[@coarsest] == Grid { columns: 1, rows: 1, first: 0 }
+  // Each level's indexes follow those of the next coarser one.
+  claim every level in 0..@coarsest { @grids[level].first == @grids[level + 1].end() }
+  claim @tile_count == @grids[0].end()
+
+// The column or row of the tiles at `level` that has a column or row of the painted image.
+pub spec fn tile_along(texel: Int, tile_size: TileSize, level: Level) -> Int {
+  (texel / tile_size) >> level
+}
+
+spec fn Grid.end(self) -> Int { @first + @rows * @columns }
+
+// The tile at `level` that covers the painted image's texel at x and y.
+pub spec fn Layout.covering(self, level: Level, x: Size, y: Size) -> Tile {
+  Tile { level, column: tile_along(x, @tile_size, level), row: tile_along(y, @tile_size, level) }
+}
+
+pub spec fn Layout.coarsest_tile(self) -> Tile { Tile { level: @coarsest, column: 0, row: 0 } }
+
+// What `index_of` returns.
+pub spec fn Layout.index(self, tile: Tile) -> Int {
+  grid = @grids[tile.level]
+  grid.first + tile.row * grid.columns + tile.column
+}
 
 pub fn Layout.new(width: Side, height: Side, tile_size: TileSize = default_tile_size) -> Layout {
-  coarsest = (max(width, height).ceil_div(tile_size) - 1).bit_width()
+  claim result.width == width and result.height == height and result.tile_size == tile_size
+
+  coarsest = max((width - 1) / tile_size, (height - 1) / tile_size).bit_width()
   var grids = [Grid { columns: 1, rows: 1, first: 0 }; max_level + 1], tile_count = 0
-  for level in reverse 0..=coarsest {
-    columns = width.ceil_div(tile_size << level)
-    rows = height.ceil_div(tile_size << level)
+  for level in reverse 0..coarsest + 1 {
+    invariant every done in level..coarsest + 1 {
+      grids[done].columns == tile_along(width - 1, tile_size, done) + 1
+        and grids[done].rows == tile_along(height - 1, tile_size, done) + 1
+        and grids[done].first == if done == coarsest { 0 } else { grids[done + 1].end() }
+    }
+
+    invariant tile_count == if level > coarsest { 0 } else { grids[level].end() }
+
+    columns = (((width - 1) / tile_size) >> level) + 1
+    rows = (((height - 1) / tile_size) >> level) + 1
     grids[level] = Grid { columns, rows, first: tile_count }
     tile_count += columns * rows
   }
@@ -73,6 +114,7 @@ pub fn Layout.has(self, tile: Tile) -> Bool {
 // Numbers the tiles from 0, starting with the coarsest and going row by row through each level.
 pub fn Layout.index_of(self, tile: Tile) -> Size {
   require @has(tile)
+  claim result == @index(tile)
 
   grid = @grid(tile.level)
   grid.first + tile.row * grid.columns + tile.column
@@ -81,14 +123,21 @@ pub fn Layout.index_of(self, tile: Tile) -> Size {
 // The index of the tile at `level` that covers the painted image's texel at x and y.
 pub inline fn Layout.index_at(self, level: Level, x: Size, y: Size) -> Size {
   require level <= @coarsest, x < @width, y < @height
+  claim @has(@covering(level, x, y)) and result == @index(@covering(level, x, y))
 
   grid = @grid(level)
   shift = level + @tile_size.trailing_zeros()
+  proof {
+    shift_finds_tile(x, @tile_size, level)
+    shift_finds_tile(y, @tile_size, level)
+  }
+
   grid.first + (y >> shift) * grid.columns + (x >> shift)
 }
 
 pub fn Layout.tile_at(self, index: Size) -> Tile {
   require index < @tile_count
+  claim @has(result) and @index(result) == index
 
   level = @grids.find_where(grid => grid.first <= index) else panic("the coarsest grid starts at 0")
   grid = @grid(level)
