@@ -23,6 +23,21 @@ pub type Level = Int where 0 <= it <= max_level
 
 pub data Tile { level: Level, column: Int, row: Int }
 
+// The tile of the next level that covers this one.
+pub fn Tile.parent(self) -> Tile {
+  require @level < max_level
+
+  Tile { level: @level + 1, column: @column / 2, row: @row / 2 }
+}
+
+// A tile covers itself, and the finer tiles that lie inside it.
+pub spec fn Tile.covers(self, other: Tile) -> Bool {
+  opaque
+  other.level <= @level
+    and other.column >> (@level - other.level) == @column
+    and other.row >> (@level - other.level) == @row
+}
+
 // The tiles of one level. `first` is the index of the one at the top left.
 pub data Grid { columns: Side, rows: Side, first: Size }
 
