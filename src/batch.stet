@@ -100,6 +100,7 @@ simd fn Batch.blend_blocks(
 ) {
   require lanes <= levels.size <= max_size, rgba.size == levels.size * texel_bytes
   require (Int(last) + 2) * texel_bytes <= below.size <= texels.size
+  proved require below == texels[texels.size - below.size..]
 
   for start in 0..levels.size by lanes {
     at = min(start, levels.size - lanes)

@@ -2,8 +2,10 @@
 //
 // Each loop here stands for one or two instructions, so look at `stet asm` after any change.
 
+part proofs/block_filter
+
 import masks
-import ./filter { fraction_bits, one }
+import ./filter { channel_of, fraction_bits, one }
 import ./tiling { Level, Side, TileSize, bordered_side, texel_bytes }
 
 // This many samples are taken side by side.
@@ -85,6 +87,18 @@ pub inline fn spots_in_tile(
 
 pub inline fn level_of(details: u32) -> u8 { u8.wrap(details >> 8) }
 
+// One channel of the exact blend that an offset and its details stand for.
+pub spec fn channel_at_spot(
+  texels: [u8],
+  stride: Int,
+  offset: u32,
+  details: u32,
+  channel: Int,
+) -> Int {
+  opaque
+  filter.exact_mix_at(texels, offset * 4 + channel, stride, details % 256, details >> 24)
+}
+
 // `texels` is the whole pool, `below` is the same from its second row on, and `last` is the largest
 // offset that both have two texels at.
 pub inline fn blend(
@@ -97,6 +111,12 @@ pub inline fn blend(
 ) {
   require offsets.size == lanes, details.size == lanes, rgba.size == lanes * texel_bytes
   require (Int(last) + 2) * texel_bytes <= below.size <= texels.size
+  proved require below == texels[texels.size - below.size..]
+
+  spec stride = texels.size - below.size
+  claim every at in 0..lanes * 4 {
+    rgba[at] == channel_at_spot(texels, stride, offsets[at / 4], details[at / 4], at % 4)
+  }
 
   // This one test takes the place of a guard on each of the 32 reads.
   if masks.bitmask_x16(k => offsets[k] > last) != 0 { panic("a tile lies inside the pool") }
@@ -107,33 +127,100 @@ pub inline fn blend(
     acrosses[k] = (one - details[k] % one) | ((details[k] % one) << 16)
   }
 
+  prove every k in 0..lanes { offsets[k] <= last }
+  prove every k in 0..lanes { downs[k * 4 + 3] == details[k] >> 24 }
+  prove every k in 0..lanes { is_across(acrosses[k], details[k]) }
+
   // Two texels take 64 bits, so a vector holds half of the block.
   var halves = [[u32(0); lanes]; 2]
   for half in 0..2 {
-    var upper = [u64(0); lanes / 2], lower = [u64(0); lanes / 2]
-    for k in 0..lanes / 2 {
-      at = Int(offsets[lane_of(half, k)]) * texel_bytes
-      filter.prefetch_corner(texels, at, stride: texels.size - below.size, corner: k + half * 2)
-      upper[k] = texels.load_le64(at)
-      lower[k] = below.load_le64(at)
+    invariant every done in 0..half {
+      is_blended_half(halves[done], done, texels, stride, offsets, details)
     }
 
-    var down = [u16(0); lanes * 2], across = [i16(0); lanes * 2]
-    for k in 0..lanes * 2 { down[k] = downs[lane_of(half, k / 4) * 4 + 3] }
-    for k in 0..lanes * 2 {
-      across[k] = i16.wrap(acrosses[lane_of(half, k / 4)] >> (k % 2 * 16))
-    }
-
-    even = blend_channels(upper, lower, down, across, first: 0)
-    odd = blend_channels(upper, lower, down, across, first: 1)
-    for k in 0..lanes {
-      halves[half][k] = (even[k] & 0x00ff_0000) | ((odd[k] <<% 8) & 0xff00_ffff)
-    }
+    halves[half] = blend_half(texels, below, offsets, proof_only(details), downs, acrosses, half)
   }
 
   var pairs = [u16(0); lanes * 2]
   for k in 0..lanes * 2 { pairs[k] = u16(halves[k / 4 % 2][k / 8 * 4 + k % 4] >> 16) }
-  for k in 0..lanes * 2 { rgba.store_le16(k * 2, pairs[k] ^ 0x8080) }
+  proof pairs_are_in_order(pairs, halves, texels, stride, offsets, details)
+  for k in 0..lanes * 2 {
+    invariant every at in 0..k * 2 {
+      rgba[at] == channel_at_spot(texels, stride, offsets[at / 4], details[at / 4], at % 4)
+    }
+
+    rgba.store_le16(k * 2, pairs[k] ^ 0x8080)
+  }
+}
+
+// Each word of the result has two channels of a sample. `downs` and `acrosses` are the weights that
+// are in `details`.
+inline fn blend_half(
+  texels: [u8],
+  below: [u8],
+  offsets: [u32],
+  details: ProofOnly<List<u32>>,
+  downs: [u8; lanes * 4],
+  acrosses: Row,
+  half: Int,
+) -> Row {
+  proved require 0 <= half < 2, offsets.size == lanes, details.size == lanes
+  proved require below.size <= texels.size and below == texels[texels.size - below.size..]
+  proved require every k in 0..lanes {
+    (offsets[k] + 2) * texel_bytes <= below.size
+      and downs[k * 4 + 3] == details[k] >> 24
+      and is_across(acrosses[k], details[k])
+  }
+
+  claim is_blended_half(result, half, texels, texels.size - below.size, offsets, details)
+
+  var upper = [u64(0); lanes / 2], lower = [u64(0); lanes / 2]
+  for k in 0..lanes / 2 {
+    at = Int(offsets[lane_of(half, k)]) * texel_bytes
+    filter.prefetch_corner(texels, at, stride: texels.size - below.size, corner: k + half * 2)
+    upper[k] = texels.load_le64(at)
+    lower[k] = below.load_le64(at)
+  }
+
+  var down = [u16(0); lanes * 2], across = [i16(0); lanes * 2]
+  for k in 0..lanes * 2 { down[k] = downs[lane_of(half, k / 4) * 4 + 3] }
+  for k in 0..lanes * 2 {
+    across[k] = i16.wrap(acrosses[lane_of(half, k / 4)] >> (k % 2 * 16))
+  }
+
+  prove every k in 0..lanes / 2 {
+    upper[k] == texels.load_le64(offsets[lane_of(half, k)] * 4)
+      and lower[k] == below.load_le64(offsets[lane_of(half, k)] * 4)
+  }
+
+  prove every k in 0..lanes * 2 { down[k] == details[lane_of(half, k / 4)] >> 24 }
+  prove every k in 0..lanes {
+    across[2 * k + 1] == details[lane_of(half, k / 2)] % 256
+      and across[2 * k] == 256 - across[2 * k + 1]
+  }
+
+  even = blend_channels(upper, lower, down, across, first: 0)
+  odd = blend_channels(upper, lower, down, across, first: 1)
+  var words = [u32(0); lanes]
+  for k in 0..lanes {
+    invariant every done in 0..k {
+      lane = lane_of(half, done / 2)
+      is_blended_pair(
+        words[done],
+        texels,
+        texels.size - below.size,
+        offsets[lane],
+        details[lane],
+        done % 2 * 2,
+      )
+    }
+
+    spec lane = lane_of(half, k / 2)
+    proof pair_is_blended(texels, below, offsets[lane], details[lane], k % 2 * 2, even[k], odd[k])
+    words[k] = (even[k] & 0x00ff_0000) | ((odd[k] <<% 8) & 0xff00_ffff)
+  }
+
+  words
 }
 
 // The halves take two lanes each in turn, so that a shuffle stays within 16 bytes.
@@ -148,6 +235,24 @@ inline fn blend_channels(
   across: [i16; lanes * 2],
   first: Int,
 ) -> Row {
+  proved require 0 <= first < 2
+  proved require every k in 0..lanes {
+    down[2 * k] == down[2 * k + 1]
+      and down[2 * k] < 256
+      and 0 <= across[2 * k + 1] < 256
+      and across[2 * k] == 256 - across[2 * k + 1]
+  }
+
+  claim every k in 0..lanes {
+    channel_of(result[k]) == filter.exact_blend(
+      upper[k / 2],
+      lower[k / 2],
+      across[2 * k + 1],
+      down[2 * k],
+      k % 2 * 2 + first,
+    )
+  }
+
   // A channel's left and right texels go side by side.
   var above = [u16(0); lanes * 2], below = [u16(0); lanes * 2], columns = [i16(0); lanes * 2]
   for k in 0..lanes * 2 {
@@ -164,6 +269,30 @@ inline fn blend_channels(
   for k in 0..lanes {
     sums[k] =
       filter.mix_across(columns[2 * k], columns[2 * k + 1], across[2 * k], across[2 * k + 1])
+  }
+
+  prove every k in 0..lanes {
+    channel_of(sums[k]) == filter.exact_blend(
+      upper[k / 2],
+      lower[k / 2],
+      across[2 * k + 1],
+      down[2 * k],
+      k % 2 * 2 + first,
+    )
+  } by {
+    channel = k % 2 * 2 + first
+    prove above[2 * k] == filter.byte(upper[k / 2], channel)
+      and above[2 * k + 1] == filter.byte(upper[k / 2], channel + 4)
+    prove below[2 * k] == filter.byte(lower[k / 2], channel)
+      and below[2 * k + 1] == filter.byte(lower[k / 2], channel + 4)
+    filter.mixing_is_exact(
+      above[2 * k],
+      above[2 * k + 1],
+      below[2 * k],
+      below[2 * k + 1],
+      across[2 * k + 1],
+      down[2 * k],
+    )
   }
 
   sums
