@@ -2,18 +2,15 @@
 
 pub module
 
-import ./src/batch { Batch }
-import ./src/block_filter
+import ./src/cache { Cache }
 import ./src/colors
 import ./src/cutter
 import ./src/indirection { Slot, Table }
-import ./src/occupancy { Occupant, Slots }
+import ./src/occupancy
 import ./src/planning { Request }
-import ./src/sampling { Sampler }
+import ./src/sampling
 import ./src/storage
 import ./src/tiling { texel_bytes }
-import ./src/wanted { Misses }
-import ./src/window { Key, Window }
 
 pub type Color = colors.Color
 pub type Sample = sampling.Sample
@@ -62,23 +59,17 @@ AddError is Shown {
 // A fixed number of slots for tiles, which any number of skins share. S is where their tiles are
 // stored.
 pub type Pool<S: Storage> {
-  tile_size: TileSize,
-  slots: Slots,
+  cache: Cache,
 
-  // The slots' tiles, one after another.
-  texels: List<u8>,
+  // Each skin's storage, in the cache's order.
+  sources: List<Source<S>>,
 
   // A tile is read here first, so that a read that fails halfway spoils no slot.
   incoming: List<u8>,
-
-  skins: List<Mapping<S>>,
-  window: Window,
-  batch: Box<Batch>,
 }
 
-type Mapping<S: Storage> {
-  sampler: Sampler,
-  source: S,
+type Source<S: Storage> {
+  storage: S,
 
   // How many times in a row a tile couldn't be read, by its index.
   failed_reads: Map<Size, Int> = Map(),
@@ -87,13 +78,9 @@ type Mapping<S: Storage> {
 // Each skin keeps one of the slots for its coarsest tile, and the rest go to whatever is wanted.
 pub fn Pool.new(slots: SlotCount, tile_size: TileSize = tiling.default_tile_size) -> Pool<S> {
   Pool {
-    tile_size,
-    slots: Slots(slots),
-    texels: List.filled(slots * tiling.tile_bytes(tile_size), u8(0)),
+    cache: Cache(slots, tile_size),
+    sources: [],
     incoming: List.filled(tiling.tile_bytes(tile_size), u8(0)),
-    skins: [],
-    window: Window.closed(),
-    batch: Box.of(Batch()),
   }
 }
 
@@ -101,16 +88,14 @@ pub fn Pool.new(slots: SlotCount, tile_size: TileSize = tiling.default_tile_size
 // was.
 pub fn Pool.add(edit self, take source: S) -> Skin fails AddError | S.Failure {
   layout = source.layout()
-  if layout.tile_size != @tile_size { fail AddError.other_tile_size }
-  @close_window()
-  slot = (@slots.victims().min_by(victim => victim.rank()) else fail AddError.pool_full).slot
+  if layout.tile_size != @cache.tile_size { fail AddError.other_tile_size }
+  slot = (@cache.victims().min_by(victim => victim.rank()) else fail AddError.pool_full).slot
 
-  sampler = Sampler { table: Table(layout, slot), misses: Misses(layout.tile_count) }
-  var mapping = Mapping { sampler, source }
-  mapping.source.read_tile(layout.tile_at(0), edit @incoming)
-  @install(slot, evicted: @slots.pin(slot))
-  @skins.push(mapping)
-  Skin { index: @skins.size - 1 }
+  var added = Source { storage: source }
+  added.storage.read_tile(layout.tile_at(0), edit @incoming)
+  @cache.add(layout, slot, @incoming)
+  @sources.push(added)
+  Skin { index: @sources.size - 1 }
 }
 
 // Returns the color at u and v, which run from 0 at the skin's top left to 1 at its bottom right.
@@ -125,30 +110,7 @@ pub inline fn Pool.sample(edit self, skin: Skin, u: F64, v: F64, level: Int = 0)
   claim terminates
   claim never allocates
 
-  key = Key { skin: skin.index, level }
-  color = @window.sample(@texels, key, u, v) else @sample_elsewhere(skin.index, level, u, v)
-  Sample { color: colors.color_of(color), level: @window.found }
-}
-
-// Takes a sample that's outside the window, and moves the window there. It's `simd` so that it
-// stays out of the caller's loop.
-simd fn Pool.sample_elsewhere(edit self, skin: Size, level: Int, u: F64, v: F64) -> colors.Word {
-  @count_window()
-  (color, moved) = @skins[skin].sampler.sample(@texels, Key { skin, level }, u, v)
-  @window = moved
-  color
-}
-
-inline fn Pool.count_window(edit self) {
-  if @window.samples > 0 {
-    @skins[@window.skin()].sampler.count(edit @slots, @window.lookup, @window.samples)
-  }
-}
-
-// This has to come before anything that reads the counts, or loads or evicts a tile.
-fn Pool.close_window(edit self) {
-  @count_window()
-  @window = Window.closed()
+  @cache.sample(skin.index, u, v, level)
 }
 
 // Does just what a `sample` at each of the positions would, but several times as fast if they're
@@ -167,31 +129,7 @@ pub fn Pool.sample_all(
   claim terminates
   claim never allocates
 
-  edit sampler = @skins[skin.index].sampler
-  var done: Size = 0
-
-  // What's too short for a block is sampled singly, and so is all of a pool of over 17 GB.
-  while us.size - done >= block_filter.lanes and @texels.size <= batch.max_pool_bytes {
-    end = min(done + batch.max_size, us.size)
-    sampler.sample_batch(
-      edit @slots,
-      edit @batch,
-      @texels,
-      us[done..end],
-      vs[done..end],
-      level.clamp(0, sampler.table.layout.coarsest),
-      edit rgba[done * texel_bytes..end * texel_bytes],
-      edit levels[done..end],
-    )
-
-    done = end
-  }
-
-  for at in done..us.size {
-    sample = @sample(skin, us[at], vs[at], level)
-    sample.color.write(edit rgba, at)
-    levels[at] = u8(sample.level)
-  }
+  @cache.sample_all(skin.index, us, vs, level, edit rgba, edit levels)
 }
 
 // Loads at most `budget` of the tiles that were missed since the last call, most missed first, and
@@ -202,50 +140,39 @@ pub fn Pool.sample_all(
 pub fn Pool.end_frame(edit self, budget: Size) -> FrameReport fails S.Failure {
   claim if succeeds { result.loaded <= budget }
 
+  victims = @cache.victims()
   requests = @take_requests()
   missing = requests.size
-  loads = planning.plan(requests, @slots.victims(), budget)
-  @slots.end_frame()
+  loads = planning.plan(requests, victims, budget)
   for load in loads { @load(load.request, load.victim.slot) }
   FrameReport { missing, loaded: loads.size }
 }
 
-pub fn Pool.layout(self, skin: Skin) -> read Layout { @skins[skin.index].sampler.table.layout }
+pub fn Pool.layout(self, skin: Skin) -> read Layout { @cache.layout(skin.index) }
 
-pub fn Pool.storage(self, skin: Skin) -> read S { @skins[skin.index].source }
+pub fn Pool.storage(self, skin: Skin) -> read S { @sources[skin.index].storage }
 
-pub fn Pool.is_loaded(self, skin: Skin, tile: Tile) -> Bool {
-  @layout(skin).has(tile) and @skins[skin.index].sampler.table.is_loaded(tile)
-}
+pub fn Pool.is_loaded(self, skin: Skin, tile: Tile) -> Bool { @cache.is_loaded(skin.index, tile) }
 
+// Ends the frame's counting, and returns the tiles that it missed.
 fn Pool.take_requests(edit self) -> List<Request> {
-  @close_window()
   var requests = List<Request>()
-  for skin, edit mapping in @skins {
-    mapping.sampler.misses.drain((index, misses) => {
-      failed_reads = mapping.failed_reads.get(index) else 0
-      requests.push(Request { skin, index, misses, failed_reads })
-    })
-  }
+  @cache.end_frame((skin, index, misses) => {
+    failed_reads = @sources[skin].failed_reads.get(index) else 0
+    requests.push(Request { skin, index, misses, failed_reads })
+  })
 
   requests
 }
 
 fn Pool.load(edit self, request: Request, slot: Slot) fails S.Failure {
-  skin = request.skin
-  tile = @skins[skin].sampler.table.layout.tile_at(request.index)
-  @skins[skin].source.read_tile(tile, edit @incoming) catch failure {
-    @skins[skin].failed_reads.increment(request.index)
+  tile = @cache.layout(request.skin).tile_at(request.index)
+  edit source = @sources[request.skin]
+  source.storage.read_tile(tile, edit @incoming) catch failure {
+    source.failed_reads.increment(request.index)
     fail failure
   }
 
-  _ = @skins[skin].failed_reads.swap_remove(request.index)
-  @install(slot, evicted: @slots.fill(slot, Occupant { skin, tile }))
-  @skins[skin].sampler.table.load(tile, slot)
-}
-
-// Moves the incoming tile into a slot, and unmaps the tile that was there.
-fn Pool.install(edit self, slot: Slot, evicted: Occupant?) {
-  if evicted is some(occupant) { @skins[occupant.skin].sampler.table.evict(occupant.tile) }
-  @texels[slot * @incoming.size..(slot + 1) * @incoming.size].copy_from(@incoming)
+  _ = source.failed_reads.swap_remove(request.index)
+  @cache.load(request.skin, tile, slot, @incoming)
 }

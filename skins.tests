@@ -198,7 +198,7 @@ test "a read that fails evicts nothing and spoils nothing, and is tried again" {
   _ = (pool.look(skin, 0), pool.look(skin, 2))
   expect pool.end_frame(budget: 1) == FrameReport { missing: 2, loaded: 1 }
   expect pool.sample(skin, 0.1, 0.1) == Sample { color: red, level: 0 }
-  expect pool.skins[0].failed_reads.is_empty()
+  expect pool.sources[0].failed_reads.is_empty()
 }
 
 test "a tile that can never be read doesn't keep the others from loading" {
@@ -224,9 +224,8 @@ test "a skin whose coarsest tile can't be read leaves the pool as it was" {
 
 // Returns how often each tile was missed and each slot was used, and then ends the frame.
 fn Pool.counts(edit self) -> (List<Request>, List<Int>) {
+  uses = @cache.victims().map(victim => Int(victim.uses))
   requests = @take_requests().sorted_by(request => (request.skin, request.index))
-  uses = @slots.victims().map(victim => Int(victim.uses))
-  @slots.end_frame()
   (requests, uses)
 }
 

@@ -9,19 +9,29 @@ pub type SlotCount = Int where 1 <= it <= max_slots
 pub data Occupant { skin: Size, tile: Tile }
 
 // A pinned slot holds a skin's coarsest tile.
-type Content = empty | pinned | evictable(Occupant)
+pub type Content = empty | pinned | evictable(Occupant)
 
-// `last_used` is the last frame that sampled the slot's tile or had it loaded, or -1 if it's empty.
-type Record { content: Content = :empty, last_used: Int = -1 }
+// Each list has an item for each slot.
+pub type Slots {
+  pub readonly contents: List<Content>,
 
-// `uses` counts this frame's samples. It's apart from the records because sampling writes it.
-pub type Slots { records: List<Record>, uses: List<Size>, frames_ended: Size = 0 }
+  // The last frame that sampled the slot's tile or had it loaded, or -1 if it's empty.
+  last_used: List<Int>,
+
+  // This frame's samples.
+  uses: List<Size>,
+  frames_ended: Size = 0,
+}
 
 // A slot that could be given to another tile, and what that would cost.
 pub data Victim { slot: Slot, uses: Size, last_used: Int }
 
 pub fn Slots.new(count: SlotCount) -> Slots {
-  Slots { records: List.filled(count, Record {}), uses: List.filled(count, Size(0)) }
+  Slots {
+    contents: List.filled(count, Content.empty),
+    last_used: List.filled(count, -1),
+    uses: List.filled(count, Size(0)),
+  }
 }
 
 pub inline fn Slots.count_use(edit self, slot: Slot, samples: Size = 1) { @uses[slot] += samples }
@@ -29,13 +39,13 @@ pub inline fn Slots.count_use(edit self, slot: Slot, samples: Size = 1) { @uses[
 // Every slot but the pinned ones.
 pub fn Slots.victims(self) -> List<Victim> {
   claim every victim in result {
-    victim.slot < @records.size and @records[victim.slot].content is not :pinned
+    victim.slot < @contents.size and @contents[victim.slot] is not :pinned
   }
 
   var victims = List<Victim>()
-  for slot, record in @records {
-    if record.content is :pinned { continue }
-    victims.push(Victim { slot, uses: @uses[slot], last_used: record.last_used })
+  for slot, content in @contents {
+    if content is :pinned { continue }
+    victims.push(Victim { slot, uses: @uses[slot], last_used: @last_used[slot] })
   }
 
   victims
@@ -53,18 +63,19 @@ pub fn Slots.fill(edit self, slot: Slot, occupant: Occupant) -> Occupant? {
 }
 
 fn Slots.assign(edit self, slot: Slot, content: Content) -> Occupant? {
-  require @records[slot].content is not :pinned
+  require @contents[slot] is not :pinned
 
-  before = replace(edit @records[slot], Record { content, last_used: @frames_ended })
+  before = replace(edit @contents[slot], content)
+  @last_used[slot] = @frames_ended
   @uses[slot] = 0
-  if before.content is :evictable(occupant) { occupant } else { none }
+  if before is :evictable(occupant) { occupant } else { none }
 }
 
 // A tile that's loaded after this counts as used by the frame that has just ended, which wanted it.
 pub fn Slots.end_frame(edit self) {
   @frames_ended += 1
-  for slot, edit record in @records {
-    if @uses[slot] > 0 { record.last_used = @frames_ended }
+  for slot, uses in @uses {
+    if uses > 0 { @last_used[slot] = @frames_ended }
   }
 
   @uses.fill(0)
