@@ -6,9 +6,10 @@ import ./src/cache { Cache }
 import ./src/colors
 import ./src/cutter
 import ./src/indirection { Slot, Table }
-import ./src/occupancy
+import ./src/occupancy { Occupant }
 import ./src/planning { Request }
 import ./src/sampling
+import ./src/source { Source }
 import ./src/storage
 import ./src/tiling { texel_bytes }
 
@@ -67,13 +68,16 @@ pub type Pool<S: Storage> {
   // A tile is read here first, so that a read that fails halfway spoils no slot.
   incoming: List<u8>,
 }
-
-type Source<S: Storage> {
-  storage: S,
-
-  // How many times in a row a tile couldn't be read, by its index.
-  failed_reads: Map<Size, Int> = Map(),
-}
+  claim @sources.size == @cache.skin_count()
+    and @incoming.size == tiling.tile_bytes(@cache.tile_size)
+  // Each loaded tile has just the bytes that its own skin's storage last gave for it.
+  claim every skin, source in @sources {
+    every tile: Tile {
+      if @cache.held(skin, tile) is some(bytes) { source.given.get(tile) == bytes }
+    }
+  }
+  // A skin's coarsest tile is never evicted or overwritten, even by a call that fails.
+  claim every pub method { @cache.keeps_coarsest(old @cache) }
 
 // Each skin keeps one of the slots for its coarsest tile, and the rest go to whatever is wanted.
 pub fn Pool.new(slots: SlotCount, tile_size: TileSize = tiling.default_tile_size) -> Pool<S> {
@@ -87,12 +91,18 @@ pub fn Pool.new(slots: SlotCount, tile_size: TileSize = tiling.default_tile_size
 // Adds a skin and loads its coarsest tile, which is never evicted. If it fails, the pool is as it
 // was.
 pub fn Pool.add(edit self, take source: S) -> Skin fails AddError | S.Failure {
+  claim if succeeds {
+    result.index == old @sources.size and @cache.skin_count() == result.index + 1
+  }
+
+  claim if fails { @cache.holds_the_same_as(old @cache) }
+
   layout = source.layout()
   if layout.tile_size != @cache.tile_size { fail AddError.other_tile_size }
   slot = (@cache.victims().min_by(victim => victim.rank()) else fail AddError.pool_full).slot
 
-  var added = Source { storage: source }
-  added.storage.read_tile(layout.tile_at(0), edit @incoming)
+  var added = Source.new(source)
+  added.read(layout, Tile { level: layout.coarsest, column: 0, row: 0 }, edit @incoming)
   @cache.add(layout, slot, @incoming)
   @sources.push(added)
   Skin { index: @sources.size - 1 }
@@ -109,6 +119,7 @@ pub inline fn Pool.sample(edit self, skin: Skin, u: F64, v: F64, level: Int = 0)
   claim Layout.index_at.calls.size <= 1 and Table.best.calls.size <= 1
   claim terminates
   claim never allocates
+  claim @cache.holds_the_same_as(old @cache)
 
   @cache.sample(skin.index, u, v, level)
 }
@@ -128,6 +139,7 @@ pub fn Pool.sample_all(
   require vs.size == us.size, levels.size == us.size, rgba.size == us.size * texel_bytes
   claim terminates
   claim never allocates
+  claim @cache.holds_the_same_as(old @cache)
 
   @cache.sample_all(skin.index, us, vs, level, edit rgba, edit levels)
 }
@@ -138,13 +150,30 @@ pub fn Pool.sample_all(
 // It stops at a tile that can't be read, and passes the storage's failure on. The frame has still
 // ended, the earlier loads stand, and the pool can go on being used.
 pub fn Pool.end_frame(edit self, budget: Size) -> FrameReport fails S.Failure {
-  claim if succeeds { result.loaded <= budget }
+  // Whether or not a read fails, no more than the budget's tiles are read, or arrive in the pool.
+  claim Source.read.calls.size <= budget
+  claim any arrived: List<Occupant> {
+    arrived.size <= budget and @cache.has_only_gained(arrived, old @cache)
+  }
+
+  claim if succeeds { result.loaded == Source.read.calls.size }
 
   victims = @cache.victims()
   requests = @take_requests()
   missing = requests.size
   loads = planning.plan(requests, victims, budget)
-  for load in loads { @load(load.request, load.victim.slot) }
+  spec var arrived = List<Occupant>()
+  for done, load in loads {
+    invariant Source.read.calls.size == done and arrived.size == done
+    invariant @cache.has_only_gained(arrived, old @cache) and @cache.keeps_coarsest(old @cache)
+    invariant every later in loads { @cache.is_spare(later.victim.slot) }
+
+    skin = load.request.skin
+    tile = @cache.layout(skin).tile_at(load.request.index)
+    @load(skin, tile, load.victim.slot)
+    spec arrived = arrived + [Occupant { skin, tile }]
+  }
+
   FrameReport { missing, loaded: loads.size }
 }
 
@@ -152,27 +181,35 @@ pub fn Pool.layout(self, skin: Skin) -> read Layout { @cache.layout(skin.index) 
 
 pub fn Pool.storage(self, skin: Skin) -> read S { @sources[skin.index].storage }
 
-pub fn Pool.is_loaded(self, skin: Skin, tile: Tile) -> Bool { @cache.is_loaded(skin.index, tile) }
+pub fn Pool.is_loaded(self, skin: Skin, tile: Tile) -> Bool {
+  claim result == (@cache.held(skin.index, tile) is not none)
+
+  @cache.is_loaded(skin.index, tile)
+}
 
 // Ends the frame's counting, and returns the tiles that it missed.
 fn Pool.take_requests(edit self) -> List<Request> {
-  var requests = List<Request>()
-  @cache.end_frame((skin, index, misses) => {
-    failed_reads = @sources[skin].failed_reads.get(index) else 0
-    requests.push(Request { skin, index, misses, failed_reads })
-  })
+  claim @cache.holds_the_same_as(old @cache)
 
-  requests
+  @cache.end_frame().map(miss => {
+    failed_reads = @sources[miss.skin].failures(miss.index)
+    Request { skin: miss.skin, index: miss.index, misses: miss.count, failed_reads }
+  })
 }
 
-fn Pool.load(edit self, request: Request, slot: Slot) fails S.Failure {
-  tile = @cache.layout(request.skin).tile_at(request.index)
-  edit source = @sources[request.skin]
-  source.storage.read_tile(tile, edit @incoming) catch failure {
-    source.failed_reads.increment(request.index)
-    fail failure
-  }
+fn Pool.load(edit self, skin: Size, tile: Tile, slot: Slot) fails S.Failure {
+  proved require @cache.is_spare(slot)
+  claim Source.read.calls.size == 1
+  claim @cache.has_only_gained([Occupant { skin, tile }], old @cache)
+    and @cache.keeps_coarsest(old @cache)
+  claim every other: Slot { @cache.is_spare(other) == (old @cache).is_spare(other) }
 
-  _ = source.failed_reads.swap_remove(request.index)
-  @cache.load(request.skin, tile, slot, @incoming)
+  @sources[skin].read(@cache.layout(skin), tile, edit @incoming)
+  @cache.load(skin, tile, slot, @incoming)
+  prove every at, source in @sources {
+    every other: Tile {
+      (at == skin and other == tile)
+        or source.given.get(other) == (old @sources)[at].given.get(other)
+    }
+  }
 }

@@ -198,7 +198,7 @@ test "a read that fails evicts nothing and spoils nothing, and is tried again" {
   _ = (pool.look(skin, 0), pool.look(skin, 2))
   expect pool.end_frame(budget: 1) == FrameReport { missing: 2, loaded: 1 }
   expect pool.sample(skin, 0.1, 0.1) == Sample { color: red, level: 0 }
-  expect pool.sources[0].failed_reads.is_empty()
+  expect pool.sources[0].failures(pool.layout(skin).index_of(corner_tile)) == 0
 }
 
 test "a tile that can never be read doesn't keep the others from loading" {

@@ -1,11 +1,14 @@
 // The part of a pool that knows nothing of storage: the tiles that it holds, each skin's table, and
 // the counts of this frame's samples. A skin is known by its position.
 
+part proofs/cache
+
 import ./batch { Batch }
 import ./block_filter
 import ./colors
 import ./indirection { Slot, Table }
-import ./occupancy { Occupant, SlotCount, Slots, Victim }
+import ./occupancy { Content, Occupant, SlotCount, Slots, Victim }
+import ./rules { bytes_in_slot }
 import ./sampling { Sample, Sampler }
 import ./tiling { Layout, Tile, TileSize, texel_bytes, tile_bytes }
 import ./wanted { Misses }
@@ -22,8 +25,58 @@ pub type Cache {
   window: Window,
   batch: Box<Batch>,
 }
+  claim @texels.size == @slots.contents.size * tile_bytes(@tile_size)
+  // The tables and the slots agree on where each tile is, so no slot is in two tiles' use.
+  claim every skin, sampler in @samplers {
+    sampler.table.layout.tile_size == @tile_size and agrees(sampler.table, skin, @slots.contents)
+  }
+  claim every content in @slots.contents {
+    if content is :evictable(occupant) { occupant.skin < @samplers.size }
+  }
+
+pub spec fn Cache.skin_count(self) -> Int { @samplers.size }
+
+// The bytes that the cache has for a tile, or none if it isn't loaded.
+pub spec fn Cache.held(self, skin: Size, tile: Tile) -> [u8]? {
+  if skin < @samplers.size { rules.held(@samplers[skin].table, @texels, tile) } else { none }
+}
+
+// The slot doesn't hold a coarsest tile.
+pub spec fn Cache.is_spare(self, slot: Slot) -> Bool { @slots.is_spare(slot) }
+
+// Each skin that `before` had still has its coarsest tile, with the same bytes.
+pub spec fn Cache.keeps_coarsest(self, before: Cache) -> Bool {
+  before.skin_count() <= @skin_count() and every skin in 0..before.skin_count() {
+    tile = before.layout(skin).coarsest_tile()
+    @layout(skin) == before.layout(skin)
+      and @held(skin, tile) is not none
+      and @held(skin, tile) == before.held(skin, tile)
+  }
+}
+
+// Apart from those in `arrived`, each tile is as it was in `before`, or else has been evicted.
+pub spec fn Cache.has_only_gained(self, arrived: [Occupant], before: Cache) -> Bool {
+  every skin: Size {
+    every tile: Tile {
+      @held(skin, tile) is none
+        or @held(skin, tile) == before.held(skin, tile)
+        or arrived.has(Occupant { skin, tile })
+    }
+  }
+}
+
+// Nothing has been loaded, evicted or overwritten since `before`.
+pub spec fn Cache.holds_the_same_as(self, before: Cache) -> Bool {
+  @tile_size == before.tile_size
+    and @texels == before.texels
+    and @slots.contents == before.slots.contents
+    and @samplers.size == before.samplers.size
+    and every skin in 0..@samplers.size { @samplers[skin].table == before.samplers[skin].table }
+}
 
 pub fn Cache.new(slots: SlotCount, tile_size: TileSize) -> Cache {
+  claim result.skin_count() == 0 and result.tile_size == tile_size
+
   Cache {
     tile_size,
     slots: Slots(slots),
@@ -37,46 +90,109 @@ pub fn Cache.new(slots: SlotCount, tile_size: TileSize) -> Cache {
 pub fn Cache.layout(self, skin: Size) -> read Layout { @samplers[skin].table.layout }
 
 pub fn Cache.is_loaded(self, skin: Size, tile: Tile) -> Bool {
+  claim result == (@held(skin, tile) is not none)
+
   @layout(skin).has(tile) and @samplers[skin].table.is_loaded(tile)
 }
 
 // Adds a skin, and gives a slot to its coarsest tile for good.
 pub fn Cache.add(edit self, layout: Layout, slot: Slot, coarsest: [u8]) {
+  spec added = (old self).skin_count()
+  proved require @is_spare(slot),
+    layout.tile_size == @tile_size,
+    coarsest.size == layout.tile_bytes()
+  claim @skin_count() == added + 1
+    and @layout(added) == layout
+    and @held(added, layout.coarsest_tile()) == coarsest
+  claim @has_only_gained([Occupant { skin: added, tile: layout.coarsest_tile() }], old self)
+
+  claim @keeps_coarsest(old self)
+
   @close_window()
-  @install(slot, coarsest, evicted: @slots.pin(slot))
-  @samplers.push(Sampler { table: Table(layout, slot), misses: Misses(layout.tile_count) })
+  @vacate(slot)
+  @write(slot, coarsest)
+  sampler = Sampler { table: Table(layout, slot), misses: Misses(layout.tile_count) }
+  @slots.pin(slot)
+  @samplers.push(sampler)
 }
 
 pub fn Cache.load(edit self, skin: Size, tile: Tile, slot: Slot, bytes: [u8]) {
+  proved require @is_spare(slot), bytes.size == tile_bytes(@tile_size)
+  claim @skin_count() == (old self).skin_count() and @held(skin, tile) == bytes
+  claim @has_only_gained([Occupant { skin, tile }], old self)
+
+  claim @keeps_coarsest(old self)
+  claim every other: Slot { @is_spare(other) == (old self).is_spare(other) }
+
   @close_window()
-  @install(slot, bytes, evicted: @slots.fill(slot, Occupant { skin, tile }))
+  @vacate(slot)
+  @write(slot, bytes)
   @samplers[skin].table.load(tile, slot)
+  @slots.fill(slot, Occupant { skin, tile })
 }
 
-// Copies a tile into a slot, and unmaps the tile that was there.
-fn Cache.install(edit self, slot: Slot, bytes: [u8], evicted: Occupant?) {
-  if evicted is some(occupant) { @samplers[occupant.skin].table.evict(occupant.tile) }
+// Evicts the tile that's in a slot, if there is one.
+fn Cache.vacate(edit self, slot: Slot) {
+  proved require @is_spare(slot)
+  claim @slots.contents == (old @slots.contents).with_item_at(slot, :empty)
+  claim @texels == old @texels
+    and @tile_size == old @tile_size
+    and @samplers.size == old @samplers.size
+  claim every skin in 0..@samplers.size {
+    was = (old @samplers)[skin].table
+    now = @samplers[skin].table
+    now.layout == was.layout and every tile: Tile {
+      now.slot_of(tile) == if was.slot_of(tile) == slot { none } else { was.slot_of(tile) }
+    }
+  }
+
+  if @slots.clear(slot) is some(occupant) { @samplers[occupant.skin].table.evict(occupant.tile) }
+}
+
+fn Cache.write(edit self, slot: Slot, bytes: [u8]) {
+  proved require slot < @slots.contents.size, bytes.size == tile_bytes(@tile_size)
+  claim bytes_in_slot(@texels, @tile_size, slot) == bytes
+  claim every other: Slot {
+    other == slot
+      or bytes_in_slot(@texels, @tile_size, other) == bytes_in_slot(old @texels, @tile_size, other)
+  } by {
+    slots_are_apart(slot, other, bytes.size)
+    unfold bytes_in_slot(@texels, @tile_size, other)
+    unfold bytes_in_slot(old @texels, @tile_size, other)
+  }
+
   @texels[slot * bytes.size..(slot + 1) * bytes.size].copy_from(bytes)
 }
 
 // The slots that could be given to another tile.
 pub fn Cache.victims(edit self) -> List<Victim> {
+  claim every victim in result { @is_spare(victim.slot) }
+  claim @holds_the_same_as(old self)
+
   @close_window()
   @slots.victims()
 }
 
-// Visits the skin, the index and the count of each tile that was missed, and starts a new frame's
-// counts.
-pub fn Cache.end_frame(edit self, visit: fn(Size, Size, Size)) {
+// A tile that samples missed, by its index in its skin's layout.
+pub data Miss { skin: Size, index: Size, count: Size }
+
+// Returns this frame's misses, and starts the next one's counts.
+pub fn Cache.end_frame(edit self) -> List<Miss> {
+  claim @holds_the_same_as(old self)
+
   @close_window()
+  var missed = List<Miss>()
   for skin, edit sampler in @samplers {
-    sampler.misses.drain((index, misses) => visit(skin, index, misses))
+    sampler.misses.drain((index, count) => missed.push(Miss { skin, index, count }))
   }
 
   @slots.end_frame()
+  missed
 }
 
 pub inline fn Cache.sample(edit self, skin: Size, u: F64, v: F64, level: Int) -> Sample {
+  claim @holds_the_same_as(old self)
+
   color =
     @window.sample(@texels, Key { skin, level }, u, v) else @sample_elsewhere(skin, level, u, v)
   Sample { color: colors.color_of(color), level: @window.found }
@@ -85,6 +201,8 @@ pub inline fn Cache.sample(edit self, skin: Size, u: F64, v: F64, level: Int) ->
 // Takes a sample that's outside the window, and moves the window there. It's `simd` so that it
 // stays out of the caller's loop.
 simd fn Cache.sample_elsewhere(edit self, skin: Size, level: Int, u: F64, v: F64) -> colors.Word {
+  claim @holds_the_same_as(old self)
+
   @count_window()
   (color, moved) = @samplers[skin].sample(@texels, Key { skin, level }, u, v)
   @window = moved
@@ -99,6 +217,8 @@ inline fn Cache.count_window(edit self) {
 
 // This has to come before anything that reads the counts, or loads or evicts a tile.
 fn Cache.close_window(edit self) {
+  claim @holds_the_same_as(old self)
+
   @count_window()
   @window = Window.closed()
 }
@@ -113,6 +233,7 @@ pub fn Cache.sample_all(
   edit levels: [u8],
 ) {
   require vs.size == us.size, levels.size == us.size, rgba.size == us.size * texel_bytes
+  claim @holds_the_same_as(old self)
 
   edit sampler = @samplers[skin]
   var done: Size = 0

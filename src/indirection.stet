@@ -53,6 +53,11 @@ pub spec fn Table.entry(self, tile: Tile) -> Entry { entry_of(@layout, @entries,
 // Where a tile is, if it's loaded. Only `load` and `evict` change this, and only for their own
 // tile.
 pub spec fn Table.slot_of(self, tile: Tile) -> Slot? {
+  opaque
+
+  claim if result is not none { @layout.has(tile) }
+  claim if tile == @layout.coarsest_tile() { result is not none }
+
   if @layout.has(tile) and @entry(tile).level() == tile.level { @entry(tile).slot() } else { none }
 }
 
@@ -119,6 +124,7 @@ pub fn Table.load(edit self, tile: Tile, slot: Slot) {
 // Points whatever used the tile at the best version of the next coarser one.
 pub fn Table.evict(edit self, tile: Tile) {
   require @is_loaded(tile), tile.level < @layout.coarsest
+  proved require @slot_of(tile) is not none, tile.level < @layout.coarsest
   claim @layout == old @layout and @slot_of(tile) is none
   claim every other: Tile {
     other == tile or @slot_of(other) == (old self).slot_of(other)

@@ -22,6 +22,14 @@ pub type Slots {
   uses: List<Size>,
   frames_ended: Size = 0,
 }
+  claim @contents.size <= max_slots
+    and @last_used.size == @contents.size
+    and @uses.size == @contents.size
+
+// The slot could be given to another tile.
+pub spec fn Slots.is_spare(self, slot: Slot) -> Bool {
+  slot < @contents.size and @contents[slot] is not :pinned
+}
 
 // A slot that could be given to another tile, and what that would cost.
 pub data Victim { slot: Slot, uses: Size, last_used: Int }
@@ -38,9 +46,7 @@ pub inline fn Slots.count_use(edit self, slot: Slot, samples: Size = 1) { @uses[
 
 // Every slot but the pinned ones.
 pub fn Slots.victims(self) -> List<Victim> {
-  claim every victim in result {
-    victim.slot < @contents.size and @contents[victim.slot] is not :pinned
-  }
+  claim every victim in result { @is_spare(victim.slot) }
 
   var victims = List<Victim>()
   for slot, content in @contents {
@@ -54,21 +60,31 @@ pub fn Slots.victims(self) -> List<Victim> {
 // Empty slots go first, then the tiles that have been idle longest, and then the least sampled.
 pub fn Victim.rank(self) -> (Int, Int, Int) { (@uses, @last_used, @slot) }
 
-// Gives a slot to a skin's coarsest tile for good, and returns the tile that it evicts.
-pub fn Slots.pin(edit self, slot: Slot) -> Occupant? { @assign(slot, :pinned) }
+// Empties a slot, and returns the tile that was in it.
+pub fn Slots.clear(edit self, slot: Slot) -> Occupant? {
+  require @contents[slot] is not :pinned
+  proved require @is_spare(slot)
+  claim @contents == (old @contents).with_item_at(slot, :empty)
+  claim result == if (old @contents)[slot] is :evictable(occupant) { occupant } else { none }
 
-// Gives a slot to a finer tile, and returns the tile that it evicts.
-pub fn Slots.fill(edit self, slot: Slot, occupant: Occupant) -> Occupant? {
-  @assign(slot, :evictable(occupant))
+  (@last_used[slot], @uses[slot]) = (-1, 0)
+  if replace(edit @contents[slot], :empty) is :evictable(occupant) { occupant } else { none }
 }
 
-fn Slots.assign(edit self, slot: Slot, content: Content) -> Occupant? {
-  require @contents[slot] is not :pinned
+// Gives an empty slot to a skin's coarsest tile for good.
+pub fn Slots.pin(edit self, slot: Slot) {
+  proved require @contents.get(slot) == :empty
+  claim @contents == (old @contents).with_item_at(slot, :pinned)
 
-  before = replace(edit @contents[slot], content)
-  @last_used[slot] = @frames_ended
-  @uses[slot] = 0
-  if before is :evictable(occupant) { occupant } else { none }
+  @contents[slot] = :pinned
+}
+
+// Gives an empty slot to a finer tile.
+pub fn Slots.fill(edit self, slot: Slot, occupant: Occupant) {
+  proved require @contents.get(slot) == :empty
+  claim @contents == (old @contents).with_item_at(slot, :evictable(occupant))
+
+  (@contents[slot], @last_used[slot]) = (:evictable(occupant), @frames_ended)
 }
 
 // A tile that's loaded after this counts as used by the frame that has just ended, which wanted it.

@@ -8,8 +8,8 @@ fn Slots.eviction_order(self) -> List<Int> {
 
 test "empty slots go first, then the longest idle, then the least sampled, and never a pinned one" {
   var slots = Slots(6)
-  _ = slots.pin(0)
-  for slot in 1..=4 { _ = slots.fill(slot, occupant(slot)) }
+  slots.pin(0)
+  for slot in 1..=4 { slots.fill(slot, occupant(slot)) }
   slots.end_frame()
   slots.count_use(3)
   slots.end_frame()
@@ -19,24 +19,27 @@ test "empty slots go first, then the longest idle, then the least sampled, and n
 
 test "a tile that was just loaded outlasts an idle one" {
   var slots = Slots(2)
-  _ = slots.fill(1, occupant(1))
+  slots.fill(1, occupant(1))
   slots.end_frame()
-  _ = slots.fill(0, occupant(0))
+  slots.fill(0, occupant(0))
   slots.end_frame()
   expect slots.eviction_order() == [1, 0]
 }
 
-test "giving a slot away returns the tile that was in it" {
+test "clearing a slot returns the tile that was in it" {
   var slots = Slots(1)
-  expect slots.fill(0, occupant(1)) is none
-  expect slots.fill(0, occupant(2)) == occupant(1)
-  expect slots.pin(0) == occupant(2)
+  expect slots.clear(0) is none
+  for column in [1, 2] {
+    slots.fill(0, occupant(column))
+    expect slots.clear(0) == occupant(column)
+  }
 }
 
 test "a tile doesn't inherit the uses of the one that it replaces" {
   var slots = Slots(1)
-  _ = slots.fill(0, occupant(1))
+  slots.fill(0, occupant(1))
   slots.count_use(0)
-  _ = slots.fill(0, occupant(2))
+  _ = slots.clear(0)
+  slots.fill(0, occupant(2))
   expect slots.victims()[0].uses == 0
 }

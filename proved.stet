@@ -1,0 +1,76 @@
+// A generic function is proved for the types that it's used with. So this uses a pool with storage
+// that may have any layout, give any bytes and fail at any time, which stands for all others. A
+// claim can't count the calls of a trait's member, so the claims about reading from storage are
+// here too.
+
+import ./skins { FrameReport, Layout, Pool, Sample, Skin, SlotCount, Storage, Tile, TileSize }
+import ./src/source { Source }
+
+pub port AnyDisk {
+  layout(id: Int) -> Layout
+
+  // Returns false if it fails.
+  read(id: Int, tile: Tile, edit bytes: [u8]) -> Bool
+}
+
+pub data AnyStorage { id: Int }
+pub data AnyFailure {}
+
+AnyStorage is Storage {
+  fn layout(self) -> Layout { AnyDisk.layout(@id) }
+
+  fn read_tile(edit self, tile: Tile, edit texels: [u8]) fails AnyFailure {
+    if not AnyDisk.read(@id, tile, edit texels) { fail AnyFailure {} }
+  }
+}
+
+// Each call of `Source.read` reads once, and remembers just what it was given.
+pub fn read(edit source: Source<AnyStorage>, layout: Layout, tile: Tile, edit bytes: [u8]) {
+  claim AnyDisk.read.calls.size == 1
+  claim if succeeds {
+    any AnyDisk.read(id, asked, filled) returned true {
+      id == source.storage.id
+        and asked == tile
+        and filled == bytes
+        and source.given.get(tile) == bytes
+    }
+  }
+
+  source.read(layout, tile, edit bytes)
+}
+
+pub fn new_pool(slots: SlotCount, tile_size: TileSize) -> Pool<AnyStorage> {
+  Pool.new(slots, tile_size)
+}
+
+pub fn add(edit pool: Pool<AnyStorage>, storage: AnyStorage) -> Skin {
+  claim AnyDisk.read.calls.size <= 1
+
+  pool.add(storage)
+}
+
+pub fn sample(edit pool: Pool<AnyStorage>, skin: Skin, u: F64, v: F64, level: Int) -> Sample {
+  claim never uses AnyDisk
+
+  pool.sample(skin, u, v, level)
+}
+
+pub fn sample_all(
+  edit pool: Pool<AnyStorage>,
+  skin: Skin,
+  us: [F64],
+  vs: [F64],
+  level: Int,
+  edit rgba: [u8],
+  edit levels: [u8],
+) {
+  claim never uses AnyDisk
+
+  pool.sample_all(skin, us, vs, level, edit rgba, edit levels)
+}
+
+pub fn end_frame(edit pool: Pool<AnyStorage>, budget: Size) -> FrameReport {
+  claim AnyDisk.read.calls.size <= budget
+
+  pool.end_frame(budget)
+}

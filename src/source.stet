@@ -1,0 +1,39 @@
+// A skin's storage, and what a pool remembers of reading from it.
+
+import ./storage { Storage }
+import ./tiling { Layout, Tile }
+
+pub type Source<S: Storage> {
+  // Reading a tile edits the storage, so no other module can do that.
+  pub readonly storage: S,
+
+  // How many times in a row a tile couldn't be read, by its index.
+  failed_reads: Map<Size, Size>,
+
+  // The bytes of each tile's last successful read.
+  pub readonly given: ProofOnly<SpecMap<Tile, List<u8>>>,
+}
+
+pub fn Source.new(take storage: S) -> Source<S> {
+  Source { storage, failed_reads: Map(), given: proof_only(SpecMap<Tile, List<u8>>()) }
+}
+
+pub fn Source.failures(self, index: Size) -> Size { @failed_reads.get(index) else 0 }
+
+pub fn Source.read(edit self, layout: Layout, tile: Tile, edit bytes: [u8]) fails S.Failure {
+  claim @given == if succeeds { (old @given).with_entry(tile, bytes) } else { old @given }
+  claim every index: Size {
+    before = (old self).failures(index)
+    @failures(index)
+      == if index != layout.index(tile) { before } else if fails { before + 1 } else { 0 }
+  }
+
+  index = layout.index_of(tile)
+  @storage.read_tile(tile, edit bytes) catch failure {
+    @failed_reads[index] = @failures(index) + 1
+    fail failure
+  }
+
+  _ = @failed_reads.swap_remove(index)
+  @given = proof_only(@given.with_entry(tile, bytes))
+}
