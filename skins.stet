@@ -121,6 +121,11 @@ pub inline fn Pool.sample(edit self, skin: Skin, u: F64, v: F64, level: Int = 0)
   claim never allocates
   claim @cache.holds_the_same_as(old @cache)
 
+  // It comes from the finest loaded tile that covers it, and blends only that tile's own bytes.
+  claim if @cache.scales_exactly(skin.index, u, v) {
+    @cache.is_right(skin.index, u, v, level, result.level, result.color.bytes())
+  }
+
   @cache.sample(skin.index, u, v, level)
 }
 

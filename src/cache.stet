@@ -33,6 +33,10 @@ pub type Cache {
   claim every content in @slots.contents {
     if content is :evictable(occupant) { occupant.skin < @samplers.size }
   }
+  // The tile that the window remembers is still the right one.
+  claim if @window.is_open() {
+    @samplers.get(@window.skin()) is some(sampler) and @window.is_current(sampler.table)
+  }
 
 pub spec fn Cache.skin_count(self) -> Int { @samplers.size }
 
@@ -72,6 +76,30 @@ pub spec fn Cache.holds_the_same_as(self, before: Cache) -> Bool {
     and @slots.contents == before.slots.contents
     and @samplers.size == before.samplers.size
     and every skin in 0..@samplers.size { @samplers[skin].table == before.samplers[skin].table }
+}
+
+// This level and color are the right ones for a sample of the skin, given what's loaded.
+pub spec fn Cache.is_right(
+  self,
+  skin: Size,
+  u: F64,
+  v: F64,
+  level: Int,
+  found: Int,
+  color: [u8],
+) -> Bool {
+  skin < @samplers.size
+    and rules.is_right(@samplers[skin].table, @texels, u, v, level, found, color)
+}
+
+// A fact about floats, which is always true but is only tested.
+pub spec fn Cache.scales_exactly(self, skin: Size, u: F64, v: F64) -> Bool {
+  if skin < @samplers.size {
+    layout = @samplers[skin].table.layout
+    window.scales_exactly(u, layout.width) and window.scales_exactly(v, layout.height)
+  } else {
+    true
+  }
 }
 
 pub fn Cache.new(slots: SlotCount, tile_size: TileSize) -> Cache {
@@ -133,7 +161,7 @@ pub fn Cache.load(edit self, skin: Size, tile: Tile, slot: Slot, bytes: [u8]) {
 
 // Evicts the tile that's in a slot, if there is one.
 fn Cache.vacate(edit self, slot: Slot) {
-  proved require @is_spare(slot)
+  proved require @is_spare(slot), not @window.is_open()
   claim @slots.contents == (old @slots.contents).with_item_at(slot, :empty)
   claim @texels == old @texels
     and @tile_size == old @tile_size
@@ -192,6 +220,9 @@ pub fn Cache.end_frame(edit self) -> List<Miss> {
 
 pub inline fn Cache.sample(edit self, skin: Size, u: F64, v: F64, level: Int) -> Sample {
   claim @holds_the_same_as(old self)
+  claim if @scales_exactly(skin, u, v) {
+    @is_right(skin, u, v, level, result.level, result.color.bytes())
+  }
 
   color =
     @window.sample(@texels, Key { skin, level }, u, v) else @sample_elsewhere(skin, level, u, v)
@@ -202,6 +233,7 @@ pub inline fn Cache.sample(edit self, skin: Size, u: F64, v: F64, level: Int) ->
 // stays out of the caller's loop.
 simd fn Cache.sample_elsewhere(edit self, skin: Size, level: Int, u: F64, v: F64) -> colors.Word {
   claim @holds_the_same_as(old self)
+  claim @is_right(skin, u, v, level, @window.found, colors.color_of(result).bytes())
 
   @count_window()
   (color, moved) = @samplers[skin].sample(@texels, Key { skin, level }, u, v)
@@ -217,7 +249,7 @@ inline fn Cache.count_window(edit self) {
 
 // This has to come before anything that reads the counts, or loads or evicts a tile.
 fn Cache.close_window(edit self) {
-  claim @holds_the_same_as(old self)
+  claim @holds_the_same_as(old self) and not @window.is_open()
 
   @count_window()
   @window = Window.closed()

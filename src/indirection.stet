@@ -87,10 +87,15 @@ pub fn Table.best(self, index: Size) -> Entry { @entries[index] }
 // The tile that a sample wants, by its level and its index in the layout, and the one that it gets.
 pub data Lookup { level: Level, index: Size, best: Entry }
 
+// This is what `look_up` returns for the painted texel at x and y.
+pub spec fn Table.gives(self, lookup: Lookup, x: Size, y: Size) -> Bool {
+  tile = @layout.covering(lookup.level, x, y)
+  lookup.index == @layout.index(tile) and lookup.best == @entry(tile)
+}
+
 // x and y are a texel of the painted image.
 pub inline fn Table.look_up(self, level: Level, x: Size, y: Size) -> Lookup {
-  claim result.level == level and result.index == @layout.index(@layout.covering(level, x, y))
-  claim result.best == @entry(@layout.covering(level, x, y))
+  claim result.level == level and @gives(result, x, y)
   claim @is_finest(result.best, level, x, y)
 
   index = @layout.index_at(level, x, y)

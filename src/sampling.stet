@@ -6,6 +6,7 @@ import ./colors { Color, Word }
 import ./filter { fraction_bits }
 import ./indirection { Entry, Lookup, Table }
 import ./occupancy { Slots }
+import ./rules
 import ./tiling { Layout, Level, bordered_side, texel_bytes }
 import ./wanted { Misses }
 import ./window { Key, Window }
@@ -19,6 +20,17 @@ pub data Sampler { table: Table, misses: Misses }
 // Takes a sample that's outside the window, and returns its color and a window on its tile.
 // `texels` is all of the pool's tiles.
 pub inline fn Sampler.sample(self, texels: [u8], key: Key, u: F64, v: F64) -> (Word, Window) {
+  claim result.1.skin() == key.skin and result.1.is_current(@table)
+  claim rules.is_right(
+    @table,
+    texels,
+    u,
+    v,
+    key.level,
+    result.1.found,
+    colors.color_of(result.0).bytes(),
+  )
+
   layout = @table.layout
   x = filter.position_of(u, layout.width)
   y = filter.position_of(v, layout.height)
@@ -26,6 +38,20 @@ pub inline fn Sampler.sample(self, texels: [u8], key: Key, u: F64, v: F64) -> (W
   found = lookup.best.level()
   color =
     filter.color_in_tile(@tile_in(texels, lookup.best), layout.tile_size, x >> found, y >> found)
+  proof {
+    rules.word_has_channels(color)
+    unfold rules.bytes_in_slot(texels, layout.tile_size, lookup.best.slot())
+    rules.best_tile_is_right(
+      @table,
+      texels,
+      x,
+      y,
+      lookup.level,
+      lookup.best,
+      colors.color_of(color).bytes(),
+    )
+  }
+
   (color, Window.around(layout, key, lookup, x, y))
 }
 

@@ -2,10 +2,13 @@
 // The next one is usually inside it, and then needs no lookup. Its samples are counted together,
 // when it moves or closes.
 
+part proofs/window
+
 import ./colors { Word }
-import ./filter { one }
-import ./indirection { Entry, Lookup }
-import ./tiling { Layout, Level, Side, TileSize, default_tile_size, max_side }
+import ./filter { fraction_bits, one }
+import ./indirection { Entry, Lookup, Table }
+import ./rules { bytes_in_slot }
+import ./tiling { Layout, Level, Side, TileSize, default_tile_size, max_side, tile_along }
 
 // A skin's position in the pool, and a level just as the caller gave it.
 pub data Key { skin: Size, level: Int }
@@ -33,10 +36,60 @@ pub type Window {
   pub readonly samples: Int,
 } where end == start + tiling.tile_bytes(tile_size)
 
+pub spec fn Window.is_open(self) -> Bool { @axes[0].start < @axes[0].end }
+
+// What the window remembers is what a lookup in `table` would give now, anywhere inside it.
+pub spec fn Window.is_current(self, table: Table) -> Bool {
+  layout = table.layout
+  @lookup.level == @key[1].clamp(0, layout.coarsest)
+    and @found == @lookup.best.level()
+    and @tile_size == layout.tile_size
+    and @start == @lookup.best.slot() * layout.tile_bytes()
+    and @axes[0].fits(layout.width, @found)
+    and @axes[1].fits(layout.height, @found)
+    and has_one_lookup(table, @lookup, @axes[0], @axes[1])
+}
+
+spec fn has_one_lookup(table: Table, lookup: Lookup, across: Axis, down: Axis) -> Bool {
+  opaque
+  every x: Position {
+    every y: Position {
+      if across.has(x, lookup.best.level()) and down.has(y, lookup.best.level()) {
+        table.gives(lookup, x >> fraction_bits, y >> fraction_bits)
+      }
+    }
+  }
+}
+
+spec fn Axis.fits(self, side: Side, found: Level) -> Bool {
+  identical(@scale, F64(side) * scales[found]) and @end <= (side * one) >> found
+}
+
+// `position` is in the painted image.
+spec fn Axis.has(self, position: Int, found: Level) -> Bool { @start <= position >> found < @end }
+
+// Scaling by a power of two is exact, so a position comes out just as if it had been worked out in
+// the painted image and then shifted. The prover can't show that, so it's a condition of the claims
+// that need it.
+pub spec fn scales_exactly(fraction: F64, side: Side) -> Bool {
+  every found in 0..tiling.max_level + 1 {
+    position = (fraction * (F64(side) * scales[found])).to_int_clamped()
+    if 0 <= position < (side * one) >> found {
+      position == filter.position_of(fraction, side) >> found
+    }
+  }
+}
+
+pub proof fn scaling_is_always_exact(fraction: F64, side: Side) {
+  tested claim scales_exactly(fraction, side)
+}
+
 pub fn Window.skin(self) -> Int { @key[0] }
 
 // No sample is inside this one.
 pub fn Window.closed() -> Window {
+  claim not result.is_open()
+
   Window {
     key: [0, 0],
     axes: [Axis { scale: 0.0, start: 0, end: 0 }; 2],
@@ -57,11 +110,24 @@ pub inline fn Window.around(
   x: Position,
   y: Position,
 ) -> Window {
+  claim result.skin() == key.skin and result.found == lookup.best.level()
+  claim every table: Table {
+    if table.layout == layout
+        and lookup.level == key.level.clamp(0, layout.coarsest)
+        and table.gives(lookup, x >> fraction_bits, y >> fraction_bits) {
+      result.is_current(table)
+    }
+  } by {
+    unfold has_one_lookup(table, lookup, result.axes[0], result.axes[1])
+  }
+
   found = lookup.best.level()
-  span = (layout.tile_size * one) << lookup.level
   Window {
     key: [key.skin, key.level],
-    axes: [axis_around(x, layout.width, span, found), axis_around(y, layout.height, span, found)],
+    axes: [
+      axis_around(x, layout.width, layout.tile_size, lookup.level, found),
+      axis_around(y, layout.height, layout.tile_size, lookup.level, found),
+    ],
     start: lookup.best.slot() * layout.tile_bytes(),
     end: lookup.best.slot() * layout.tile_bytes() + layout.tile_bytes(),
     tile_size: layout.tile_size,
@@ -71,12 +137,32 @@ pub inline fn Window.around(
   }
 }
 
-// `span` is the size of the wanted tile in the painted image, and is a power of two.
-//
-// Scaling by a power of two is exact, so a position comes out just as if it had been worked out in
-// the painted image and then shifted. But several of the painted image's positions become one, so
-// the window leaves out any that also stands for some beyond the tile or the skin.
-inline fn axis_around(position: Position, side: Side, span: Int, found: Level) -> Axis {
+// Several of the painted image's positions become one at level `found`, so the window leaves out
+// any that also stands for some beyond the wanted tile or the skin.
+inline fn axis_around(
+  position: Position,
+  side: Side,
+  tile_size: TileSize,
+  wanted: Level,
+  found: Level,
+) -> Axis {
+  claim result.fits(side, found)
+  claim every other: Position {
+    if result.has(other, found) {
+      tile_along(other >> fraction_bits, tile_size, wanted)
+        == tile_along(position >> fraction_bits, tile_size, wanted)
+    }
+  } by {
+    shifted_range_is_inside(
+      other,
+      position & -span_of(tile_size, wanted),
+      min((position & -span_of(tile_size, wanted)) + span_of(tile_size, wanted), side * one),
+      found,
+    )
+    span_is_one_tile(position, other, tile_size, wanted)
+  }
+
+  span = span_of(tile_size, wanted)
   start = position & -span
   Axis {
     scale: F64(side) * scales[found],
@@ -84,6 +170,9 @@ inline fn axis_around(position: Position, side: Side, span: Int, found: Level) -
     end: min(start + span, side * one) >> found,
   }
 }
+
+// The size of a tile in the painted image, which is a power of two.
+inline fn span_of(tile_size: TileSize, level: Level) -> Int { (tile_size * one) << level }
 
 const scales: List<F64> = List.filled_by(tiling.max_level + 1, level => F64(one) / F64(1 << level))
 
@@ -97,6 +186,36 @@ inline fn Axis.position_of(self, fraction: F64) -> Position? {
 // pool's tiles.
 pub inline fn Window.sample(edit self, texels: [u8], key: Key, u: F64, v: F64) -> Word? {
   require @end <= texels.size
+  claim identical(self, Window { ..old self, samples: @samples })
+  claim if result is not none { @is_open() and @skin() == key.skin }
+  claim every table: Table {
+    if result is some(color)
+        and @is_current(table)
+        and scales_exactly(u, table.layout.width)
+        and scales_exactly(v, table.layout.height) {
+      rules.is_right(table, texels, u, v, key.level, @found, colors.color_of(color).bytes())
+    }
+  } by {
+    if result is some(color) {
+      x = filter.position_of(u, table.layout.width)
+      y = filter.position_of(v, table.layout.height)
+      prove @axes[0].position_of(u) == x >> @found and @axes[1].position_of(v) == y >> @found
+      prove @axes[0].has(x, @found) and @axes[1].has(y, @found)
+      unfold has_one_lookup(table, @lookup, @axes[0], @axes[1])
+      prove table.gives(@lookup, x >> fraction_bits, y >> fraction_bits)
+      rules.word_has_channels(color)
+      unfold bytes_in_slot(texels, @tile_size, @lookup.best.slot())
+      rules.best_tile_is_right(
+        table,
+        texels,
+        x,
+        y,
+        @lookup.level,
+        @lookup.best,
+        colors.color_of(color).bytes(),
+      )
+    }
+  }
 
   if key.skin != @key[0] or key.level != @key[1] { return none }
   x = try @axes[0].position_of(u)

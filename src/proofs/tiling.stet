@@ -2,7 +2,7 @@
 
 part of tiling
 
-proof fn shift_finds_tile(texel: Size, tile_size: TileSize, level: Level) {
+pub proof fn shift_finds_tile(texel: Size, tile_size: TileSize, level: Level) {
   claim texel >> (level + tile_size.trailing_zeros()) == tile_along(texel, tile_size, level)
 }
 
