@@ -122,7 +122,7 @@ pub inline fn Pool.sample(edit self, skin: Skin, u: F64, v: F64, level: Int = 0)
   claim @cache.holds_the_same_as(old @cache)
 
   // It comes from the finest loaded tile that covers it, and blends only that tile's own bytes.
-  claim if @cache.scales_exactly(skin.index, u, v) {
+  claim if @cache.has_exact_floats(skin.index, u, v) {
     @cache.is_right(skin.index, u, v, level, result.level, result.color.bytes())
   }
 
@@ -145,6 +145,7 @@ pub fn Pool.sample_all(
   claim terminates
   claim never allocates
   claim @cache.holds_the_same_as(old @cache)
+  claim @cache.is_right_run(skin.index, us, vs, level, rgba, levels, us.size)
 
   @cache.sample_all(skin.index, us, vs, level, edit rgba, edit levels)
 }

@@ -23,6 +23,9 @@ const max_converted = 1 << 30
 
 pub inline fn positions_of(fractions: [F64], side: Side) -> Row {
   require fractions.size == lanes
+  claim every k in 0..lanes {
+    if converts_exactly(fractions[k], side) { result[k] == filter.position_of(fractions[k], side) }
+  }
 
   end = F64(side * one)
   var positions = [u32(0); lanes]
@@ -32,23 +35,39 @@ pub inline fn positions_of(fractions: [F64], side: Side) -> Row {
       positions[k] = min(u32(scaled), u32(side * one - 1))
     }
   } else {
-    for k in 0..lanes {
-      scaled = fractions[k] * end
-      after_start = if scaled > 0.0 { scaled } else { 0.0 }
-      inside = if after_start < end - 1.0 { after_start } else { end - 1.0 }
-
-      // Adding 2^52 leaves a whole number in a float's low bits, where a vector can read it.
-      positions[k] = u32.wrap((inside.floor() + F64(1 << 52)).bits())
-    }
+    for k in 0..lanes { positions[k] = position_in_long_side(fractions[k], end) }
   }
 
   positions
+}
+
+inline fn position_in_long_side(fraction: F64, end: F64) -> u32 {
+  scaled = fraction * end
+  after_start = if scaled > 0.0 { scaled } else { 0.0 }
+  inside = if after_start < end - 1.0 { after_start } else { end - 1.0 }
+
+  // Adding 2^52 leaves a whole number in a float's low bits, where a vector can read it.
+  u32.wrap((inside.floor() + F64(1 << 52)).bits())
+}
+
+// The prover can't follow a float's bits, so for a side of over 2^22 texels, it's a condition of
+// the claims that they give the right position.
+pub spec fn converts_exactly(fraction: F64, side: Side) -> Bool {
+  side * one <= max_converted
+    or position_in_long_side(fraction, F64(side * one)) == filter.position_of(fraction, side)
+}
+
+pub proof fn converting_is_always_exact(fraction: F64, side: Side) {
+  tested claim converts_exactly(fraction, side)
 }
 
 // Has a bit for each position that isn't in the same tile as x and y. `within_tile` has the low
 // bits, which are all that positions in one tile can differ in.
 pub inline fn outside_tile(xs: Row, ys: Row, x: u32, y: u32, within_tile: u32) -> u16 {
   claim if xs[0] == x and ys[0] == y { result.trailing_zeros() > 0 }
+  claim every k in 0..result.trailing_zeros() {
+    k < lanes and (xs[k] ^ x) <= within_tile and (ys[k] ^ y) <= within_tile
+  }
 
   masks.bitmask_x16(k => ((xs[k] ^ x) | (ys[k] ^ y)) > within_tile)
 }
@@ -57,6 +76,25 @@ pub inline fn outside_tile(xs: Row, ys: Row, x: u32, y: u32, within_tile: u32) -
 // sample's four texels. Its details are the weight of the right column in byte 0, the tile's level
 // in byte 1, and the weight of the lower row in byte 3.
 pub data Spots { offsets: Row, details: Row }
+
+// The offset and the details are those of the position x and y, in the tile of `level` at `start`.
+pub spec fn is_spot(
+  offset: u32,
+  details: u32,
+  start: Int,
+  tile_size: TileSize,
+  level: Level,
+  x: u32,
+  y: u32,
+) -> Bool {
+  opaque
+  across = filter.in_stored_tile(x >> level, tile_size)
+  down = filter.in_stored_tile(y >> level, tile_size)
+  offset == start + down / 256 * (tile_size + 2) + across / 256
+    and details % 256 == across % 256
+    and details >> 24 == down % 256
+    and level_of(details) == level
+}
 
 // The positions are in the painted image, and `level` is the tile's.
 pub inline fn spots_in_tile(
@@ -72,14 +110,23 @@ pub inline fn spots_in_tile(
       and Int(offset) + (tile_size + 2) + 1 < start + (tile_size + 2) * (tile_size + 2)
   }
 
+  claim every k in 0..lanes {
+    is_spot(result.offsets[k], result.details[k], start, tile_size, level, xs[k], ys[k])
+  }
+
   stride = u32(bordered_side(tile_size))
   within_tile = u32(tile_size * one - 1)
   var offsets = [u32(0); lanes], details = [u32(0); lanes]
   for k in 0..lanes {
+    invariant every done in 0..k {
+      is_spot(offsets[done], details[done], start, tile_size, level, xs[done], ys[done])
+    }
+
     across = ((xs[k] >> level) & within_tile) + one / 2
     down = ((ys[k] >> level) & within_tile) + one / 2
     offsets[k] = u32(start) + (down >> fraction_bits) * stride + (across >> fraction_bits)
     details[k] = (across % one) | u32(level << 8) | (down <<% 24)
+    proof lane_is_spot(start, tile_size, level, xs[k], ys[k])
   }
 
   Spots { offsets, details }
@@ -111,7 +158,8 @@ pub inline fn blend(
 ) {
   require offsets.size == lanes, details.size == lanes, rgba.size == lanes * texel_bytes
   require (Int(last) + 2) * texel_bytes <= below.size <= texels.size
-  proved require below == texels[texels.size - below.size..]
+  proved require below == texels[texels.size - below.size..],
+    every offset in offsets { offset <= last }
 
   spec stride = texels.size - below.size
   claim every at in 0..lanes * 4 {

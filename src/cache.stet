@@ -10,7 +10,7 @@ import ./indirection { Slot, Table }
 import ./occupancy { Content, Occupant, SlotCount, Slots, Victim }
 import ./rules { bytes_in_slot }
 import ./sampling { Sample, Sampler }
-import ./tiling { Layout, Tile, TileSize, texel_bytes, tile_bytes }
+import ./tiling { Layout, Side, Tile, TileSize, texel_bytes, tile_bytes }
 import ./wanted { Misses }
 import ./window { Key, Window }
 
@@ -86,19 +86,38 @@ pub spec fn Cache.is_right(
   v: F64,
   level: Int,
   found: Int,
-  color: [u8],
+  color: [u8; 4],
 ) -> Bool {
   skin < @samplers.size
     and rules.is_right(@samplers[skin].table, @texels, u, v, level, found, color)
 }
 
-// A fact about floats, which is always true but is only tested.
-pub spec fn Cache.scales_exactly(self, skin: Size, u: F64, v: F64) -> Bool {
-  if skin < @samplers.size {
-    layout = @samplers[skin].table.layout
-    window.scales_exactly(u, layout.width) and window.scales_exactly(v, layout.height)
-  } else {
-    true
+// These two facts about floats are always true, but that's only tested.
+pub spec fn Cache.has_exact_floats(self, skin: Size, u: F64, v: F64) -> Bool {
+  skin < @samplers.size
+    and is_exact(u, @samplers[skin].table.layout.width)
+    and is_exact(v, @samplers[skin].table.layout.height)
+}
+
+spec fn is_exact(fraction: F64, side: Side) -> Bool {
+  window.scales_exactly(fraction, side) and block_filter.converts_exactly(fraction, side)
+}
+
+// The first `count` samples of a run are right.
+pub spec fn Cache.is_right_run(
+  self,
+  skin: Size,
+  us: [F64],
+  vs: [F64],
+  level: Int,
+  rgba: [u8],
+  levels: [u8],
+  count: Int,
+) -> Bool {
+  count <= min(us.size, min(vs.size, levels.size)) and every k in 0..count {
+    if @has_exact_floats(skin, us[k], vs[k]) {
+      @is_right(skin, us[k], vs[k], level, levels[k], rules.color_at(rgba, k))
+    }
   }
 }
 
@@ -220,7 +239,7 @@ pub fn Cache.end_frame(edit self) -> List<Miss> {
 
 pub inline fn Cache.sample(edit self, skin: Size, u: F64, v: F64, level: Int) -> Sample {
   claim @holds_the_same_as(old self)
-  claim if @scales_exactly(skin, u, v) {
+  claim if @has_exact_floats(skin, u, v) {
     @is_right(skin, u, v, level, result.level, result.color.bytes())
   }
 
@@ -265,31 +284,67 @@ pub fn Cache.sample_all(
   edit levels: [u8],
 ) {
   require vs.size == us.size, levels.size == us.size, rgba.size == us.size * texel_bytes
-  claim @holds_the_same_as(old self)
+  claim @holds_the_same_as(old self) and @is_right_run(skin, us, vs, level, rgba, levels, us.size)
 
-  edit sampler = @samplers[skin]
   var done: Size = 0
 
   // What's too short for a block is sampled singly, and so is all of a pool of over 17 GB.
   while us.size - done >= block_filter.lanes and @texels.size <= batch.max_pool_bytes {
+    invariant @holds_the_same_as(old self)
+      and (old self).is_right_run(skin, us, vs, level, rgba, levels, done)
+
     end = min(done + batch.max_size, us.size)
-    sampler.sample_batch(
-      edit @slots,
-      edit @batch,
-      @texels,
+    spec before = rgba
+    @sample_batch(
+      skin,
       us[done..end],
       vs[done..end],
-      level.clamp(0, sampler.table.layout.coarsest),
+      level,
       edit rgba[done * texel_bytes..end * texel_bytes],
       edit levels[done..end],
     )
+    prove every k in 0..done { rules.color_at(rgba, k) == rules.color_at(before, k) }
+    prove every k in done..end {
+      if (old self).has_exact_floats(skin, us[k], vs[k]) {
+        (old self).is_right(skin, us[k], vs[k], level, levels[k], rules.color_at(rgba, k))
+      }
+    } by {
+      prove rules.color_at(rgba, k) == rules.color_at(rgba[done * 4..end * 4], k - done)
+      prove identical(us[done..end][k - done], us[k])
+        and identical(vs[done..end][k - done], vs[k])
+        and levels[done..end][k - done] == levels[k]
+    }
 
     done = end
   }
 
   for at in done..us.size {
+    invariant @holds_the_same_as(old self)
+      and (old self).is_right_run(skin, us, vs, level, rgba, levels, at)
+
     sample = @sample(skin, us[at], vs[at], level)
+    spec before = rgba
     sample.color.write(edit rgba, at)
     levels[at] = u8(sample.level)
+    prove every k in 0..at { rules.color_at(rgba, k) == rules.color_at(before, k) }
+    prove rules.color_at(rgba, at) == sample.color.bytes()
   }
+}
+
+inline fn Cache.sample_batch(
+  edit self,
+  skin: Size,
+  us: [F64],
+  vs: [F64],
+  level: Int,
+  edit rgba: [u8],
+  edit levels: [u8],
+) {
+  proved require @texels.size <= batch.max_pool_bytes
+  claim @holds_the_same_as(old self) and @is_right_run(skin, us, vs, level, rgba, levels, us.size)
+
+  edit sampler = @samplers[skin]
+  wanted = level.clamp(0, sampler.table.layout.coarsest)
+  proof agreeing_table_has_room(sampler.table, skin, @slots.contents, @texels)
+  sampler.sample_batch(edit @slots, edit @batch, @texels, us, vs, wanted, edit rgba, edit levels)
 }

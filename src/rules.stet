@@ -21,6 +21,21 @@ pub spec fn held(table: Table, texels: [u8], tile: Tile) -> [u8]? {
   }
 }
 
+// Each of the table's loaded tiles has a slot that's inside `texels`.
+pub spec fn has_room_for(texels: [u8], table: Table) -> Bool {
+  every tile: Tile {
+    if table.slot_of(tile) is some(slot) { (slot + 1) * table.layout.tile_bytes() <= texels.size }
+  }
+}
+
+pub spec fn color_at(rgba: [u8], at: Int) -> [u8; 4] {
+  if 0 <= at and at * 4 + 4 <= rgba.size {
+    [rgba[at * 4], rgba[at * 4 + 1], rgba[at * 4 + 2], rgba[at * 4 + 3]]
+  } else {
+    [0; 4]
+  }
+}
+
 // A sample at x and y, which are in 256ths of a painted texel, came from level `found`. That's the
 // finest at `wanted` or coarser whose tile there is loaded, and `color` is the exact blend of that
 // tile's own bytes.
@@ -31,7 +46,7 @@ pub spec fn is_right_at(
   y: Size,
   wanted: Level,
   found: Int,
-  color: [u8],
+  color: [u8; 4],
 ) -> Bool {
   opaque
   layout = table.layout
@@ -41,7 +56,6 @@ pub spec fn is_right_at(
     })
     and held(table, texels, layout.covering(found, x >> fraction_bits, y >> fraction_bits))
       is some(bytes)
-    and color.size == 4
     and every channel in 0..4 {
       color[channel]
         == filter.exact_channel(bytes, layout.tile_size, x >> found, y >> found, channel)
@@ -56,7 +70,7 @@ pub spec fn is_right(
   v: F64,
   level: Int,
   found: Int,
-  color: [u8],
+  color: [u8; 4],
 ) -> Bool {
   layout = table.layout
   x = filter.position_of(u, layout.width)
@@ -72,13 +86,12 @@ pub proof fn best_tile_is_right(
   y: Size,
   wanted: Level,
   best: Entry,
-  color: [u8],
+  color: [u8; 4],
 ) {
   require wanted <= table.layout.coarsest,
     x < table.layout.width * 256,
     y < table.layout.height * 256
   require best == table.entry(table.layout.covering(wanted, x >> fraction_bits, y >> fraction_bits))
-  require color.size == 4
   require every channel in 0..4 {
     color[channel] == filter.exact_channel(
       bytes_in_slot(texels, table.layout.tile_size, best.slot()),

@@ -1,7 +1,9 @@
 // Samples one skin: finds the best tile, records its use and any miss, and blends its texels.
 
-import ./batch { Batch, max_pool_bytes, max_size }
-import ./block_filter { lanes }
+part proofs/sampling
+
+import ./batch { Batch, max_pool_bytes, max_size, shares_tile }
+import ./block_filter { converts_exactly, lanes }
 import ./colors { Color, Word }
 import ./filter { fraction_bits }
 import ./indirection { Entry, Lookup, Table }
@@ -69,8 +71,17 @@ pub simd fn Sampler.sample_batch(
 ) {
   require lanes <= us.size <= max_size, vs.size == us.size
   require levels.size == us.size, rgba.size == us.size * texel_bytes
-  proved require texels.size <= max_pool_bytes
+  proved require texels.size <= max_pool_bytes,
+    rules.has_room_for(texels, @table),
+    level <= @table.layout.coarsest
   claim Layout.index_at.calls.size <= us.size and Table.best.calls.size <= us.size
+  claim @table == old @table and slots.contents == old slots.contents
+  claim every k in 0..us.size {
+    if converts_exactly(us[k], @table.layout.width)
+        and converts_exactly(vs[k], @table.layout.height) {
+      rules.is_right(@table, texels, us[k], vs[k], level, levels[k], rules.color_at(rgba, k))
+    }
+  }
 
   batch.place(@table.layout, us, vs, rgba)
 
@@ -80,16 +91,86 @@ pub simd fn Sampler.sample_batch(
   while at < us.size {
     decreases us.size - at
     invariant Layout.index_at.calls.size <= at and Table.best.calls.size <= at
+    invariant every k in 0..at {
+      is_in_best_tile(
+        @table,
+        texels,
+        level,
+        batch.xs[k],
+        batch.ys[k],
+        batch.offsets[k],
+        batch.details[k],
+      )
+    }
 
     (x, y) = batch.position(at)
     lookup = @look_up(x, y, level)
     start = lookup.best.slot() * tile_texels
+    prove (lookup.best.slot() + 1) * @table.layout.tile_bytes() <= texels.size
+
+    // This is what the limit on the pool's size is for.
+    prove start < block_filter.max_texels
     end = batch.follow_tile(at, us.size, tile_size, level, lookup.best.level(), start)
+    prove every k in at..end {
+      is_in_best_tile(
+        @table,
+        texels,
+        level,
+        batch.xs[k],
+        batch.ys[k],
+        batch.offsets[k],
+        batch.details[k],
+      )
+    } by {
+      unfold shares_tile(batch.xs[k], batch.xs[at], tile_size, level)
+      unfold shares_tile(batch.ys[k], batch.ys[at], tile_size, level)
+      unfold is_in_best_tile(
+        @table,
+        texels,
+        level,
+        batch.xs[k],
+        batch.ys[k],
+        batch.offsets[k],
+        batch.details[k],
+      )
+    }
+
     @count(edit slots, lookup, samples: end - at)
     at = end
   }
 
+  prove every k in 0..us.size {
+    (batch.offsets[k] + 2) * 4 + (tile_size + 2) * 4 <= texels.size
+  } by {
+    spot_is_in_pool(
+      @table,
+      texels,
+      level,
+      batch.xs[k],
+      batch.ys[k],
+      batch.offsets[k],
+      batch.details[k],
+    )
+  }
+
   batch.blend(texels, tile_size, edit rgba, edit levels)
+  prove every k in 0..us.size {
+    if converts_exactly(us[k], @table.layout.width)
+        and converts_exactly(vs[k], @table.layout.height) {
+      rules.is_right(@table, texels, us[k], vs[k], level, levels[k], rules.color_at(rgba, k))
+    }
+  } by {
+    spot_gives_right_sample(
+      @table,
+      texels,
+      level,
+      batch.xs[k],
+      batch.ys[k],
+      batch.offsets[k],
+      batch.details[k],
+      rules.color_at(rgba, k),
+    )
+  }
 }
 
 inline fn Sampler.look_up(self, x: Size, y: Size, level: Level) -> Lookup {

@@ -119,3 +119,86 @@ proof fn pairs_are_in_order(
     pair_has_channels(halves[half][at])
   }
 }
+
+proof fn lane_is_spot(start: TileStart, tile_size: TileSize, level: Level, x: u32, y: u32) {
+  spec across = ((x >> level) & u32(tile_size * one - 1)) + 128
+  spec down = ((y >> level) & u32(tile_size * one - 1)) + 128
+  claim every offset: u32 {
+    if offset == start + (down >> 8) * (tile_size + 2) + (across >> 8) {
+      is_spot(
+        offset,
+        u32(across % one) | u32(level << 8) | (u32(down) <<% 24),
+        start,
+        tile_size,
+        level,
+        x,
+        y,
+      )
+    }
+  } by {
+    mask_is_remainder(x >> level, tile_size)
+    mask_is_remainder(y >> level, tile_size)
+    details_hold_each_part(u32(across), u32(down), level)
+    unfold is_spot(
+      offset,
+      u32(across % one) | u32(level << 8) | (u32(down) <<% 24),
+      start,
+      tile_size,
+      level,
+      x,
+      y,
+    )
+  }
+}
+
+proof fn details_hold_each_part(across: u32, down: u32, level: Level) {
+  spec details = u32(across % one) | u32(level << 8) | (down <<% 24)
+  claim details % 256 == across % 256
+    and details >> 24 == down % 256
+    and level_of(details) == level by bits
+}
+
+proof fn mask_is_remainder(position: u32, tile_size: TileSize) {
+  claim (position & u32(tile_size * one - 1)) + 128 == filter.in_stored_tile(position, tile_size)
+
+  cases tile_size.trailing_zeros()
+}
+
+// A spot's four texels are in its tile, and are the ones that a single sample would blend.
+pub proof fn spot_is_in_tile(
+  texels: [u8],
+  offset: u32,
+  details: u32,
+  start: Int,
+  tile_size: TileSize,
+  level: Level,
+  x: u32,
+  y: u32,
+) {
+  spec size = tiling.tile_bytes(tile_size)
+  spec stride = (tile_size + 2) * 4
+
+  require is_spot(offset, details, start, tile_size, level, x, y),
+    0 <= start,
+    start * 4 + size <= texels.size
+
+  claim level_of(details) == level and (offset + 2) * 4 + stride <= start * 4 + size
+  claim every channel in 0..4 {
+    channel_at_spot(texels, stride, offset, details, channel) == filter.exact_channel(
+      texels[start * 4..start * 4 + size],
+      tile_size,
+      x >> level,
+      y >> level,
+      channel,
+    )
+  } by {
+    unfold channel_at_spot(texels, stride, offset, details, channel)
+  }
+
+  unfold is_spot(offset, details, start, tile_size, level, x, y)
+  across = filter.in_stored_tile(x >> level, tile_size)
+  down = filter.in_stored_tile(y >> level, tile_size)
+  prove 0 <= across / 256 <= tile_size and 0 <= down / 256 <= tile_size
+  mul_monotonic(down / 256, tile_size, tile_size + 2)
+  prove start <= offset and (offset + 2) * 4 + stride <= start * 4 + size
+}
