@@ -10,6 +10,25 @@ test "a block's positions are the same as single ones" (fraction: F64, side: Sid
   }
 }
 
+// The proofs take this as given for a side of over 2^22 texels.
+test "and on either side of where one position ends and the next starts" (side: Side, seed: u32) {
+  width = each(side, 1 << 22, (1 << 22) + 1, tiling.max_side - 1, tiling.max_side)
+  end = width * one
+  for edge in [0, 1, Int(seed) % end, 1 << 30, 1 << 31, end - 1, end] {
+    var fraction = F64(edge) / F64(end)
+    for _ in 0..lanes / 2 { fraction = fraction.nextafter(-F64.infinity()) }
+    var fractions = [0.0; lanes]
+    for edit next in fractions {
+      next = fraction
+      fraction = fraction.nextafter(F64.infinity())
+    }
+
+    for k, position in positions_of(fractions, width) {
+      expect Int(position) == filter.position_of(fractions[k], width)
+    }
+  }
+}
+
 test "a block's colors are the whole image's" (seed: u8) {
   (tile_size, level) = (each(1, 4), each(0, 3, 20))
   image = plain.noise(tile_size * 3, tile_size * 3, seed)
