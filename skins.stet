@@ -158,9 +158,7 @@ pub fn Pool.sample_all(
 pub fn Pool.end_frame(edit self, budget: Size) -> FrameReport fails S.Failure {
   // Whether or not a read fails, no more than the budget's tiles are read, or arrive in the pool.
   claim Source.read.calls.size <= budget
-  claim any arrived: List<Occupant> {
-    arrived.size <= budget and @cache.has_only_gained(arrived, old @cache)
-  }
+  claim @cache.has_gained_at_most(budget, old @cache)
 
   claim if succeeds { result.loaded == Source.read.calls.size }
 
@@ -176,10 +174,14 @@ pub fn Pool.end_frame(edit self, budget: Size) -> FrameReport fails S.Failure {
 
     skin = load.request.skin
     tile = @cache.layout(skin).tile_at(load.request.index)
-    @load(skin, tile, load.victim.slot)
     spec arrived = arrived + [Occupant { skin, tile }]
+    @load(skin, tile, load.victim.slot) catch failure {
+      proof cache.gains_are_counted(@cache, old @cache, arrived, budget)
+      fail failure
+    }
   }
 
+  proof cache.gains_are_counted(@cache, old @cache, arrived, budget)
   FrameReport { missing, loaded: loads.size }
 }
 

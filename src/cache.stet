@@ -69,6 +69,11 @@ pub spec fn Cache.has_only_gained(self, arrived: [Occupant], before: Cache) -> B
   }
 }
 
+pub spec fn Cache.has_gained_at_most(self, count: Size, before: Cache) -> Bool {
+  opaque
+  any arrived: List<Occupant> { arrived.size <= count and @has_only_gained(arrived, before) }
+}
+
 // Nothing has been loaded, evicted or overwritten since `before`.
 pub spec fn Cache.holds_the_same_as(self, before: Cache) -> Bool {
   @tile_size == before.tile_size

@@ -91,17 +91,7 @@ pub simd fn Sampler.sample_batch(
   while at < us.size {
     decreases us.size - at
     invariant Layout.index_at.calls.size <= at and Table.best.calls.size <= at
-    invariant every k in 0..at {
-      is_in_best_tile(
-        @table,
-        texels,
-        level,
-        batch.xs[k],
-        batch.ys[k],
-        batch.offsets[k],
-        batch.details[k],
-      )
-    }
+    invariant every k in 0..at { is_in_best_tile(@table, texels, level, spot_of(batch, k)) }
 
     (x, y) = batch.position(at)
     lookup = @look_up(x, y, level)
@@ -111,28 +101,10 @@ pub simd fn Sampler.sample_batch(
     // This is what the limit on the pool's size is for.
     prove start < block_filter.max_texels
     end = batch.follow_tile(at, us.size, tile_size, level, lookup.best.level(), start)
-    prove every k in at..end {
-      is_in_best_tile(
-        @table,
-        texels,
-        level,
-        batch.xs[k],
-        batch.ys[k],
-        batch.offsets[k],
-        batch.details[k],
-      )
-    } by {
+    prove every k in at..end { is_in_best_tile(@table, texels, level, spot_of(batch, k)) } by {
       unfold shares_tile(batch.xs[k], batch.xs[at], tile_size, level)
       unfold shares_tile(batch.ys[k], batch.ys[at], tile_size, level)
-      unfold is_in_best_tile(
-        @table,
-        texels,
-        level,
-        batch.xs[k],
-        batch.ys[k],
-        batch.offsets[k],
-        batch.details[k],
-      )
+      unfold is_in_best_tile(@table, texels, level, spot_of(batch, k))
     }
 
     @count(edit slots, lookup, samples: end - at)
@@ -142,15 +114,7 @@ pub simd fn Sampler.sample_batch(
   prove every k in 0..us.size {
     (batch.offsets[k] + 2) * 4 + (tile_size + 2) * 4 <= texels.size
   } by {
-    spot_is_in_pool(
-      @table,
-      texels,
-      level,
-      batch.xs[k],
-      batch.ys[k],
-      batch.offsets[k],
-      batch.details[k],
-    )
+    spot_is_in_pool(@table, texels, level, spot_of(batch, k))
   }
 
   batch.blend(texels, tile_size, edit rgba, edit levels)
@@ -160,16 +124,7 @@ pub simd fn Sampler.sample_batch(
       rules.is_right(@table, texels, us[k], vs[k], level, levels[k], rules.color_at(rgba, k))
     }
   } by {
-    spot_gives_right_sample(
-      @table,
-      texels,
-      level,
-      batch.xs[k],
-      batch.ys[k],
-      batch.offsets[k],
-      batch.details[k],
-      rules.color_at(rgba, k),
-    )
+    spot_gives_right_sample(@table, texels, level, spot_of(batch, k), rules.color_at(rgba, k))
   }
 }
 

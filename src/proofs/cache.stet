@@ -36,3 +36,10 @@ proof fn agreeing_table_has_room(table: Table, skin: Size, contents: [Content], 
     mul_monotonic(slot + 1, contents.size, table.layout.tile_bytes())
   }
 }
+
+pub proof fn gains_are_counted(now: Cache, before: Cache, arrived: List<Occupant>, count: Size) {
+  require arrived.size <= min(count, 1 << 48), now.has_only_gained(arrived, before)
+  claim now.has_gained_at_most(count, before)
+
+  unfold now.has_gained_at_most(count, before)
+}
