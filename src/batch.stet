@@ -47,10 +47,6 @@ pub inline fn Batch.place(edit self, layout: Layout, us: [F64], vs: [F64], rgba:
   }
 
   for start in 0..us.size by lanes {
-    invariant every k in 0..min(start, us.size) {
-      is_placed(@xs[k], us[k], layout.width) and is_placed(@ys[k], vs[k], layout.height)
-    }
-
     at = min(start, us.size - lanes)
     rgba.prefetch(at * texel_bytes)
     xs = block_filter.positions_of(us[at..at + lanes], layout.width)
@@ -99,10 +95,6 @@ pub inline fn Batch.follow_tile(
   var at = first
   while at < size {
     decreases size - at
-    invariant first <= at
-    invariant every k in 0..first {
-      @offsets[k] == (old @offsets)[k] and @details[k] == (old @details)[k]
-    }
 
     invariant every k in first..min(at, size) {
       shares_tile(@xs[k], x, tile_size, wanted)
@@ -124,10 +116,7 @@ pub inline fn Batch.follow_tile(
         and shares_tile(@ys[k], y, tile_size, wanted)
         and is_spot(@offsets[k], @details[k], start, tile_size, found, @xs[k], @ys[k])
     } by {
-      prove @xs[k] == xs[k - at]
-        and @ys[k] == ys[k - at]
-        and @offsets[k] == offsets[k - at]
-        and @details[k] == details[k - at]
+      // It's the same reason across and down.
       low_bits_are_within_tile(xs[k - at], x, tile_size, wanted)
       low_bits_are_within_tile(ys[k - at], y, tile_size, wanted)
     }
@@ -191,6 +180,7 @@ simd fn Batch.blend_blocks(
   claim @is_blended(texels, texels.size - below.size, rgba, levels, levels.size)
 
   for start in 0..levels.size by lanes {
+    // The last block may write some samples again, with the same answers.
     invariant @is_blended(texels, texels.size - below.size, rgba, levels, min(start, levels.size))
 
     at = min(start, levels.size - lanes)

@@ -118,10 +118,6 @@ pub inline fn spots_in_tile(
   within_tile = u32(tile_size * one - 1)
   var offsets = [u32(0); lanes], details = [u32(0); lanes]
   for k in 0..lanes {
-    invariant every done in 0..k {
-      is_spot(offsets[done], details[done], start, tile_size, level, xs[done], ys[done])
-    }
-
     across = ((xs[k] >> level) & within_tile) + one / 2
     down = ((ys[k] >> level) & within_tile) + one / 2
     offsets[k] = u32(start) + (down >> fraction_bits) * stride + (across >> fraction_bits)
@@ -175,8 +171,6 @@ pub inline fn blend(
     acrosses[k] = (one - details[k] % one) | ((details[k] % one) << 16)
   }
 
-  prove every k in 0..lanes { offsets[k] <= last }
-  prove every k in 0..lanes { downs[k * 4 + 3] == details[k] >> 24 }
   prove every k in 0..lanes { is_across(acrosses[k], details[k]) }
 
   // Two texels take 64 bits, so a vector holds half of the block.
@@ -192,13 +186,7 @@ pub inline fn blend(
   var pairs = [u16(0); lanes * 2]
   for k in 0..lanes * 2 { pairs[k] = u16(halves[k / 4 % 2][k / 8 * 4 + k % 4] >> 16) }
   proof pairs_are_in_order(pairs, halves, texels, stride, offsets, details)
-  for k in 0..lanes * 2 {
-    invariant every at in 0..k * 2 {
-      rgba[at] == channel_at_spot(texels, stride, offsets[at / 4], details[at / 4], at % 4)
-    }
-
-    rgba.store_le16(k * 2, pairs[k] ^ 0x8080)
-  }
+  for k in 0..lanes * 2 { rgba.store_le16(k * 2, pairs[k] ^ 0x8080) }
 }
 
 // Each word of the result has two channels of a sample. `downs` and `acrosses` are the weights that
@@ -251,18 +239,6 @@ inline fn blend_half(
   odd = blend_channels(upper, lower, down, across, first: 1)
   var words = [u32(0); lanes]
   for k in 0..lanes {
-    invariant every done in 0..k {
-      lane = lane_of(half, done / 2)
-      is_blended_pair(
-        words[done],
-        texels,
-        texels.size - below.size,
-        offsets[lane],
-        details[lane],
-        done % 2 * 2,
-      )
-    }
-
     spec lane = lane_of(half, k / 2)
     proof pair_is_blended(texels, below, offsets[lane], details[lane], k % 2 * 2, even[k], odd[k])
     words[k] = (even[k] & 0x00ff_0000) | ((odd[k] <<% 8) & 0xff00_ffff)

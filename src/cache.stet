@@ -207,10 +207,6 @@ fn Cache.write(edit self, slot: Slot, bytes: [u8]) {
   claim every other: Slot {
     other == slot
       or bytes_in_slot(@texels, @tile_size, other) == bytes_in_slot(old @texels, @tile_size, other)
-  } by {
-    slots_are_apart(slot, other, bytes.size)
-    unfold bytes_in_slot(@texels, @tile_size, other)
-    unfold bytes_in_slot(old @texels, @tile_size, other)
   }
 
   @texels[slot * bytes.size..(slot + 1) * bytes.size].copy_from(bytes)
@@ -299,7 +295,6 @@ pub fn Cache.sample_all(
       and (old self).is_right_run(skin, us, vs, level, rgba, levels, done)
 
     end = min(done + batch.max_size, us.size)
-    spec before = rgba
     @sample_batch(
       skin,
       us[done..end],
@@ -308,17 +303,6 @@ pub fn Cache.sample_all(
       edit rgba[done * texel_bytes..end * texel_bytes],
       edit levels[done..end],
     )
-    prove every k in 0..done { rules.color_at(rgba, k) == rules.color_at(before, k) }
-    prove every k in done..end {
-      if (old self).has_exact_floats(skin, us[k], vs[k]) {
-        (old self).is_right(skin, us[k], vs[k], level, levels[k], rules.color_at(rgba, k))
-      }
-    } by {
-      prove rules.color_at(rgba, k) == rules.color_at(rgba[done * 4..end * 4], k - done)
-      prove identical(us[done..end][k - done], us[k])
-        and identical(vs[done..end][k - done], vs[k])
-        and levels[done..end][k - done] == levels[k]
-    }
 
     done = end
   }
@@ -328,11 +312,8 @@ pub fn Cache.sample_all(
       and (old self).is_right_run(skin, us, vs, level, rgba, levels, at)
 
     sample = @sample(skin, us[at], vs[at], level)
-    spec before = rgba
     sample.color.write(edit rgba, at)
     levels[at] = u8(sample.level)
-    prove every k in 0..at { rules.color_at(rgba, k) == rules.color_at(before, k) }
-    prove rules.color_at(rgba, at) == sample.color.bytes()
   }
 }
 
@@ -350,6 +331,5 @@ inline fn Cache.sample_batch(
 
   edit sampler = @samplers[skin]
   wanted = level.clamp(0, sampler.table.layout.coarsest)
-  proof agreeing_table_has_room(sampler.table, skin, @slots.contents, @texels)
   sampler.sample_batch(edit @slots, edit @batch, @texels, us, vs, wanted, edit rgba, edit levels)
 }

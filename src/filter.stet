@@ -87,7 +87,6 @@ pub inline fn blend(upper: u64, lower: u64, right: u8, down: u8) -> Word {
   prove every k in 0..4 {
     channel_of(sums[k]) == exact_blend(upper, lower, right, down, k)
   } by {
-    cases k
     mixing_is_exact(above[k], above[k + 4], below[k], below[k + 4], right, down)
   }
 

@@ -135,7 +135,6 @@ pub fn Table.evict(edit self, tile: Tile) {
     other == tile or @slot_of(other) == (old self).slot_of(other)
   }
 
-  proof parent_is_in_layout(@layout, tile)
   @repoint(tile, @best_for(tile.parent()))
 }
 

@@ -50,7 +50,6 @@ pub fn plan(take requests: List<Request>, take victims: List<Victim>, budget: Si
     }
 
     invariant every victim in old victims { free.items().has(victim) or takes_slot(loads, victim) }
-    invariant every request in old requests { is_not_kept_waiting(request, loads) }
 
     request = queue.pop(is_more_wanted) else break
     victim = free.peek() else break

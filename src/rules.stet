@@ -105,7 +105,6 @@ pub proof fn best_tile_is_right(
   claim is_right_at(table, texels, x, y, wanted, best.level(), color)
 
   indirection.entry_is_finest(table, wanted, x >> fraction_bits, y >> fraction_bits)
-  unfold is_right_at(table, texels, x, y, wanted, best.level(), color)
 }
 
 pub proof fn word_has_channels(word: Word) {

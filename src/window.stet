@@ -117,8 +117,6 @@ pub inline fn Window.around(
         and table.gives(lookup, x >> fraction_bits, y >> fraction_bits) {
       result.is_current(table)
     }
-  } by {
-    unfold has_one_lookup(table, lookup, result.axes[0], result.axes[1])
   }
 
   found = lookup.best.level()
@@ -153,12 +151,6 @@ inline fn axis_around(
         == tile_along(position >> fraction_bits, tile_size, wanted)
     }
   } by {
-    shifted_range_is_inside(
-      other,
-      position & -span_of(tile_size, wanted),
-      min((position & -span_of(tile_size, wanted)) + span_of(tile_size, wanted), side * one),
-      found,
-    )
     span_is_one_tile(position, other, tile_size, wanted)
   }
 

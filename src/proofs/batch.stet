@@ -10,8 +10,6 @@ proof fn low_bits_are_within_tile(a: u32, b: u32, tile_size: TileSize, level: Le
   prove (tile_size * one) << level == 1 << (bits + 8)
   high_bits_agree(a, b, bits)
   tiling.shift_finds_tile(a >> fraction_bits, tile_size, level)
-  tiling.shift_finds_tile(b >> fraction_bits, tile_size, level)
-  unfold shares_tile(a, b, tile_size, level)
 }
 
 proof fn high_bits_agree(a: u32, b: u32, bits: Int) {

@@ -63,12 +63,8 @@ proof fn pair_is_blended(
     first,
   )
 
-  filter.loads_bytes(texels, offset * 4)
-  filter.loads_bytes(below, offset * 4)
   word = (even & 0x00ff_0000) | ((odd <<% 8) & 0xff00_ffff)
   prove channel_of(word) == channel_of(even) and channel_of(word >> 8) == channel_of(odd) by bits
-  unfold channel_at_spot(texels, texels.size - below.size, offset, details, first)
-  unfold channel_at_spot(texels, texels.size - below.size, offset, details, first + 1)
 }
 
 proof fn pair_has_channels(word: u32) {
@@ -99,16 +95,7 @@ proof fn pairs_are_in_order(
     half = k / 4 % 2
     at = k / 8 * 4 + k % 4
     prove is_blended_half(halves[half], half, texels, stride, offsets, details)
-    prove lane_of(half, at / 2) == k / 2 and at % 2 == k % 2
     prove is_blended_pair(
-      halves[half][at],
-      texels,
-      stride,
-      offsets[k / 2],
-      details[k / 2],
-      k % 2 * 2,
-    )
-    unfold is_blended_pair(
       halves[half][at],
       texels,
       stride,
@@ -137,17 +124,7 @@ proof fn lane_is_spot(start: TileStart, tile_size: TileSize, level: Level, x: u3
     }
   } by {
     mask_is_remainder(x >> level, tile_size)
-    mask_is_remainder(y >> level, tile_size)
     details_hold_each_part(u32(across), u32(down), level)
-    unfold is_spot(
-      offset,
-      u32(across % one) | u32(level << 8) | (u32(down) <<% 24),
-      start,
-      tile_size,
-      level,
-      x,
-      y,
-    )
   }
 }
 
@@ -160,8 +137,6 @@ proof fn details_hold_each_part(across: u32, down: u32, level: Level) {
 
 proof fn mask_is_remainder(position: u32, tile_size: TileSize) {
   claim (position & u32(tile_size * one - 1)) + 128 == filter.in_stored_tile(position, tile_size)
-
-  cases tile_size.trailing_zeros()
 }
 
 // A spot's four texels are in its tile, and are the ones that a single sample would blend.
@@ -191,14 +166,5 @@ pub proof fn spot_is_in_tile(
       y >> level,
       channel,
     )
-  } by {
-    unfold channel_at_spot(texels, stride, offset, details, channel)
   }
-
-  unfold is_spot(offset, details, start, tile_size, level, x, y)
-  across = filter.in_stored_tile(x >> level, tile_size)
-  down = filter.in_stored_tile(y >> level, tile_size)
-  prove 0 <= across / 256 <= tile_size and 0 <= down / 256 <= tile_size
-  mul_monotonic(down / 256, tile_size, tile_size + 2)
-  prove start <= offset and (offset + 2) * 4 + stride <= start * 4 + size
 }

@@ -22,24 +22,7 @@ spec fn agrees(table: Table, skin: Int, contents: [Content]) -> Bool {
     }
 }
 
-proof fn slots_are_apart(a: Slot, b: Slot, size: Size) {
-  claim a == b or a * size + size <= b * size or b * size + size <= a * size
-}
-
-proof fn agreeing_table_has_room(table: Table, skin: Size, contents: [Content], texels: [u8]) {
-  require agrees(table, skin, contents), texels.size == contents.size * table.layout.tile_bytes()
-  claim rules.has_room_for(texels, table)
-
-  prove every slot in 0..contents.size {
-    (slot + 1) * table.layout.tile_bytes() <= texels.size
-  } by {
-    mul_monotonic(slot + 1, contents.size, table.layout.tile_bytes())
-  }
-}
-
 pub proof fn gains_are_counted(now: Cache, before: Cache, arrived: List<Occupant>, count: Size) {
   require arrived.size <= min(count, 1 << 48), now.has_only_gained(arrived, before)
   claim now.has_gained_at_most(count, before)
-
-  unfold now.has_gained_at_most(count, before)
 }

@@ -22,7 +22,6 @@ pub proof fn mixing_is_exact(
     == exact_mix(upper_left, upper_right, lower_left, lower_right, right, down)
 
   across_is_exact(left_column, right_column, right)
-  unfold exact_mix(upper_left, upper_right, lower_left, lower_right, right, down)
 }
 
 proof fn across_is_exact(left: i16, right: i16, weight: Int) {
@@ -33,13 +32,6 @@ proof fn across_is_exact(left: i16, right: i16, weight: Int) {
     == (sum + 32768 * 256) / 65536
 
   prove -32768 * 256 <= sum < 32768 * 256
-  prove mix_across(left, right, i16(256 - weight), i16(weight)) == u32.wrap(sum)
-  sign_is_flipped(sum)
-}
-
-proof fn sign_is_flipped(sum: Int) {
-  require -32768 * 256 <= sum < 32768 * 256
-  claim channel_of(u32.wrap(sum)) == (sum + 32768 * 256) / 65536
 }
 
 proof fn weights_are_right(weight: u8) {

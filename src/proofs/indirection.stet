@@ -29,7 +29,6 @@ pub proof fn entry_is_finest(table: Table, level: Level, x: Size, y: Size) {
   decreases table.layout.coarsest - level
 
   tiling.texel_is_covered(table.layout, level, x, y)
-  prove is_in_order(table.layout, table.entries, table.layout.covering(level, x, y))
   if level < table.layout.coarsest { entry_is_finest(table, level + 1, x, y) }
 }
 
@@ -69,9 +68,6 @@ proof fn repointing_keeps_order(
     }
   } by {
     parent_is_in_layout(layout, tile)
-    prove is_in_order(layout, before, tile)
-      and is_in_order(layout, before, tile.parent())
-      and is_in_order(layout, before, other)
     tiling.covers_through_parent(tile, other)
     if other.level < layout.coarsest { parent_is_in_layout(layout, other) }
   }

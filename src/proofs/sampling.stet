@@ -37,8 +37,6 @@ proof fn spot_is_in_pool(table: Table, texels: [u8], level: Level, spot: Spot) {
   tile_size = table.layout.tile_size
   best = table.entry(table.layout.covering(level, spot.x >> fraction_bits, spot.y >> fraction_bits))
   start = best.slot() * (bordered_side(tile_size) * bordered_side(tile_size))
-  unfold is_in_best_tile(table, texels, level, spot)
-  prove start * 4 == best.slot() * table.layout.tile_bytes()
   block_filter.spot_is_in_tile(
     texels,
     spot.offset,
@@ -86,8 +84,6 @@ proof fn spot_gives_right_sample(
 
   best = table.entry(table.layout.covering(level, spot.x >> fraction_bits, spot.y >> fraction_bits))
   start = best.slot() * (bordered_side(tile_size) * bordered_side(tile_size))
-  unfold is_in_best_tile(table, texels, level, spot)
-  prove start * 4 == best.slot() * table.layout.tile_bytes()
   block_filter.spot_is_in_tile(
     texels,
     spot.offset,
@@ -98,6 +94,5 @@ proof fn spot_gives_right_sample(
     spot.x,
     spot.y,
   )
-  unfold rules.bytes_in_slot(texels, tile_size, best.slot())
   rules.best_tile_is_right(table, texels, spot.x, spot.y, level, best, color)
 }

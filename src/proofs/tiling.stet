@@ -14,16 +14,10 @@ proof fn coarser_levels_come_first(layout: Layout, finer: Level, coarser: Level)
   if finer + 1 < coarser { coarser_levels_come_first(layout, finer + 1, coarser) }
 }
 
-proof fn index_is_in_grid(layout: Layout, tile: Tile) {
-  require layout.has(tile)
-  claim layout.grids[tile.level].first <= layout.index(tile) < layout.grids[tile.level].end()
-}
-
 pub proof fn index_is_in_range(layout: Layout, tile: Tile) {
   require layout.has(tile)
   claim 0 <= layout.index(tile) < layout.tile_count
 
-  index_is_in_grid(layout, tile)
   if tile.level > 0 { coarser_levels_come_first(layout, 0, tile.level) }
 }
 
@@ -32,12 +26,8 @@ pub proof fn index_is_unique(layout: Layout, a: Tile, b: Tile) {
   require layout.has(a), layout.has(b), layout.index(a) == layout.index(b)
   claim a == b
 
-  index_is_in_grid(layout, a)
-  index_is_in_grid(layout, b)
   if a.level < b.level { coarser_levels_come_first(layout, a.level, b.level) }
   if b.level < a.level { coarser_levels_come_first(layout, b.level, a.level) }
-  index_splits(a.row, a.column, layout.grids[a.level].columns)
-  index_splits(b.row, b.column, layout.grids[b.level].columns)
 }
 
 pub proof fn texel_is_covered(layout: Layout, level: Level, x: Size, y: Size) {
@@ -64,11 +54,6 @@ pub proof fn covers_through_parent(tile: Tile, other: Tile) {
   claim if tile.level <= other.level < max_level { not tile.covers(other.parent()) }
 }
 
-proof fn shift_is_in_span(n: Int, coarse: Int, shift: Level) {
-  claim (n >> shift == coarse)
-    == (coarse * (1 << shift) <= n < coarse * (1 << shift) + (1 << shift))
-}
-
 proof fn first_child_is_inside(coarse: Int, last: Size, level: Level, coarser: Level) {
   require level <= coarser, 0 <= coarse <= last >> coarser
   claim coarse * (1 << (coarser - level)) <= last >> level
@@ -93,9 +78,6 @@ pub proof fn covers_a_square(layout: Layout, tile: Tile, level: Level) {
         == (tile.column * span <= other.column < tile.column * span + span
           and tile.row * span <= other.row < tile.row * span + span)
     }
-  } by {
-    shift_is_in_span(other.column, tile.column, tile.level - level)
-    shift_is_in_span(other.row, tile.row, tile.level - level)
   }
 }
 

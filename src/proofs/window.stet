@@ -2,14 +2,6 @@
 
 part of window
 
-proof fn shifted_range_is_inside(position: Int, start: Int, end: Int, shift: Level) {
-  claim if (start + (1 << shift) - 1) >> shift <= position >> shift < end >> shift {
-    start <= position < end
-  }
-
-  cases shift
-}
-
 proof fn span_is_one_tile(position: Position, other: Position, tile_size: TileSize, level: Level) {
   spec span = span_of(tile_size, level)
   claim if 0 <= other - (position & -span) < span {
@@ -21,7 +13,6 @@ proof fn span_is_one_tile(position: Position, other: Position, tile_size: TileSi
   prove span == 1 << (bits + 8)
   same_high_bits(position, other, bits)
   tiling.shift_finds_tile(position >> fraction_bits, tile_size, level)
-  tiling.shift_finds_tile(other >> fraction_bits, tile_size, level)
 }
 
 proof fn same_high_bits(position: Position, other: Position, bits: Int) {
@@ -29,6 +20,4 @@ proof fn same_high_bits(position: Position, other: Position, bits: Int) {
   claim if 0 <= other - (position & -(1 << (bits + 8))) < 1 << (bits + 8) {
     (other >> 8) >> bits == (position >> 8) >> bits
   }
-
-  cases bits
 }
