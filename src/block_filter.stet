@@ -104,6 +104,9 @@ pub inline fn spots_in_tile(
   xs: Row,
   ys: Row,
 ) -> Spots {
+  // No offset overflows its lane, so `max_texels` is low enough.
+  claim never panics
+
   // Wherever the positions are, all four texels of each are in the stored tile.
   claim every offset in result.offsets {
     start <= offset
