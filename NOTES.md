@@ -28,7 +28,8 @@
   sampled in this frame only gives way to one that was missed more often than that, so a view that
   needs more than the pool settles down, and leaves its budget unused.
 - A read that fails ends that frame's loading, and `end_frame` passes the failure on. Nothing is
-  evicted for it. That tile then waits behind all the others until it has been read.
+  evicted for it. That tile then waits behind the others until it has been read. Among such tiles,
+  the one with the fewest failures in a row goes first.
 - Adding a skin to a full pool evicts the least used tile. It's refused if every slot holds a
   coarsest tile, or if its tiles are of another size. A skin can't be removed.
 - A position beyond the skin gets the edge, and doesn't wrap around. NaN counts as 0, and a level

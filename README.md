@@ -84,25 +84,51 @@ Besides the pool, a skin takes 16 bytes for each of its tiles, which is 22 MB at
 Cutting a 4 GB image takes about a second.
 
 ## What's proved
-- `sample` and `sample_all` always end, and never allocate.
-- A frame's plan has no more loads than the budget, and nor does its report. That storage is read
-  just once for each is only tested.
-- The plan never passes over a tile for one that was missed less, unless its last read failed. It
-  never gives up a tile that was sampled in that frame as often as the new one was missed. That
-  misses and uses are counted correctly, and that the budget is used when it can be, is only tested.
-- The plan only takes slots that aren't marked as holding a coarsest tile. Marking them is only
-  tested, and every eviction also checks at run time that its tile isn't a coarsest one.
-- A single sample's blend reads only inside the stored tile that it's given, and the places that
-  `sample_all` works out for a block's texels are inside the tile that it's given. That those places
-  are the ones then read, and that either is given the right tile, with the right border, is only
-  tested.
+These hold for every call that returns or fails, with storage that gives any bytes and fails at any
+time (proved.stet). They don't rule out a panic.
+
+- **Each sample comes from the finest loaded tile that covers it,** at its level or coarser, and
+  reports that level. That's so for `sample`, even when it uses the tile that it remembers, and for
+  each position of `sample_all`, after any loads and evictions.
+- **Its color is the exact blend of four texels of that stored tile,** so it takes nothing from a
+  neighbor in the pool. The tile has just the bytes that its own skin's storage last gave for it.
+  That those bytes are the right ones, border included, is only tested.
+- Both of those take two facts about floats as given, which are only tested. One is that scaling by
+  a power of two is exact. The other is how a run rounds its positions along a side of over 2^22
+  texels. Both also start from a position in 256ths of a texel, and working that out from u and v is
+  only tested.
+- **No call evicts or overwrites a skin's coarsest tile,** even if it fails.
+- **`end_frame` reads no more tiles from storage than its budget, and no more than that arrive in
+  the pool,** even if a read fails. `add` reads at most one. Sampling reads none, and changes
+  nothing that's loaded. That the planned tiles do arrive is only tested.
+- **A frame's plan loads the most wanted tiles.** It never passes over a tile for one that was
+  missed less, unless its last read failed. It never gives up a tile that was sampled in that frame
+  as often as the new one was missed, and only leaves budget unused if no missing tile is worth a
+  slot. Counting the misses and uses, and handing them to the plan, is only tested.
+- Each read that fails adds one to its tile's failures, and one that succeeds clears them. The plan
+  never tries a tile before one with fewer failures that was worth the slot.
+- `sample` and `sample_all` always end, and never allocate. `sample` calls the table's lookup at
+  most once, and a batch of `sample_all` at most once for each position. That nothing else in them
+  takes longer in a larger skin is only tested.
+- A pool of over 17 GB is never sampled in blocks, and in a smaller one a block's offsets fit.
+
+src/rules.stet says what a right sample is, and `stet prove --list-claims` lists the claims.
 
 ## What's only tested
-- That each sample comes from the finest loaded tile that covers it, with exactly the color that the
-  whole image would give at that level. tests/model.tests compares a pool with a plain version
-  through generated runs, and also checks each load and eviction.
-- That a sample takes constant time. It's at most one table lookup and one blend, and the
-  benchmark measures it on skins from 4 MB to 4 TB.
-- Cutting and the simulated storage, against a plain version, and recovery from reads that fail.
+- That a sample has exactly the color that the whole image would give at its level.
+  tests/model.tests compares a pool with a plain version through generated runs, and also checks
+  which tiles are loaded and evicted.
+- That a sample takes constant time. test/constant_time.sh counts the built code's instructions, in
+  a tiny skin and pool and in large ones, with fallbacks of up to 22 levels. It's skipped without
+  valgrind.
+- The order in which storage is read when reads fail, against a plain version
+  (tests/failed_reads.tests).
+- Cutting and the simulated storage, against a plain version, and `level_for`.
 - The built code, on every texel of a 134 MB skin, and on skins with the longest sides and the
   largest tiles (test/large.stet).
+- Runs in pools on both sides of 17 GB (test/vast_pool.stet). That only uses their first slots, and
+  is skipped on a machine with less than 20 GB.
+
+## What's only checked at run time
+- That a tile isn't loaded twice. A load panics if its tile is already in another slot.
+- That a skin's handle is in the pool's range. One from another pool may name a different skin.

@@ -1,6 +1,6 @@
 #!/bin/sh
 # A sample runs as many instructions in a vast skin and a large pool as in tiny ones, however far
-# it has to fall back. Valgrind counts them, so the answer doesn't depend on how busy the machine is.
+# it has to fall back. Valgrind counts them, so a busy machine gives the same answer.
 
 set -eu
 
