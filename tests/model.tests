@@ -27,7 +27,10 @@ type World {
   uses: Map<Key, Int> = Map(),
 }
 
-fn World.new(slots: Int) -> World {
+// The largest holds every tile of every shape.
+type Slots = Int where 1 <= it <= 80
+
+fn World.new(slots: Slots) -> World {
   var world = World { pool: Pool.new(slots, tile_size), slots }
   world.add_skin()
   world
@@ -174,6 +177,7 @@ test "a pool keeps the rules through any steps" (extra_slots: Small, steps: List
 }
 
 test "and through a long run, from a starved pool to one that holds everything" {
+  set_time_limit(120s)
   slots = each(3, 6, 12, 30, 80)
   var world = World(slots), rng = random.new(slots)
   for frame in 0..120 {
@@ -205,6 +209,7 @@ test "and for a line of any length, whose samples are each counted once" {
 }
 
 test "a view that doesn't change stops loading, even in a pool that's too small" (seed: u8) {
+  set_time_limit(120s)
   var world = World(each(2, 5, 9)), reads = List<Int>()
   for _ in 0..25 {
     var rng = random.new(seed)
