@@ -116,6 +116,21 @@ test "a view that needs more than the pool keeps its most sampled tiles, and sto
   expect loads == [2, 0, 1, 0] and pool.loaded_columns(skin) == [1, 2]
 }
 
+test "a view that fits in the pool gets sharp, even if coarser tiles are standing in for it" {
+  var pool = new_pool(3), loads = List<Int>()
+  skin = pool.add(flat(red))
+  for u in [0.4, 0.6] { _ = pool.sample(skin, u, 0.1, level: 1) }
+  _ = pool.end_frame(budget: 2)
+
+  // The camera moves in. Each coarser tile is sampled just as often as the one under it is missed.
+  for _ in 0..3 {
+    for column in [1, 2] { _ = pool.look(skin, column, times: 5) }
+    loads.push(pool.end_frame(budget: 1).loaded)
+  }
+
+  expect loads == [1, 1, 0] and pool.loaded_columns(skin) == [1, 2]
+}
+
 test "a coarsest tile stays, however long it's idle and however much else is wanted" {
   var pool = new_pool(each(2, 3))
   idle = pool.add(flat(blue))
