@@ -23,6 +23,7 @@ type World {
   frame: Int = 0,
 
   // This frame's samples.
+  asked_for: Set<Key> = Set(),
   misses: Map<Key, Int> = Map(),
   uses: Map<Key, Int> = Map(),
 }
@@ -85,6 +86,7 @@ fn World.plain_sample(edit self, skin: Int, u: F64, v: F64, level: Int) -> (plai
   var found = wanted
   while found < coarsest and not @last_used.has(covering(skin, found, x, y)) { found += 1 }
 
+  @asked_for.add(covering(skin, wanted, x, y))
   @uses.increment(covering(skin, found, x, y))
   if found != wanted { @misses.increment(covering(skin, wanted, x, y)) }
   scale = F64(2.pow(found))
@@ -103,6 +105,8 @@ fn covering(skin: Int, level: Int, x: F64, y: F64) -> Key {
 fn World.end_frame(edit self, budget: Int) {
   reads_before = @reads()
   free_before = @free_slots()
+  view_size = @misses.size + @last_used.count((key, _) => @asked_for.has(key))
+  view_fits = view_size <= @slots - @handles.size
   report = @pool.end_frame(budget)
   arrived = @misses.keys().filter(key => @is_loaded(key))
   passed_over = @misses.keys().filter(key => not @is_loaded(key))
@@ -116,6 +120,11 @@ fn World.end_frame(edit self, budget: Int) {
     expect evicted.all(other => @used(other) < @missed(key))
   }
 
+  // A view that fits gets sharper as fast as the budget allows, and loses nothing that it has.
+  if view_fits {
+    expect arrived.size == min(budget, @misses.size) and not evicted.any(key => @asked_for.has(key))
+  }
+
   // Budget is only left over if no missing tile was worth a slot.
   if arrived.size < budget and not passed_over.is_empty() {
     expect arrived.size >= free_before
@@ -123,6 +132,7 @@ fn World.end_frame(edit self, budget: Int) {
   }
 
   for key in @last_used.keys().filter(key => @used(key) > 0) + arrived { @last_used[key] = @frame }
+  @asked_for.clear()
   @misses.clear()
   @uses.clear()
   @frame += 1
@@ -220,4 +230,29 @@ test "a view that doesn't change stops loading, even in a pool that's too small"
 
   // Each load gives more of the 20 samples their own tile, so there can't be more than 20.
   expect reads[24] == reads[20] and reads[24] <= 1 + 20
+}
+
+// Moving in a level at a time leaves the pool full of tiles that the last view falls back on.
+test "a view that fits in the pool gets sharp, whatever was seen before" (
+  extra_slots: Small,
+  budget: Small,
+  spots: [Spot; 6],
+) {
+  var world = World(2 + extra_slots)
+  view = spots[..1 + extra_slots]
+  for levels_coarser in [2, 1, 0] {
+    for _ in 0..view.size.ceil_div(1 + budget) {
+      world.draw(view, levels_coarser)
+      world.end_frame(1 + budget)
+    }
+  }
+
+  world.draw(view, levels_coarser: 0)
+  expect world.misses.is_empty()
+}
+
+fn World.draw(edit self, view: [Spot], levels_coarser: Int) {
+  for at in view {
+    @sample(0, fraction(at.u), fraction(at.v), at.level % 2 + levels_coarser)
+  }
 }
