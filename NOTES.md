@@ -20,13 +20,17 @@
 4. A frame never loads more tiles than its budget.
 5. The tiles that are loaded are the most wanted ones.
 6. A sample takes constant time, however large the skin and whatever is loaded.
+7. A view that fits in the pool gets sharp, whatever was seen before it.
 
 ## Other rules
 - Misses are counted afresh each frame. A tile that wasn't loaded is forgotten until it's missed again.
 - Of equally missed tiles, the earlier skin's is loaded first, and then the coarser one.
-- A load takes an empty slot, or else that of the tile that has been idle longest. A tile that was
-  sampled in this frame only gives way to one that was missed more often than that, so a view that
-  needs more than the pool settles down, and leaves its budget unused.
+- A load takes an empty slot, or else that of the tile that has been idle longest, or else that of
+  the least sampled tile.
+- If all the tiles that a frame asked for would fit in the pool, none of them is evicted. A tile
+  that samples only fell back on then gives way, so its area may be coarser until its tiles arrive.
+- If they wouldn't fit, a tile that was sampled in this frame only gives way to one that was missed
+  more often than that. So the view settles down, and leaves its budget unused.
 - A read that fails ends that frame's loading, and `end_frame` passes the failure on. Nothing is
   evicted for it. That tile then waits behind the others until it has been read. Among such tiles,
   the one with the fewest failures in a row goes first.

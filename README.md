@@ -102,9 +102,11 @@ time (proved.stet). They don't rule out a panic.
   the pool,** even if a read fails. `add` reads at most one. Sampling reads none, and changes
   nothing that's loaded. That the planned tiles do arrive is only tested.
 - **A frame's plan loads the most wanted tiles.** It never passes over a tile for one that was
-  missed less, unless its last read failed. It never gives up a tile that was sampled in that frame
-  as often as the new one was missed, and only leaves budget unused if no missing tile is worth a
-  slot. Counting the misses and uses, and handing them to the plan, is only tested.
+  missed less, unless its last read failed. If the tiles that the frame asked for would all fit in
+  the pool, it plans as many loads as the budget allows, and gives up none of those tiles. If not,
+  it never gives up a tile that was sampled as often as the new one was missed, and only leaves
+  budget unused if no missing tile is worth a slot. Counting the misses and uses, and handing them
+  to the plan, is only tested.
 - Each read that fails adds one to its tile's failures, and one that succeeds clears them. The plan
   never tries a tile before one with fewer failures that was worth the slot.
 - `sample` and `sample_all` always end, and never allocate. `sample` calls the table's lookup at

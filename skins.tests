@@ -237,9 +237,9 @@ test "a skin whose coarsest tile can't be read leaves the pool as it was" {
   expect pool.add(damaged(failures: 0)) succeeds
 }
 
-// Returns how often each tile was missed and each slot was used, and then ends the frame.
-fn Pool.counts(edit self) -> (List<Request>, List<Int>) {
-  uses = @cache.victims().map(victim => Int(victim.uses))
+// Returns how often each tile was missed and how each slot was used, and then ends the frame.
+fn Pool.counts(edit self) -> (List<Request>, List<(Int, Bool)>) {
+  uses = @cache.victims().map(victim => (Int(victim.uses), victim.is_asked_for))
   requests = @take_requests().sorted_by(request => (request.skin, request.index))
   (requests, uses)
 }

@@ -20,11 +20,15 @@ pub type Slots {
 
   // This frame's samples.
   uses: List<Size>,
+
+  // Whether any of them asked for the slot's tile, and didn't just fall back on it.
+  is_asked_for: List<Bool>,
   frames_ended: Size = 0,
 }
   claim @contents.size <= max_slots
     and @last_used.size == @contents.size
     and @uses.size == @contents.size
+    and @is_asked_for.size == @contents.size
 
 // The slot could be given to another tile.
 pub spec fn Slots.is_spare(self, slot: Slot) -> Bool {
@@ -32,17 +36,20 @@ pub spec fn Slots.is_spare(self, slot: Slot) -> Bool {
 }
 
 // A slot that could be given to another tile, and what that would cost.
-pub data Victim { slot: Slot, uses: Size, last_used: Int }
+pub data Victim { slot: Slot, uses: Size, is_asked_for: Bool, last_used: Int }
 
 pub fn Slots.new(count: SlotCount) -> Slots {
   Slots {
     contents: List.filled(count, Content.empty),
     last_used: List.filled(count, -1),
     uses: List.filled(count, Size(0)),
+    is_asked_for: List.filled(count, false),
   }
 }
 
 pub inline fn Slots.count_use(edit self, slot: Slot, samples: Size = 1) { @uses[slot] += samples }
+
+pub inline fn Slots.mark_asked_for(edit self, slot: Slot) { @is_asked_for[slot] = true }
 
 // Every slot but the pinned ones.
 pub fn Slots.victims(self) -> List<Victim> {
@@ -51,7 +58,12 @@ pub fn Slots.victims(self) -> List<Victim> {
   var victims = List<Victim>()
   for slot, content in @contents {
     if content is :pinned { continue }
-    victims.push(Victim { slot, uses: @uses[slot], last_used: @last_used[slot] })
+    victims.push(Victim {
+      slot,
+      uses: @uses[slot],
+      is_asked_for: @is_asked_for[slot],
+      last_used: @last_used[slot],
+    })
   }
 
   victims
@@ -67,7 +79,7 @@ pub fn Slots.clear(edit self, slot: Slot) -> Occupant? {
   claim @contents == (old @contents).with_item_at(slot, :empty)
   claim result == if (old @contents)[slot] is :evictable(occupant) { occupant } else { none }
 
-  (@last_used[slot], @uses[slot]) = (-1, 0)
+  (@last_used[slot], @uses[slot], @is_asked_for[slot]) = (-1, 0, false)
   if replace(edit @contents[slot], :empty) is :evictable(occupant) { occupant } else { none }
 }
 
@@ -95,4 +107,5 @@ pub fn Slots.end_frame(edit self) {
   }
 
   @uses.fill(0)
+  @is_asked_for.fill(false)
 }

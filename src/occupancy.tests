@@ -39,7 +39,8 @@ test "a tile doesn't inherit the uses of the one that it replaces" {
   var slots = Slots(1)
   slots.fill(0, occupant(1))
   slots.count_use(0)
+  slots.mark_asked_for(0)
   _ = slots.clear(0)
   slots.fill(0, occupant(2))
-  expect slots.victims()[0].uses == 0
+  expect slots.victims()[0].uses == 0 and not slots.victims()[0].is_asked_for
 }

@@ -110,14 +110,14 @@ fn World.end_frame(edit self, budget: Int) {
   report = @pool.end_frame(budget)
   arrived = @misses.keys().filter(key => @is_loaded(key))
   passed_over = @misses.keys().filter(key => not @is_loaded(key))
-  evicted = @forget_evicted()
+  evicted = @forget_evicted(spares_the_view: view_fits)
 
   expect @reads() - reads_before == arrived.size and arrived.size <= budget
   expect report.missing == @misses.size and report.loaded == arrived.size
   expect evicted.size == max(arrived.size - free_before, 0)
   for key in arrived {
     expect passed_over.all(other => @missed(other) <= @missed(key))
-    expect evicted.all(other => @used(other) < @missed(key))
+    expect view_fits or evicted.all(other => @used(other) < @missed(key))
   }
 
   // A view that fits gets sharper as fast as the budget allows, and loses nothing that it has.
@@ -138,10 +138,11 @@ fn World.end_frame(edit self, budget: Int) {
   @frame += 1
 }
 
-// Returns the tiles that have left the pool, which have to be the least used.
-fn World.forget_evicted(edit self) -> List<Key> {
+// Returns the tiles that have left the pool, which have to be the least used of those that could.
+fn World.forget_evicted(edit self, spares_the_view: Bool = false) -> List<Key> {
   evicted = @last_used.keys().filter(key => not @is_loaded(key))
-  kept = @last_used.keys().filter(key => @is_loaded(key))
+  kept = @last_used.keys()
+    .filter(key => @is_loaded(key) and not (spares_the_view and @asked_for.has(key)))
   for key in evicted { expect kept.all(other => @worth(key) <= @worth(other)) }
   for key in evicted { _ = @last_used.swap_remove(key) }
   evicted
