@@ -154,6 +154,20 @@ test "a skin that's added to a busy pool takes a finer tile's slot" {
   expect pool.sample(second, 0.1, 0.1) == Sample { color: blue, level: 2 }
 }
 
+test "a skin that's added between frames takes the slot of the least sampled tile" {
+  var pool = new_pool(4)
+  skin = pool.add(flat(red))
+
+  // After one frame the tiles have just arrived, and after two they've been sampled.
+  for _ in 0..each(1, 2) {
+    for column, times in [9, 1, 5] { _ = pool.look(skin, column, times) }
+    _ = pool.end_frame(budget: 3)
+  }
+
+  _ = pool.add(flat(blue))
+  expect pool.loaded_columns(skin) == [0, 2]
+}
+
 test "a tile's edges and corners take nothing from the slots beside it" {
   var pool = new_pool(34)
   skins = [(pool.add(flat(red)), red), (pool.add(flat(blue)), blue)]
