@@ -18,8 +18,9 @@ type World {
   handles: List<Skin> = [],
   images: List<List<plain.Image>> = [],
 
-  // The loaded tiles, apart from the coarsest ones, and the last frame that used each.
-  last_used: Map<Key, Int> = Map(),
+  // The loaded tiles, apart from the coarsest ones, with the last frame that used each and how many
+  // of its samples did. A tile that has just arrived was used by the samples that missed it.
+  last_used: Map<Key, (Int, Int)> = Map(),
   frame: Int = 0,
 
   // This frame's samples.
@@ -131,7 +132,11 @@ fn World.end_frame(edit self, budget: Int) {
     for kept, _ in @last_used { expect passed_over.all(key => @missed(key) <= @used(kept)) }
   }
 
-  for key in @last_used.keys().filter(key => @used(key) > 0) + arrived { @last_used[key] = @frame }
+  for key in @last_used.keys().filter(key => @used(key) > 0) {
+    @last_used[key] = (@frame, @used(key))
+  }
+
+  for key in arrived { @last_used[key] = (@frame, @missed(key)) }
   @asked_for.clear()
   @misses.clear()
   @uses.clear()
@@ -153,7 +158,7 @@ fn World.reads(self) -> Int { @handles.sum(skin => @pool.storage(skin).reads) }
 fn World.missed(self, key: Key) -> Int { @misses.get(key) else 0 }
 fn World.used(self, key: Key) -> Int { @uses.get(key) else 0 }
 
-fn World.worth(self, key: Key) -> (Int, Int) {
+fn World.worth(self, key: Key) -> (Int, (Int, Int)) {
   (@used(key), @last_used.get(key) else panic("the tile was loaded"))
 }
 
