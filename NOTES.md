@@ -25,8 +25,9 @@
 ## Other rules
 - Misses are counted afresh each frame. A tile that wasn't loaded is forgotten until it's missed again.
 - Of equally missed tiles, the earlier skin's is loaded first, and then the coarser one.
-- A load takes an empty slot, or else that of the tile that has been idle longest, or else that of
-  the least sampled tile.
+- A load takes an empty slot, or else that of the least used tile. That's the one that has been idle
+  longest, and among those, the least sampled when it was last used. A tile that has just arrived
+  counts as used by the samples that missed it.
 - If all the tiles that a frame asked for would fit in the pool, none of them is evicted. A tile
   that samples only fell back on then gives way, so its area may be coarser until its tiles arrive.
 - If they wouldn't fit, a tile that was sampled in this frame only gives way to one that was missed

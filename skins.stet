@@ -175,7 +175,7 @@ pub fn Pool.end_frame(edit self, budget: Size) -> FrameReport fails S.Failure {
     skin = load.request.skin
     tile = @cache.layout(skin).tile_at(load.request.index)
     spec arrived = arrived + [Occupant { skin, tile }]
-    @load(skin, tile, load.victim.slot) catch failure {
+    @load(skin, tile, load.victim.slot, load.request.misses) catch failure {
       proof cache.gains_are_counted(@cache, old @cache, arrived, budget)
       fail failure
     }
@@ -205,7 +205,7 @@ fn Pool.take_requests(edit self) -> List<Request> {
   })
 }
 
-fn Pool.load(edit self, skin: Size, tile: Tile, slot: Slot) fails S.Failure {
+fn Pool.load(edit self, skin: Size, tile: Tile, slot: Slot, misses: Size) fails S.Failure {
   proved require @cache.is_spare(slot)
   claim Source.read.calls.size == 1
   claim @cache.has_only_gained([Occupant { skin, tile }], old @cache)
@@ -213,7 +213,7 @@ fn Pool.load(edit self, skin: Size, tile: Tile, slot: Slot) fails S.Failure {
   claim every other: Slot { @cache.is_spare(other) == (old @cache).is_spare(other) }
 
   @sources[skin].read(@cache.layout(skin), tile, edit @incoming)
-  @cache.load(skin, tile, slot, @incoming)
+  @cache.load(skin, tile, slot, @incoming, misses)
   prove every at, source in @sources {
     every other: Tile {
       (at == skin and other == tile)

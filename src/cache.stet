@@ -168,7 +168,7 @@ pub fn Cache.add(edit self, layout: Layout, slot: Slot, coarsest: [u8]) {
   @samplers.push(sampler)
 }
 
-pub fn Cache.load(edit self, skin: Size, tile: Tile, slot: Slot, bytes: [u8]) {
+pub fn Cache.load(edit self, skin: Size, tile: Tile, slot: Slot, bytes: [u8], misses: Size) {
   proved require @is_spare(slot), bytes.size == tile_bytes(@tile_size)
   claim @skin_count() == (old self).skin_count() and @held(skin, tile) == bytes
   claim @has_only_gained([Occupant { skin, tile }], old self)
@@ -180,7 +180,7 @@ pub fn Cache.load(edit self, skin: Size, tile: Tile, slot: Slot, bytes: [u8]) {
   @vacate(slot)
   @write(slot, bytes)
   @samplers[skin].table.load(tile, slot)
-  @slots.fill(slot, Occupant { skin, tile })
+  @slots.fill(slot, Occupant { skin, tile }, misses)
 }
 
 // Evicts the tile that's in a slot, if there is one.

@@ -11,12 +11,17 @@ pub data Occupant { skin: Size, tile: Tile }
 // A pinned slot holds a skin's coarsest tile.
 pub type Content = empty | pinned | evictable(Occupant)
 
+// The last frame that sampled a tile or had it loaded, and how many samples used it or missed it
+// then.
+pub data LastUse { frame: Int, samples: Size }
+
+// An empty slot's.
+const never_used = LastUse { frame: -1, samples: 0 }
+
 // Each list has an item for each slot.
 pub type Slots {
   pub readonly contents: List<Content>,
-
-  // The last frame that sampled the slot's tile or had it loaded, or -1 if it's empty.
-  last_used: List<Int>,
+  last_used: List<LastUse>,
 
   // This frame's samples.
   uses: List<Size>,
@@ -36,12 +41,12 @@ pub spec fn Slots.is_spare(self, slot: Slot) -> Bool {
 }
 
 // A slot that could be given to another tile, and what that would cost.
-pub data Victim { slot: Slot, uses: Size, is_asked_for: Bool, last_used: Int }
+pub data Victim { slot: Slot, uses: Size, is_asked_for: Bool, last_used: LastUse }
 
 pub fn Slots.new(count: SlotCount) -> Slots {
   Slots {
     contents: List.filled(count, Content.empty),
-    last_used: List.filled(count, -1),
+    last_used: List.filled(count, never_used),
     uses: List.filled(count, Size(0)),
     is_asked_for: List.filled(count, false),
   }
@@ -70,7 +75,10 @@ pub fn Slots.victims(self) -> List<Victim> {
 }
 
 // Empty slots go first, then the tiles that have been idle longest, and then the least sampled.
-pub fn Victim.rank(self) -> (Int, Int, Int) { (@uses, @last_used, @slot) }
+// Between frames every tile is idle, so it's the samples of its last frame that tell them apart.
+pub fn Victim.rank(self) -> (Int, Int, Int, Int) {
+  (@uses, @last_used.frame, @last_used.samples, @slot)
+}
 
 // Empties a slot, and returns the tile that was in it.
 pub fn Slots.clear(edit self, slot: Slot) -> Occupant? {
@@ -79,7 +87,7 @@ pub fn Slots.clear(edit self, slot: Slot) -> Occupant? {
   claim @contents == (old @contents).with_item_at(slot, :empty)
   claim result == if (old @contents)[slot] is :evictable(occupant) { occupant } else { none }
 
-  (@last_used[slot], @uses[slot], @is_asked_for[slot]) = (-1, 0, false)
+  (@last_used[slot], @uses[slot], @is_asked_for[slot]) = (never_used, 0, false)
   if replace(edit @contents[slot], :empty) is :evictable(occupant) { occupant } else { none }
 }
 
@@ -91,19 +99,22 @@ pub fn Slots.pin(edit self, slot: Slot) {
   @contents[slot] = :pinned
 }
 
-// Gives an empty slot to a finer tile.
-pub fn Slots.fill(edit self, slot: Slot, occupant: Occupant) {
+// Gives an empty slot to a finer tile, which the last frame missed that many times.
+pub fn Slots.fill(edit self, slot: Slot, occupant: Occupant, misses: Size) {
   proved require @contents.get(slot) == :empty
   claim @contents == (old @contents).with_item_at(slot, :evictable(occupant))
 
-  (@contents[slot], @last_used[slot]) = (:evictable(occupant), @frames_ended)
+  @contents[slot] = :evictable(occupant)
+  @last_used[slot] = LastUse { frame: @frames_ended, samples: misses }
 }
 
 // A tile that's loaded after this counts as used by the frame that has just ended, which wanted it.
 pub fn Slots.end_frame(edit self) {
   @frames_ended += 1
   for slot, uses in @uses {
-    if uses > 0 { @last_used[slot] = @frames_ended }
+    if uses > 0 {
+      @last_used[slot] = LastUse { frame: @frames_ended, samples: uses }
+    }
   }
 
   @uses.fill(0)

@@ -9,7 +9,7 @@ fn Slots.eviction_order(self) -> List<Int> {
 test "empty slots go first, then the longest idle, then the least sampled, and never a pinned one" {
   var slots = Slots(6)
   slots.pin(0)
-  for slot in 1..=4 { slots.fill(slot, occupant(slot)) }
+  for slot in 1..=4 { slots.fill(slot, occupant(slot), misses: 1) }
   slots.end_frame()
   slots.count_use(3)
   slots.end_frame()
@@ -19,9 +19,9 @@ test "empty slots go first, then the longest idle, then the least sampled, and n
 
 test "a tile that was just loaded outlasts an idle one" {
   var slots = Slots(2)
-  slots.fill(1, occupant(1))
+  slots.fill(1, occupant(1), misses: 1)
   slots.end_frame()
-  slots.fill(0, occupant(0))
+  slots.fill(0, occupant(0), misses: 1)
   slots.end_frame()
   expect slots.eviction_order() == [1, 0]
 }
@@ -30,17 +30,17 @@ test "clearing a slot returns the tile that was in it" {
   var slots = Slots(1)
   expect slots.clear(0) is none
   for column in [1, 2] {
-    slots.fill(0, occupant(column))
+    slots.fill(0, occupant(column), misses: 1)
     expect slots.clear(0) == occupant(column)
   }
 }
 
 test "a tile doesn't inherit the uses of the one that it replaces" {
   var slots = Slots(1)
-  slots.fill(0, occupant(1))
+  slots.fill(0, occupant(1), misses: 1)
   slots.count_use(0)
   slots.mark_asked_for(0)
   _ = slots.clear(0)
-  slots.fill(0, occupant(2))
+  slots.fill(0, occupant(2), misses: 1)
   expect slots.victims()[0].uses == 0 and not slots.victims()[0].is_asked_for
 }
