@@ -128,8 +128,8 @@ src/rules.stet says what a right sample is, and `stet prove --list-claims` lists
 - Cutting and the simulated storage, against a plain version, and `level_for`.
 - The built code, on every texel of a 134 MB skin, and on skins with the longest sides and the
   largest tiles (test/large.stet).
-- Runs in pools on both sides of 17 GB (test/vast_pool.stet). That only uses their first slots, and
-  is skipped on a machine with less than 20 GB.
+- Runs in pools on both sides of 17 GB (test/vast_pool.stet), in their first, middle and last
+  slots. It's skipped on a machine with less than 20 GB.
 
 ## What's only checked at run time
 - That a tile isn't loaded twice. A load panics if its tile is already in another slot.

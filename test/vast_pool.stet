@@ -3,7 +3,8 @@
 // memory.
 
 import io
-import skins { Color, Layout, Pool, SimulatedStorage }
+import skins { Color, Layout, Pool, SimulatedStorage, Storage }
+import /src/cache { Cache }
 
 fn main() {
   // The system refuses to reserve more than it has, even if that's never used.
@@ -18,7 +19,12 @@ fn main() {
     return
   }
 
-  for slots in [252_154, 252_155, 270_000] { check_run(slots) }
+  for slots in [252_154, 252_155, 270_000] {
+    check_run(slots)
+
+    // The texels' numbers pass 2^31 in slot 127,070.
+    for slot in [127_070, slots - 1] { check_slot(slots, slot) }
+  }
 }
 
 // Returns 0 if the system doesn't say.
@@ -42,5 +48,27 @@ fn check_run(slots: Int) {
 
   for x in 0..side {
     if rgba[x * 4..x * 4 + 4] != [u8(x), 1, 2, 255] { panic("a texel should be as it was painted") }
+  }
+}
+
+// A pool would only reach this slot once it had filled the others, so this goes to its cache.
+fn check_slot(slots: Int, slot: Int) {
+  side = 128
+  layout = Layout(side, side)
+  var storage = SimulatedStorage.paint(layout, (x, y) => Color { r: u8(x), g: u8(y), b: 2 })
+  var tile = List.filled(layout.tile_bytes(), u8(0))
+  storage.read_tile(layout.tile_at(0), edit tile)
+
+  var held = Cache(slots, side)
+  held.add(layout, held.victims()[slot].slot, tile)
+  us = List.filled_by(side, x => (F64(x) + 0.5) / F64(side))
+  var rgba = List.filled(side * 4, u8(0)), levels = List.filled(side, u8(0))
+  held.sample_all(0, us, us, 0, edit rgba, edit levels)
+  for x in 0..side {
+    painted = [u8(x), u8(x), 2, 255]
+    if rgba[x * 4..x * 4 + 4] != painted
+        or held.sample(0, us[x], us[x], 0).color.bytes() != painted {
+      panic("a texel in slot {slot} should be as it was painted")
+    }
   }
 }
