@@ -179,6 +179,7 @@ pub inline fn blend(
   // Two texels take 64 bits, so a vector holds half of the block.
   var halves = [[u32(0); lanes]; 2]
   for half in 0..2 {
+    // Each half is right by itself, and what follows the loop only interleaves them.
     invariant every done in 0..half {
       is_blended_half(halves[done], done, texels, stride, offsets, details)
     }
@@ -227,6 +228,7 @@ inline fn blend_half(
     across[k] = i16.wrap(acrosses[lane_of(half, k / 4)] >> (k % 2 * 16))
   }
 
+  // These say what the shuffles above have put in each lane.
   prove every k in 0..lanes / 2 {
     upper[k] == texels.load_le64(offsets[lane_of(half, k)] * 4)
       and lower[k] == below.load_le64(offsets[lane_of(half, k)] * 4)

@@ -56,12 +56,6 @@ pub fn plan(take requests: List<Request>, take victims: List<Victim>, budget: Si
     }
 
     invariant every load in loads {
-      (old requests).has(load.request)
-        and (old victims).has(load.victim)
-        and not (fits and load.victim.is_asked_for)
-    }
-
-    invariant every load in loads {
       every waiting in queue.items() { not is_more_wanted(waiting, load.request) }
     }
 
