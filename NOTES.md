@@ -1,29 +1,48 @@
 # Notes
 
 ## Open questions
+- **Should one skin's failing storage hold up the others?** Here it does, since a failed read ends
+  the frame's loading, and each tile gets a first try. With 64 unreadable tiles in view, a healthy
+  skin waits 64 frames, and for good if the camera keeps finding new ones. Each of those frames
+  fails. Reading on after a failure would shorten that, but a frame could then wait for several
+  timeouts.
+- **Should a tile whose read failed be forgiven in time?** Here it waits behind every other tile. So
+  while a moving camera uses the whole budget, one failure keeps even the most wanted tile blurred.
+  Forgiving it would let a tile that's really lost spoil a frame now and then.
+- **Should a view that's too large for the pool give up its coarser tiles?** Here it keeps them, so
+  after a zoom it can stay evenly blurred. Otherwise it would be sharp in places, and at the
+  coarsest level in the rest.
+- **Should the pool catch its caller's slips?** Here a handle from another pool may sample a
+  different skin, and bytes that a `Storage` leaves unwritten may show another skin's tile. Catching
+  them would take an id for each pool, and clearing the buffer before each read.
+- **Must the largest layout fit in memory?** Here a skin's table has an entry for every tile, so
+  adding one of 2^24 texels each way needs 370 GB, and ends the program. A sparse table would fit,
+  but a lookup would take more than one read.
 - **May a sample come from a tile that's finer than it asked for?** Here it may not, since a distant
   creature would shimmer. "The finest loaded tile that covers it" is taken to mean the finest at the
   sample's level or coarser. A sample that names no level asks for the finest, and then the words
   hold as they stand.
 - **Does a skin's coarsest tile count against a frame's budget?** Here it doesn't. It's read once,
   when the skin is added, because no sample could be answered without it.
-- **Does a miss also ask for the levels in between?** Here it asks only for its own tile, so the whole
-  budget goes on tiles that samples named. An area then goes from blurred to sharp in one step.
-- **Must the simulated storage hold every level?** Here it doesn't hold level 1, or any tile's border.
-  It makes them as a tile is read, which saves a fifth of its memory and gives the same bytes. `cut`
-  still hands over every tile, whole.
+- **Does a miss also ask for the levels in between?** Here it asks only for its own tile, so the
+  whole budget goes on tiles that samples named. An area then goes from blurred to sharp in one
+  step.
+- **Must the simulated storage hold every level?** Here it doesn't hold level 1, or any tile's
+  border. It makes them as a tile is read, which saves a fifth of its memory and gives the same
+  bytes. `cut` still hands over every tile, whole.
 
 ## Rules that must always hold
 1. Every sample comes from the finest loaded tile that covers it, and says which level that was.
 2. A skin's coarsest level is never evicted, so there's always something to draw.
 3. A tile's border never blends in an unrelated neighbor from the pool.
 4. A frame never loads more tiles than its budget.
-5. The tiles that are loaded are the most wanted ones.
+5. The tiles that are loaded are the most wanted ones, apart from any whose last read failed.
 6. A sample takes constant time, however large the skin and whatever is loaded.
 7. A view that fits in the pool gets sharp, whatever was seen before it.
 
 ## Other rules
-- Misses are counted afresh each frame. A tile that wasn't loaded is forgotten until it's missed again.
+- Misses are counted afresh each frame. A tile that wasn't loaded is forgotten until it's missed
+  again.
 - Of equally missed tiles, the earlier skin's is loaded first, and then the coarser one.
 - A load takes an empty slot, or else that of the least used tile. That's the one that has been idle
   longest, and among those, the least sampled when it was last used. A tile that has just arrived
@@ -39,7 +58,8 @@
   coarsest tile, or if its tiles are of another size. A skin can't be removed.
 - A position beyond the skin gets the edge, and doesn't wrap around. NaN counts as 0, and a level
   that the skin doesn't have counts as the nearest one.
-- Positions are rounded down to a 256th of a texel. Levels aren't blended with each other.
+- Positions are rounded down to a 256th of a texel. So if a side isn't a power of two, a texel's
+  center may take a 256th of its neighbor's color. Levels aren't blended with each other.
 - Each texel of a coarser level is the mean of four, with a half rounded to even. An odd last row or
   column pairs with itself. Channels are averaged as they're stored, with no gamma and no weighting
   by alpha, so transparent skins should be premultiplied.

@@ -38,7 +38,8 @@ painted, and each level after it is half the size, down to the first that fits i
 | `layout.level_for(du, dv)` | Chooses the level for a pixel that spans that much of the skin. |
 | `cut(layout, read_row, write_tile)` | Cuts an image without ever holding it whole, for a `Storage` of your own. |
 
-tests/file_storage.tests has a `Storage` that keeps its tiles in a file, in a dozen lines.
+tests/file_storage.tests has a `Storage` that keeps its tiles in a file, in a dozen lines. Yours has
+to write every byte of a tile, or fail. Any that it leaves out may show another skin.
 
 ## Demo
     stet build demo/main.stet -o tmp/demo && tmp/demo
@@ -80,7 +81,8 @@ than 16 positions, or in a pool of over 17 GB.
 
 Random samples also miss the processor's caches. Loading or evicting a tile rewrites the table's
 entries for all the tiles that it covers, so a coarse tile of a vast skin costs the most.
-Besides the pool, a skin takes 16 bytes for each of its tiles, which is 22 MB at 131,072 a side.
+Besides the pool, a skin takes 16 bytes for each of its tiles, which is 22 MB at 131,072 a side
+and 370 GB at 2^24. `add` ends the program if there isn't the memory for that.
 Cutting a 4 GB image takes about a second.
 
 ## What's proved
@@ -91,8 +93,8 @@ time (proved.stet). They don't rule out a panic.
   reports that level. That's so for `sample`, even when it uses the tile that it remembers, and for
   each position of `sample_all`, after any loads and evictions.
 - **Its color is the exact blend of four texels of that stored tile,** so it takes nothing from a
-  neighbor in the pool. The tile has just the bytes that its own skin's storage last gave for it.
-  That those bytes are the right ones, border included, is only tested.
+  neighbor in the pool. The tile has just the bytes that were in the buffer when its own skin's
+  storage last read it. That those are the right ones, border included, is only tested.
 - Both of those take two facts about floats as given, which are only tested. One is that scaling by
   a power of two is exact. The other is how a run rounds its positions along a side of over 2^22
   texels. Both also start from a position in 256ths of a texel, and working that out from u and v is
@@ -105,8 +107,8 @@ time (proved.stet). They don't rule out a panic.
   missed less, unless its last read failed. If the tiles that the frame asked for would all fit in
   the pool, it plans as many loads as the budget allows, and gives up none of those tiles. If not,
   it never gives up a tile that was sampled as often as the new one was missed, and only leaves
-  budget unused if no missing tile is worth a slot. Counting the misses and uses, and handing them
-  to the plan, is only tested.
+  budget unused if no missing tile is worth a slot. Counting the misses and uses, handing them to
+  the plan, and that it takes the least used slots are only tested.
 - Each read that fails adds one to its tile's failures, and one that succeeds clears them. The plan
   never tries a tile before one with fewer failures that was worth the slot.
 - `sample` and `sample_all` always end, and never allocate. `sample` calls the table's lookup at
@@ -119,7 +121,7 @@ src/rules.stet says what a right sample is, and `stet prove --list-claims` lists
 ## What's only tested
 - That a sample has exactly the color that the whole image would give at its level.
   tests/model.tests compares a pool with a plain version through generated runs, and also checks
-  which tiles are loaded and evicted.
+  which tiles are loaded and evicted, and that a view which fits in the pool ends up sharp.
 - That a sample takes constant time. test/constant_time.sh counts the built code's instructions, in
   a tiny skin and pool and in large ones, with fallbacks of up to 22 levels. It's skipped without
   valgrind.
