@@ -108,3 +108,119 @@ test "the slot that a failed tile would have had goes to the next, if there's bu
   expect preview.end_frame(budget).ending == :failed_at(a(0))
   expect preview.is_loaded(b(0)) == (budget == 2) and not preview.is_loaded(a(0))
 }
+
+// Generated runs have three skins, each with four finest tiles and two of level 1.
+fn three_skins(spare_slots: Int) -> Preview {
+  Preview(skin_count: 3, width: 16, slots: 3 + spare_slots)
+}
+
+type Few = Int where 0 <= it <= 5
+type Third = Int where 0 <= it <= 2
+data Spot { skin: Third, tile: Few }
+
+fn Spot.key(self) -> Key { Key { skin: @skin, column: @tile % 4, level: @tile / 4 } }
+
+data Frame { view: [(Spot, Few); 8], dead_skins: [Bool; 3], bad_tiles: [Spot; 2], budget: Few }
+
+fn Frame.samples(self) -> List<Key> {
+  @view.flat_map(((spot, times)) => List.filled(times, spot.key()))
+}
+
+fn Frame.can_read(self, key: Key) -> Bool {
+  not @dead_skins[key.skin] and not @bad_tiles.any(spot => spot.key() == key)
+}
+
+fn Preview.run(edit self, frame: Frame) -> Outcome {
+  Shares.dead_skins = [0, 1, 2].filter(skin => frame.dead_skins[skin])
+  Shares.bad_tiles = frame.bad_tiles.map(spot => spot.key())
+  for key in frame.samples() { @look(key) }
+  @end_frame(frame.budget)
+}
+
+test "a failing skin costs the others at most one read a frame" (frames: List<Frame>) {
+  var preview = three_skins(spare_slots: 18)
+  for frame in frames {
+    missed = Set.of(frame.samples()).keys().filter(key => not preview.is_loaded(key))
+    failing =
+      [0, 1, 2].filter(skin => missed.any(key => key.skin == skin and not frame.can_read(key)))
+    healthy = missed.filter(key => not failing.has(key.skin))
+    outcome = preview.run(frame)
+    arrived = missed.filter(key => preview.is_loaded(key))
+    expect outcome.tried.size <= frame.budget
+    expect healthy.all(key => arrived.has(key)) or arrived.size >= frame.budget - failing.size
+  }
+}
+
+// A plain version of a pool's loading. It has just the slots that no coarsest tile keeps.
+type Model { slots: List<ModelSlot>, failures: Map<Key, Int> = Map(), frame_number: Int = 0 }
+
+// `last_used` is a frame's number, and how many of its samples used the tile or missed it.
+data ModelSlot { key: Key? = none, last_used: (Int, Int) = (-1, 0) }
+
+fn Model.slot_of(self, key: Key) -> Size? { @slots.find_where(slot => slot.key == key) }
+
+fn Model.slot_used_for(self, key: Key) -> Size? {
+  @slot_of(key) else @slot_of(Key { ..key, column: key.column / 2, level: key.level + 1 })
+}
+
+fn Model.run(edit self, frame: Frame) -> Outcome {
+  @frame_number += 1
+  samples = frame.samples()
+  view = Set.of(samples).keys()
+  view_fits = view.size <= @slots.size
+  missed = view.filter(key => @slot_of(key) is none)
+  uses = List.filled_by(@slots.size, at => samples.count(key => @slot_used_for(key) == at))
+  var free = List
+    .filled_by(@slots.size, at => at)
+    .filter(at => not (view_fits and view.any(key => @slot_of(key) == at)))
+    .sorted_by(at => (uses[at], @slots[at].last_used))
+  for at, count in uses {
+    if count > 0 { @slots[at].last_used = (@frame_number, count) }
+  }
+
+  var tried = List<Key>(), failed = List<Key>()
+  for key in missed.sorted_by(key => @place_in_line(key, samples)) {
+    misses = samples.count(other => other == key)
+    if tried.size == frame.budget or free.is_empty() { break }
+    if failed.any(other => other.skin == key.skin) { continue }
+    if not view_fits and misses <= uses[free[0]] { continue }
+    tried.push(key)
+    if frame.can_read(key) {
+      @slots[free.remove(0)] = ModelSlot { key, last_used: (@frame_number, misses) }
+      @failures[key] = 0
+    } else {
+      failed.push(key)
+      @failures.increment(key)
+    }
+  }
+
+  report = FrameReport { missing: missed.size, loaded: tried.size }
+  Outcome {
+    tried,
+    ending: if failed.is_empty() { :reported(report) } else { :failed_at(failed[0]) },
+  }
+}
+
+fn Model.place_in_line(self, key: Key, samples: [Key]) -> List<Int> {
+  failures = @failures.get(key) else 0
+  [failures, -samples.count(other => other == key), key.skin, -key.level, key.column]
+}
+
+test "a pool reads, evicts and fails just as a plain version does" (
+  extra_slots: Few,
+  frames: [Frame; 6],
+) {
+  spare_slots = 1 + extra_slots * 2
+  var preview = three_skins(spare_slots)
+  var model = Model { slots: List.filled(spare_slots, ModelSlot {}) }
+  for at in 0..18 {
+    frame = frames[at % frames.size]
+    expect preview.run(frame) == model.run(frame)
+    for skin in 0..3 {
+      for tile in 0..6 {
+        key = Spot { skin, tile }.key()
+        expect preview.is_loaded(key) == (model.slot_of(key) is not none)
+      }
+    }
+  }
+}
