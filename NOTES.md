@@ -1,11 +1,6 @@
 # Notes
 
 ## Open questions
-- **Should one skin's failing storage hold up the others?** Here it does, since a failed read ends
-  the frame's loading, and each tile gets a first try. With 64 unreadable tiles in view, a healthy
-  skin waits 64 frames, and for good if the camera keeps finding new ones. Each of those frames
-  fails. Reading on after a failure would shorten that, but a frame could then wait for several
-  timeouts.
 - **Should a tile whose read failed be forgiven in time?** Here it waits behind every other tile. So
   while a moving camera uses the whole budget, one failure keeps even the most wanted tile blurred.
   Forgiving it would let a tile that's really lost spoil a frame now and then.
@@ -35,10 +30,12 @@
 1. Every sample comes from the finest loaded tile that covers it, and says which level that was.
 2. A skin's coarsest level is never evicted, so there's always something to draw.
 3. A tile's border never blends in an unrelated neighbor from the pool.
-4. A frame never loads more tiles than its budget.
-5. The tiles that are loaded are the most wanted ones, apart from any whose last read failed.
+4. A frame never makes more reads than its budget, counting those that fail.
+5. The tiles that are loaded are the most wanted ones, apart from any whose last read failed, and
+   those of a skin that has had a read fail in this frame.
 6. A sample takes constant time, however large the skin and whatever is loaded.
 7. A view that fits in the pool gets sharp, whatever was seen before it.
+8. A skin whose storage fails costs the other skins at most one read a frame.
 
 ## Other rules
 - Misses are counted afresh each frame. A tile that wasn't loaded is forgotten until it's missed
@@ -51,9 +48,10 @@
   that samples only fell back on then gives way, so its area may be coarser until its tiles arrive.
 - If they wouldn't fit, a tile that was sampled in this frame only gives way to one that was missed
   more often than that. So the view settles down, and leaves its budget unused.
-- A read that fails ends that frame's loading, and `end_frame` passes the failure on. Nothing is
-  evicted for it. That tile then waits behind the others until it has been read. Among such tiles,
-  the one with the fewest failures in a row goes first.
+- The slot that a failed read would have filled goes to the next tile. A tile that can't be read
+  still counts in deciding whether the view fits.
+- A tile whose read failed waits behind the others until it has been read. Among such tiles, the one
+  with the fewest failures in a row goes first.
 - Adding a skin to a full pool evicts the least used tile. It's refused if every slot holds a
   coarsest tile, or if its tiles are of another size. A skin can't be removed.
 - A position beyond the skin gets the edge, and doesn't wrap around. NaN counts as 0, and a level

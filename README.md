@@ -41,6 +41,12 @@ painted, and each level after it is half the size, down to the first that fits i
 tests/file_storage.tests has a `Storage` that keeps its tiles in a file, in a dozen lines. Yours has
 to write every byte of a tile, or fail. Any that it leaves out may show another skin.
 
+## When storage fails
+A read that fails uses one of the budget's reads, evicts nothing, and ends that frame's loading for
+its own skin only. The other skins get the rest of the budget, and then `end_frame` passes on the
+frame's first failure. Each failing skin may cost one read a frame, so a very small budget can still
+be used up. Make it larger than the number of skins that may fail at once.
+
 ## Demo
     stet build demo/main.stet -o tmp/demo && tmp/demo
 
@@ -103,12 +109,16 @@ time (proved.stet). They don't rule out a panic.
 - **`end_frame` reads no more tiles from storage than its budget, and no more than that arrive in
   the pool,** even if a read fails. `add` reads at most one. Sampling reads none, and changes
   nothing that's loaded. That the planned tiles do arrive is only tested.
-- **A frame's plan loads the most wanted tiles.** It never passes over a tile for one that was
-  missed less, unless its last read failed. If the tiles that the frame asked for would all fit in
-  the pool, it plans as many loads as the budget allows, and gives up none of those tiles. If not,
-  it never gives up a tile that was sampled as often as the new one was missed, and only leaves
-  budget unused if no missing tile is worth a slot. Counting the misses and uses, handing them to
-  the plan, and that it takes the least used slots are only tested.
+- **Once a skin's read has failed, it isn't read again in that frame,** and the plan keeps the other
+  skins' tiles and the slot. `end_frame` fails just if a read did. That it passes on the first
+  failure, and that a failed read evicts nothing, are only tested.
+- **A frame's plan loads the most wanted tiles,** of the skins that haven't failed in that frame. It
+  never passes over a tile for one that was missed less, unless its last read failed. If the tiles
+  that the frame asked for would all fit in the pool, it plans as many loads as the budget allows,
+  and gives up none of those tiles. If not, it never gives up a tile that was sampled as often as
+  the new one was missed, and only leaves budget unused if no missing tile is worth a slot. Counting
+  the misses and uses, handing them to the plan, following it to its end, and that it takes the
+  least used slots are only tested.
 - Each read that fails adds one to its tile's failures, and one that succeeds clears them. The plan
   never tries a tile before one with fewer failures that was worth the slot.
 - `sample` and `sample_all` always end, and never allocate. `sample` calls the table's lookup at
@@ -125,8 +135,8 @@ src/rules.stet says what a right sample is, and `stet prove --list-claims` lists
 - That a sample takes constant time. test/constant_time.sh counts the built code's instructions, in
   a tiny skin and pool and in large ones, with fallbacks of up to 22 levels. It's skipped without
   valgrind.
-- The order in which storage is read when reads fail, against a plain version
-  (tests/failed_reads.tests).
+- Which tiles are read and evicted when reads fail, against plain versions (tests/failed_reads.tests
+  and tests/shares.tests).
 - Cutting and the simulated storage, against a plain version, and `level_for`.
 - The built code, on every texel of a 134 MB skin, and on skins with the longest sides and the
   largest tiles (test/large.stet).

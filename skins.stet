@@ -6,8 +6,8 @@ import ./src/cache { Cache }
 import ./src/colors
 import ./src/cutter
 import ./src/indirection { Slot, Table }
-import ./src/occupancy { Occupant }
-import ./src/planning { Request }
+import ./src/occupancy { Occupant, Victim }
+import ./src/planning { Plan, Request }
 import ./src/sampling
 import ./src/source { Source }
 import ./src/storage
@@ -153,36 +153,55 @@ pub fn Pool.sample_all(
 // Loads at most `budget` of the tiles that were missed since the last call, most missed first, and
 // forgets the other misses.
 //
-// It stops at a tile that can't be read, and passes the storage's failure on. The frame has still
-// ended, the earlier loads stand, and the pool can go on being used.
+// A read that fails uses up one of the budget, evicts nothing, and ends the frame's loading for its
+// own skin only. Once the other skins have had the rest of the budget, the first failure is passed
+// on. The frame has still ended, its loads stand, and the pool can go on being used.
 pub fn Pool.end_frame(edit self, budget: Size) -> FrameReport fails S.Failure {
   // Whether or not a read fails, no more than the budget's tiles are read, or arrive in the pool.
   claim Source.read.calls.size <= budget
   claim @cache.has_gained_at_most(budget, old @cache)
 
+  // A failing skin costs the others at most one read.
+  claim before Pool.load(skin: wanted) { Pool.load(skin: wanted) never failed }
+
+  claim succeeds == Pool.load never failed
   claim if succeeds { result.loaded == Source.read.calls.size }
 
   victims = @cache.victims()
   requests = @take_requests()
   missing = requests.size
-  loads = planning.plan(requests, victims, budget)
+  var plan = Plan(requests, victims, budget)
+  var first_failure: S.Failure? = none
   spec var arrived = List<Occupant>()
-  for done, load in loads {
-    invariant Source.read.calls.size == done and arrived.size == done
+  while plan.next() is some(load) {
+    decreases budget - plan.reads
+    invariant plan.budget == budget
+    invariant Source.read.calls.size == plan.reads and arrived.size == plan.reads
+    invariant (first_failure is none) == Pool.load never failed
     invariant @cache.has_only_gained(arrived, old @cache) and @cache.keeps_coarsest(old @cache)
-    invariant every later in loads { @cache.is_spare(later.victim.slot) }
+    invariant every victim: Victim {
+      if plan.is_free(victim) { @cache.is_spare(victim.slot) }
+    }
+
+    invariant every failed: Size {
+      plan.failed_skins.has(failed) or Pool.load(skin: failed) never failed
+    }
 
     skin = load.request.skin
     tile = @cache.layout(skin).tile_at(load.request.index)
     spec arrived = arrived + [Occupant { skin, tile }]
     @load(skin, tile, load.victim.slot, load.request.misses) catch failure {
-      proof cache.gains_are_counted(@cache, old @cache, arrived, budget)
-      fail failure
+      if first_failure is none { first_failure = failure }
+      plan.record(load, has_arrived: false)
+      continue
     }
+
+    plan.record(load, has_arrived: true)
   }
 
   proof cache.gains_are_counted(@cache, old @cache, arrived, budget)
-  FrameReport { missing, loaded: loads.size }
+  if take first_failure is some(failure) { fail failure }
+  FrameReport { missing, loaded: plan.reads }
 }
 
 pub fn Pool.layout(self, skin: Skin) -> read Layout { @cache.layout(skin.index) }

@@ -8,81 +8,145 @@ pub data Request { skin: Size, index: Size, misses: Size, failed_reads: Size }
 
 pub data Load { request: Request, victim: Victim }
 
-// Pairs the most wanted tiles with the least used slots.
-//
-// The view fits if each missing tile can have a slot whose tile no sample asked for. Then only
-// those slots are taken, however many samples fell back on them.
-pub fn plan(take requests: List<Request>, take victims: List<Victim>, budget: Size) -> List<Load> {
+// Pairs the most wanted tiles with the least used slots. It gives one load at a time, since the
+// next depends on whether that tile could be read.
+pub type Plan {
+  pub readonly budget: Size,
+
+  // The loads that have been tried, including those that failed.
+  pub readonly reads: Size = 0,
+
+  // The view fits if each missing tile can have a slot whose tile no sample asked for. Then only
+  // those slots are taken, however many samples fell back on them.
+  view_fits: Bool,
+  queue: Heap<Request>,
+  free: Heap<Victim>,
+
+  // The skins that have had a read fail in this frame.
+  pub readonly failed_skins: Set<Size> = Set(),
+
+  // The requests that left the queue without being tried.
+  passed_over: ProofOnly<List<Request>> = proof_only([]),
+}
+  claim @reads <= @budget and @reads + @queue.size <= 1 << 48
+  claim is_heap(@queue.items(), is_more_wanted) and is_heap(@free.items(), goes_first)
+  claim if @view_fits { @queue.size <= @free.size }
+  claim every request in @passed_over {
+    @failed_skins.has(request.skin)
+      or (not @view_fits and every victim in @free.items() { request.misses <= victim.uses })
+  }
+
+// The tile was missed and hasn't been tried, and none of its skin's reads has failed in this frame.
+spec fn Plan.is_waiting(self, request: Request) -> Bool {
+  (@queue.items().has(request) or @passed_over.has(request)) and not @failed_skins.has(request.skin)
+}
+
+// The slot may still be given to a tile.
+pub spec fn Plan.is_free(self, victim: Victim) -> Bool { @free.items().has(victim) }
+
+// `next` has just returned this.
+pub spec fn Plan.is_next(self, load: Load) -> Bool {
+  @reads < @budget and @queue.peek() == load.request and @free.peek() == load.victim
+}
+
+pub fn Plan.new(take requests: List<Request>, take victims: List<Victim>, budget: Size) -> Plan {
   spec fits = (old requests).size <= (old victims).count(victim => not victim.is_asked_for)
-  claim result.size <= budget
-  claim every load in result {
-    (old requests).has(load.request) and (old victims).has(load.victim)
+  claim result.budget == budget and result.reads == 0 and result.failed_skins.is_empty()
+  claim result.view_fits == fits
+  claim every request: Request { result.is_waiting(request) == (old requests).has(request) }
+
+  // A view that fits loses no tile that it asked for.
+  claim every victim: Victim {
+    result.is_free(victim) == ((old victims).has(victim) and not (fits and victim.is_asked_for))
   }
-
-  // No readable tile is passed over for one that was missed less.
-  claim every request in old requests {
-    loads_tile(result, request) or is_outranked(request, result)
-  }
-
-  // A tile whose reads have failed more often is never tried before one that was worth its slot.
-  claim every request in old requests { is_not_kept_waiting(request, result, fits) }
-
-  // The budget is only left unused if no tile that's still missing is worth a slot that's left.
-  claim result.size == budget or every request in old requests {
-    loads_tile(result, request)
-      or every victim in old victims { takes_slot(result, victim) or request.misses <= victim.uses }
-  }
-
-  // A view that fits never stays blurred while there's budget, and loses no tile that it asked for.
-  claim if fits {
-    result.size == min(budget, (old requests).size)
-      and every load in result { not load.victim.is_asked_for }
-  }
-
-  // Without this, a view that needs more than the pool would trade the same tiles forever.
-  claim fits or every load in result { load.request.misses > load.victim.uses }
 
   view_fits = requests.size <= victims.count(victim => not victim.is_asked_for)
   if view_fits { victims.retain(victim => not victim.is_asked_for) }
 
-  var queue = Heap.of(requests, is_more_wanted), free = Heap.of(victims, goes_first)
-  var loads = List<Load>()
-  while loads.size < budget {
-    decreases queue.size
-    invariant is_heap(queue.items(), is_more_wanted) and is_heap(free.items(), goes_first)
-    invariant every request in queue.items() { (old requests).has(request) }
-    invariant every victim in free.items() {
-      (old victims).has(victim) and not (fits and victim.is_asked_for)
-    }
+  Plan {
+    budget,
+    view_fits,
+    queue: Heap.of(requests, is_more_wanted),
+    free: Heap.of(victims, goes_first),
+  }
+}
 
-    invariant every load in loads {
-      every waiting in queue.items() { not is_more_wanted(waiting, load.request) }
-    }
+// Returns the load to try now, or none if the frame's loading is over.
+pub fn Plan.next(edit self) -> Load? {
+  claim @reads == old @reads and @budget == old @budget and @view_fits == old @view_fits
+  claim identical(@failed_skins, old @failed_skins) and identical(@free, old @free)
+  claim every request: Request { @is_waiting(request) == (old self).is_waiting(request) }
+  claim if result is some(load) {
+    @is_next(load) and @is_waiting(load.request) and @is_free(load.victim)
+  }
 
-    // A request that was passed over isn't worth any slot that's left, so later ones outrank it.
-    invariant every request in old requests {
-      queue.items().has(request)
-        or loads_tile(loads, request)
-        or (not fits
-          and is_outranked(request, loads)
-          and every victim in free.items() { request.misses <= victim.uses })
-    }
-
-    invariant fits
-      or every victim in old victims { free.items().has(victim) or takes_slot(loads, victim) }
-    invariant if fits {
-      queue.size <= free.size and loads.size + queue.size == (old requests).size
-    }
-
-    request = queue.pop(is_more_wanted) else break
-    victim = free.peek() else break
-    if view_fits or request.misses > victim.uses {
-      loads.push(Load { request, victim })
-      free.pop(goes_first)
+  // No readable tile is passed over for one that was missed less.
+  claim every request: Request {
+    if result is some(load) and @is_waiting(request) and request.failed_reads == 0 {
+      load.request.misses >= request.misses
     }
   }
 
-  loads
+  // A tile whose reads have failed more often is never tried before one that was worth its slot.
+  claim every request: Request {
+    if result is some(load) and @is_waiting(request) {
+      load.request.failed_reads <= request.failed_reads
+        or (not @view_fits and request.misses <= load.victim.uses)
+    }
+  }
+
+  // The budget is only left unused if no waiting tile is worth a slot that's left. So a view that
+  // fits never stays blurred while there's budget.
+  claim every request: Request {
+    if result is none and @reads < @budget and @is_waiting(request) {
+      not @view_fits and every victim in @free.items() { request.misses <= victim.uses }
+    }
+  }
+
+  // Without this, a view that needs more than the pool would trade the same tiles forever.
+  claim if result is some(load) { @view_fits or load.request.misses > load.victim.uses }
+
+  if @reads == @budget { return none }
+  victim = try @free.peek()
+  while @queue.peek() is some(request) {
+    decreases @queue.size
+    invariant every other: Request { @is_waiting(other) == (old self).is_waiting(other) }
+
+    if not @failed_skins.has(request.skin) and (@view_fits or request.misses > victim.uses) {
+      return Load { request, victim }
+    }
+
+    @passed_over = proof_only(@passed_over + [request])
+    @queue.pop(is_more_wanted)
+  }
+
+  none
+}
+
+// Takes note of how the load from `next` went.
+pub fn Plan.record(edit self, load: Load, has_arrived: Bool) {
+  proved require @is_next(load)
+  claim @reads == old @reads + 1 and @budget == old @budget and @view_fits == old @view_fits
+
+  // A failure ends the loading of its own skin only, and leaves the slot for the next tile.
+  claim every skin: Size {
+    @failed_skins.has(skin)
+      == ((old @failed_skins).has(skin) or (skin == load.request.skin and not has_arrived))
+  }
+
+  claim every request: Request {
+    request == load.request
+      or @is_waiting(request)
+        == ((old self).is_waiting(request) and not @failed_skins.has(request.skin))
+  }
+
+  claim every victim: Victim {
+    (victim == load.victim and has_arrived) or @is_free(victim) == (old self).is_free(victim)
+  }
+
+  @reads += 1
+  @queue.pop(is_more_wanted)
+  if has_arrived { @free.pop(goes_first) } else { @failed_skins.add(load.request.skin) }
 }
 
 // A tile that couldn't be read waits behind the others, or it could spoil every frame's loading. A
@@ -92,23 +156,3 @@ fn is_more_wanted(a: Request, b: Request) -> Bool {
 }
 
 fn goes_first(a: Victim, b: Victim) -> Bool { a.rank() < b.rank() }
-
-spec fn loads_tile(loads: [Load], request: Request) -> Bool {
-  any load in loads { load.request == request }
-}
-
-spec fn is_outranked(request: Request, loads: [Load]) -> Bool {
-  request.failed_reads > 0 or every load in loads { load.request.misses >= request.misses }
-}
-
-spec fn takes_slot(loads: [Load], victim: Victim) -> Bool {
-  any load in loads { load.victim == victim }
-}
-
-spec fn is_not_kept_waiting(request: Request, loads: [Load], view_fits: Bool) -> Bool {
-  every at, load in loads {
-    load.request.failed_reads <= request.failed_reads
-      or (not view_fits and request.misses <= load.victim.uses)
-      or loads_tile(loads[..at], request)
-  }
-}

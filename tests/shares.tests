@@ -1,6 +1,6 @@
 // Several skins on shares that drop out.
 
-import skins { FrameReport, Layout, Pool, Skin, Storage, Tile }
+import skins { FrameReport, Layout, Pool, Side, Skin, SlotCount, Storage, Tile }
 
 const tile_size = 4
 
@@ -43,7 +43,7 @@ Strip is Storage {
 
 type Preview { pool: Pool<Strip>, handles: List<Skin> }
 
-fn Preview.new(skin_count: Int, width: Int, slots: Int = 200) -> Preview {
+fn Preview.new(skin_count: Int, width: Side, slots: SlotCount = 200) -> Preview {
   var pool = Pool<Strip>.new(slots, tile_size), handles = List<Skin>()
   for skin in 0..skin_count {
     handles.push(pool.add(Strip { skin, shape: Layout(width, tile_size, tile_size) }))
