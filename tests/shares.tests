@@ -109,6 +109,43 @@ test "the slot that a failed tile would have had goes to the next, if there's bu
   expect preview.is_loaded(b(0)) == (budget == 2) and not preview.is_loaded(a(0))
 }
 
+// The camera keeps column 0 in view, and finds two new columns in each frame.
+fn Preview.pan(edit self, frame: Int) -> Outcome {
+  @look(a(0), times: 100)
+  for column in [frame * 2, frame * 2 + 1] { @look(a(column)) }
+  @end_frame(budget: 2)
+}
+
+const corner_fails = Outcome { tried: [a(0)], ending: :failed_at(a(0)) }
+
+fn loads_two(first: Int, second: Int) -> Outcome {
+  Outcome { tried: [a(first), a(second)], ending: :reported(FrameReport { missing: 3, loaded: 2 }) }
+}
+
+test "a tile that failed once is read in frame 8, though a moving camera fills the budget" {
+  var preview = Preview(skin_count: 1, width: 16384)
+  Shares.bad_tiles = [a(0)]
+  expect preview.pan(1) == corner_fails
+  Shares.bad_tiles = []
+  for frame in 2..=7 {
+    expect preview.pan(frame) == loads_two(frame * 2, frame * 2 + 1)
+  }
+
+  expect preview.pan(8) == loads_two(0, 16)
+  expect preview.is_loaded(a(0)) and preview.is_loaded(a(16))
+}
+
+test "a tile that can never be read spoils only every eighth frame" {
+  var preview = Preview(skin_count: 1, width: 16384)
+  Shares.bad_tiles = [a(0)]
+  for frame in 1..=24 {
+    is_tried = [1, 8, 16, 24].has(frame)
+    expect preview.pan(frame)
+      == if is_tried { corner_fails } else { loads_two(frame * 2, frame * 2 + 1) }
+    expect preview.is_loaded(a(frame * 2)) == not is_tried
+  }
+}
+
 // Generated runs have three skins, each with four finest tiles and two of level 1.
 fn three_skins(spare_slots: Int) -> Preview {
   Preview(skin_count: 3, width: 16, slots: 3 + spare_slots)
