@@ -67,17 +67,20 @@ test "a tile that has been read starts afresh, if it's evicted and wanted again"
 type Few = Int where 0 <= it <= 4
 data Frame { samples: [Few; columns], budget: Few }
 
-test "tiles are tried by fewest failures, and then most misses" (
+test "tiles are tried by fewest failures and most misses, but every eighth frame retries first" (
   failures: [Few; columns],
   frames: List<Frame>,
 ) {
   var pool = Pool<Flaky>.new(1 + columns, tile_size: 1)
   skin = pool.add(Flaky { failures_left: [failures[0], failures[1], failures[2], failures[3]] })
   var failed = [0; columns], is_loaded = [false; columns]
-  for frame in frames + frames + frames {
+  for at, frame in frames + frames + frames {
+    retries_first = (at + 1) % 8 == 0
     queue = [0, 1, 2, 3]
       .filter(column => frame.samples[column] > 0 and not is_loaded[column])
-      .sorted_by(column => (failed[column], -frame.samples[column]))
+      .sorted_by(
+        column => (retries_first and failed[column] == 0, failed[column], -frame.samples[column])
+      )
 
     var expected = List<Int>()
     for column in queue.first_items(frame.budget) {

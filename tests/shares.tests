@@ -188,6 +188,35 @@ test "a failing skin costs the others at most one read a frame" (frames: List<Fr
   }
 }
 
+test "a tile that can be read again arrives within eight frames, however busy they are" (
+  spot: Spot,
+  failures: Few,
+  idle_frames: Few,
+  rivals: [(Third, Few); 8],
+  extra_budget: Few,
+) {
+  var preview = Preview(skin_count: 3, width: 1024, slots: 60)
+  wanted = spot.key()
+  Shares.bad_tiles = [wanted]
+  for _ in 0..=failures {
+    preview.look(wanted)
+    expect preview.end_frame(budget: 1).ending == :failed_at(wanted)
+  }
+
+  Shares.bad_tiles = []
+  for _ in 0..idle_frames { _ = preview.end_frame(budget: 0) }
+  for frame, (skin, times) in rivals {
+    preview.look(wanted)
+    for k in 0..8 {
+      preview.look(Key { skin, column: (frame + 1) * 8 + k }, times)
+    }
+
+    _ = preview.end_frame(budget: 1 + extra_budget)
+  }
+
+  expect preview.is_loaded(wanted)
+}
+
 // A plain version of a pool's loading. It has just the slots that no coarsest tile keeps.
 type Model { slots: List<ModelSlot>, failures: Map<Key, Int> = Map(), frame_number: Int = 0 }
 
@@ -240,7 +269,15 @@ fn Model.run(edit self, frame: Frame) -> Outcome {
 
 fn Model.place_in_line(self, key: Key, samples: [Key]) -> List<Int> {
   failures = @failures.get(key) else 0
-  [failures, -samples.count(other => other == key), key.skin, -key.level, key.column]
+  is_ahead = failures > 0 and @frame_number % 8 == 0
+  [
+    Int(not is_ahead),
+    failures,
+    -samples.count(other => other == key),
+    key.skin,
+    -key.level,
+    key.column,
+  ]
 }
 
 test "a pool reads, evicts and fails just as a plain version does" (
