@@ -1,9 +1,6 @@
 # Notes
 
 ## Open questions
-- **Should a tile whose read failed be forgiven in time?** Here it waits behind every other tile. So
-  while a moving camera uses the whole budget, one failure keeps even the most wanted tile blurred.
-  Forgiving it would let a tile that's really lost spoil a frame now and then.
 - **Should a view that's too large for the pool give up its coarser tiles?** Here it keeps them, so
   after a zoom it can stay evenly blurred. Otherwise it would be sharp in places, and at the
   coarsest level in the rest.
@@ -50,8 +47,8 @@
   more often than that. So the view settles down, and leaves its budget unused.
 - The slot that a failed read would have filled goes to the next tile. A tile that can't be read
   still counts in deciding whether the view fits.
-- A tile whose read failed waits behind the others until it has been read. Among such tiles, the one
-  with the fewest failures in a row goes first.
+- Among tiles whose last read failed, the one with the fewest failures in a row goes first, and then
+  the most missed. That's so whether they're behind the others or ahead of them.
 - Adding a skin to a full pool evicts the least used tile. It's refused if every slot holds a
   coarsest tile, or if its tiles are of another size. A skin can't be removed.
 - A position beyond the skin gets the edge, and doesn't wrap around. NaN counts as 0, and a level

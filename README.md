@@ -47,6 +47,10 @@ its own skin only. The other skins get the rest of the budget, and then `end_fra
 frame's first failure. Each failing skin may cost one read a frame, so a very small budget can still
 be used up. Make it larger than the number of skins that may fail at once.
 
+A tile whose last read failed waits behind the others, except in frames 8, 16, 24 and so on, when it
+goes ahead of them. It still has to be missed in that frame, and be worth a slot. A pool's frames
+are numbered from 1 by its calls of `end_frame`, whether they fail or not.
+
 ## Demo
     stet build demo/main.stet -o tmp/demo && tmp/demo
 
@@ -113,14 +117,15 @@ time (proved.stet). They don't rule out a panic.
   skins' tiles and the slot. `end_frame` fails just if a read did. That it passes on the first
   failure, and that a failed read evicts nothing, are only tested.
 - **A frame's plan loads the most wanted tiles,** of the skins that haven't failed in that frame. It
-  never passes over a tile for one that was missed less, unless its last read failed. If the tiles
-  that the frame asked for would all fit in the pool, it plans as many loads as the budget allows,
-  and gives up none of those tiles. If not, it never gives up a tile that was sampled as often as
-  the new one was missed, and only leaves budget unused if no missing tile is worth a slot. Counting
-  the misses and uses, handing them to the plan, following it to its end, and that it takes the
-  least used slots are only tested.
-- Each read that fails adds one to its tile's failures, and one that succeeds clears them. The plan
-  never tries a tile before one with fewer failures that was worth the slot.
+  never passes over a tile for one that was missed less, unless its last read failed or the other is
+  due a retry. If the tiles that the frame asked for would all fit in the pool, it plans as many
+  loads as the budget allows, and gives up none of those tiles. If not, it never gives up a tile
+  that was sampled as often as the new one was missed, and only leaves budget unused if no missing
+  tile is worth a slot. Counting the misses and uses, handing them to the plan, following it to its
+  end, and that it takes the least used slots are only tested.
+- Each read that fails adds one to its tile's failures, and one that succeeds clears them. Of the
+  tiles that are worth a slot, the plan tries those that are due a retry first, and otherwise never
+  tries one before another with fewer failures. Which tiles are due, and when, is only tested.
 - `sample` and `sample_all` always end, and never allocate. `sample` calls the table's lookup at
   most once, and a batch of `sample_all` at most once for each position. That nothing else in them
   takes longer in a larger skin is only tested.

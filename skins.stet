@@ -156,6 +156,9 @@ pub fn Pool.sample_all(
 // A read that fails uses up one of the budget, evicts nothing, and ends the frame's loading for its
 // own skin only. Once the other skins have had the rest of the budget, the first failure is passed
 // on. The frame has still ended, its loads stand, and the pool can go on being used.
+//
+// A tile whose last read failed waits behind the others, except in every eighth frame, when it goes
+// ahead of them.
 pub fn Pool.end_frame(edit self, budget: Size) -> FrameReport fails S.Failure {
   // Whether or not a read fails, no more than the budget's tiles are read, or arrive in the pool.
   claim Source.read.calls.size <= budget
@@ -218,9 +221,12 @@ pub fn Pool.is_loaded(self, skin: Skin, tile: Tile) -> Bool {
 fn Pool.take_requests(edit self) -> List<Request> {
   claim @cache.holds_the_same_as(old @cache)
 
-  @cache.end_frame().map(miss => {
+  missed = @cache.end_frame()
+  frame_number = @cache.frames_ended()
+  missed.map(miss => {
     failed_reads = @sources[miss.skin].failures(miss.index)
-    Request { skin: miss.skin, index: miss.index, misses: miss.count, failed_reads }
+    is_due_a_retry = planning.is_due_a_retry(failed_reads, frame_number)
+    Request { skin: miss.skin, index: miss.index, misses: miss.count, failed_reads, is_due_a_retry }
   })
 }
 

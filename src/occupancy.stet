@@ -28,7 +28,7 @@ pub type Slots {
 
   // Whether any of them asked for the slot's tile, and didn't just fall back on it.
   is_asked_for: List<Bool>,
-  frames_ended: Size = 0,
+  pub readonly frames_ended: Size = 0,
 }
   claim @contents.size <= max_slots
     and @last_used.size == @contents.size

@@ -4,7 +4,15 @@ import ./occupancy { Victim }
 
 // A tile that was missed. `skin` is its skin's position in the pool, and `index` its own in the
 // skin.
-pub data Request { skin: Size, index: Size, misses: Size, failed_reads: Size }
+pub data Request { skin: Size, index: Size, misses: Size, failed_reads: Size, is_due_a_retry: Bool }
+
+const frames_between_retries = 8
+
+// A tile that couldn't be read usually waits behind the others, or it could spoil every frame's
+// loading. Now and then it goes ahead of them, or a moving camera could keep it out for good.
+pub fn is_due_a_retry(failed_reads: Size, frame_number: Size) -> Bool {
+  failed_reads > 0 and frame_number % frames_between_retries == 0
+}
 
 pub data Load { request: Request, victim: Victim }
 
@@ -80,18 +88,24 @@ pub fn Plan.next(edit self) -> Load? {
     @is_next(load) and @is_waiting(load.request) and @is_free(load.victim)
   }
 
-  // No readable tile is passed over for one that was missed less.
+  // No readable tile is passed over for one that was missed less, unless that's due a retry.
   claim every request: Request {
     if result is some(load) and @is_waiting(request) and request.failed_reads == 0 {
-      load.request.misses >= request.misses
+      load.request.is_due_a_retry or load.request.misses >= request.misses
     }
   }
 
-  // A tile whose reads have failed more often is never tried before one that was worth its slot.
+  // Of the tiles that are worth the slot, those that are due a retry go first. Apart from that, one
+  // whose reads have failed more often is never tried before another.
   claim every request: Request {
-    if result is some(load) and @is_waiting(request) {
-      load.request.failed_reads <= request.failed_reads
-        or (not @view_fits and request.misses <= load.victim.uses)
+    if result is some(load)
+        and @is_waiting(request)
+        and (@view_fits or request.misses > load.victim.uses) {
+      if load.request.is_due_a_retry == request.is_due_a_retry {
+        load.request.failed_reads <= request.failed_reads
+      } else {
+        load.request.is_due_a_retry
+      }
     }
   }
 
@@ -149,9 +163,9 @@ pub fn Plan.record(edit self, load: Load, has_arrived: Bool) {
   if has_arrived { @free.pop(goes_first) } else { @failed_skins.add(load.request.skin) }
 }
 
-// A tile that couldn't be read waits behind the others, or it could spoil every frame's loading. A
-// tie goes to the skin that was added first, and then to the coarser tile, whose index is lower.
+// A tie goes to the skin that was added first, and then to the coarser tile, whose index is lower.
 fn is_more_wanted(a: Request, b: Request) -> Bool {
+  if a.is_due_a_retry != b.is_due_a_retry { return a.is_due_a_retry }
   (a.failed_reads, -a.misses, a.skin, a.index) < (b.failed_reads, -b.misses, b.skin, b.index)
 }
 
