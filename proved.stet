@@ -24,6 +24,9 @@ AnyStorage is Storage {
   }
 }
 
+// Storage is only ever handed zeros, so nothing that was read before can end up in its tile.
+spec fn is_blank(bytes: [u8]) -> Bool { every byte in bytes { byte == 0 } }
+
 // Each call of `Source.read` reads once, and remembers just what it was given.
 pub fn read(edit source: Source<AnyStorage>, layout: Layout, tile: Tile, edit bytes: [u8]) {
   claim AnyDisk.read.calls.size == 1
@@ -45,6 +48,7 @@ pub fn new_pool(slots: SlotCount, tile_size: TileSize) -> Pool<AnyStorage> {
 
 pub fn add(edit pool: Pool<AnyStorage>, storage: AnyStorage) -> Skin {
   claim AnyDisk.read.calls.size <= 1
+  claim before AnyDisk.read(_, _, bytes) { is_blank(bytes) }
 
   pool.add(storage)
 }
@@ -71,6 +75,7 @@ pub fn sample_all(
 
 pub fn end_frame(edit pool: Pool<AnyStorage>, budget: Size) -> FrameReport {
   claim AnyDisk.read.calls.size <= budget
+  claim before AnyDisk.read(_, _, bytes) { is_blank(bytes) }
 
   pool.end_frame(budget)
 }
