@@ -5,8 +5,7 @@
   after a zoom it can stay evenly blurred. Otherwise it would be sharp in places, and at the
   coarsest level in the rest.
 - **Should the pool catch its caller's slips?** Here a handle from another pool may sample a
-  different skin, and bytes that a `Storage` leaves unwritten may show another skin's tile. Catching
-  them would take an id for each pool, and clearing the buffer before each read.
+  different skin. Catching that would take an id for each pool.
 - **Must the largest layout fit in memory?** Here a skin's table has an entry for every tile, so
   adding one of 2^24 texels each way needs 370 GB, and ends the program. A sparse table would fit,
   but a lookup would take more than one read.
@@ -33,6 +32,7 @@
 6. A sample takes constant time, however large the skin and whatever is loaded.
 7. A view that fits in the pool gets sharp, whatever was seen before it.
 8. A skin whose storage fails costs the other skins at most one read a frame.
+9. A tile never shows bytes that were read for another tile.
 
 ## Other rules
 - Misses are counted afresh each frame. A tile that wasn't loaded is forgotten until it's missed

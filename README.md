@@ -38,8 +38,8 @@ painted, and each level after it is half the size, down to the first that fits i
 | `layout.level_for(du, dv)` | Chooses the level for a pixel that spans that much of the skin. |
 | `cut(layout, read_row, write_tile)` | Cuts an image without ever holding it whole, for a `Storage` of your own. |
 
-tests/file_storage.tests has a `Storage` that keeps its tiles in a file, in a dozen lines. Yours has
-to write every byte of a tile, or fail. Any that it leaves out may show another skin.
+tests/file_storage.tests has a `Storage` that keeps its tiles in a file, in a dozen lines. Any byte
+of a tile that yours doesn't write is 0.
 
 ## When storage fails
 A read that fails uses one of the budget's reads, evicts nothing, and ends that frame's loading for
@@ -103,8 +103,9 @@ time (proved.stet). They don't rule out a panic.
   reports that level. That's so for `sample`, even when it uses the tile that it remembers, and for
   each position of `sample_all`, after any loads and evictions.
 - **Its color is the exact blend of four texels of that stored tile,** so it takes nothing from a
-  neighbor in the pool. The tile has just the bytes that were in the buffer when its own skin's
-  storage last read it. That those are the right ones, border included, is only tested.
+  neighbor in the pool. The tile has just the bytes that its own skin's storage last wrote for it,
+  over zeros, so it never shows any that were read for another tile. That they're the right ones,
+  border included, is only tested.
 - Both of those take two facts about floats as given, which are only tested. One is that scaling by
   a power of two is exact. The other is how a run rounds its positions along a side of over 2^22
   texels. Both also start from a position in 256ths of a texel, and working that out from u and v is

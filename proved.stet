@@ -25,7 +25,9 @@ AnyStorage is Storage {
 }
 
 // Storage is only ever handed zeros, so nothing that was read before can end up in its tile.
-spec fn is_blank(bytes: [u8]) -> Bool { every byte in bytes { byte == 0 } }
+spec fn is_blank(bytes: [u8]) -> Bool {
+  every byte in bytes { byte == 0 }
+}
 
 // Each call of `Source.read` reads once, and remembers just what it was given.
 pub fn read(edit source: Source<AnyStorage>, layout: Layout, tile: Tile, edit bytes: [u8]) {

@@ -28,6 +28,9 @@ pub fn Source.read(edit self, layout: Layout, tile: Tile, edit bytes: [u8]) fail
       == if index != layout.index(tile) { before } else if fails { before + 1 } else { 0 }
   }
 
+  // Whatever the storage leaves unwritten would otherwise show the tile that was read before.
+  bytes.fill(0)
+
   index = layout.index_of(tile)
   @storage.read_tile(tile, edit bytes) catch failure {
     @failed_reads[index] = @failures(index) + 1

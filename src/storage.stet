@@ -13,7 +13,8 @@ pub trait Storage: Owned {
   // A pool asks for this once, when the skin is added.
   layout(self) -> Layout
 
-  // Fills `texels`, which has `layout().tile_bytes()` bytes, with a tile as `cut` made it.
+  // Fills `texels`, which has `layout().tile_bytes()` bytes, with a tile as `cut` made it. They
+  // start as zeros.
   read_tile(edit self, tile: Tile, edit texels: [u8]) fails Self.Failure
 }
 
