@@ -46,13 +46,14 @@ pub Skin is Equal
 // needs a larger pool or coarser levels.
 pub data FrameReport { missing: Size, loaded: Size }
 
-pub type AddError = pool_full | other_tile_size
+pub type AddError = pool_full | other_tile_size | too_large
 
 AddError is Shown {
   fn text(self) -> LogLine {
     match self {
       :pool_full => "each of the pool's slots already holds a skin's coarsest tile"
       :other_tile_size => "the skin was cut into tiles of another size than the pool's"
+      :too_large => "the skin is too large, with over 2^28 tiles in all of its levels"
     }
   }
 }

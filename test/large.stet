@@ -8,6 +8,7 @@ fn main() {
   for is_opaque in [true, false] { check_storage_matches_cut(is_opaque) }
   longest = 1 << 24
   check_far_corner(Layout(1 << 18, 1 << 18))
+  check_far_corner(Layout(1 << 20, 1 << 20))
   check_far_corner(Layout(longest, 1000))
   check_far_corner(Layout(1, longest, tile_size: 16))
   check_far_corner(Layout(longest, longest / 8, tile_size: 4096))
