@@ -3,7 +3,9 @@
 // claim can't count the calls of a trait's member, so the claims about reading from storage are
 // here too.
 
-import ./skins { FrameReport, Layout, Pool, Sample, Skin, SlotCount, Storage, Tile, TileSize }
+import ./skins {
+  AddError, FrameReport, Layout, Pool, Sample, Skin, SlotCount, Storage, Tile, TileSize,
+}
 import ./src/source { Source }
 
 pub port AnyDisk {
@@ -51,6 +53,13 @@ pub fn new_pool(slots: SlotCount, tile_size: TileSize) -> Pool<AnyStorage> {
 pub fn add(edit pool: Pool<AnyStorage>, storage: AnyStorage) -> Skin {
   claim AnyDisk.read.calls.size <= 1
   claim before AnyDisk.read(_, _, bytes) { is_blank(bytes) }
+
+  // No skin gets a table of more than 2^28 entries, and none that's smaller is called too large.
+  claim any AnyDisk.layout(_) returned layout {
+    fails AddError.other_tile_size or (fails AddError.too_large) == (layout.tile_count > 1 << 28)
+  }
+
+  claim if fails AddError.too_large { AnyDisk.read never called }
 
   pool.add(storage)
 }

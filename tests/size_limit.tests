@@ -31,3 +31,11 @@ test "tiles of another size are reported before a skin's size" {
 }
 
 expect "{AddError.too_large}" == "the skin is too large, with over 2^28 tiles in all of its levels"
+
+test "the limit is exactly 2^28 tiles, counting all levels" {
+  var pool = Pool<Probe>.new(slots: 1, tile_size: 1)
+  (largest, one_more) = (Layout(393_215, 512, tile_size: 1), Layout(1_048_544, 192, tile_size: 1))
+  expect largest.tile_count == 1 << 28 and one_more.tile_count == (1 << 28) + 1
+  expect pool.add(Probe { shape: largest }) fails WasRead {}
+  expect pool.add(Probe { shape: one_more }) fails AddError.too_large
+}
