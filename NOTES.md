@@ -6,9 +6,6 @@
   coarsest level in the rest.
 - **Should the pool catch its caller's slips?** Here a handle from another pool may sample a
   different skin. Catching that would take an id for each pool.
-- **Must the largest layout fit in memory?** Here a skin's table has an entry for every tile, so
-  adding one of 2^24 texels each way needs 370 GB, and ends the program. A sparse table would fit,
-  but a lookup would take more than one read.
 - **May a sample come from a tile that's finer than it asked for?** Here it may not, since a distant
   creature would shimmer. "The finest loaded tile that covers it" is taken to mean the finest at the
   sample's level or coarser. A sample that names no level asks for the finest, and then the words
@@ -49,8 +46,9 @@
   still counts in deciding whether the view fits.
 - Among tiles whose last read failed, the one with the fewest failures in a row goes first, and then
   the most missed. That's so whether they're behind the others or ahead of them.
-- Adding a skin to a full pool evicts the least used tile. It's refused if every slot holds a
-  coarsest tile, or if its tiles are of another size. A skin can't be removed.
+- Adding a skin to a full pool evicts the least used tile. It's refused if its tiles are of another
+  size, or else if it has too many, or else if every slot holds a coarsest tile. A skin can't be
+  removed.
 - A position beyond the skin gets the edge, and doesn't wrap around. NaN counts as 0, and a level
   that the skin doesn't have counts as the nearest one.
 - Positions are rounded down to a 256th of a texel. So if a side isn't a power of two, a texel's

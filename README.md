@@ -31,7 +31,7 @@ painted, and each level after it is half the size, down to the first that fits i
 | `Layout(width, height, tile_size = 128)` | Describes a skin. A side is 1 to 2^24 texels, and a tile's is a power of two up to 4096. |
 | `SimulatedStorage.paint`, `.from_rows` | Cuts an image, given by the texel or by the row, and keeps its tiles in memory, at 3.3 bytes a painted texel, or 4.3 with alpha. |
 | `Pool<S>.new(slots, tile_size = 128)` | Makes a pool, for skins whose storage is an S. A slot of the default size is 68 KB. |
-| `pool.add(storage)` | Loads a skin's coarsest tile, which keeps its slot for good, and returns a handle. |
+| `pool.add(storage)` | Loads a skin's coarsest tile, which keeps its slot for good, and returns a handle. A skin of more than 2^28 tiles, counting all its levels, is refused with `AddError.too_large`. |
 | `pool.sample(skin, u, v, level = 0)` | Returns a bilinear color and the level used, which is the finest that's loaded at `level` or coarser. |
 | `pool.sample_all(skin, us, vs, level, …)` | Does the same for a row of pixels, about three times as fast, and writes RGBA bytes. |
 | `pool.end_frame(budget)` | Loads the most missed tiles, and says how many were missing and how many it loaded. |
@@ -92,7 +92,8 @@ than 16 positions, or in a pool of over 17 GB.
 Random samples also miss the processor's caches. Loading or evicting a tile rewrites the table's
 entries for all the tiles that it covers, so a coarse tile of a vast skin costs the most.
 Besides the pool, a skin takes 16 bytes for each of its tiles, which is 22 MB at 131,072 a side
-and 370 GB at 2^24. `add` ends the program if there isn't the memory for that.
+and 4.3 GB at the limit of 2^28 tiles. With tiles of 128, that allows a side of 2^20 each way, but
+not 2^21. `add` ends the program if there isn't the memory for a skin within the limit.
 Cutting a 4 GB image takes about a second.
 
 ## What's proved
@@ -114,6 +115,8 @@ time (proved.stet). They don't rule out a panic.
 - **`end_frame` reads no more tiles from storage than its budget, and no more than that arrive in
   the pool,** even if a read fails. `add` reads at most one. Sampling reads none, and changes
   nothing that's loaded. That the planned tiles do arrive is only tested.
+- `add` refuses a skin as too large just if it has over 2^28 tiles, unless it's refused for its tile
+  size. It then reads nothing. An `add` that fails changes nothing that's loaded.
 - **Once a skin's read has failed, it isn't read again in that frame,** and the plan keeps the other
   skins' tiles and the slot. `end_frame` fails just if a read did. That it passes on the first
   failure, and that a failed read evicts nothing, are only tested.
@@ -144,8 +147,8 @@ src/rules.stet says what a right sample is, and `stet prove --list-claims` lists
 - Which tiles are read and evicted when reads fail, against plain versions (tests/failed_reads.tests
   and tests/shares.tests).
 - Cutting and the simulated storage, against a plain version, and `level_for`.
-- The built code, on every texel of a 134 MB skin, and on skins with the longest sides and the
-  largest tiles (test/large.stet).
+- The built code, on every texel of a 134 MB skin, and on skins with the longest sides, the
+  largest tiles and the most tiles (test/large.stet).
 - Runs in pools on both sides of 17 GB (test/vast_pool.stet), in their first, middle and last
   slots. It's skipped on a machine with less than 20 GB.
 

@@ -46,6 +46,9 @@ pub Skin is Equal
 // needs a larger pool or coarser levels.
 pub data FrameReport { missing: Size, loaded: Size }
 
+// A skin takes 16 bytes for each tile of each level, whether or not it's loaded.
+const max_tile_count = 1 << 28
+
 pub type AddError = pool_full | other_tile_size | too_large
 
 AddError is Shown {
@@ -100,6 +103,7 @@ pub fn Pool.add(edit self, take source: S) -> Skin fails AddError | S.Failure {
 
   layout = source.layout()
   if layout.tile_size != @cache.tile_size { fail AddError.other_tile_size }
+  if layout.tile_count > max_tile_count { fail AddError.too_large }
   slot = (@cache.victims().min_by(victim => victim.rank()) else fail AddError.pool_full).slot
 
   var added = Source.new(source)

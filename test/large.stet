@@ -9,6 +9,9 @@ fn main() {
   longest = 1 << 24
   check_far_corner(Layout(1 << 18, 1 << 18))
   check_far_corner(Layout(1 << 20, 1 << 20))
+
+  // This has just the 2^28 tiles that a pool allows.
+  check_far_corner(Layout(393_215 * 4, 512 * 4, tile_size: 4))
   check_far_corner(Layout(longest, 1000))
   check_far_corner(Layout(1, longest, tile_size: 16))
   check_far_corner(Layout(longest, longest / 8, tile_size: 4096))
