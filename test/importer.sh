@@ -21,3 +21,45 @@ check() {
 
 # README.md's example.
 sed -n '/^```stet$/,/^```$/p' "$package/README.md" | grep -v '^```' | check
+
+# Each kind of call, with arguments that the compiler knows nothing of.
+check <<'PROGRAM'
+import studio/skins { Color, Layout, Pool, SimulatedStorage, Storage, Tile }
+
+unique type Unplugged { share: Text }
+
+type Share { shape: Layout }
+
+Share is Storage {
+  fn layout(self) -> Layout { @shape }
+
+  fn read_tile(edit self, tile: Tile, edit texels: [u8]) fails Unplugged {
+    if tile.column > 0 { fail Unplugged { share: "paint" } }
+    texels.fill(7)
+  }
+}
+
+fn main() {
+  n = Size(Random.below(512))
+  layout = Layout(n + 1, n + 1)
+  preview(SimulatedStorage.paint(layout, (x, _) => Color { r: u8.wrap(x), g: 0, b: 0 }), n)
+  preview(SimulatedStorage.from_rows(layout, (_, edit row) => row.fill(1)), n)
+  preview(Share { shape: layout }, n)
+  skins.cut(layout, (_, edit row) => row.fill(1), (tile, _) => Console.print("{tile.level}"))
+  if n < layout.width and n < layout.height { Console.print("{layout.index_at(0, n, n)}") }
+}
+
+fn preview<S: Storage>(take storage: S, n: Size) {
+  var pool = Pool<S>.new(slots: 8)
+  skin = pool.add(storage) catch _ { return }
+  u = F64(n) / 512.0
+  level = pool.layout(skin).level_for(u, u)
+  var rgba = [u8(0); 64], levels = [u8(0); 16]
+  pool.sample_all(skin, [u; 16], [u; 16], level, edit rgba, edit levels)
+  color = pool.sample(skin, u, u, level).color
+  color.write(edit rgba, n)
+  _ = pool.end_frame(budget: n) catch _ {}
+  is_loaded = pool.is_loaded(skin, Tile { level, column: n, row: n })
+  Console.print("{color.word()} {is_loaded} {pool.storage(skin).layout().width}")
+}
+PROGRAM
