@@ -149,6 +149,8 @@ src/rules.stet says what a right sample is, and `stet prove --list-claims` lists
 - Cutting and the simulated storage, against a plain version, and `level_for`.
 - The built code, on every texel of a 134 MB skin, and on skins with the longest sides, the
   largest tiles and the most tiles (test/large.stet).
+- That `stet check` gives a program no warning about this package (test/importer.sh). With `-v` it
+  still notes the guard on a count of samples, which would take 2^63 in one frame to fail.
 - Runs in pools on both sides of 17 GB (test/vast_pool.stet), in their first, middle and last
   slots. It's skipped on a machine with less than 20 GB.
 

@@ -25,6 +25,8 @@ pub type Cache {
   window: Window,
   batch: Box<Batch>,
 }
+  // This is tested when the window moves, so `sample` brings no such guard into its caller.
+  where window.end <= texels.size
   claim @texels.size == @slots.contents.size * tile_bytes(@tile_size)
   // The tables and the slots agree on where each tile is, so no slot is in two tiles' use.
   claim every skin, sampler in @samplers {

@@ -7,6 +7,8 @@ pub fn Color.bytes(self) -> [u8; 4] { [@r, @g, @b, @a] }
 
 // Sets the texel at x in a row of RGBA bytes.
 pub inline fn Color.write(self, edit rgba: [u8], x: Size) {
+  require x * 4 + 4 <= rgba.size
+
   rgba[x * 4..x * 4 + 4].copy_from(@bytes())
 }
 

@@ -38,8 +38,11 @@ pub spec fn Tile.covers(self, other: Tile) -> Bool {
     and other.row >> (@level - other.level) == @row
 }
 
+// All of the coarser levels together never have more tiles than the largest skin has texels.
+type FirstIndex = Int where 0 <= it <= max_side * max_side
+
 // The tiles of one level. `first` is the index of the one at the top left.
-pub data Grid { columns: Side, rows: Side, first: Size }
+pub data Grid { columns: Side, rows: Side, first: FirstIndex }
 
 pub type Layout {
   pub readonly width: Side,

@@ -26,7 +26,7 @@ pub type Window {
 
   // Where the tile that the samples get starts and ends in the pool, in bytes.
   start: Size,
-  end: Size,
+  pub readonly end: Size,
   tile_size: TileSize,
 
   pub readonly lookup: Lookup,

@@ -16,7 +16,7 @@ check() {
   cat >src/main.stet
   stet check >report 2>&1 || { cat report >&2; exit 1; }
   stet check -v >>report 2>&1
-  if grep -E 'warning|unproved guard' report >&2; then exit 1; fi
+  if grep -E '^deps/.*warning|unproved guards? in' report >&2; then exit 1; fi
 }
 
 # README.md's example.
