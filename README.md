@@ -118,8 +118,8 @@ time (proved.stet). They don't rule out a panic.
 - `add` refuses a skin as too large just if it has over 2^28 tiles, unless it's refused for its tile
   size. It then reads nothing. An `add` that fails changes nothing that's loaded.
 - **Once a skin's read has failed, it isn't read again in that frame,** and the plan keeps the other
-  skins' tiles and the slot. `end_frame` fails just if a read did. That it passes on the first
-  failure, and that a failed read evicts nothing, are only tested.
+  skins' tiles and the slot. A failed read evicts nothing, and `end_frame` fails just if a read did.
+  That it passes on the first failure, and goes on loading the other skins, is only tested.
 - **A frame's plan loads the most wanted tiles,** of the skins that haven't failed in that frame. It
   never passes over a tile for one that was missed less, unless its last read failed or the other is
   due a retry. If the tiles that the frame asked for would all fit in the pool, it plans as many

@@ -33,7 +33,7 @@ spec fn is_blank(bytes: [u8]) -> Bool {
 
 // Each call of `Source.read` reads once, and remembers just what it was given.
 pub fn read(edit source: Source<AnyStorage>, layout: Layout, tile: Tile, edit bytes: [u8]) {
-  claim AnyDisk.read.calls.size == 1
+  claim AnyDisk.read.calls.size == 1 and succeeds == AnyDisk.read returned true
   claim if succeeds {
     any AnyDisk.read(id, asked, filled) returned true {
       id == source.storage.id

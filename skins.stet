@@ -237,7 +237,8 @@ fn Pool.take_requests(edit self) -> List<Request> {
 
 fn Pool.load(edit self, skin: Size, tile: Tile, slot: Slot, misses: Size) fails S.Failure {
   proved require @cache.is_spare(slot)
-  claim Source.read.calls.size == 1
+  claim Source.read.calls.size == 1 and succeeds == Source.read never failed
+  claim if fails { @cache.holds_the_same_as(old @cache) }
   claim @cache.has_only_gained([Occupant { skin, tile }], old @cache)
     and @cache.keeps_coarsest(old @cache)
   claim every other: Slot { @cache.is_spare(other) == (old @cache).is_spare(other) }
