@@ -147,6 +147,8 @@ pub inline fn Layout.index_at(self, level: Level, x: Size, y: Size) -> Size {
   shift = level + @tile_size.trailing_zeros()
   proof {
     shift_finds_tile(x, @tile_size, level)
+
+    // The same goes for the row.
     shift_finds_tile(y, @tile_size, level)
   }
 
