@@ -119,14 +119,14 @@ time (proved.stet). They don't rule out a panic.
   size. It then reads nothing. An `add` that fails changes nothing that's loaded.
 - **Once a skin's read has failed, it isn't read again in that frame,** and the plan keeps the other
   skins' tiles and the slot. A failed read evicts nothing, and `end_frame` fails just if a read did.
-  That it passes on the first failure, and goes on loading the other skins, is only tested.
+  That it passes on the first failure, and never stops a skin that hasn't failed, is only tested.
 - **A frame's plan loads the most wanted tiles,** of the skins that haven't failed in that frame. It
   never passes over a tile for one that was missed less, unless its last read failed or the other is
   due a retry. If the tiles that the frame asked for would all fit in the pool, it plans as many
   loads as the budget allows, and gives up none of those tiles. If not, it never gives up a tile
   that was sampled as often as the new one was missed, and only leaves budget unused if no missing
-  tile is worth a slot. Counting the misses and uses, handing them to the plan, following it to its
-  end, and that it takes the least used slots are only tested.
+  tile is worth a slot. Counting the misses and uses, handing them to the plan, and that it takes
+  the least used slots are only tested.
 - Each read that fails adds one to its tile's failures, and one that succeeds clears them. Of the
   tiles that are worth a slot, the plan tries those that are due a retry first, and otherwise never
   tries one before another with fewer failures. Which tiles are due, and when, is only tested.

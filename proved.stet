@@ -85,7 +85,8 @@ pub fn sample_all(
 }
 
 pub fn end_frame(edit pool: Pool<AnyStorage>, budget: Size) -> FrameReport {
-  claim AnyDisk.read.calls.size <= budget
+  // This counts the reads before each one, which is much quicker to prove than a total.
+  claim before AnyDisk.read(_, _, _) { AnyDisk.read.calls.size < budget }
   claim before AnyDisk.read(_, _, bytes) { is_blank(bytes) }
 
   pool.end_frame(budget)

@@ -172,19 +172,20 @@ pub fn Pool.end_frame(edit self, budget: Size) -> FrameReport fails S.Failure {
   // A failing skin costs the others at most one read.
   claim before Pool.load(skin: wanted) { Pool.load(skin: wanted) never failed }
 
+  // A failure doesn't cut the plan short.
+  claim Source.read.calls.size == budget or last Plan.next returned none
+
   claim succeeds == Pool.load never failed
   claim if succeeds { result.loaded == Source.read.calls.size }
 
   victims = @cache.victims()
   requests = @take_requests()
   missing = requests.size
-  var plan = Plan(requests, victims, budget)
+  var plan = Plan(requests, victims)
   var first_failure: S.Failure? = none
   spec var arrived = List<Occupant>()
-  while plan.next() is some(load) {
-    decreases budget - plan.reads
-    invariant plan.budget == budget
-    invariant Source.read.calls.size == plan.reads and arrived.size == plan.reads
+  for done in 0..budget {
+    invariant Source.read.calls.size == done and plan.reads == done and arrived.size == done
     invariant (first_failure is none) == Pool.load never failed
     invariant @cache.has_only_gained(arrived, old @cache) and @cache.keeps_coarsest(old @cache)
     invariant every victim: Victim {
@@ -195,6 +196,7 @@ pub fn Pool.end_frame(edit self, budget: Size) -> FrameReport fails S.Failure {
       plan.failed_skins.has(failed) or Pool.load(skin: failed) never failed
     }
 
+    load = plan.next() else break
     skin = load.request.skin
     tile = @cache.layout(skin).tile_at(load.request.index)
     spec arrived = arrived + [Occupant { skin, tile }]

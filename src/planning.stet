@@ -19,8 +19,6 @@ pub data Load { request: Request, victim: Victim }
 // Pairs the most wanted tiles with the least used slots. It gives one load at a time, since the
 // next depends on whether that tile could be read.
 pub type Plan {
-  pub readonly budget: Size,
-
   // The loads that have been tried, including those that failed.
   pub readonly reads: Size = 0,
 
@@ -36,7 +34,7 @@ pub type Plan {
   // The requests that left the queue without being tried.
   passed_over: ProofOnly<List<Request>> = proof_only([]),
 }
-  claim @reads <= @budget and @reads + @queue.size <= 1 << 48
+  claim @reads + @queue.size <= 1 << 48
   claim is_heap(@queue.items(), is_more_wanted) and is_heap(@free.items(), goes_first)
   claim if @view_fits { @queue.size <= @free.size }
   claim every request in @passed_over {
@@ -54,13 +52,12 @@ pub spec fn Plan.is_free(self, victim: Victim) -> Bool { @free.items().has(victi
 
 // `next` has just returned this.
 pub spec fn Plan.is_next(self, load: Load) -> Bool {
-  @reads < @budget and @queue.peek() == load.request and @free.peek() == load.victim
+  @queue.peek() == load.request and @free.peek() == load.victim
 }
 
-pub fn Plan.new(take requests: List<Request>, take victims: List<Victim>, budget: Size) -> Plan {
+pub fn Plan.new(take requests: List<Request>, take victims: List<Victim>) -> Plan {
   spec fits = (old requests).size <= (old victims).count(victim => not victim.is_asked_for)
-  claim result.budget == budget and result.reads == 0 and result.failed_skins.is_empty()
-  claim result.view_fits == fits
+  claim result.reads == 0 and result.failed_skins.is_empty() and result.view_fits == fits
   claim every request: Request { result.is_waiting(request) == (old requests).has(request) }
 
   // A view that fits loses no tile that it asked for.
@@ -71,17 +68,12 @@ pub fn Plan.new(take requests: List<Request>, take victims: List<Victim>, budget
   view_fits = requests.size <= victims.count(victim => not victim.is_asked_for)
   if view_fits { victims.retain(victim => not victim.is_asked_for) }
 
-  Plan {
-    budget,
-    view_fits,
-    queue: Heap.of(requests, is_more_wanted),
-    free: Heap.of(victims, goes_first),
-  }
+  Plan { view_fits, queue: Heap.of(requests, is_more_wanted), free: Heap.of(victims, goes_first) }
 }
 
-// Returns the load to try now, or none if the frame's loading is over.
+// Returns the load to try now, or none if nothing more is worth loading.
 pub fn Plan.next(edit self) -> Load? {
-  claim @reads == old @reads and @budget == old @budget and @view_fits == old @view_fits
+  claim @reads == old @reads and @view_fits == old @view_fits
   claim identical(@failed_skins, old @failed_skins) and identical(@free, old @free)
   claim every request: Request { @is_waiting(request) == (old self).is_waiting(request) }
   claim if result is some(load) {
@@ -109,10 +101,10 @@ pub fn Plan.next(edit self) -> Load? {
     }
   }
 
-  // The budget is only left unused if no waiting tile is worth a slot that's left. So a view that
-  // fits never stays blurred while there's budget.
+  // It only runs out if no waiting tile is worth a slot that's left. So a view that fits never
+  // stays blurred while there's budget.
   claim every request: Request {
-    if result is none and @reads < @budget and @is_waiting(request) {
+    if result is none and @is_waiting(request) {
       not @view_fits and every victim in @free.items() { request.misses <= victim.uses }
     }
   }
@@ -120,7 +112,6 @@ pub fn Plan.next(edit self) -> Load? {
   // Without this, a view that needs more than the pool would trade the same tiles forever.
   claim if result is some(load) { @view_fits or load.request.misses > load.victim.uses }
 
-  if @reads == @budget { return none }
   victim = try @free.peek()
   while @queue.peek() is some(request) {
     decreases @queue.size
@@ -140,7 +131,7 @@ pub fn Plan.next(edit self) -> Load? {
 // Takes note of how the load from `next` went.
 pub fn Plan.record(edit self, load: Load, has_arrived: Bool) {
   proved require @is_next(load)
-  claim @reads == old @reads + 1 and @budget == old @budget and @view_fits == old @view_fits
+  claim @reads == old @reads + 1 and @view_fits == old @view_fits
 
   // A failure ends the loading of its own skin only, and leaves the slot for the next tile.
   claim every skin: Size {

@@ -150,6 +150,9 @@ pub inline fn Layout.index_at(self, level: Level, x: Size, y: Size) -> Size {
 
     // The same goes for the row.
     shift_finds_tile(y, @tile_size, level)
+
+    // Without this, the proof takes a long search.
+    texel_is_covered(self, level, x, y)
   }
 
   grid.first + (y >> shift) * grid.columns + (x >> shift)
