@@ -251,14 +251,16 @@ test "a skin whose coarsest tile can't be read leaves the pool as it was" {
   expect pool.add(damaged(failures: 0)) succeeds
 }
 
-// Returns how often each tile was missed and how each slot was used, and then ends the frame.
-fn Pool.counts(edit self) -> (List<Request>, List<(Int, Bool)>) {
+// Returns how often each tile was missed or hit and how each slot was used, and then ends the
+// frame.
+fn Pool.counts(edit self) -> (List<Request>, List<occupancy.Hits>, List<(Int, Bool)>) {
+  hits = @cache.hits()
   uses = @cache.victims().map(victim => (Int(victim.uses), victim.is_asked_for))
   requests = @take_requests().sorted_by(request => (request.skin, request.index))
-  (requests, uses)
+  (requests, hits, uses)
 }
 
-test "a run counts just the misses and uses that its single samples do" (seed: u8) {
+test "a run counts just the misses, hits and uses that its single samples do" (seed: u8) {
   var pool = new_pool(4), rng = random.new(seed)
   skin = pool.add(flat(red))
   _ = (pool.look(skin, 0), pool.look(skin, 2), pool.sample(skin, 0.1, 0.9, level: 1))

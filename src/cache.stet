@@ -7,7 +7,7 @@ import ./batch { Batch }
 import ./block_filter
 import ./colors
 import ./indirection { Slot, Table }
-import ./occupancy { Content, Occupant, SlotCount, Slots, Victim }
+import ./occupancy { Content, Hits, Occupant, SlotCount, Slots, Victim }
 import ./rules { bytes_in_slot }
 import ./sampling { Sample, Sampler }
 import ./tiling { Layout, Side, Tile, TileSize, texel_bytes, tile_bytes }
@@ -223,6 +223,14 @@ pub fn Cache.victims(edit self) -> List<Victim> {
 
   @close_window()
   @slots.victims()
+}
+
+// The tiles that this frame's samples asked for and got, apart from the coarsest ones.
+pub fn Cache.hits(edit self) -> List<Hits> {
+  claim @holds_the_same_as(old self)
+
+  @close_window()
+  @slots.all_hits()
 }
 
 // A tile that samples missed, by its index in its skin's layout.

@@ -18,22 +18,25 @@ pub data LastUse { frame: Int, samples: Size }
 // An empty slot's.
 const never_used = LastUse { frame: -1, samples: 0 }
 
-// Each list has an item for each slot.
+// That many of a frame's samples asked for a tile, and got it.
+pub data Hits { occupant: Occupant, count: Size }
+
 pub type Slots {
   pub readonly contents: List<Content>,
   last_used: List<LastUse>,
 
-  // This frame's samples.
-  uses: List<Size>,
+  // This frame's samples that asked for each slot's tile, and those that only fell back on it.
+  hits: List<Size>,
+  fallbacks: List<Size>,
 
-  // Whether any of them asked for the slot's tile, and didn't just fall back on it.
-  is_asked_for: List<Bool>,
+  // The hits of the tiles that have been evicted in this frame, to make room for a new skin.
+  evicted_hits: List<Hits> = [],
   pub readonly frames_ended: Size = 0,
 }
   claim @contents.size <= max_slots
     and @last_used.size == @contents.size
-    and @uses.size == @contents.size
-    and @is_asked_for.size == @contents.size
+    and @hits.size == @contents.size
+    and @fallbacks.size == @contents.size
 
 // The slot could be given to another tile.
 pub spec fn Slots.is_spare(self, slot: Slot) -> Bool {
@@ -47,14 +50,33 @@ pub fn Slots.new(count: SlotCount) -> Slots {
   Slots {
     contents: List.filled(count, Content.empty),
     last_used: List.filled(count, never_used),
-    uses: List.filled(count, Size(0)),
-    is_asked_for: List.filled(count, false),
+    hits: List.filled(count, Size(0)),
+    fallbacks: List.filled(count, Size(0)),
   }
 }
 
-pub inline fn Slots.count_use(edit self, slot: Slot, samples: Size = 1) { @uses[slot] += samples }
+pub inline fn Slots.count_hits(edit self, slot: Slot, samples: Size) { @hits[slot] += samples }
 
-pub inline fn Slots.mark_asked_for(edit self, slot: Slot) { @is_asked_for[slot] = true }
+pub inline fn Slots.count_fallbacks(edit self, slot: Slot, samples: Size) {
+  @fallbacks[slot] += samples
+}
+
+fn Slots.uses(self, slot: Slot) -> Size { @hits[slot] + @fallbacks[slot] }
+
+// This frame's hits on every tile but the coarsest, whether or not it's still loaded.
+pub fn Slots.all_hits(self) -> List<Hits> {
+  var all = copy @evicted_hits
+  for slot in 0..@contents.size {
+    if @hits_in(slot) is some(hits) { all.push(hits) }
+  }
+
+  all
+}
+
+fn Slots.hits_in(self, slot: Slot) -> Hits? {
+  :evictable(occupant) = @contents[slot] else return none
+  if @hits[slot] > 0 { Hits { occupant, count: @hits[slot] } } else { none }
+}
 
 // Every slot but the pinned ones.
 pub fn Slots.victims(self) -> List<Victim> {
@@ -65,8 +87,8 @@ pub fn Slots.victims(self) -> List<Victim> {
     if content is :pinned { continue }
     victims.push(Victim {
       slot,
-      uses: @uses[slot],
-      is_asked_for: @is_asked_for[slot],
+      uses: @uses(slot),
+      is_asked_for: @hits[slot] > 0,
       last_used: @last_used[slot],
     })
   }
@@ -87,7 +109,8 @@ pub fn Slots.clear(edit self, slot: Slot) -> Occupant? {
   claim @contents == (old @contents).with_item_at(slot, :empty)
   claim result == if (old @contents)[slot] is :evictable(occupant) { occupant } else { none }
 
-  (@last_used[slot], @uses[slot], @is_asked_for[slot]) = (never_used, 0, false)
+  if @hits_in(slot) is some(hits) { @evicted_hits.push(hits) }
+  (@last_used[slot], @hits[slot], @fallbacks[slot]) = (never_used, 0, 0)
   if replace(edit @contents[slot], :empty) is :evictable(occupant) { occupant } else { none }
 }
 
@@ -111,12 +134,14 @@ pub fn Slots.fill(edit self, slot: Slot, occupant: Occupant, misses: Size) {
 // A tile that's loaded after this counts as used by the frame that has just ended, which wanted it.
 pub fn Slots.end_frame(edit self) {
   @frames_ended += 1
-  for slot, uses in @uses {
+  for slot in 0..@contents.size {
+    uses = @uses(slot)
     if uses > 0 {
       @last_used[slot] = LastUse { frame: @frames_ended, samples: uses }
     }
   }
 
-  @uses.fill(0)
-  @is_asked_for.fill(false)
+  @hits.fill(0)
+  @fallbacks.fill(0)
+  @evicted_hits.clear()
 }

@@ -135,12 +135,11 @@ inline fn Sampler.look_up(self, x: Size, y: Size, level: Level) -> Lookup {
 // Records that some samples used a tile, and missed the one that they wanted if that's another.
 pub inline fn Sampler.count(edit self, edit slots: Slots, lookup: Lookup, samples: Size) {
   if lookup.best.level() == lookup.level {
-    slots.mark_asked_for(lookup.best.slot())
+    slots.count_hits(lookup.best.slot(), samples)
   } else {
     @misses.record(lookup.index, samples)
+    slots.count_fallbacks(lookup.best.slot(), samples)
   }
-
-  slots.count_use(lookup.best.slot(), samples)
 }
 
 inline fn Sampler.tile_in(self, texels: [u8], entry: Entry) -> [u8] {
