@@ -1,0 +1,169 @@
+// Works out what loading or evicting a tile would do to a frame's blur, which is the number of
+// levels by which its samples are coarser than they asked for.
+//
+// Think of a sample as climbing from the tile that it asked for to the first one that's loaded. The
+// tree has the tiles that were asked for and all that cover them, since no other can matter.
+
+import ./indirection { Slot, Table }
+import ./tiling { Level, Tile }
+
+// A tile's position in the tree.
+pub type NodeId = Size
+
+// `skin` is the skin's position in the pool, and `index` the tile's own in the skin.
+pub data Node {
+  skin: Size,
+  index: Size,
+  level: Level,
+  slot: Slot?,
+
+  // The samples that climb this far. They use the tile if it's loaded, and pass it if not.
+  samples: Size = 0,
+
+  // The next coarser tile, and the finest loaded one that's coarser. A coarsest tile has itself.
+  parent: NodeId,
+  fallback: NodeId,
+  first_child: NodeId? = none,
+  next_sibling: NodeId? = none,
+}
+
+pub type BlurTree { pub readonly nodes: List<Node> = [], ids: Map<(Size, Size), NodeId> = Map() }
+
+pub fn BlurTree.new() -> BlurTree { BlurTree {} }
+
+// Adds some samples that asked for a tile. `table` is its skin's.
+pub fn BlurTree.ask(edit self, skin: Size, table: Table, tile: Tile, samples: Size) {
+  id = @find_or_add(skin, table, tile)
+  @nodes[id].samples += samples
+  if not @is_loaded(id) { @pass_up(id, samples) }
+}
+
+fn BlurTree.find_or_add(edit self, skin: Size, table: Table, tile: Tile) -> NodeId {
+  decreases tiling.max_level - tile.level
+
+  index = table.layout.index_of(tile)
+  if @ids.get((skin, index)) is some(found) { return found }
+
+  is_coarsest = tile.level == table.layout.coarsest
+  parent = if is_coarsest { @nodes.size } else { @find_or_add(skin, table, tile.parent()) }
+  id = @nodes.size
+  best = table.best(index)
+  slot = if best.level() == tile.level { best.slot() } else { none }
+  var node = Node { skin, index, level: tile.level, slot, parent, fallback: parent }
+  if not is_coarsest {
+    if not @is_loaded(parent) { node.fallback = @nodes[parent].fallback }
+    node.next_sibling = replace(edit @nodes[parent].first_child, id)
+  }
+
+  @nodes.push(node)
+  @ids[(skin, index)] = id
+  id
+}
+
+pub fn BlurTree.id_of(self, skin: Size, index: Size) -> NodeId { @ids[(skin, index)] }
+
+pub fn BlurTree.is_loaded(self, id: NodeId) -> Bool { @nodes[id].slot is not none }
+
+// The blur that a tile's arrival would take away.
+pub fn BlurTree.gain(self, id: NodeId) -> Size {
+  if @is_loaded(id) { 0 } else { @nodes[id].samples * @drop(id) }
+}
+
+// The blur that evicting a tile would add, if none of its relatives arrived first.
+pub fn BlurTree.cost(self, held: NodeId) -> Size { @nodes[held].samples * @drop(held) }
+
+// The blur that evicting a tile would add once `wanted`, which is its relative, had arrived.
+pub fn BlurTree.cost_after(self, held: NodeId, wanted: NodeId) -> Size {
+  levels_above = @nodes[wanted].level - @nodes[held].level
+
+  // A coarser tile catches its samples sooner, and a finer one takes some of them away.
+  if levels_above > 0 {
+    @nodes[held].samples * levels_above
+  } else {
+    (@nodes[held].samples - @nodes[wanted].samples) * @drop(held)
+  }
+}
+
+// How many levels coarser than a tile its fallback is.
+fn BlurTree.drop(self, id: NodeId) -> Size { @nodes[@nodes[id].fallback].level - @nodes[id].level }
+
+// The tiles that cover this one or that it covers, with no loaded tile in between. Only their gains
+// and costs depend on whether it's loaded.
+pub fn BlurTree.relatives(self, id: NodeId) -> List<NodeId> {
+  var relatives = @below(id)
+  @each_above(id, above => relatives.push(above))
+  relatives
+}
+
+// Visits each relative of a loaded tile that would gain more than it cost to take that tile's slot.
+pub fn BlurTree.each_heir(self, held: NodeId, visit: fn(NodeId)) {
+  @each_above(held, wanted => {
+    if @is_heir(wanted, held) { visit(wanted) }
+  })
+
+  @each_below(held, wanted => {
+    if @is_heir(wanted, held) { visit(wanted) }
+
+    // No tile under this one would gain more than the first of these, or cost less than the second.
+    not @is_loaded(wanted)
+      and @nodes[wanted].samples * @nodes[held].level > @cost_after(held, wanted)
+  })
+}
+
+fn BlurTree.is_heir(self, wanted: NodeId, held: NodeId) -> Bool {
+  not @is_loaded(wanted) and @gain(wanted) > @cost_after(held, wanted)
+}
+
+pub fn BlurTree.load(edit self, id: NodeId, slot: Slot) {
+  require not @is_loaded(id)
+
+  @nodes[id].slot = slot
+  @pass_up(id, -@nodes[id].samples)
+  for below in @below(id) { @nodes[below].fallback = id }
+}
+
+pub fn BlurTree.evict(edit self, id: NodeId) {
+  require @is_loaded(id), @nodes[id].parent != id
+
+  @nodes[id].slot = none
+  @pass_up(id, @nodes[id].samples)
+  for below in @below(id) { @nodes[below].fallback = @nodes[id].fallback }
+}
+
+// Changes the number of samples that climb from a tile to its fallback.
+fn BlurTree.pass_up(edit self, id: NodeId, change: Int) {
+  var above = id
+  for _ in 0..@drop(id) {
+    above = @nodes[above].parent
+    @nodes[above].samples += change
+  }
+}
+
+// Visits the coarser relatives, of which the last is the tile's fallback.
+fn BlurTree.each_above(self, id: NodeId, visit: fn(NodeId)) {
+  var above = id
+  for _ in 0..@drop(id) {
+    above = @nodes[above].parent
+    visit(above)
+  }
+}
+
+fn BlurTree.below(self, id: NodeId) -> List<NodeId> {
+  var found = List<NodeId>()
+  @each_below(id, below => {
+    found.push(below)
+    true
+  })
+
+  found
+}
+
+// Visits the finer relatives. `visit` says whether to go on to those under the one that it's given.
+fn BlurTree.each_below(self, id: NodeId, visit: fn(NodeId) -> Bool) {
+  var next = @nodes[id].first_child
+  while next is some(child) {
+    // allow(may-not-terminate): each call is a level finer than the last, and there are at most 25.
+    if visit(child) and not @is_loaded(child) { @each_below(child, visit) }
+    next = @nodes[child].next_sibling
+  }
+}

@@ -1,0 +1,78 @@
+import ./tiling { Layout }
+
+// Its levels have 18, 6, 2 and 1 tiles.
+const layout = Layout(6, 3, tile_size: 1)
+
+// Any tile but the coarsest. A tile's slot is its index.
+type Index = Int where 1 <= it <= 26
+type Few = Int where 1 <= it <= 5
+data Ask { index: Index, samples: Few }
+
+// Takes each sample again, and adds up the levels that it falls short by.
+fn plain_blur(asks: [Ask], loaded: [Int]) -> Int {
+  asks.sum(ask => {
+    var tile = layout.tile_at(ask.index), levels = 0
+    while tile.level < layout.coarsest and not loaded.has(layout.index_of(tile)) {
+      tile = tile.parent()
+      levels += 1
+    }
+
+    levels * ask.samples
+  })
+}
+
+fn tree_of(asks: [Ask], loaded: [Int]) -> BlurTree {
+  var table = Table(layout, coarsest_slot: 0), tree = BlurTree()
+  for index in loaded { table.load(layout.tile_at(index), slot: index) }
+  for ask in asks { tree.ask(0, table, layout.tile_at(ask.index), ask.samples) }
+  tree
+}
+
+fn BlurTree.check(self, asks: [Ask], loaded: [Int]) {
+  blur = plain_blur(asks, loaded)
+  for index in 1..layout.tile_count {
+    gain = blur - plain_blur(asks, loaded + [index])
+    expect gain == if @ids.get((0, index)) is some(id) { @gain(id) } else { 0 }
+  }
+
+  for held, node in @nodes {
+    if held > 0 and @is_loaded(held) {
+      @check_slot(held, asks, loaded, loaded.filter(index => index != node.index))
+    }
+  }
+}
+
+// `others` is the loaded tiles apart from the one that's held.
+fn BlurTree.check_slot(self, held: NodeId, asks: [Ask], loaded: [Int], others: [Int]) {
+  var heirs = List<NodeId>()
+  @each_heir(held, heir => heirs.push(heir))
+  for wanted, node in @nodes {
+    if @is_loaded(wanted) { continue }
+    cost = plain_blur(asks, others + [node.index]) - plain_blur(asks, loaded + [node.index])
+    is_relative = @relatives(wanted).has(held)
+    expect cost == if is_relative { @cost_after(held, wanted) } else { @cost(held) }
+    expect heirs.has(wanted) == (is_relative and @gain(wanted) > cost)
+  }
+}
+
+test "gains and costs are what taking the samples again would show, after any loads and evictions" (
+  asks: [Ask; 6],
+  first_loaded: [Index; 4],
+  changes: [u8; 5],
+) {
+  var loaded = Set.of(first_loaded).keys().map(index => Int(index)), tree = tree_of(asks, loaded)
+  tree.check(asks, loaded)
+  for change in changes {
+    id = 1 + Int(change) % (tree.nodes.size - 1)
+    index = tree.nodes[id].index
+    if loaded.has(index) {
+      tree.evict(id)
+      loaded.retain(other => other != index)
+    } else {
+      tree.load(id, slot: index)
+      loaded.push(index)
+    }
+
+    tree.check(asks, loaded)
+  }
+}
