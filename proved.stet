@@ -84,10 +84,10 @@ pub fn sample_all(
   pool.sample_all(skin, us, vs, level, edit rgba, edit levels)
 }
 
-pub fn end_frame(edit pool: Pool<AnyStorage>, budget: Size) -> FrameReport {
+pub fn end_frame(edit pool: Pool<AnyStorage>, budget: Size, gradually: Bool) -> FrameReport {
   // This counts the reads before each one, which is much quicker to prove than a total.
   claim before AnyDisk.read(_, _, _) { AnyDisk.read.calls.size < budget }
   claim before AnyDisk.read(_, _, bytes) { is_blank(bytes) }
 
-  pool.end_frame(budget)
+  pool.end_frame(budget, gradually)
 }

@@ -2,9 +2,12 @@
 
 pub module
 
+import ./src/blur { BlurTree }
 import ./src/cache { Cache }
 import ./src/colors
 import ./src/cutter
+import ./src/frame_plan { FramePlan }
+import ./src/gradual { GradualPlan }
 import ./src/indirection { Slot, Table }
 import ./src/occupancy { Occupant, Victim }
 import ./src/planning { Plan, Request }
@@ -41,9 +44,10 @@ pub type Skin { index: Size }
 
 pub Skin is Equal
 
-// `missing` is how many different tiles a frame's samples missed, and `loaded` is how many of those
-// were then loaded. If some are missing and none is loaded, though the budget allowed it, the view
-// needs a larger pool or coarser levels.
+// `missing` is how many different tiles a frame's samples missed, and `loaded` is how many tiles
+// then arrived. A gradual frame also loads the tiles in between, so that may be the larger. If some
+// are missing and none is loaded, though the budget allowed it, the view needs a larger pool or
+// coarser levels.
 pub data FrameReport { missing: Size, loaded: Size }
 
 // A skin takes 16 bytes for each tile of each level, whether or not it's loaded.
@@ -158,13 +162,18 @@ pub fn Pool.sample_all(
 // Loads at most `budget` of the tiles that were missed since the last call, most missed first, and
 // forgets the other misses.
 //
+// With `gradually`, each read goes instead to the tile that takes away the most blur, which is
+// often a coarser one than was missed, and only if that's more than its slot's eviction adds. So
+// the whole view sharpens together, for more reads in all. Any frame may end either way.
+//
 // A read that fails uses up one of the budget, evicts nothing, and ends the frame's loading for its
 // own skin only. Once the other skins have had the rest of the budget, the first failure is passed
 // on. The frame has still ended, its loads stand, and the pool can go on being used.
 //
 // A tile whose last read failed waits behind the others, except in every eighth frame, when it goes
 // ahead of them.
-pub fn Pool.end_frame(edit self, budget: Size) -> FrameReport fails S.Failure {
+pub fn Pool.end_frame(edit self, budget: Size, gradually: Bool = false) -> FrameReport
+    fails S.Failure {
   // Whether or not a read fails, no more than the budget's tiles are read, or arrive in the pool.
   claim Source.read.calls.size <= budget
   claim @cache.has_gained_at_most(budget, old @cache)
@@ -179,13 +188,11 @@ pub fn Pool.end_frame(edit self, budget: Size) -> FrameReport fails S.Failure {
   claim if succeeds { result.loaded == Source.read.calls.size }
 
   victims = @cache.victims()
-  requests = @take_requests()
-  missing = requests.size
-  var plan = Plan(requests, victims)
+  var (plan, missing) = if gradually { @plan_gradually(victims) } else { @plan(victims) }
   var first_failure: S.Failure? = none
   spec var arrived = List<Occupant>()
   for done in 0..budget {
-    invariant Source.read.calls.size == done and plan.reads == done and arrived.size == done
+    invariant Source.read.calls.size == done and plan.reads() == done and arrived.size == done
     invariant (first_failure is none) == Pool.load never failed
     invariant @cache.has_only_gained(arrived, old @cache) and @cache.keeps_coarsest(old @cache)
     invariant every victim: Victim {
@@ -193,7 +200,7 @@ pub fn Pool.end_frame(edit self, budget: Size) -> FrameReport fails S.Failure {
     }
 
     invariant every failed: Size {
-      plan.failed_skins.has(failed) or Pool.load(skin: failed) never failed
+      plan.has_failed(failed) or Pool.load(skin: failed) never failed
     }
 
     load = plan.next() else break
@@ -211,7 +218,7 @@ pub fn Pool.end_frame(edit self, budget: Size) -> FrameReport fails S.Failure {
 
   proof cache.gains_are_counted(@cache, old @cache, arrived, budget)
   if take first_failure is some(failure) { fail failure }
-  FrameReport { missing, loaded: plan.reads }
+  FrameReport { missing, loaded: plan.reads() }
 }
 
 pub fn Pool.layout(self, skin: Skin) -> read Layout { @cache.layout(skin.index) }
@@ -222,6 +229,31 @@ pub fn Pool.is_loaded(self, skin: Skin, tile: Tile) -> Bool {
   claim result == (@cache.held(skin.index, tile) is not none)
 
   @cache.is_loaded(skin.index, tile)
+}
+
+// Both of these end the frame's counting, and return its plan and how many tiles it missed.
+fn Pool.plan(edit self, take victims: List<Victim>) -> (FramePlan, Size) {
+  requests = @take_requests()
+  missing = requests.size
+  (:ordinary(Plan(requests, victims)), missing)
+}
+
+fn Pool.plan_gradually(edit self, victims: [Victim]) -> (FramePlan, Size) {
+  var tree = BlurTree()
+  for hits in @cache.hits() {
+    Occupant { skin, tile } = hits.occupant
+    tree.ask(skin, @cache.table(skin), tile, hits.count)
+  }
+
+  missed = @cache.end_frame()
+  for miss in missed {
+    tile = @cache.layout(miss.skin).tile_at(miss.index)
+    tree.ask(miss.skin, @cache.table(miss.skin), tile, miss.count)
+  }
+
+  frame_number = @cache.frames_ended()
+  plan = GradualPlan(tree, victims, frame_number, (skin, index) => @sources[skin].failures(index))
+  (:gradual(plan), missed.size)
 }
 
 // Ends the frame's counting, and returns the tiles that it missed.

@@ -143,6 +143,8 @@ pub fn Cache.new(slots: SlotCount, tile_size: TileSize) -> Cache {
 
 pub fn Cache.layout(self, skin: Size) -> read Layout { @samplers[skin].table.layout }
 
+pub fn Cache.table(self, skin: Size) -> read Table { @samplers[skin].table }
+
 pub fn Cache.frames_ended(self) -> Size { @slots.frames_ended }
 
 pub fn Cache.is_loaded(self, skin: Size, tile: Tile) -> Bool {

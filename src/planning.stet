@@ -1,4 +1,4 @@
-// Decides which tiles to load between frames, and into which slots.
+// Decides which tiles an ordinary frame loads, and into which slots.
 
 import ./occupancy { Victim }
 
@@ -155,7 +155,7 @@ pub fn Plan.record(edit self, load: Load, has_arrived: Bool) {
 }
 
 // A tie goes to the skin that was added first, and then to the coarser tile, whose index is lower.
-fn is_more_wanted(a: Request, b: Request) -> Bool {
+pub fn is_more_wanted(a: Request, b: Request) -> Bool {
   if a.is_due_a_retry != b.is_due_a_retry { return a.is_due_a_retry }
   (a.failed_reads, -a.misses, a.skin, a.index) < (b.failed_reads, -b.misses, b.skin, b.index)
 }
