@@ -163,3 +163,19 @@ test "samples still want a tile that a new skin evicted later in their frame" {
   expect not preview.is_loaded(tile(0, 0))
   expect preview.end_frame(budget: 9) == loads([tile(0, 0)], missing: 0)
 }
+
+test "a tile that's read on its retry starts afresh, even if it's evicted in the same frame" {
+  var preview = Preview([strip], slots: 4)
+  flaky = tile(1, 2)
+  _ = preview.frame(columns(0, 1), budget: 2, gradually: false)
+  Drive.bad_tiles = [flaky]
+  for _ in 2..=7 {
+    expect preview.frame([flaky], budget: 1, gradually: false).ending == :failed_at(flaky)
+  }
+
+  Drive.bad_tiles = []
+
+  // (0, 8) evicts it. Then (1, 0) leaves a cheap slot, which goes to the tile with more gain.
+  view = [flaky, tile(1, 0), tile(1, 0), tile(0, 12)] + columns(0, 1) + columns(8, 8, times: 2)
+  expect preview.frame(view, budget: 9).tried == [flaky, tile(0, 8), tile(1, 0), tile(0, 12)]
+}
