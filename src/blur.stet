@@ -5,24 +5,27 @@
 // tree has the tiles that were asked for and all that cover them, since no other can matter.
 
 import ./indirection { Slot, Table }
-import ./tiling { Level, Tile }
+import ./tiling { Tile }
 
 // A tile's position in the tree.
-pub type NodeId = Size
+pub type NodeId = u32
 
-// `skin` is the skin's position in the pool, and `index` the tile's own in the skin.
+// `skin` is the skin's position in the pool, and `index` the tile's own in the skin. The fields are
+// narrow since a large frame's time goes on fetching nodes from memory.
 pub data Node {
-  skin: Size,
-  index: Size,
-  level: Level,
-  slot: Slot?,
+  skin: u32,
+  index: u32,
+  level: u8,
+  slot: u32?,
 
   // The samples that climb this far. They use the tile if it's loaded, and pass it if not.
   samples: Size = 0,
 
-  // The next coarser tile, and the finest loaded one that's coarser. A coarsest tile has itself.
+  // The level of its fallback, which is the finest loaded tile that's coarser and covers it.
+  fallback_level: u8,
+
+  // A coarsest tile is its own parent and fallback.
   parent: NodeId,
-  fallback: NodeId,
   first_child: NodeId? = none,
   next_sibling: NodeId? = none,
 }
@@ -45,13 +48,14 @@ fn BlurTree.find_or_add(edit self, skin: Size, table: Table, tile: Tile) -> Node
   if @ids.get((skin, index)) is some(found) { return found }
 
   is_coarsest = tile.level == table.layout.coarsest
-  parent = if is_coarsest { @nodes.size } else { @find_or_add(skin, table, tile.parent()) }
-  id = @nodes.size
+  parent = if is_coarsest { u32(@nodes.size) } else { @find_or_add(skin, table, tile.parent()) }
+  id = u32(@nodes.size)
   best = table.best(index)
-  slot = if best.level() == tile.level { best.slot() } else { none }
-  var node = Node { skin, index, level: tile.level, slot, parent, fallback: parent }
+  slot = if best.level() == tile.level { u32(best.slot()) } else { none }
+  level = u8(tile.level)
+  var node = Node { skin: u32(skin), index: u32(index), level, slot, fallback_level: level, parent }
   if not is_coarsest {
-    if not @is_loaded(parent) { node.fallback = @nodes[parent].fallback }
+    node.fallback_level = if @is_loaded(parent) { level + 1 } else { @nodes[parent].fallback_level }
     node.next_sibling = replace(edit @nodes[parent].first_child, id)
   }
 
@@ -74,7 +78,7 @@ pub fn BlurTree.cost(self, held: NodeId) -> Size { @nodes[held].samples * @drop(
 
 // The blur that evicting a tile would add once `wanted`, which is its relative, had arrived.
 pub fn BlurTree.cost_after(self, held: NodeId, wanted: NodeId) -> Size {
-  levels_above = @nodes[wanted].level - @nodes[held].level
+  levels_above = Int(@nodes[wanted].level) - @nodes[held].level
 
   // A coarser tile catches its samples sooner, and a finer one takes some of them away.
   if levels_above > 0 {
@@ -85,7 +89,7 @@ pub fn BlurTree.cost_after(self, held: NodeId, wanted: NodeId) -> Size {
 }
 
 // How many levels coarser than a tile its fallback is.
-fn BlurTree.drop(self, id: NodeId) -> Size { @nodes[@nodes[id].fallback].level - @nodes[id].level }
+fn BlurTree.drop(self, id: NodeId) -> Size { @nodes[id].fallback_level - @nodes[id].level }
 
 // The tiles that cover this one or that it covers, with no loaded tile in between. Only their gains
 // and costs depend on whether it's loaded.
@@ -117,9 +121,9 @@ fn BlurTree.is_heir(self, wanted: NodeId, held: NodeId) -> Bool {
 pub fn BlurTree.load(edit self, id: NodeId, slot: Slot) {
   require not @is_loaded(id)
 
-  @nodes[id].slot = slot
+  @nodes[id].slot = u32(slot)
   @pass_up(id, -@nodes[id].samples)
-  for below in @below(id) { @nodes[below].fallback = id }
+  for below in @below(id) { @nodes[below].fallback_level = @nodes[id].level }
 }
 
 pub fn BlurTree.evict(edit self, id: NodeId) {
@@ -127,7 +131,7 @@ pub fn BlurTree.evict(edit self, id: NodeId) {
 
   @nodes[id].slot = none
   @pass_up(id, @nodes[id].samples)
-  for below in @below(id) { @nodes[below].fallback = @nodes[id].fallback }
+  for below in @below(id) { @nodes[below].fallback_level = @nodes[id].fallback_level }
 }
 
 // Changes the number of samples that climb from a tile to its fallback.

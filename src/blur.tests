@@ -35,9 +35,9 @@ fn BlurTree.check(self, asks: [Ask], loaded: [Int]) {
     expect gain == if @ids.get((0, index)) is some(id) { @gain(id) } else { 0 }
   }
 
-  for held, node in @nodes {
-    if held > 0 and @is_loaded(held) {
-      @check_slot(held, asks, loaded, loaded.filter(index => index != node.index))
+  for held in 1..u32(@nodes.size) {
+    if @is_loaded(held) {
+      @check_slot(held, asks, loaded, loaded.filter(index => index != @nodes[held].index))
     }
   }
 }
@@ -46,7 +46,8 @@ fn BlurTree.check(self, asks: [Ask], loaded: [Int]) {
 fn BlurTree.check_slot(self, held: NodeId, asks: [Ask], loaded: [Int], others: [Int]) {
   var heirs = List<NodeId>()
   @each_heir(held, heir => heirs.push(heir))
-  for wanted, node in @nodes {
+  for wanted in 0..u32(@nodes.size) {
+    node = @nodes[wanted]
     if @is_loaded(wanted) { continue }
     cost = plain_blur(asks, others + [node.index]) - plain_blur(asks, loaded + [node.index])
     is_relative = @relatives(wanted).has(held)
@@ -63,7 +64,7 @@ test "gains and costs are what taking the samples again would show, after any lo
   var loaded = Set.of(first_loaded).keys().map(index => Int(index)), tree = tree_of(asks, loaded)
   tree.check(asks, loaded)
   for change in changes {
-    id = 1 + Int(change) % (tree.nodes.size - 1)
+    id = u32(1 + Int(change) % (tree.nodes.size - 1))
     index = tree.nodes[id].index
     if loaded.has(index) {
       tree.evict(id)

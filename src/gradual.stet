@@ -48,7 +48,7 @@ pub fn GradualPlan.new(
   failures: fn(Size, Size) -> Size,
 ) -> GradualPlan {
   var plan = GradualPlan { frame_number, tree }, held = Map<Slot, NodeId>()
-  for id in 0..plan.tree.nodes.size {
+  for id in 0..u32(plan.tree.nodes.size) {
     node = plan.tree.nodes[id]
     if node.slot is some(slot) { held[slot] = id }
     failed_reads = failures(node.skin, node.index)
