@@ -59,6 +59,7 @@ fn preview<S: Storage>(take storage: S, n: Size) {
   color = pool.sample(skin, u, u, level).color
   color.write(edit rgba, n)
   _ = pool.end_frame(budget: n) catch _ {}
+  _ = pool.end_frame(budget: n, gradually: n > 9) catch _ {}
   is_loaded = pool.is_loaded(skin, Tile { level, column: n, row: n })
   Console.print("{color.word()} {is_loaded} {pool.storage(skin).layout().width}")
 }
