@@ -2,7 +2,7 @@
 
 pub module
 
-import ./src/blur { BlurTree }
+import ./src/blur { BlurTree, NodeId }
 import ./src/cache { Cache }
 import ./src/colors
 import ./src/cutter
@@ -182,13 +182,12 @@ pub fn Pool.end_frame(edit self, budget: Size, gradually: Bool = false) -> Frame
   claim before Pool.load(skin: wanted) { Pool.load(skin: wanted) never failed }
 
   // A failure doesn't cut the plan short.
-  claim Source.read.calls.size == budget or last Plan.next returned none
+  claim Source.read.calls.size == budget or last FramePlan.next returned none
 
   claim succeeds == Pool.load never failed
   claim if succeeds { result.loaded == Source.read.calls.size }
 
-  victims = @cache.victims()
-  var (plan, missing) = if gradually { @plan_gradually(victims) } else { @plan(victims) }
+  var (plan, missing) = @plan_frame(gradually)
   var first_failure: S.Failure? = none
   spec var arrived = List<Occupant>()
   for done in 0..budget {
@@ -216,7 +215,7 @@ pub fn Pool.end_frame(edit self, budget: Size, gradually: Bool = false) -> Frame
     plan.record(load, has_arrived: true)
   }
 
-  proof cache.gains_are_counted(@cache, old @cache, arrived, budget)
+  proof cache.gains_are_counted(@cache, old @cache, cache.Arrivals { tiles: arrived }, budget)
   if take first_failure is some(failure) { fail failure }
   FrameReport { missing, loaded: plan.reads() }
 }
@@ -231,14 +230,40 @@ pub fn Pool.is_loaded(self, skin: Skin, tile: Tile) -> Bool {
   @cache.is_loaded(skin.index, tile)
 }
 
-// Both of these end the frame's counting, and return its plan and how many tiles it missed.
-fn Pool.plan(edit self, take victims: List<Victim>) -> (FramePlan, Size) {
-  requests = @take_requests()
-  missing = requests.size
-  (:ordinary(Plan(requests, victims)), missing)
+// Ends the frame's counting, and returns its plan and how many tiles it missed.
+fn Pool.plan_frame(edit self, gradually: Bool) -> (FramePlan, Size) {
+  claim @cache.holds_the_same_as(old @cache) and result.0.reads() == 0
+  claim (result.0 is :gradual(_)) == gradually
+  claim every victim: Victim {
+    if result.0.is_free(victim) { @cache.is_spare(victim.slot) }
+  }
+
+  victims = @cache.victims()
+  if not gradually {
+    requests = @take_requests()
+    missing = requests.size
+    return (:ordinary(Plan(requests, victims)), missing)
+  }
+
+  (tree, missing) = @take_blur_tree()
+  failed_reads = @failed_reads_in(tree)
+  (:gradual(GradualPlan(tree, victims, failed_reads, @cache.frames_ended())), missing)
 }
 
-fn Pool.plan_gradually(edit self, victims: [Victim]) -> (FramePlan, Size) {
+fn Pool.failed_reads_in(self, tree: BlurTree) -> Map<NodeId, Size> {
+  var failed_reads = Map<NodeId, Size>()
+  for id, node in tree.nodes {
+    failures = @sources[node.skin].failures(node.index)
+    if failures > 0 { failed_reads[u32(id)] = failures }
+  }
+
+  failed_reads
+}
+
+// Ends the frame's counting, and returns all that it asked for and how many tiles it missed.
+fn Pool.take_blur_tree(edit self) -> (BlurTree, Size) {
+  claim @cache.holds_the_same_as(old @cache)
+
   var tree = BlurTree()
   for hits in @cache.hits() {
     Occupant { skin, tile } = hits.occupant
@@ -251,9 +276,7 @@ fn Pool.plan_gradually(edit self, victims: [Victim]) -> (FramePlan, Size) {
     tree.ask(miss.skin, @cache.table(miss.skin), tile, miss.count)
   }
 
-  frame_number = @cache.frames_ended()
-  plan = GradualPlan(tree, victims, frame_number, (skin, index) => @sources[skin].failures(index))
-  (:gradual(plan), missed.size)
+  (tree, missed.size)
 }
 
 // Ends the frame's counting, and returns the tiles that it missed.

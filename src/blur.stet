@@ -99,14 +99,15 @@ pub fn BlurTree.relatives(self, id: NodeId) -> List<NodeId> {
   relatives
 }
 
-// Visits each relative of a loaded tile that would gain more than it cost to take that tile's slot.
-pub fn BlurTree.each_heir(self, held: NodeId, visit: fn(NodeId)) {
+// Adds a loaded tile's heirs, which are the relatives that would gain more than its slot costs
+// them.
+pub fn BlurTree.find_heirs(self, held: NodeId, edit heirs: List<NodeId>) {
   @each_above(held, wanted => {
-    if @is_heir(wanted, held) { visit(wanted) }
+    if @is_heir(wanted, held) { heirs.push(wanted) }
   })
 
   @each_below(held, wanted => {
-    if @is_heir(wanted, held) { visit(wanted) }
+    if @is_heir(wanted, held) { heirs.push(wanted) }
 
     // No tile under this one would gain more than the first of these, or cost less than the second.
     not @is_loaded(wanted)

@@ -45,7 +45,7 @@ fn BlurTree.check(self, asks: [Ask], loaded: [Int]) {
 // `others` is the loaded tiles apart from the one that's held.
 fn BlurTree.check_slot(self, held: NodeId, asks: [Ask], loaded: [Int], others: [Int]) {
   var heirs = List<NodeId>()
-  @each_heir(held, heir => heirs.push(heir))
+  @find_heirs(held, edit heirs)
   for wanted in 0..u32(@nodes.size) {
     node = @nodes[wanted]
     if @is_loaded(wanted) { continue }

@@ -71,9 +71,14 @@ pub spec fn Cache.has_only_gained(self, arrived: [Occupant], before: Cache) -> B
   }
 }
 
+// A list that can be as long as any budget, which one of code's can't.
+pub spec data Arrivals { tiles: List<Occupant> }
+
 pub spec fn Cache.has_gained_at_most(self, count: Size, before: Cache) -> Bool {
   opaque
-  any arrived: List<Occupant> { arrived.size <= count and @has_only_gained(arrived, before) }
+  any arrived: Arrivals {
+    arrived.tiles.size <= count and @has_only_gained(arrived.tiles, before)
+  }
 }
 
 // Nothing has been loaded, evicted or overwritten since `before`.

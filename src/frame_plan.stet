@@ -30,8 +30,25 @@ pub spec fn FramePlan.is_free(self, victim: Victim) -> Bool {
   }
 }
 
+// The load is one that `next` could just have returned.
+pub spec fn FramePlan.is_next(self, load: Load) -> Bool {
+  match self {
+    :ordinary(plan) => plan.is_next(load)
+    :gradual(plan) => plan.is_free(load.victim)
+  }
+}
+
 // Returns the load to try now, or none if nothing more is worth loading.
 pub fn FramePlan.next(edit self) -> Load? {
+  claim (any Plan.next returned answer { answer == result })
+    or any GradualPlan.next returned answer { answer == result }
+  claim @reads() == (old self).reads()
+  claim every skin: Size { @has_failed(skin) == (old self).has_failed(skin) }
+  claim every victim: Victim { @is_free(victim) == (old self).is_free(victim) }
+  claim if result is some(load) {
+    @is_next(load) and @is_free(load.victim) and not @has_failed(load.request.skin)
+  }
+
   match edit self {
     :ordinary(plan) => plan.next()
     :gradual(plan) => plan.next()
@@ -40,7 +57,16 @@ pub fn FramePlan.next(edit self) -> Load? {
 
 // Takes note of how the load from `next` went.
 pub fn FramePlan.record(edit self, load: Load, has_arrived: Bool) {
-  proved require if self is :ordinary(plan) { plan.is_next(load) }
+  proved require @is_next(load)
+  claim @reads() == (old self).reads() + 1
+  claim every skin: Size {
+    @has_failed(skin)
+      == ((old self).has_failed(skin) or (skin == load.request.skin and not has_arrived))
+  }
+
+  claim every victim: Victim {
+    if @is_free(victim) { (old self).is_free(victim) }
+  }
 
   match edit self {
     :ordinary(plan) => plan.record(load, has_arrived)

@@ -22,51 +22,69 @@ pub type GradualPlan {
 
   frame_number: Size,
   tree: BlurTree,
-  holders: Map<Slot, Holder> = Map(),
+  holders: Map<Slot, Holder>,
 
   // The tiles whose last read failed, and how many did in a row. They stay out of the queue, so
   // that if its first tile has too little gain for a slot, the rest do too.
-  failed_reads: Map<NodeId, Size> = Map(),
+  failed_reads: Map<NodeId, Size>,
 
   // A tile or a slot is added again when its gain or cost changes, and what's out of date is
   // dropped once it comes first.
   queue: Heap<Request> = Heap(),
   offers: Heap<Offer> = Heap(),
-}
 
-// The slot may still be given to a tile.
-pub spec fn GradualPlan.is_free(self, victim: Victim) -> Bool {
-  (any offer in @offers.items() { offer.victim == victim })
-    or any _, holder in @holders { holder.victim == victim }
+  // The slots that the plan was given. It never offers another, such as a coarsest tile's.
+  slots: ProofOnly<List<Slot>>,
 }
+  claim every offer in @offers.items() { @slots.has(offer.victim.slot) }
+  claim every _, holder in @holders { @slots.has(holder.victim.slot) }
 
-// `failures` gives the failed reads in a row for a skin's position and a tile's index.
+// A slot stays on offer even once a tile has arrived in it.
+pub spec fn GradualPlan.is_free(self, victim: Victim) -> Bool { @slots.has(victim.slot) }
+
 pub fn GradualPlan.new(
   take tree: BlurTree,
   victims: [Victim],
+  take failed_reads: Map<NodeId, Size>,
   frame_number: Size,
-  failures: fn(Size, Size) -> Size,
 ) -> GradualPlan {
-  var plan = GradualPlan { frame_number, tree }, held = Map<Slot, NodeId>()
-  for id in 0..u32(plan.tree.nodes.size) {
-    node = plan.tree.nodes[id]
-    if node.slot is some(slot) { held[slot] = id }
-    failed_reads = failures(node.skin, node.index)
-    if failed_reads > 0 { plan.failed_reads[id] = failed_reads }
-    plan.enqueue(id)
+  claim result.reads == 0 and result.failed_skins.is_empty()
+  claim every victim: Victim {
+    result.is_free(victim) == victims.any(given => given.slot == victim.slot)
+  }
+
+  holders = holders_among(victims, tree)
+  spec slots = victims.map(victim => victim.slot)
+  var plan = GradualPlan { frame_number, tree, holders, failed_reads, slots: proof_only(slots) }
+  for id in 0..u32(plan.tree.nodes.size) { plan.enqueue(id) }
+  for victim in victims { plan.offer(victim) }
+  plan
+}
+
+fn holders_among(victims: [Victim], tree: BlurTree) -> Map<Slot, Holder> {
+  claim every _, holder in result { victims.has(holder.victim) }
+
+  var ids = Map<Slot, NodeId>(), holders = Map<Slot, Holder>()
+  for id, node in tree.nodes {
+    if node.slot is some(slot) { ids[slot] = u32(id) }
   }
 
   for victim in victims {
-    if held.get(victim.slot) is some(id) { plan.holders[victim.slot] = Holder { id, victim } }
+    if ids.get(victim.slot) is some(id) { holders[victim.slot] = Holder { id, victim } }
   }
 
-  plan.offers = Heap.of(victims.map(victim => plan.offer_of(victim)), is_cheaper)
-  plan
+  holders
 }
 
 // Returns the load to try now, or none if no tile is worth a slot. Its request's `misses` is the
 // samples that the tile would sharpen.
 pub fn GradualPlan.next(edit self) -> Load? {
+  claim @reads == old @reads and identical(@failed_skins, old @failed_skins)
+  claim every victim: Victim { @is_free(victim) == (old self).is_free(victim) }
+  claim if result is some(load) {
+    @is_free(load.victim) and not @failed_skins.has(load.request.skin)
+  }
+
   var cheapest = try @first_offer()
   request = try @most_wanted(cheapest.cost)
   wanted = @tree.id_of(request.skin, request.index)
@@ -82,6 +100,16 @@ pub fn GradualPlan.next(edit self) -> Load? {
 
 // Takes note of how the load from `next` went.
 pub fn GradualPlan.record(edit self, load: Load, has_arrived: Bool) {
+  proved require @is_free(load.victim)
+  claim @reads == old @reads + 1
+  claim every victim: Victim { @is_free(victim) == (old self).is_free(victim) }
+
+  // A failure ends the loading of its own skin only.
+  claim every skin: Size {
+    @failed_skins.has(skin)
+      == ((old @failed_skins).has(skin) or (skin == load.request.skin and not has_arrived))
+  }
+
   @reads += 1
   if not has_arrived {
     @failed_skins.add(load.request.skin)
@@ -93,8 +121,10 @@ pub fn GradualPlan.record(edit self, load: Load, has_arrived: Bool) {
   victim = Victim { ..load.victim, uses: last_used.samples, last_used }
   evicted = @holders.put(victim.slot, Holder { id, victim })
   _ = @failed_reads.swap_remove(id)
+  gain = @tree.gain(id)
   @tree.load(id, victim.slot)
   if evicted is some(holder) {
+    if @tree.cost(holder.id) >= gain { panic("each tile that arrives lessens the blur") }
     @tree.evict(holder.id)
     @refresh_around(holder.id)
   }
@@ -105,6 +135,8 @@ pub fn GradualPlan.record(edit self, load: Load, has_arrived: Bool) {
 // The first in line of the tiles that are worth a slot. `price` is the cost of the cheapest slot
 // for a tile that's no relative of the one in it.
 fn GradualPlan.most_wanted(edit self, price: Size) -> Request? {
+  claim if result is some(request) { not @failed_skins.has(request.skin) }
+
   var line = @failed_reads.filter_map((id, _) => @request_for(id))
   if @first_queued() is some(request) { line.push(request) }
 
@@ -116,10 +148,10 @@ fn GradualPlan.most_wanted(edit self, price: Size) -> Request? {
   if line.all(request => first_of(request, best) == best) { return best }
 
   // A tile that can't pay that may still be worth a relative's slot, which costs it less.
-  for _, holder in @holders {
-    @tree.each_heir(holder.id, heir => {
-      if @request_for(heir) is some(request) { best = first_of(request, best) }
-    })
+  var heirs = List<NodeId>()
+  for _, holder in @holders { @tree.find_heirs(holder.id, edit heirs) }
+  for heir in heirs {
+    if @request_for(heir) is some(request) { best = first_of(request, best) }
   }
 
   best
@@ -130,6 +162,8 @@ fn first_of(request: Request, other: Request?) -> Request {
 }
 
 fn GradualPlan.first_queued(edit self) -> Request? {
+  claim if result is some(request) { not @failed_skins.has(request.skin) }
+
   while @queue.peek() is some(request) {
     decreases @queue.size
 
@@ -154,9 +188,15 @@ fn GradualPlan.first_offer(edit self) -> Offer? {
 // Brings the heaps up to date with a tile's arrival or eviction.
 fn GradualPlan.refresh_around(edit self, changed: NodeId) {
   for id in @tree.relatives(changed) + [changed] {
-    if @holder_of(id) is some(holder) { @offers.push(@offer_of(holder.victim), is_cheaper) }
+    if @holder_of(id) is some(holder) { @offer(holder.victim) }
     @enqueue(id)
   }
+}
+
+fn GradualPlan.offer(edit self, victim: Victim) {
+  proved require @is_free(victim)
+
+  @offers.push(@offer_of(victim), is_cheaper)
 }
 
 fn GradualPlan.enqueue(edit self, id: NodeId) {

@@ -22,7 +22,7 @@ spec fn agrees(table: Table, skin: Int, contents: [Content]) -> Bool {
     }
 }
 
-pub proof fn gains_are_counted(now: Cache, before: Cache, arrived: List<Occupant>, count: Size) {
-  require arrived.size <= min(count, 1 << 48), now.has_only_gained(arrived, before)
+pub proof fn gains_are_counted(now: Cache, before: Cache, arrived: Arrivals, count: Size) {
+  require arrived.tiles.size <= count, now.has_only_gained(arrived.tiles, before)
   claim now.has_gained_at_most(count, before)
 }
