@@ -1,4 +1,5 @@
-// Previews a serpent's 268 MB skin through a pool of 4 MB, first whole and then close up.
+// Previews a serpent's 268 MB skin through a pool of 4 MB, first whole and then close up. It makes
+// that cut twice, with ordinary frames and then with gradual ones.
 //
 // It saves some of the frames in serpent.bmp, one below another. The left of each is the preview,
 // and the right is the level that each pixel came from, from red for the finest to violet.
@@ -30,14 +31,19 @@ const close_up = Camera { x: 0.897, y: -0.007, width: 0.11 }
 
 fn main() {
   layout = Layout(2048 * serpent.length, 2048)
-  var pool = Pool<SimulatedStorage>.new(slots)
-  skin = pool.add(paint(layout))
   Console.print("{layout.tile_count} tiles in storage, {slots} slots, {budget} loads a frame")
 
   var pixels = List<Color>()
-  for (name, camera) in [("whole body", whole_body), ("close-up", close_up)] {
-    Console.print(name)
-    pixels.append(preview(edit pool, skin, camera))
+  for (kind, gradually) in [("ordinary", false), ("gradual", true)] {
+    // Each kind has a pool of its own, so that both start the close-up from the same tiles.
+    var pool = Pool<SimulatedStorage>.new(slots)
+    skin = pool.add(paint(layout))
+    Console.print("whole body")
+    wide = preview(edit pool, skin, whole_body, gradually: false)
+    if pixels.is_empty() { pixels.append(wide) }
+
+    Console.print("close-up, in {kind} frames")
+    pixels.append(preview(edit pool, skin, close_up, gradually))
   }
 
   io.save("serpent.bmp", bitmap.encode(pixels, screen_width * 2))
@@ -50,11 +56,16 @@ fn paint(layout: Layout) -> SimulatedStorage {
 }
 
 // Draws frames until nothing more is loaded, and returns the pixels of the first, second and last.
-fn preview(edit pool: Pool<SimulatedStorage>, skin: Skin, camera: Camera) -> List<Color> {
+fn preview(
+  edit pool: Pool<SimulatedStorage>,
+  skin: Skin,
+  camera: Camera,
+  gradually: Bool,
+) -> List<Color> {
   var kept = List<Color>(), frame = 1
   loop {
     pixels = draw(edit pool, skin, camera)
-    report = pool.end_frame(budget)
+    report = pool.end_frame(budget, gradually)
     Console.print("  frame {frame}: {report.missing} tiles missing, {report.loaded} loaded")
     if frame <= 2 or report.loaded == 0 {
       kept.append(pixels)
