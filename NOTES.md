@@ -58,7 +58,8 @@ There are none.
   as they were really taken, and a tile that has just arrived counts as used by those it sharpened.
   If two count as used equally in this frame, one that has just arrived stays.
 - Both kinds of frame share one numbering, and one record of failures.
-- In either kind, a tile's misses in one frame are only counted up to 2^32 - 1.
+- In either kind, a tile's misses in one frame are only counted up to 2^32 - 1. Blur is reckoned
+  from those counts.
 - Adding a skin to a full pool evicts the least used tile. It's refused if its tiles are of another
   size, or else if it has too many, or else if every slot holds a coarsest tile. A skin can't be
   removed.

@@ -35,11 +35,43 @@ painted, and each level after it is half the size, down to the first that fits i
 | `pool.sample(skin, u, v, level = 0)` | Returns a bilinear color and the level used, which is the finest that's loaded at `level` or coarser. |
 | `pool.sample_all(skin, us, vs, level, …)` | Does the same for a row of pixels, about three times as fast, and writes RGBA bytes. |
 | `pool.end_frame(budget)` | Loads the most missed tiles, and says how many were missing and how many it loaded. |
+| `pool.end_frame(budget, gradually: true)` | Loads the tiles that take away the most blur, including those in between. So it may load more than were missing. |
 | `layout.level_for(du, dv)` | Chooses the level for a pixel that spans that much of the skin. |
 | `cut(layout, read_row, write_tile)` | Cuts an image without ever holding it whole, for a `Storage` of your own. |
 
 tests/file_storage.tests has a `Storage` that keeps its tiles in a file, in a dozen lines. Any byte
 of a tile that yours doesn't write is 0.
+
+## Ordinary or gradual frames
+An ordinary frame loads just the tiles that samples asked for, so sharp squares appear in a smear. A
+gradual frame gives each read to the tile that takes away the most blur, which is the number of
+levels by which the frame's samples are too coarse, added up. So the whole view sharpens together.
+It only evicts a tile if that adds less blur than the new one takes away.
+
+- **End frames gradually** while someone is watching a cut or a moving camera, or if the view needs
+  more tiles than the pool has.
+- **End them in the ordinary way** if only the finished picture matters, or reads are dear. That
+  gets a view fully sharp in the fewest reads.
+
+Each frame chooses afresh. But if a view doesn't fit, keep to one kind, since they prefer different
+tiles and may keep evicting each other's.
+
+    stet build bench/gradual.stet -o tmp/gradual && tmp/gradual
+
+That measures a 1080p view of a 65,536-texel skin, which asks for 322 tiles, with a budget of 8. A
+pixel counts as smeared if it's three or more levels too coarse.
+
+| | | Ordinary | Gradual |
+|-|-|-|-|
+| A cut, with 1,024 slots | Smeared in frame 10 | 75% | 0% |
+| | Fully sharp in | frame 42, after 322 reads | frame 55, after 430 reads |
+| A steady pan, at 128 pixels a frame | Smeared | 66% | 3% |
+| | Fully sharp | 34% | 9% |
+| | Mean blur | 5.9 levels | 1.0 |
+| A still view, with 128 slots | Smeared for good | 55% | 0% |
+| | Fully sharp | 45% | 19% |
+| | Mean blur | 5.0 levels | 0.8 |
+| | Reads until it settles | 127 | 163 |
 
 ## When storage fails
 A read that fails uses one of the budget's reads, evicts nothing, and ends that frame's loading for
@@ -48,14 +80,16 @@ frame's first failure. Each failing skin may cost one read a frame, so a very sm
 be used up. Make it larger than the number of skins that may fail at once.
 
 A tile whose last read failed waits behind the others, except in frames 8, 16, 24 and so on, when it
-goes ahead of them. It still has to be missed in that frame, and be worth a slot. A pool's frames
-are numbered from 1 by its calls of `end_frame`, whether they fail or not.
+goes ahead of them. It still has to be wanted in that frame, and be worth a slot. A pool's frames
+are numbered from 1 by its calls of `end_frame`, of either kind, whether they fail or not.
 
 ## Demo
     stet build demo/main.stet -o tmp/demo && tmp/demo
 
 It previews a serpent's 268 MB skin through a 4 MB pool, and saves serpent.bmp, which shows the
-frames getting sharper beside the level that each pixel came from.
+frames getting sharper beside the level that each pixel came from. Its first three rows are the
+whole body. The next three are a close-up in ordinary frames, and the last three are the same
+close-up in gradual ones.
 
 ## Speed
     stet build bench/shot.stet -o tmp/shot && tmp/shot
@@ -96,9 +130,23 @@ and 4.3 GB at the limit of 2^28 tiles. With tiles of 128, that allows a side of 
 not 2^21. `add` ends the program if there isn't the memory for a skin within the limit.
 Cutting a 4 GB image takes about a second.
 
+Those frames are ordinary. These are the times to end a gradual one, apart from its reads, on a
+machine that takes about a third longer over the shot. The memory is freed when `end_frame` returns.
+
+| Gradual frame | Skin's side | Time | Memory |
+|-|-|-|-|
+| 1080p, with a budget of 8 | 65,536 | 0.25 ms, and 1.1 ms at worst | |
+| 100,000 scattered tiles missing, 4,096 slots and a budget of 1,000 | 65,536 | 0.3 s | 55 MB |
+| The same | 1,048,576 | 1 s | 170 MB |
+
+The last takes about 2 s in a skin of 2^28 tiles. Gradual frames load more coarse tiles, so they
+rewrite more of the table. After a cut to a distant view of a 1,048,576-texel skin, a 1080p frame
+can take 13 ms.
+
 ## What's proved
 These hold for every call that returns or fails, with storage that gives any bytes and fails at any
-time (proved.stet). They don't rule out a panic.
+time (proved.stet). They cover both kinds of frame unless they name one. They don't rule out a
+panic.
 
 - **Each sample comes from the finest loaded tile that covers it,** at its level or coarser, and
   reports that level. That's so for `sample`, even when it uses the tile that it remembers, and for
@@ -117,19 +165,21 @@ time (proved.stet). They don't rule out a panic.
   nothing that's loaded. That the planned tiles do arrive is only tested.
 - `add` refuses a skin as too large just if it has over 2^28 tiles, unless it's refused for its tile
   size. It then reads nothing. An `add` that fails changes nothing that's loaded.
-- **Once a skin's read has failed, it isn't read again in that frame,** and the plan keeps the other
-  skins' tiles and the slot. A failed read evicts nothing, and `end_frame` fails just if a read did.
-  That it passes on the first failure, and never stops a skin that hasn't failed, is only tested.
-- **A frame's plan loads the most wanted tiles,** of the skins that haven't failed in that frame. It
-  never passes over a tile for one that was missed less, unless its last read failed or the other is
-  due a retry. If the tiles that the frame asked for would all fit in the pool, it plans as many
-  loads as the budget allows, and gives up none of those tiles. If not, it never gives up a tile
-  that was sampled as often as the new one was missed, and only leaves budget unused if no missing
-  tile is worth a slot. Counting the misses and uses, handing them to the plan, and that it takes
-  the least used slots are only tested.
+- **Once a skin's read has failed, it isn't read again in that frame,** and an ordinary frame's
+  plan keeps the other skins' tiles and the slot. A failed read evicts nothing, and `end_frame`
+  fails just if a read did. That it passes on the first failure, and never stops a skin that hasn't
+  failed, is only tested.
+- **An ordinary frame's plan loads the most wanted tiles,** of the skins that haven't failed in that
+  frame. It never passes over a tile for one that was missed less, unless its last read failed or
+  the other is due a retry. If the tiles that the frame asked for would all fit in the pool, it
+  plans as many loads as the budget allows, and gives up none of those tiles. If not, it never gives
+  up a tile that was sampled as often as the new one was missed, and only leaves budget unused if no
+  missing tile is worth a slot. Counting the misses and uses, handing them to the plan, and that it
+  takes the least used slots are only tested.
 - Each read that fails adds one to its tile's failures, and one that succeeds clears them. Of the
-  tiles that are worth a slot, the plan tries those that are due a retry first, and otherwise never
-  tries one before another with fewer failures. Which tiles are due, and when, is only tested.
+  tiles that are worth a slot, an ordinary frame's plan tries those that are due a retry first, and
+  otherwise never tries one before another with fewer failures. Which tiles are due, and when, is
+  only tested.
 - `sample` and `sample_all` always end, and never allocate. `sample` calls the table's lookup at
   most once, and a batch of `sample_all` at most once for each position. That nothing else in them
   takes longer in a larger skin is only tested.
@@ -141,6 +191,12 @@ src/rules.stet says what a right sample is, and `stet prove --list-claims` lists
 - That a sample has exactly the color that the whole image would give at its level.
   tests/model.tests compares a pool with a plain version through generated runs, and also checks
   which tiles are loaded and evicted, and that a view which fits in the pool ends up sharp.
+- Which tiles a gradual frame reads and evicts, even when reads fail. tests/gradual_model.tests runs
+  both kinds of frame against a plain version, which finds each gain and cost by taking every sample
+  again.
+- That each tile of a gradual frame lessens the blur, so that a still view stops loading, and that a
+  view which fits never gets coarser and ends up sharp. tests/gradual_rules.tests judges those by
+  real samples, and test/busy_frames.stet times the built code on large frames.
 - That a sample takes constant time. test/constant_time.sh counts the built code's instructions, in
   a tiny skin and pool and in large ones, with fallbacks of up to 22 levels. It's skipped without
   valgrind.
@@ -156,4 +212,6 @@ src/rules.stet says what a right sample is, and `stet prove --list-claims` lists
 
 ## What's only checked at run time
 - That a tile isn't loaded twice. A load panics if its tile is already in another slot.
+- That a gradual frame's eviction adds less blur than its new tile took away, by the plan's own
+  counts. It panics if not.
 - That a skin's handle is in the pool's range. One from another pool may name a different skin.
