@@ -192,6 +192,8 @@ pub fn Pool.end_frame(edit self, budget: Size, gradually: Bool = false) -> Frame
   spec var arrived = List<Occupant>()
   for done in 0..budget {
     invariant Source.read.calls.size == done and plan.reads() == done and arrived.size == done
+
+    // This is why the frame fails just if a load did.
     invariant (first_failure is none) == Pool.load never failed
     invariant @cache.has_only_gained(arrived, old @cache) and @cache.keeps_coarsest(old @cache)
     invariant every victim: Victim {
@@ -215,6 +217,7 @@ pub fn Pool.end_frame(edit self, budget: Size, gradually: Bool = false) -> Frame
     plan.record(load, has_arrived: true)
   }
 
+  // `arrived` is the list that shows that no more than the budget's tiles were gained.
   proof cache.gains_are_counted(@cache, old @cache, cache.Arrivals { tiles: arrived }, budget)
   if take first_failure is some(failure) { fail failure }
   FrameReport { missing, loaded: plan.reads() }

@@ -43,6 +43,8 @@ pub inline fn Sampler.sample(self, texels: [u8], key: Key, u: F64, v: F64) -> (W
   proof {
     rules.word_has_channels(color)
     unfold rules.bytes_in_slot(texels, layout.tile_size, lookup.best.slot())
+
+    // The table points at the finest loaded tile, so blending that one is enough.
     rules.best_tile_is_right(
       @table,
       texels,
