@@ -1,11 +1,15 @@
 # Notes
 
 ## Open questions
-There are none.
+- How should a repainted coarsest tile be brought up to date? The ticket on dropping says that any
+  loaded tile leaves the pool, but rule 2 keeps a coarsest one. So `drop` says no to it and changes
+  nothing, and samples from that level keep the old paint until the skin is added again. Reading it
+  again in place would cure that, but needs a rule for when that read is made, whose budget it uses
+  and what happens if it fails.
 
 ## Rules that must always hold
 1. Every sample comes from the finest loaded tile that covers it, and says which level that was.
-2. A skin's coarsest level is never evicted, so there's always something to draw.
+2. A skin's coarsest level is never evicted or dropped, so there's always something to draw.
 3. A tile's border never blends in an unrelated neighbor from the pool.
 4. A frame never makes more reads than its budget, counting the tiles in between and the reads that
    fail.
@@ -18,9 +22,12 @@ There are none.
 8. A skin whose storage fails costs the other skins at most one read a frame.
 9. A tile never shows bytes that were read for another tile.
 10. In a gradual frame, each tile that arrives lessens the blur, even counting the tile that it
-    evicts. So a still view never gets blurrier overall, and stops loading, in a pool of any size.
+    evicts. So a still view never gets blurrier overall, and stops loading, in a pool of any size,
+    unless the caller drops a tile or adds a skin.
 11. If all the tiles that a frame asked for would fit in the pool, ending it gradually makes none of
     its samples coarser.
+12. Once a tile has been dropped, no sample shows the copy of it that the pool had.
+13. Dropping a tile leaves every other tile as it was, in its own skin and in the others.
 
 ## Other rules
 - A sample never uses a tile that's finer than it asked for, since a distant creature would shimmer.
@@ -45,8 +52,10 @@ There are none.
 - Among tiles whose last read failed, the one with the fewest failures in a row goes first, and then
   the most wanted. That's so whether they're behind the others or ahead of them.
 - A gradual frame goes by blur: the levels by which the frame's samples would be coarser than they
-  asked for, if they were taken again now. So a sample still wants a tile that `add` evicted later
-  in its frame, though the report doesn't count that tile as missing.
+  asked for, if they were taken again now. So a sample still wants a tile that was dropped, or that
+  `add` evicted, later in its frame, though the report doesn't count that tile as missing.
+- An ordinary frame forgets the samples that got such a tile before it left. They don't ask for it
+  again, or count in deciding whether the view fits.
 - A tile's gain is the blur that its arrival would take away. A slot's cost is the blur that
   evicting its tile would add once the wanted one had arrived. A tile is worth a slot if its gain is
   more than its cheapest slot's cost.
@@ -63,6 +72,9 @@ There are none.
 - Adding a skin to a full pool evicts the least used tile. It's refused if its tiles are of another
   size, or else if it has too many, or else if every slot holds a coarsest tile. A skin can't be
   removed.
+- A tile may be dropped at any time, and its slot is then empty. That reads nothing, and leaves the
+  record of failures and the numbering of frames alone. It takes about as long as evicting the tile,
+  however many slots there are.
 - Using another pool's handle is the caller's mistake. It may sample a different skin, or panic.
 - The simulated storage needn't hold every level. It makes level 1 and each tile's border as a tile
   is read, with the same bytes that `cut` gives.
