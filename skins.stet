@@ -223,6 +223,14 @@ pub fn Pool.end_frame(edit self, budget: Size, gradually: Bool = false) -> Frame
   FrameReport { missing, loaded: plan.reads() }
 }
 
+// Takes a tile out of the pool, for when it has been rewritten in its storage, and says whether it
+// did. It reads nothing, and may be called at any time. Samples then fall back and miss, until a
+// frame's end reads the tile afresh.
+//
+// It returns false and changes nothing if the tile isn't loaded, or is the skin's coarsest. That
+// one is what samples fall back on last, so it stays as it was when the skin was added.
+pub fn Pool.drop(edit self, skin: Skin, tile: Tile) -> Bool { @cache.drop(skin.index, tile) }
+
 pub fn Pool.layout(self, skin: Skin) -> read Layout { @cache.layout(skin.index) }
 
 pub fn Pool.storage(self, skin: Skin) -> read S { @sources[skin.index].storage }

@@ -194,6 +194,14 @@ pub fn Cache.load(edit self, skin: Size, tile: Tile, slot: Slot, bytes: [u8], mi
   @slots.fill(slot, Occupant { skin, tile }, misses)
 }
 
+// Empties a tile's slot, or returns false if it isn't loaded or is a coarsest one.
+pub fn Cache.drop(edit self, skin: Size, tile: Tile) -> Bool {
+  if not @is_loaded(skin, tile) or tile.level == @layout(skin).coarsest { return false }
+  @close_window()
+  @vacate(@table(skin).best_for(tile).slot())
+  true
+}
+
 // Evicts the tile that's in a slot, if there is one.
 fn Cache.vacate(edit self, slot: Slot) {
   proved require @is_spare(slot), not @window.is_open()

@@ -29,7 +29,7 @@ pub type Slots {
   hits: List<Size>,
   fallbacks: List<Size>,
 
-  // The hits of the tiles that have been evicted in this frame, to make room for a new skin.
+  // The hits of the tiles that have been dropped in this frame, or evicted for a new skin.
   evicted_hits: List<Hits> = [],
   pub readonly frames_ended: Size = 0,
 }

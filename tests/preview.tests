@@ -1,37 +1,49 @@
-// A pool whose reads can be watched and made to fail, for the tests of gradual frames.
+// A pool whose reads can be watched and made to fail, and whose tiles can be repainted.
 
-import skins { FrameReport, Layout, Pool, Skin, SlotCount, Storage, Tile }
+import skins { Color, FrameReport, Layout, Pool, Sample, Skin, SlotCount, Storage, Tile }
 
 pub const tile_size = 4
+pub const red = Color { r: 255, g: 0, b: 0 }
 
 // `skin` is the skin's position in the pool.
 pub data Key { skin: Int = 0, level: Int, row: Int = 0, column: Int }
 pub data Unreadable { key: Key }
 
+fn Key.tile(self) -> Tile { Tile { level: @level, column: @column, row: @row } }
+
 pub port Drive {
   // Returns false if it fails.
   read(key: Key) -> Bool
+  color_of(key: Key) -> Color
 }
 
-pub shared type FakeDrive { pub dead_skins: List<Int> = [], pub bad_tiles: List<Key> = [] }
+pub shared type FakeDrive {
+  pub dead_skins: List<Int> = [],
+  pub bad_tiles: List<Key> = [],
+
+  // Any other tile is red.
+  pub repainted: Map<Key, Color> = Map(),
+}
 
 pub FakeDrive is Drive {
   fn read(self, key: Key) -> Bool { not @dead_skins.has(key.skin) and not @bad_tiles.has(key) }
+  fn color_of(self, key: Key) -> Color { @repainted.get(key) else red }
 }
 
-// Its coarsest tile can always be read.
-pub type Blank { skin: Int, shape: Layout }
+// Each of its tiles is one color, and the coarsest can always be read.
+pub type Flat { skin: Int, shape: Layout }
 
-pub Blank is Storage {
+pub Flat is Storage {
   fn layout(self) -> Layout { @shape }
 
-  fn read_tile(edit self, tile: Tile, edit _texels: [u8]) fails Unreadable {
+  fn read_tile(edit self, tile: Tile, edit texels: [u8]) fails Unreadable {
     key = Key { skin: @skin, level: tile.level, row: tile.row, column: tile.column }
     if tile.level < @shape.coarsest and not Drive.read(key) { fail Unreadable { key } }
+    texels.copy_from(Drive.color_of(key).bytes().repeat(texels.size / 4))
   }
 }
 
-pub type Preview { pool: Pool<Blank>, handles: List<Skin> = [] }
+pub type Preview { pool: Pool<Flat>, handles: List<Skin> = [] }
 
 // Each of `sizes` is a skin's width and height.
 pub fn Preview.new(sizes: [(Int, Int)], slots: SlotCount) -> Preview {
@@ -41,23 +53,41 @@ pub fn Preview.new(sizes: [(Int, Int)], slots: SlotCount) -> Preview {
 }
 
 pub fn Preview.add(edit self, width: Int, height: Int) {
-  @handles.push(@pool.add(Blank { skin: @handles.size, shape: Layout(width, height, tile_size) }))
+  @handles.push(@pool.add(Flat { skin: @handles.size, shape: Layout(width, height, tile_size) }))
 }
 
 // Takes a sample that asks for each of the tiles, and returns the levels that they came from.
 pub fn Preview.draw(edit self, view: [Key]) -> List<Int> {
-  view.map(key => {
-    skin = @handles[key.skin]
-    span = tile_size << key.level
-    u = (F64(key.column * span) + 0.5) / F64(@pool.layout(skin).width)
-    v = (F64(key.row * span) + 0.5) / F64(@pool.layout(skin).height)
-    Int(@pool.sample(skin, u, v, key.level).level)
+  view.map(key => Int(@sample(key).level))
+}
+
+pub fn Preview.sample(edit self, key: Key) -> Sample {
+  (u, v) = @position_in(key)
+  @pool.sample(@handles[key.skin], u, v, key.level)
+}
+
+// Samples the tiles in one run. They're all of the same skin and level.
+pub fn Preview.sample_all(edit self, run: [Key]) -> List<Sample> {
+  (us, vs) = (run.map(key => @position_in(key).0), run.map(key => @position_in(key).1))
+  var rgba = List.filled(run.size * 4, u8(0)), levels = List.filled(run.size, u8(0))
+  @pool.sample_all(@handles[run[0].skin], us, vs, run[0].level, edit rgba, edit levels)
+  List.filled_by(run.size, k => {
+    color = Color { r: rgba[k * 4], g: rgba[k * 4 + 1], b: rgba[k * 4 + 2], a: rgba[k * 4 + 3] }
+    Sample { color, level: levels[k] }
   })
 }
 
-pub fn Preview.is_loaded(self, key: Key) -> Bool {
-  @pool.is_loaded(@handles[key.skin], Tile { level: key.level, column: key.column, row: key.row })
+fn Preview.position_in(self, key: Key) -> (F64, F64) {
+  layout = @pool.layout(@handles[key.skin])
+  span = tile_size << key.level
+  u = (F64(key.column * span) + 0.5) / F64(layout.width)
+  v = (F64(key.row * span) + 0.5) / F64(layout.height)
+  (u, v)
 }
+
+pub fn Preview.drop(edit self, key: Key) -> Bool { @pool.drop(@handles[key.skin], key.tile()) }
+
+pub fn Preview.is_loaded(self, key: Key) -> Bool { @pool.is_loaded(@handles[key.skin], key.tile()) }
 
 pub type Ending = reported(FrameReport) | failed_at(Key)
 pub data Outcome { tried: List<Key>, ending: Ending }
