@@ -66,6 +66,12 @@ fn Model.add_skin(edit self) {
   _ = (@loaded.remove(at), @usage.remove(at))
 }
 
+fn Model.drop(edit self, key: Key) -> Bool {
+  at = @loaded.find(key) else return false
+  (@loaded[at], @usage[at]) = (none, Usage {})
+  true
+}
+
 // A tile that's worth the slot `at`. `samples` would count as its uses.
 data Choice { key: Key, want: Int, samples: Int, at: Size }
 
@@ -186,7 +192,16 @@ fn random_frame(
   }
 }
 
-fn compare(seed: Int, spare_slots: Int, has_faults: Bool) {
+// Now and then, drops a tile that covers one of the view's, or else any tile.
+fn drop_some(edit rng: random.Rng, edit preview: Preview, edit model: Model, view: [Key]) {
+  while rng.below(8) == 0 {
+    choices = view.flat_map(covering) + [random_key(edit rng, preview.handles.size)]
+    key = choices[rng.below(choices.size)]
+    expect preview.drop(key) == model.drop(key)
+  }
+}
+
+fn compare(seed: Int, spare_slots: Int, has_faults: Bool, has_drops: Bool) {
   var rng = random.new(seed), view = List<Key>()
   var preview = Preview([shapes[0].size(), shapes[1].size()], slots: 2 + spare_slots)
   var model = Model {
@@ -204,6 +219,7 @@ fn compare(seed: Int, spare_slots: Int, has_faults: Bool) {
       }
 
       expect preview.draw([key]) == [model.sample(key)]
+      if has_drops { drop_some(edit rng, edit preview, edit model, view) }
     }
 
     before = copy model.loaded
@@ -223,5 +239,14 @@ test "both kinds of frame read, evict and fail just as a plain version does" (
   has_faults: Bool,
 ) {
   set_time_limit(120s)
-  compare(seed, spare_slots, has_faults)
+  compare(seed, spare_slots, has_faults, has_drops: false)
+}
+
+test "and so they do when tiles are dropped among their samples" (
+  seed: u16,
+  spare_slots: SpareSlots,
+  has_faults: Bool,
+) {
+  set_time_limit(120s)
+  compare(seed, spare_slots, has_faults, has_drops: true)
 }
