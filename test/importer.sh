@@ -61,6 +61,7 @@ fn preview<S: Storage>(take storage: S, n: Size) {
   _ = pool.end_frame(budget: n) catch _ {}
   _ = pool.end_frame(budget: n, gradually: n > 9) catch _ {}
   is_loaded = pool.is_loaded(skin, Tile { level, column: n, row: n })
-  Console.print("{color.word()} {is_loaded} {pool.storage(skin).layout().width}")
+  was_dropped = pool.drop(skin, Tile { level, column: n, row: n })
+  Console.print("{color.word()} {is_loaded} {was_dropped} {pool.storage(skin).layout().width}")
 }
 PROGRAM

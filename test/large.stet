@@ -109,6 +109,30 @@ fn check_far_corner(layout: Layout) {
   }
 
   check(pool.sample(skin, 0.0, 0.0).level == layout.coarsest, "the coarsest tile should remain")
+  check_dropping(edit pool, skin)
+}
+
+// Drops the corner's two finest tiles, which the pool has, and then one that covers the most tiles.
+fn check_dropping(edit pool: Pool<Generated>, skin: Skin) {
+  coarsest = pool.layout(skin).coarsest
+  for level in [0, 1] {
+    grid = pool.layout(skin).grid(level)
+    check(pool.sample(skin, 1.0, 1.0).level == level, "the finest that's left should be used")
+    check(
+      pool.drop(skin, Tile { level, column: grid.columns - 1, row: grid.rows - 1 }),
+      "the corner's tile should be dropped",
+    )
+  }
+
+  check(pool.sample(skin, 1.0, 1.0).level == coarsest, "the corner should fall back all the way")
+  _ = pool.end_frame(budget: 0)
+  _ = pool.sample(skin, 0.0, 0.0, level: coarsest - 1)
+  _ = pool.end_frame(budget: 1)
+  for level in [coarsest - 1, coarsest] {
+    was_dropped = pool.drop(skin, Tile { level, column: 0, row: 0 })
+    check(was_dropped == (level < coarsest), "any tile but the coarsest should be dropped")
+    check(pool.sample(skin, 0.0, 0.0).level == coarsest, "the coarsest tile should be used")
+  }
 }
 
 fn check_rows_match_samples(edit pool: Pool<Generated>, skin: Skin, level: Int) {
