@@ -84,6 +84,12 @@ pub fn sample_all(
   pool.sample_all(skin, us, vs, level, edit rgba, edit levels)
 }
 
+pub fn drop(edit pool: Pool<AnyStorage>, skin: Skin, tile: Tile) -> Bool {
+  claim never uses AnyDisk
+
+  pool.drop(skin, tile)
+}
+
 pub fn end_frame(edit pool: Pool<AnyStorage>, budget: Size, gradually: Bool) -> FrameReport {
   // This counts the reads before each one, which is much quicker to prove than a total.
   claim before AnyDisk.read(_, _, _) { AnyDisk.read.calls.size < budget }

@@ -229,7 +229,26 @@ pub fn Pool.end_frame(edit self, budget: Size, gradually: Bool = false) -> Frame
 //
 // It returns false and changes nothing if the tile isn't loaded, or is the skin's coarsest. That
 // one is what samples fall back on last, so it stays as it was when the skin was added.
-pub fn Pool.drop(edit self, skin: Skin, tile: Tile) -> Bool { @cache.drop(skin.index, tile) }
+pub fn Pool.drop(edit self, skin: Skin, tile: Tile) -> Bool {
+  claim result
+    == ((old @cache).held(skin.index, tile) is not none and tile != @layout(skin).coarsest_tile())
+
+  // Its old copy is gone for good, and every other tile of every skin is as it was.
+  claim if result {
+    @cache.has_only_lost(skin.index, tile, old @cache) and not @sources[skin.index].given.has(tile)
+  } else {
+    identical(@cache, old @cache)
+  }
+
+  claim @cache.frames_ended() == (old @cache).frames_ended()
+  claim every at, source in @sources {
+    every index: Size { source.failures(index) == (old @sources)[at].failures(index) }
+  }
+
+  if not @cache.drop(skin.index, tile) { return false }
+  @sources[skin.index].forget(tile)
+  true
+}
 
 pub fn Pool.layout(self, skin: Skin) -> read Layout { @cache.layout(skin.index) }
 

@@ -71,6 +71,15 @@ pub spec fn Cache.has_only_gained(self, arrived: [Occupant], before: Cache) -> B
   }
 }
 
+// The tile isn't loaded, and every other one is as it was in `before`.
+pub spec fn Cache.has_only_lost(self, skin: Size, tile: Tile, before: Cache) -> Bool {
+  @skin_count() == before.skin_count() and every at: Size {
+    every other: Tile {
+      @held(at, other) == if at == skin and other == tile { none } else { before.held(at, other) }
+    }
+  }
+}
+
 // A list that can be as long as any budget, which one of code's can't.
 pub spec data Arrivals { tiles: List<Occupant> }
 
@@ -196,6 +205,11 @@ pub fn Cache.load(edit self, skin: Size, tile: Tile, slot: Slot, bytes: [u8], mi
 
 // Empties a tile's slot, or returns false if it isn't loaded or is a coarsest one.
 pub fn Cache.drop(edit self, skin: Size, tile: Tile) -> Bool {
+  claim result
+    == ((old self).held(skin, tile) is not none and tile != @layout(skin).coarsest_tile())
+  claim if result { @has_only_lost(skin, tile, old self) } else { identical(self, old self) }
+  claim @keeps_coarsest(old self)
+
   if not @is_loaded(skin, tile) or tile.level == @layout(skin).coarsest { return false }
   @close_window()
   @vacate(@table(skin).best_for(tile).slot())

@@ -10,7 +10,7 @@ pub type Source<S: Storage> {
   // How many times in a row a tile couldn't be read, by its index.
   failed_reads: Map<Size, Size>,
 
-  // The bytes of each tile's last successful read.
+  // The bytes of each tile's last successful read, unless it has been dropped since.
   pub readonly given: ProofOnly<SpecMap<Tile, List<u8>>>,
 }
 
@@ -19,6 +19,10 @@ pub fn Source.new(take storage: S) -> Source<S> {
 }
 
 pub fn Source.failures(self, index: Size) -> Size { @failed_reads.get(index) else 0 }
+
+// Only proofs can see this. A loaded tile has to be in `given`, so a dropped one can't come back
+// without another read.
+pub fn Source.forget(edit self, tile: Tile) { @given = proof_only(@given.without(tile)) }
 
 pub fn Source.read(edit self, layout: Layout, tile: Tile, edit bytes: [u8]) fails S.Failure {
   claim @given == if succeeds { (old @given).with_entry(tile, bytes) } else { old @given }
