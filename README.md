@@ -36,6 +36,7 @@ painted, and each level after it is half the size, down to the first that fits i
 | `pool.sample_all(skin, us, vs, level, …)` | Does the same for a row of pixels, about three times as fast, and writes RGBA bytes. |
 | `pool.end_frame(budget)` | Loads the most missed tiles, and says how many were missing and how many it loaded. |
 | `pool.end_frame(budget, gradually: true)` | Loads the tiles that take away the most blur, including those in between. So it may load more than were missing. |
+| `pool.drop(skin, tile)` | Takes a repainted tile out of the pool, and says whether it did. It says no if the tile isn't loaded, or is the skin's coarsest. |
 | `layout.level_for(du, dv)` | Chooses the level for a pixel that spans that much of the skin. |
 | `cut(layout, read_row, write_tile)` | Cuts an image without ever holding it whole, for a `Storage` of your own. |
 
@@ -72,6 +73,43 @@ pixel counts as smeared if it's three or more levels too coarse.
 | | Fully sharp | 45% | 19% |
 | | Mean blur | 5.0 levels | 0.8 |
 | | Reads until it settles | 127 | 163 |
+
+## Repainting a skin
+Write each changed tile back to the skin's storage, and then drop it. It leaves the pool at once, so
+its samples fall back on a coarser tile and miss, until a frame's end reads it afresh. Every other
+tile stays loaded. `drop` reads nothing, and may be called even between a frame's samples.
+
+```stet
+import io
+import studio/skins { Pool, Skin, Storage }
+
+// Cuts the repainted image again, and rewrites and drops each tile that has changed.
+fn repaint<S: Storage>(
+  edit pool: Pool<S>,
+  skin: Skin,
+  file: io.File,
+  read_row: fn(Int, edit [u8]),
+) {
+  layout = copy pool.layout(skin)
+  skins.cut(layout, read_row, (tile, texels) => {
+    at = layout.index_of(tile) * texels.size
+    if file.read_exact(at, texels.size) != texels {
+      file.write_at(at, texels)
+      _ = pool.drop(skin, tile)
+    }
+  })
+}
+```
+`file` is the one that the skin's storage reads, as in tests/file_storage.tests. A
+`SimulatedStorage` can't be repainted.
+
+`drop` takes out only the tile that it's given. A stroke also changes the coarser tiles that cover
+it, and the borders of their neighbors and its own, so rewrite and drop those too. Comparing the
+bytes finds them all.
+
+**A skin's coarsest tile keeps its old paint,** since it's never evicted, and `drop` says no to it.
+That shows in a view so distant that it asks for that level, and wherever nothing finer is loaded. A
+skin that fits in one tile has no other. To renew it, add the skin again.
 
 ## When storage fails
 A read that fails uses one of the budget's reads, evicts nothing, and ends that frame's loading for
@@ -130,6 +168,10 @@ and 4.3 GB at the limit of 2^28 tiles. With tiles of 128, that allows a side of 
 not 2^21. `add` ends the program if there isn't the memory for a skin within the limit.
 Cutting a 4 GB image takes about a second.
 
+Dropping a tile costs what evicting it does, in a pool of any size. That's a few microseconds for a
+fine tile. For the coarsest that can be dropped, it's 0.01 ms in a 65,536-texel skin, 13 ms at
+1,048,576, and 70 ms at the limit of 2^28 tiles.
+
 Those frames are ordinary. These are the times to end a gradual one, apart from its reads, on a
 machine that takes about a third longer over the shot. The memory is freed when `end_frame` returns.
 
@@ -152,14 +194,18 @@ panic.
   reports that level. That's so for `sample`, even when it uses the tile that it remembers, and for
   each position of `sample_all`, after any loads and evictions.
 - **Its color is the exact blend of four texels of that stored tile,** so it takes nothing from a
-  neighbor in the pool. The tile has just the bytes that its own skin's storage last wrote for it,
-  over zeros, so it never shows any that were read for another tile. That they're the right ones,
-  border included, is only tested.
+  neighbor in the pool. The tile has just the bytes that its own skin's storage wrote, over zeros,
+  when it was last read, so it never shows any that were read for another tile. That they're the
+  right ones, border included, is only tested.
 - Both of those take two facts about floats as given, which are only tested. One is that scaling by
   a power of two is exact. The other is how a run rounds its positions along a side of over 2^22
   texels. Both also start from a position in 256ths of a texel, and working that out from u and v is
   only tested.
-- **No call evicts or overwrites a skin's coarsest tile,** even if it fails.
+- **No call evicts, drops or overwrites a skin's coarsest tile,** even if it fails.
+- **Once a tile is dropped, no sample comes from it until it has been read again.** Every other
+  tile, of every skin, stays loaded or not as it was, with the same bytes. `drop` says yes just if
+  the tile was loaded and isn't a coarsest one, and otherwise changes nothing that's loaded or
+  counted. It reads nothing, and leaves the record of failed reads and the frame's number alone.
 - **`end_frame` reads no more tiles from storage than its budget, and no more than that arrive in
   the pool,** even if a read fails. `add` reads at most one. Sampling reads none, and changes
   nothing that's loaded. That the planned tiles do arrive is only tested.
@@ -197,6 +243,9 @@ src/rules.stet says what a right sample is, and `stet prove --list-claims` lists
 - That each tile of a gradual frame lessens the blur, so that a still view stops loading, and that a
   view which fits never gets coarser and ends up sharp. tests/gradual_rules.tests judges those by
   real samples, and test/busy_frames.stet times the built code on large frames.
+- That a dropped tile's slot is filled first, and how the samples before a drop count
+  (tests/dropping.tests and tests/gradual_model.tests). That a drop takes no longer in a larger
+  pool is counted by test/drop_time.sh, which is skipped without valgrind.
 - That a sample takes constant time. test/constant_time.sh counts the built code's instructions, in
   a tiny skin and pool and in large ones, with fallbacks of up to 22 levels. It's skipped without
   valgrind.

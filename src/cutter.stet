@@ -1,6 +1,6 @@
 // Cuts an image into bordered tiles at every level, without ever holding the whole image.
 
-import ./tiling { Layout, Level, Tile, bordered_side, texel_bytes }
+import ./tiling { Layout, Level, Tile, TileSize, bordered_side, texel_bytes }
 
 pub fn cut<E>(
   layout: Layout,
@@ -10,6 +10,8 @@ pub fn cut<E>(
   var texels = List.filled(layout.tile_bytes(), u8(0))
   fill_bands(layout, rows_kept: bordered_side(layout.tile_size), read_row, (edit band) => {
     while band.next_tile() is some(tile) {
+      decreases (band.height - band.tile_row, band.width - band.tile_column)
+
       band.copy_tile(tile, edit texels)
       write_tile(tile, texels)
     }
@@ -51,7 +53,7 @@ type Band {
   level: Level,
   width: Size,
   height: Size,
-  tile_size: Size,
+  tile_size: TileSize,
 
   // Row y is kept at y % rows.size.
   rows: List<List<u8>>,
@@ -60,7 +62,7 @@ type Band {
   // The position of the next tile to hand over.
   tile_column: Size = 0,
   tile_row: Size = 0,
-}
+} where rows.size > 0
 
 fn Band.new(layout: Layout, level: Level, rows_kept: Size) -> Band {
   width = layout.width_at(level)
@@ -81,6 +83,13 @@ fn Band.row(self, y: Int) -> [u8] { @rows[y.clamp(0, @height - 1) % @rows.size] 
 
 // Moves on to the next tile and returns it, if all of its rows are here, including its border's.
 fn Band.next_tile(edit self) -> Tile? {
+  // This is why `cut`'s loop ends.
+  claim if result is not none {
+    old @tile_row < @height
+      and (@tile_row > old @tile_row
+        or (@tile_row == old @tile_row and old @tile_column < @tile_column < @width))
+  }
+
   top = @tile_row * @tile_size
   if top >= @height or @rows_added < min(top + @tile_size + 1, @height) { return none }
 

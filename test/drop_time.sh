@@ -15,7 +15,8 @@ stet build bench/drops.stet -o "$scratch/drops"
 
 # Takes the program's arguments, and prints the instructions of its whole run.
 run() {
-  valgrind -q --tool=callgrind --callgrind-out-file="$scratch/counts" "$scratch/drops" "$@" || exit 1
+  valgrind -q --tool=callgrind --callgrind-out-file="$scratch/counts" "$scratch/drops" "$@" \
+    || exit 1
   sed -n 's/^summary: //p' "$scratch/counts"
 }
 

@@ -14,13 +14,35 @@ stet add "$package" studio/skins >/dev/null
 # Takes the program on standard input.
 check() {
   cat >src/main.stet
+
+  # A new project may use no files until it lists them.
+  stet needs src/main.stet --fix >report 2>&1 || { cat report >&2; exit 1; }
   stet check >report 2>&1 || { cat report >&2; exit 1; }
   stet check -v >>report 2>&1
   if grep -E '^deps/.*warning|unproved guards? in' report >&2; then exit 1; fi
 }
 
-# README.md's example.
-sed -n '/^```stet$/,/^```$/p' "$package/README.md" | grep -v '^```' | check
+# Prints the README.md example that has that number.
+example() {
+  awk -v wanted="$1" '/^```/ { inside = /stet/ && ++seen == wanted; next } inside' \
+    "$package/README.md"
+}
+
+example 1 | check
+
+# The second is a function, so it needs a caller.
+{
+  example 2
+  cat <<'PROGRAM'
+
+fn main() {
+  var pool = Pool<skins.SimulatedStorage>.new(slots: 8)
+  storage = skins.SimulatedStorage.from_rows(skins.Layout(9, 9), (_, edit row) => row.fill(1))
+  skin = pool.add(storage)
+  repaint(edit pool, skin, io.open_to_write("tiles"), (_, edit row) => row.fill(2))
+}
+PROGRAM
+} | check
 
 # Each kind of call, with arguments that the compiler knows nothing of.
 check <<'PROGRAM'

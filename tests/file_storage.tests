@@ -1,7 +1,7 @@
 // A user's own storage, which keeps a skin's tiles in a file.
 
 import io
-import skins { Color, Layout, Pool, Sample, Storage, Tile }
+import skins { Color, Layout, Pool, Sample, Skin, Storage, Tile }
 import system { FakeDisk }
 
 with Fs, Disk, FileInfo, FileControl = FakeDisk.new()
@@ -36,4 +36,55 @@ test "a skin can be cut into a file, and loaded from it" {
   _ = pool.end_frame(budget: 1)
   expect pool.sample(newt, 0.5, 0.625)
     == Sample { color: Color { r: 12, g: 12, b: 12, a: 12 }, level: 0 }
+}
+
+// This is README.md's example.
+fn repaint<S: Storage>(
+  edit pool: Pool<S>,
+  skin: Skin,
+  file: io.File,
+  read_row: fn(Int, edit [u8]),
+) {
+  layout = copy pool.layout(skin)
+  skins.cut(layout, read_row, (tile, texels) => {
+    at = layout.index_of(tile) * texels.size
+    if file.read_exact(at, texels.size) != texels {
+      file.write_at(at, texels)
+      _ = pool.drop(skin, tile)
+    }
+  })
+}
+
+// Samples each texel's corner at a level, which takes in the tiles' borders too.
+fn draw(edit pool: Pool<TileFile>, skin: Skin, level: Int) -> List<Sample> {
+  List.filled_by(40 * 20, k => pool.sample(skin, F64(k % 40) / 40.0, F64(k / 40) / 20.0, level))
+}
+
+fn loaded_in_full(layout: Layout) -> (Pool<TileFile>, Skin) {
+  var pool = Pool<TileFile>.new(slots: layout.tile_count, tile_size: 8)
+  skin = pool.add(TileFile { shape: layout, file: io.open("newt.tiles") })
+  for level in 0..layout.coarsest { _ = draw(edit pool, skin, level) }
+  _ = pool.end_frame(budget: layout.tile_count)
+  (pool, skin)
+}
+
+test "a repainted skin then looks as it does in a new pool, and only its changed tiles are read" {
+  layout = Layout(40, 20, 8)
+  file = io.open_to_write("newt.tiles")
+  file.resize(layout.tile_count * layout.tile_bytes())
+  var (pool, newt) = loaded_in_full(layout)
+
+  // The dab is the last texel of the first tile's top row, so it's in the next tile's border too.
+  repaint(edit pool, newt, file, (y, edit row) => {
+    row.fill(0)
+    if y == 0 { row[7 * 4..8 * 4].fill(255) }
+  })
+
+  for level in 0..layout.coarsest { _ = draw(edit pool, newt, level) }
+  expect pool.end_frame(budget: 99).loaded == 4
+
+  var (new_pool, new_newt) = loaded_in_full(layout)
+  for level in 0..layout.coarsest {
+    expect draw(edit pool, newt, level) == draw(edit new_pool, new_newt, level)
+  }
 }
