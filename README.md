@@ -186,50 +186,52 @@ rewrite more of the table. After a cut to a distant view of a 1,048,576-texel sk
 can take 13 ms.
 
 ## What's proved
-These hold for every call that returns or fails, with storage that gives any bytes and fails at any
-time (proved.stet). They cover both kinds of frame unless they name one. They don't rule out a
-panic.
+These hold with storage that gives any bytes and fails at any time (proved.stet), and for both kinds
+of frame unless they name one. They don't rule out a panic, or say how long a call takes.
 
+### Samples
 - **Each sample comes from the finest loaded tile that covers it,** at its level or coarser, and
-  reports that level. That's so for `sample`, even when it uses the tile that it remembers, and for
-  each position of `sample_all`, after any loads and evictions.
-- **Its color is the exact blend of four texels of that stored tile,** so it takes nothing from a
-  neighbor in the pool. The tile has just the bytes that its own skin's storage wrote, over zeros,
-  when it was last read, so it never shows any that were read for another tile. That they're the
-  right ones, border included, is only tested.
-- Both of those take two facts about floats as given, which are only tested. One is that scaling by
-  a power of two is exact. The other is how a run rounds its positions along a side of over 2^22
-  texels. Both also start from a position in 256ths of a texel, and working that out from u and v is
-  only tested.
+  reports that level. That's so for `sample` and `sample_all`, in a pool of any size.
+- **Its color is the exact blend of four texels of that tile or its border,** so it takes nothing
+  from a neighbor in the pool.
+- **A loaded tile has just the bytes that its own storage wrote when it was last read,** and zeros
+  elsewhere. That `cut` and the simulated storage give the right bytes, border included, is only
+  tested.
+- Sampling always ends, never allocates, reads no storage and changes nothing that's loaded. It
+  looks up at most one tile for each sample. That it takes constant time is only tested.
+
+The first two start from a position in 256ths of a texel. That u and v are rounded to the right
+position, and to the same one by every way of sampling, is only tested.
+
+### Adding, dropping and loading
 - **No call evicts, drops or overwrites a skin's coarsest tile,** even if it fails.
 - **Once a tile is dropped, no sample comes from it until it has been read again.** Every other
-  tile, of every skin, stays loaded or not as it was, with the same bytes. `drop` says yes just if
-  the tile was loaded and isn't a coarsest one, and otherwise changes nothing that's loaded or
-  counted. It reads nothing, and leaves the record of failed reads and the frame's number alone.
-- **`end_frame` reads no more tiles from storage than its budget, and no more than that arrive in
-  the pool,** even if a read fails. `add` reads at most one. Sampling reads none, and changes
-  nothing that's loaded. That the planned tiles do arrive is only tested.
-- `add` refuses a skin as too large just if it has over 2^28 tiles, unless it's refused for its tile
-  size. It then reads nothing. An `add` that fails changes nothing that's loaded.
-- **Once a skin's read has failed, it isn't read again in that frame,** and an ordinary frame's
-  plan keeps the other skins' tiles and the slot. A failed read evicts nothing, and `end_frame`
-  fails just if a read did. That it passes on the first failure, and never stops a skin that hasn't
-  failed, is only tested.
-- **An ordinary frame's plan loads the most wanted tiles,** of the skins that haven't failed in that
-  frame. It never passes over a tile for one that was missed less, unless its last read failed or
-  the other is due a retry. If the tiles that the frame asked for would all fit in the pool, it
-  plans as many loads as the budget allows, and gives up none of those tiles. If not, it never gives
-  up a tile that was sampled as often as the new one was missed, and only leaves budget unused if no
-  missing tile is worth a slot. Counting the misses and uses, handing them to the plan, and that it
-  takes the least used slots are only tested.
-- Each read that fails adds one to its tile's failures, and one that succeeds clears them. Of the
-  tiles that are worth a slot, an ordinary frame's plan tries those that are due a retry first, and
-  otherwise never tries one before another with fewer failures. Which tiles are due, and when, is
-  only tested.
-- `sample` and `sample_all` always end, and never allocate. `sample` calls the table's lookup at
-  most once, and a batch of `sample_all` at most once for each position. That nothing else in them
-  takes longer in a larger skin is only tested.
-- A pool of over 17 GB is never sampled in blocks, and in a smaller one a block's offsets fit.
+  tile, of every skin, is as it was. `drop` says yes just if the tile was loaded and isn't a
+  coarsest one, and otherwise changes nothing. It reads nothing, and leaves the record of failed
+  reads and the frame's number alone.
+- **`end_frame` never reads or loads more tiles than its budget,** even if a read fails.
+- **Once a skin's read has failed, it isn't read again in that frame.** A failed read evicts
+  nothing, and `end_frame` fails just if a read did. That it passes on the first failure, and goes
+  on loading the other skins, is only tested.
+- A read that fails adds one to its tile's count of failures, and one that succeeds clears it.
+- `add` reads at most one tile, and if it fails, it changes nothing that's loaded. Unless it refuses
+  a skin's tile size, it refuses the skin as too large just if it has over 2^28 tiles, and then
+  reads nothing. Its other refusals, and what it evicts, are only tested.
+
+### Which tiles an ordinary frame chooses
+Only the choice is proved. It's only tested that the misses, uses and slots that it goes by are
+counted rightly, that the least used slot goes first, and that each chosen tile then arrives and
+evicts only the tile in its slot. A gradual frame's choice is only tested.
+
+These are about the skins that haven't had a read fail in the frame.
+- **It chooses the most missed tiles first,** of those whose last read didn't fail.
+- If all the tiles that the frame asked for would fit in the pool, it gives up none of them, and
+  chooses as many of the missing ones as the budget allows.
+- If they wouldn't fit, a missing tile is only worth a slot if it was missed more often than the
+  slot's tile was sampled. Budget is only left unused if no missing tile is worth one.
+- Of the tiles that are worth a slot, those that are due a retry go first, and then those with the
+  fewest failures. When a tile is due is only tested.
+- A failed read leaves its slot for the next tile, and the other skins' tiles still waiting.
 
 src/rules.stet says what a right sample is, and `stet prove --list-claims` lists the claims.
 
