@@ -63,3 +63,74 @@ Each of these follows the documents, and was seen, but could hurt a user.
 5. **Should `read_row` be handed zeros, as `read_tile` is?** It's meant to fill its row, and what it
    leaves out keeps an earlier row's paint. `SimulatedStorage.from_rows`, on a 4 × 16 skin with
    only row 0 written, showed that row in every even row.
+
+## 2027-01-07, at f010029
+This second review looked where the first didn't. It found one more bug, again about time. No call
+gave an answer that the rules forbid.
+
+### What was tried
+All of it was in built programs that import the package.
+- `cut`, `SimulatedStorage.paint` and `.from_rows` on 4,000 random images, against a separate model
+  that holds every level whole. They had odd and thin sides, tiles of 1 to 512, and alpha in no
+  texel, one texel, one row or all. All 3.2 million tiles agreed, and so did 16 million samples,
+  taken singly and in rows of 0 to 1,025.
+- The same with `--no-avx512`, `--dev` and `--min`, and 300 of the images as JavaScript. That
+  importer also passes `stet release`.
+- Long outages of storage, and what follows them. Up to 30,000 skins in a pool.
+- README.md's `repaint` run twice, and on files that were shared or already written. A file that was
+  replaced while in use, and one whose cutting stopped halfway.
+- Over 2^32 misses of one tile in a frame, and 200,000 frames with drops, in which memory didn't
+  grow.
+- `level_for` at each level of every side from 1,000 to 19,999. Exactly on a level's boundary,
+  rounding gives the next finer level in one case in eight, which does no harm.
+
+### Bug: a gradual frame after a storage outage takes minutes
+**Input.** Make `Pool.new(slots: 204_800, tile_size: 16)`, which is 265 MB, and add 100 skins of
+`Layout(512, 512, 16)`. Each frame samples the middle of every tile of level 0. For 1,100 ordinary
+frames, which is 18 s at 60 a second, every read fails. Then the storage works again, and takes no
+time. Sample once more, and time `end_frame(1_000_000, gradually: true)`.
+
+**Right answer.** About a second. Without the outage, the same call makes as many reads, 136,400, in
+0.8 s. After the outage, an ordinary frame takes 0.15 s. README.md doesn't warn that past failures
+slow a frame.
+
+**What it did.** It loaded them in 208 s, and in 163 s on a second run.
+
+| Skins | Tiles in view | Frames of outage | Budget | With no outage | After the outage |
+|-|-|-|-|-|-|
+| 100 | 25,600 | 300 | 1,000,000 | 0.13 s | 8 s |
+| 12 | 32,448, as on a 4K screen | 2,800 | 1,000,000 | 0.2 s | 10 s |
+| 100 | 102,400 | 1,100 | 1,000 | 0.05 s | 1.9 s |
+| 100 | 102,400 | 1,100 | 1,000,000 | 0.8 s | 163 to 208 s |
+
+Each pool had twice as many slots as tiles in view. So unlike the first review's bug, this needs
+neither a full pool nor a sparse view, and a cure for that one should be tried on this too. It does
+need a large view and budget: with a budget of 8, the second row took 14 ms.
+
+### For the owner to decide
+Each of these was seen, and breaks no rule of README.md or NOTES.md, but could hurt a user. They're
+numbered on from the first review's.
+
+6. **Should README.md's `repaint` drop only the tiles that it rewrites itself?** Two skins in one
+   pool, and a third in another, read the same file. `repaint` was called for each, from red 10 to
+   200. The first became 200. The others still showed 10 at level 0 after 100 frames, with no error,
+   while a tile that was newly loaded showed 200. The old paint also stays if the painting tool has
+   already written the file.
+7. **Should a readable tile wait for as long as an outage lasted, times the number of bad tiles?**
+   One tile was in view through an outage of 600 frames. Then it could be read, and some unreadable
+   tiles of its skin came into view. With a budget of 100 and slots to spare, it got sharp after 1
+   ordinary frame with no bad tile, 601 with one, and 6,001 with ten. Gradual frames took 1, 121 and
+   1,201.
+8. **Should the file storage that README.md points to accept a half-cut file?** `cut` was stopped at
+   row 600 of an image of 1,024 × 1,024. `add` took the file with no error. The whole coarsest level
+   and the bottom of levels 1 and 2 were then transparent black. Only an unwritten tile of level 0
+   failed.
+9. **Should README.md say that a skin's file has to be rewritten in place?** A new file was renamed
+   over the one in use, and every tile was dropped. That storage read the old paint again, and a
+   pool has no call that gives a skin other storage.
+10. **Should `add` take longer in a larger pool?** Adding 20,000 skins of `Layout(4096, 4096, 32)`
+    took 2.5 s with 32,768 slots, and 125 s with a million, nearly all of them empty. That isn't
+    counted as a bug, since few users would have so many skins. 5,000 in 65,536 slots took 1.9 s.
+11. **Should dropping a tile of level 25 say no?** `sample` takes any level, and `drop` says no to
+    levels up to 24 that the skin doesn't have. But a loop over levels 0 to 31 panicked at 25, where
+    the caller makes its `Tile`.
