@@ -1,11 +1,9 @@
 // Worked cases of dropping a tile.
 
-import skins { Color, FrameReport, Sample, SlotCount }
-import ./preview { Drive, FakeDrive, Key, Outcome, Preview, red }
+import skins { FrameReport, Sample, SlotCount }
+import ./preview { Drive, FakeDrive, Key, Outcome, Preview, blue, red }
 
 with Drive = FakeDrive {}
-
-const blue = Color { r: 0, g: 0, b: 255 }
 
 // Its levels are 0 to 4.
 const strip = (64, 4)

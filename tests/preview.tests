@@ -4,6 +4,7 @@ import skins { Color, FrameReport, Layout, Pool, Sample, Skin, SlotCount, Storag
 
 pub const tile_size = 4
 pub const red = Color { r: 255, g: 0, b: 0 }
+pub const blue = Color { r: 0, g: 0, b: 255 }
 
 // `skin` is the skin's position in the pool.
 pub data Key { skin: Int = 0, level: Int, row: Int = 0, column: Int }
@@ -30,16 +31,20 @@ pub FakeDrive is Drive {
   fn color_of(self, key: Key) -> Color { @repainted.get(key) else red }
 }
 
-// Each of its tiles is one color, and the coarsest can always be read.
-pub type Flat { skin: Int, shape: Layout }
+// Each of its tiles is one color. The read that adds it always works, and any other that fails has
+// written half of the tile by then.
+pub type Flat { skin: Int, shape: Layout, is_added: Bool = false }
 
 pub Flat is Storage {
   fn layout(self) -> Layout { @shape }
 
   fn read_tile(edit self, tile: Tile, edit texels: [u8]) fails Unreadable {
     key = Key { skin: @skin, level: tile.level, row: tile.row, column: tile.column }
-    if tile.level < @shape.coarsest and not Drive.read(key) { fail Unreadable { key } }
-    texels.copy_from(Drive.color_of(key).bytes().repeat(texels.size / 4))
+    half = Drive.color_of(key).bytes().repeat(texels.size / 8)
+    texels[..half.size].copy_from(half)
+    if @is_added and not Drive.read(key) { fail Unreadable { key } }
+    texels[half.size..].copy_from(half)
+    @is_added = true
   }
 }
 
@@ -75,6 +80,15 @@ pub fn Preview.sample_all(edit self, run: [Key]) -> List<Sample> {
     color = Color { r: rgba[k * 4], g: rgba[k * 4 + 1], b: rgba[k * 4 + 2], a: rgba[k * 4 + 3] }
     Sample { color, level: levels[k] }
   })
+}
+
+// The different colors that samples get along the diagonal of a skin's coarsest level.
+pub fn Preview.distant_colors(edit self, skin: Int = 0) -> List<Color> {
+  colors = List.filled_by(9, k => {
+    @pool.sample(@handles[skin], F64(k) / 8.0, F64(k) / 8.0, level: 99).color
+  })
+
+  Set.of(colors).keys()
 }
 
 fn Preview.position_in(self, key: Key) -> (F64, F64) {
