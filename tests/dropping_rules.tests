@@ -92,3 +92,38 @@ test "no sample shows a dropped tile's old paint, and every other tile stays as 
 
   for key in tiles { studio.look(key, as_a_run: false) }
 }
+
+test "once its repainted tiles are dropped, a frame with budget to spare leaves no old paint" (
+  seed: u16,
+  spare_slots: SpareSlots,
+) {
+  set_time_limit(120s)
+  coarsest_tiles = List.filled_by(2, skin => Key { skin, level: coarsest, column: 0 })
+  tiles = finer_tiles() + coarsest_tiles
+  var studio = Studio(spare_slots - 1), rng = random.new(seed)
+  for _ in 0..12 {
+    for _ in 0..rng.below(6) {
+      key = tiles[rng.below(tiles.size)]
+      _ = studio.preview.sample(key)
+      if rng.below(2) == 0 {
+        studio.repaint(covering(key, key.level + rng.below(coarsest + 1 - key.level)))
+      }
+    }
+
+    // Whatever fails, a coarsest tile stays whole, and only changes by being read.
+    Drive.bad_tiles = tiles.filter(_ => rng.below(4) == 0)
+    before = [0, 1].map(skin => studio.preview.distant_colors(skin))
+    budget = rng.below(4)
+    tried = studio.preview.end_frame(budget, gradually: rng.below(2) == 0).tried
+    expect tried.size <= budget
+    for skin, key in coarsest_tiles {
+      is_read = tried.has(key) and not Drive.bad_tiles.has(key)
+      expect studio.preview.distant_colors(skin)
+        == if is_read { [Drive.color_of(key)] } else { before[skin] }
+    }
+  }
+
+  Drive.bad_tiles = []
+  _ = studio.preview.end_frame(budget: 2, gradually: rng.below(2) == 0)
+  for key in tiles { studio.look(key, as_a_run: rng.below(3) == 0) }
+}
