@@ -1,32 +1,31 @@
 # Notes
 
 ## Open questions
-- How should a repainted coarsest tile be brought up to date? The ticket on dropping says that any
-  loaded tile leaves the pool, but rule 2 keeps a coarsest one. So `drop` says no to it and changes
-  nothing, and samples from that level keep the old paint until the skin is added again. Reading it
-  again in place would cure that, but needs a rule for when that read is made, whose budget it uses
-  and what happens if it fails.
+None.
 
 ## Rules that must always hold
 1. Every sample comes from the finest loaded tile that covers it, and says which level that was.
-2. A skin's coarsest level is never evicted or dropped, so there's always something to draw.
+2. A skin's coarsest level is never evicted or dropped, so there's always something to draw. It
+   changes only when it's stale, by a successful read of that same tile.
 3. A tile's border never blends in an unrelated neighbor from the pool.
-4. A frame never makes more reads than its budget, counting the tiles in between and the reads that
-   fail.
-5. The tiles that are loaded are the most wanted ones: the most missed in an ordinary frame, and
-   those with the most gain in a gradual one. There are two exceptions. One whose last read failed
-   goes behind the others, or ahead of them in every eighth frame. And a skin's loading ends for the
-   frame when one of its reads fails.
+4. A frame never makes more reads than its budget, counting the tiles in between, the stale ones
+   and the reads that fail.
+5. The tiles that are loaded are the most wanted ones: the stale ones, and then the most missed in
+   an ordinary frame, or those with the most gain in a gradual one. There are two exceptions. One
+   whose last read failed goes behind the others, or ahead of them in every eighth frame. And a
+   skin's loading ends for the frame when one of its reads fails.
 6. A sample takes constant time, however large the skin and whatever is loaded.
 7. A view that fits in the pool gets sharp, whatever was seen before it.
 8. A skin whose storage fails costs the other skins at most one read a frame.
 9. A tile never shows bytes that were read for another tile.
-10. In a gradual frame, each tile that arrives lessens the blur, even counting the tile that it
-    evicts. So a still view never gets blurrier overall, and stops loading, in a pool of any size,
-    unless the caller drops a tile or adds a skin.
+10. In a gradual frame, each tile that arrives, unless it's stale, lessens the blur, even counting
+    the tile that it evicts. So a still view never gets blurrier overall, and stops loading, in a
+    pool of any size, unless the caller drops a tile or adds a skin.
 11. If all the tiles that a frame asked for would fit in the pool, ending it gradually makes none of
     its samples coarser.
-12. Once a tile has been dropped, no sample shows the copy of it that the pool had.
+12. Once a tile has been dropped, no sample shows the copy of it that the pool had, unless it's
+    stale. So once a skin's changed tiles have all been rewritten and dropped, and no tile is stale,
+    no sample shows its old paint.
 13. Dropping a tile leaves every other tile as it was, in its own skin and in the others.
 
 ## Other rules
@@ -36,7 +35,10 @@
   area goes from blurred to sharp in one step.
 - Misses are counted afresh each frame. A tile that wasn't loaded is forgotten until it's missed
   again.
-- A skin's coarsest tile is read once, when it's added, and that's outside any frame's budget.
+- A skin's coarsest tile is first read when it's added, and that's outside any frame's budget.
+- Dropping a coarsest tile makes it stale until a read of it succeeds. Of stale tiles with the same
+  number of failures in a row, the earlier skin's is read first.
+- A stale tile doesn't count in whether the view fits, and is read even if no slot is spare.
 - Of equally missed tiles, the earlier skin's is loaded first, and then the coarser one.
 - An ordinary frame's load takes an empty slot, or else that of the least used tile. That's the one
   that has been idle longest, and among those, the least sampled when it was last used. A tile that
@@ -72,9 +74,9 @@
 - Adding a skin to a full pool evicts the least used tile. It's refused if its tiles are of another
   size, or else if it has too many, or else if every slot holds a coarsest tile. A skin can't be
   removed.
-- A tile may be dropped at any time, and its slot is then empty. That reads nothing, and leaves the
-  record of failures and the numbering of frames alone. It takes about as long as evicting the tile,
-  however many slots there are.
+- A tile may be dropped at any time, and unless it's a coarsest one, its slot is then empty. That
+  reads nothing, and leaves the record of failures and the numbering of frames alone. It takes about
+  as long as evicting the tile, however many slots there are.
 - Using another pool's handle is the caller's mistake. It may sample a different skin, or panic.
 - The simulated storage needn't hold every level. It makes level 1 and each tile's border as a tile
   is read, with the same bytes that `cut` gives.

@@ -36,7 +36,7 @@ painted, and each level after it is half the size, down to the first that fits i
 | `pool.sample_all(skin, us, vs, level, …)` | Does the same for a row of pixels, about three times as fast, and writes RGBA bytes. |
 | `pool.end_frame(budget)` | Loads the most missed tiles, and says how many were missing and how many it loaded. |
 | `pool.end_frame(budget, gradually: true)` | Loads the tiles that take away the most blur, including those in between. So it may load more than were missing. |
-| `pool.drop(skin, tile)` | Takes a repainted tile out of the pool, and says whether it did. It says no if the tile isn't loaded, or is the skin's coarsest. |
+| `pool.drop(skin, tile)` | Takes a repainted tile out of the pool, and says whether it did. It says no if the tile isn't loaded, or is the skin's coarsest, which a frame then reads again in place. |
 | `layout.level_for(du, dv)` | Chooses the level for a pixel that spans that much of the skin. |
 | `cut(layout, read_row, write_tile)` | Cuts an image without ever holding it whole, for a `Storage` of your own. |
 
@@ -107,9 +107,11 @@ fn repaint<S: Storage>(
 it, and the borders of their neighbors and its own, so rewrite and drop those too. Comparing the
 bytes finds them all.
 
-**A skin's coarsest tile keeps its old paint,** since it's never evicted, and `drop` says no to it.
-That shows in a view so distant that it asks for that level, and wherever nothing finer is loaded. A
-skin that fits in one tile has no other. To renew it, add the skin again.
+**A skin's coarsest tile stays loaded,** so that there's always something to draw. `drop` says no to
+it, and marks it stale. Every frame then wants it more than any tile that isn't stale, whether or
+not it was sampled, and reads it into its own slot for one of the budget's reads. The report counts
+it as loaded, and never as missing. Samples show the old copy until a read succeeds, and one that
+fails is treated like any other tile's.
 
 ## When storage fails
 A read that fails uses one of the budget's reads, evicts nothing, and ends that frame's loading for

@@ -45,9 +45,9 @@ pub type Skin { index: Size }
 pub Skin is Equal
 
 // `missing` is how many different tiles a frame's samples missed, and `loaded` is how many tiles
-// then arrived. A gradual frame also loads the tiles in between, so that may be the larger. If some
-// are missing and none is loaded, though the budget allowed it, the view needs a larger pool or
-// coarser levels.
+// then arrived. That may be the larger, since it counts stale tiles, and a gradual frame's tiles in
+// between. If some are missing and none is loaded, though the budget allowed it, the view needs a
+// larger pool or coarser levels.
 pub data FrameReport { missing: Size, loaded: Size }
 
 // A skin takes 16 bytes for each tile of each level, whether or not it's loaded.
@@ -111,7 +111,7 @@ pub fn Pool.add(edit self, take source: S) -> Skin fails AddError | S.Failure {
   slot = (@cache.victims().min_by(victim => victim.rank()) else fail AddError.pool_full).slot
 
   var added = Source.new(source)
-  added.read(layout, Tile { level: layout.coarsest, column: 0, row: 0 }, edit @incoming)
+  added.read(layout, layout.coarsest_tile(), edit @incoming)
   @cache.add(layout, slot, @incoming)
   @sources.push(added)
   Skin { index: @sources.size - 1 }
@@ -166,6 +166,9 @@ pub fn Pool.sample_all(
 // often a coarser one than was missed, and only if that's more than its slot's eviction adds. So
 // the whole view sharpens together, for more reads in all. Any frame may end either way.
 //
+// In either kind, a stale tile (see `drop`) is wanted more than any other. It's read into its own
+// slot, for one of the budget.
+//
 // A read that fails uses up one of the budget, evicts nothing, and ends the frame's loading for its
 // own skin only. Once the other skins have had the rest of the budget, the first failure is passed
 // on. The frame has still ended, its loads stand, and the pool can go on being used.
@@ -204,17 +207,17 @@ pub fn Pool.end_frame(edit self, budget: Size, gradually: Bool = false) -> Frame
       plan.has_failed(failed) or Pool.load(skin: failed) never failed
     }
 
-    load = plan.next() else break
-    skin = load.request.skin
-    tile = @cache.layout(skin).tile_at(load.request.index)
+    step = plan.next() else break
+    skin = step.request.skin
+    tile = @cache.layout(skin).tile_at(step.request.index)
     spec arrived = arrived + [Occupant { skin, tile }]
-    @load(skin, tile, load.victim.slot, load.request.misses) catch failure {
+    @load(skin, tile, step.victim?.slot, step.request.misses) catch failure {
       if first_failure is none { first_failure = failure }
-      plan.record(load, has_arrived: false)
+      plan.record(step, has_arrived: false)
       continue
     }
 
-    plan.record(load, has_arrived: true)
+    plan.record(step, has_arrived: true)
   }
 
   // `arrived` is the list that shows that no more than the budget's tiles were gained.
@@ -227,8 +230,9 @@ pub fn Pool.end_frame(edit self, budget: Size, gradually: Bool = false) -> Frame
 // did. It reads nothing, and may be called at any time. Samples then fall back and miss, until a
 // frame's end reads the tile afresh.
 //
-// It returns false and changes nothing if the tile isn't loaded, or is the skin's coarsest. That
-// one is what samples fall back on last, so it stays as it was when the skin was added.
+// It returns false if the tile isn't loaded, or is the skin's coarsest. That one is what samples
+// fall back on last, so it stays loaded and becomes stale: they show its old copy until a frame's
+// end has read it again.
 pub fn Pool.drop(edit self, skin: Skin, tile: Tile) -> Bool {
   claim result
     == ((old @cache).held(skin.index, tile) is not none and tile != @layout(skin).coarsest_tile())
@@ -245,6 +249,7 @@ pub fn Pool.drop(edit self, skin: Skin, tile: Tile) -> Bool {
     every index: Size { source.failures(index) == (old @sources)[at].failures(index) }
   }
 
+  if tile == @layout(skin).coarsest_tile() { @sources[skin.index].mark_stale() }
   if not @cache.drop(skin.index, tile) { return false }
   @sources[skin.index].forget(tile)
   true
@@ -263,7 +268,7 @@ pub fn Pool.is_loaded(self, skin: Skin, tile: Tile) -> Bool {
 // Ends the frame's counting, and returns its plan and how many tiles it missed.
 fn Pool.plan_frame(edit self, gradually: Bool) -> (FramePlan, Size) {
   claim @cache.holds_the_same_as(old @cache) and result.0.reads() == 0
-  claim (result.0 is :gradual(_)) == gradually
+  claim (result.0.chooser is :gradual(_)) == gradually
   claim every victim: Victim {
     if result.0.is_free(victim) { @cache.is_spare(victim.slot) }
   }
@@ -272,12 +277,23 @@ fn Pool.plan_frame(edit self, gradually: Bool) -> (FramePlan, Size) {
   if not gradually {
     requests = @take_requests()
     missing = requests.size
-    return (:ordinary(Plan(requests, victims)), missing)
+    return (FramePlan(:ordinary(Plan(requests, victims)), @stale_requests()), missing)
   }
 
   (tree, missing) = @take_blur_tree()
   failed_reads = @failed_reads_in(tree)
-  (:gradual(GradualPlan(tree, victims, failed_reads, @cache.frames_ended())), missing)
+  plan = GradualPlan(tree, victims, failed_reads, @cache.frames_ended())
+  (FramePlan(:gradual(plan), @stale_requests()), missing)
+}
+
+fn Pool.stale_requests(self) -> List<Request> {
+  var requests = List<Request>()
+  for skin, source in @sources {
+    // A coarsest tile's index is 0.
+    if source.is_stale { requests.push(@request_for(skin, index: 0, misses: 0)) }
+  }
+
+  requests
 }
 
 fn Pool.failed_reads_in(self, tree: BlurTree) -> Map<NodeId, Size> {
@@ -314,16 +330,19 @@ fn Pool.take_requests(edit self) -> List<Request> {
   claim @cache.holds_the_same_as(old @cache)
 
   missed = @cache.end_frame()
-  frame_number = @cache.frames_ended()
-  missed.map(miss => {
-    failed_reads = @sources[miss.skin].failures(miss.index)
-    is_due_a_retry = planning.is_due_a_retry(failed_reads, frame_number)
-    Request { skin: miss.skin, index: miss.index, misses: miss.count, failed_reads, is_due_a_retry }
-  })
+  missed.map(miss => @request_for(miss.skin, miss.index, miss.count))
 }
 
-fn Pool.load(edit self, skin: Size, tile: Tile, slot: Slot, misses: Size) fails S.Failure {
-  proved require @cache.is_spare(slot)
+// The frame's counting has to have ended, since that gives it its number.
+fn Pool.request_for(self, skin: Size, index: Size, misses: Size) -> Request {
+  failed_reads = @sources[skin].failures(index)
+  is_due_a_retry = planning.is_due_a_retry(failed_reads, @cache.frames_ended())
+  Request { skin, index, misses, failed_reads, is_due_a_retry }
+}
+
+// With no slot, the tile is a stale one.
+fn Pool.load(edit self, skin: Size, tile: Tile, slot: Slot?, misses: Size) fails S.Failure {
+  proved require if slot is some(spare) { @cache.is_spare(spare) }
   claim Source.read.calls.size == 1 and succeeds == Source.read never failed
   claim if fails { @cache.holds_the_same_as(old @cache) }
   claim @cache.has_only_gained([Occupant { skin, tile }], old @cache)
@@ -331,7 +350,12 @@ fn Pool.load(edit self, skin: Size, tile: Tile, slot: Slot, misses: Size) fails 
   claim every other: Slot { @cache.is_spare(other) == (old @cache).is_spare(other) }
 
   @sources[skin].read(@cache.layout(skin), tile, edit @incoming)
-  @cache.load(skin, tile, slot, @incoming, misses)
+  if slot is some(spare) {
+    @cache.load(skin, tile, spare, @incoming, misses)
+  } else {
+    @cache.renew(skin, @incoming)
+  }
+
   prove every at, source in @sources {
     every other: Tile {
       (at == skin and other == tile)

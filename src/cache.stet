@@ -203,6 +203,14 @@ pub fn Cache.load(edit self, skin: Size, tile: Tile, slot: Slot, bytes: [u8], mi
   @slots.fill(slot, Occupant { skin, tile }, misses)
 }
 
+// Overwrites a skin's coarsest tile in its own slot.
+pub fn Cache.renew(edit self, skin: Size, coarsest: [u8]) {
+  proved require coarsest.size == tile_bytes(@tile_size)
+
+  @close_window()
+  @write(@table(skin).best_for(@layout(skin).coarsest_tile()).slot(), coarsest)
+}
+
 // Empties a tile's slot, or returns false if it isn't loaded or is a coarsest one.
 pub fn Cache.drop(edit self, skin: Size, tile: Tile) -> Bool {
   claim result

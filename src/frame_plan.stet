@@ -1,22 +1,39 @@
-// The plan for either kind of frame, so that one loop keeps the budget and handles failed reads.
+// The plan for either kind of frame, so that one loop keeps the budget and handles failed reads. It
+// fits the stale tiles in among those that need a slot.
 
 import ./gradual { GradualPlan }
 import ./occupancy { Victim }
-import ./planning { Load, Plan }
+import ./planning { Load, Plan, Request, is_more_wanted }
 
-pub type FramePlan = ordinary(Plan) | gradual(GradualPlan)
+// Chooses among the tiles that aren't loaded.
+pub type Chooser = ordinary(Plan) | gradual(GradualPlan)
 
-// The loads that have been tried, including those that failed.
+// A tile to read. A stale one has no victim, since it goes back into its own slot.
+pub data Step { request: Request, victim: Victim? }
+
+pub type FramePlan {
+  pub readonly chooser: Chooser,
+
+  // The stale tiles that haven't been tried, and how many have.
+  stale: Heap<Request>,
+  rereads: Size = 0,
+}
+
+pub fn FramePlan.new(take chooser: Chooser, take stale: List<Request>) -> FramePlan {
+  FramePlan { chooser, stale: Heap.of(stale, is_more_wanted) }
+}
+
+// The reads that have been tried, including those that failed.
 pub fn FramePlan.reads(self) -> Size {
-  match self {
+  @rereads + match @chooser {
     :ordinary(plan) => plan.reads
     :gradual(plan) => plan.reads
   }
 }
 
 // One of the skin's reads has failed in this frame.
-pub spec fn FramePlan.has_failed(self, skin: Size) -> Bool {
-  match self {
+pub fn FramePlan.has_failed(self, skin: Size) -> Bool {
+  match @chooser {
     :ordinary(plan) => plan.failed_skins.has(skin)
     :gradual(plan) => plan.failed_skins.has(skin)
   }
@@ -24,52 +41,89 @@ pub spec fn FramePlan.has_failed(self, skin: Size) -> Bool {
 
 // The slot may still be given to a tile.
 pub spec fn FramePlan.is_free(self, victim: Victim) -> Bool {
-  match self {
+  match @chooser {
     :ordinary(plan) => plan.is_free(victim)
     :gradual(plan) => plan.is_free(victim)
   }
 }
 
-// The load is one that `next` could just have returned.
-pub spec fn FramePlan.is_next(self, load: Load) -> Bool {
-  match self {
-    :ordinary(plan) => plan.is_next(load)
-    :gradual(plan) => plan.is_free(load.victim)
+// The step is one that `next` could just have returned.
+pub spec fn FramePlan.is_next(self, step: Step) -> Bool {
+  victim = step.victim else return @stale.peek() == step.request
+  match @chooser {
+    :ordinary(plan) => plan.is_next(Load { request: step.request, victim })
+    :gradual(plan) => plan.is_free(victim)
   }
 }
 
-// Returns the load to try now, or none if nothing more is worth loading.
-pub fn FramePlan.next(edit self) -> Load? {
-  claim (any Plan.next returned answer { answer == result })
-    or any GradualPlan.next returned answer { answer == result }
+// Returns the read to try now, or none if nothing more is worth reading.
+pub fn FramePlan.next(edit self) -> Step? {
   claim @reads() == (old self).reads()
   claim every skin: Size { @has_failed(skin) == (old self).has_failed(skin) }
   claim every victim: Victim { @is_free(victim) == (old self).is_free(victim) }
-  claim if result is some(load) {
-    @is_next(load) and @is_free(load.victim) and not @has_failed(load.request.skin)
+  claim if result is some(step) { @is_next(step) and not @has_failed(step.request.skin) }
+
+  if @first_stale() is some(request) and not @has_rival_ahead_of(request) {
+    return Step { request, victim: none }
   }
 
-  match edit self {
+  load = try match edit @chooser {
     :ordinary(plan) => plan.next()
     :gradual(plan) => plan.next()
   }
+
+  Step { request: load.request, victim: load.victim }
 }
 
-// Takes note of how the load from `next` went.
-pub fn FramePlan.record(edit self, load: Load, has_arrived: Bool) {
-  proved require @is_next(load)
+fn FramePlan.first_stale(edit self) -> Request? {
+  while @stale.peek() is some(request) {
+    decreases @stale.size
+
+    if not @has_failed(request.skin) { return request }
+    @stale.pop(is_more_wanted)
+  }
+
+  none
+}
+
+// A stale tile is wanted more than any other, so only failed reads can put one ahead of it.
+fn FramePlan.has_rival_ahead_of(edit self, stale: Request) -> Bool {
+  rival = match edit @chooser {
+    :ordinary(plan) => plan.next()?.request
+    :gradual(plan) => plan.most_wanted()
+  }
+
+  rival is some(request) and request.standing() < stale.standing()
+}
+
+// Takes note of how the step from `next` went.
+pub fn FramePlan.record(edit self, step: Step, has_arrived: Bool) {
+  proved require @is_next(step)
   claim @reads() == (old self).reads() + 1
   claim every skin: Size {
     @has_failed(skin)
-      == ((old self).has_failed(skin) or (skin == load.request.skin and not has_arrived))
+      == ((old self).has_failed(skin) or (skin == step.request.skin and not has_arrived))
   }
 
   claim every victim: Victim {
     if @is_free(victim) { (old self).is_free(victim) }
   }
 
-  match edit self {
-    :ordinary(plan) => plan.record(load, has_arrived)
-    :gradual(plan) => plan.record(load, has_arrived)
+  if step.victim is some(victim) {
+    load = Load { request: step.request, victim }
+    match edit @chooser {
+      :ordinary(plan) => plan.record(load, has_arrived)
+      :gradual(plan) => plan.record(load, has_arrived)
+    }
+
+    return
+  }
+
+  @rereads += 1
+  @stale.pop(is_more_wanted)
+  if has_arrived { return }
+  match edit @chooser {
+    :ordinary(plan) => plan.end_loading(step.request.skin)
+    :gradual(plan) => plan.end_loading(step.request.skin)
   }
 }

@@ -85,8 +85,8 @@ pub fn GradualPlan.next(edit self) -> Load? {
     @is_free(load.victim) and not @failed_skins.has(load.request.skin)
   }
 
+  request = try @most_wanted()
   var cheapest = try @first_offer()
-  request = try @most_wanted(cheapest.cost)
   wanted = @tree.id_of(request.skin, request.index)
   for relative in @tree.relatives(wanted) {
     holder = @holder_of(relative) else continue
@@ -112,7 +112,7 @@ pub fn GradualPlan.record(edit self, load: Load, has_arrived: Bool) {
 
   @reads += 1
   if not has_arrived {
-    @failed_skins.add(load.request.skin)
+    @end_loading(load.request.skin)
     return
   }
 
@@ -132,11 +132,15 @@ pub fn GradualPlan.record(edit self, load: Load, has_arrived: Bool) {
   @refresh_around(id)
 }
 
-// The first in line of the tiles that are worth a slot. `price` is the cost of the cheapest slot
-// for a tile that's no relative of the one in it.
-fn GradualPlan.most_wanted(edit self, price: Size) -> Request? {
+// One of the skin's reads has failed, so no more of its tiles are tried in this frame.
+pub fn GradualPlan.end_loading(edit self, skin: Size) { @failed_skins.add(skin) }
+
+// The first in line of the tiles that are worth a slot.
+pub fn GradualPlan.most_wanted(edit self) -> Request? {
   claim if result is some(request) { not @failed_skins.has(request.skin) }
 
+  // This is the cost of the cheapest slot for a tile that's no relative of the one in it.
+  price = (try @first_offer()).cost
   var line = @failed_reads.filter_map((id, _) => @request_for(id))
   if @first_queued() is some(request) { line.push(request) }
 

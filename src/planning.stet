@@ -2,8 +2,8 @@
 
 import ./occupancy { Victim }
 
-// A tile that was missed. `skin` is its skin's position in the pool, and `index` its own in the
-// skin.
+// A tile that was missed, or is stale. `skin` is its skin's position in the pool, and `index` its
+// own in the skin.
 pub data Request { skin: Size, index: Size, misses: Size, failed_reads: Size, is_due_a_retry: Bool }
 
 const frames_between_retries = 8
@@ -13,6 +13,10 @@ const frames_between_retries = 8
 pub fn is_due_a_retry(failed_reads: Size, frame_number: Size) -> Bool {
   failed_reads > 0 and frame_number % frames_between_retries == 0
 }
+
+// The place in line that a tile's failed reads give it, however much it's wanted. The least is
+// first.
+pub fn Request.standing(self) -> (Bool, Size) { (not @is_due_a_retry, @failed_reads) }
 
 pub data Load { request: Request, victim: Victim }
 
@@ -151,13 +155,15 @@ pub fn Plan.record(edit self, load: Load, has_arrived: Bool) {
 
   @reads += 1
   @queue.pop(is_more_wanted)
-  if has_arrived { @free.pop(goes_first) } else { @failed_skins.add(load.request.skin) }
+  if has_arrived { @free.pop(goes_first) } else { @end_loading(load.request.skin) }
 }
+
+// One of the skin's reads has failed, so no more of its tiles are tried in this frame.
+pub fn Plan.end_loading(edit self, skin: Size) { @failed_skins.add(skin) }
 
 // A tie goes to the skin that was added first, and then to the coarser tile, whose index is lower.
 pub fn is_more_wanted(a: Request, b: Request) -> Bool {
-  if a.is_due_a_retry != b.is_due_a_retry { return a.is_due_a_retry }
-  (a.failed_reads, -a.misses, a.skin, a.index) < (b.failed_reads, -b.misses, b.skin, b.index)
+  (a.standing(), -a.misses, a.skin, a.index) < (b.standing(), -b.misses, b.skin, b.index)
 }
 
 fn goes_first(a: Victim, b: Victim) -> Bool { a.rank() < b.rank() }

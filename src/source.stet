@@ -10,6 +10,9 @@ pub type Source<S: Storage> {
   // How many times in a row a tile couldn't be read, by its index.
   failed_reads: Map<Size, Size>,
 
+  // The coarsest tile has been dropped since it was last read.
+  pub readonly is_stale: Bool = false,
+
   // The bytes of each tile's last successful read, unless it has been dropped since.
   pub readonly given: ProofOnly<SpecMap<Tile, List<u8>>>,
 }
@@ -23,6 +26,8 @@ pub fn Source.failures(self, index: Size) -> Size { @failed_reads.get(index) els
 // Only proofs can see this. A loaded tile has to be in `given`, so a dropped one can't come back
 // without another read.
 pub fn Source.forget(edit self, tile: Tile) { @given = proof_only(@given.without(tile)) }
+
+pub fn Source.mark_stale(edit self) { @is_stale = true }
 
 pub fn Source.read(edit self, layout: Layout, tile: Tile, edit bytes: [u8]) fails S.Failure {
   claim @given == if succeeds { (old @given).with_entry(tile, bytes) } else { old @given }
@@ -42,5 +47,6 @@ pub fn Source.read(edit self, layout: Layout, tile: Tile, edit bytes: [u8]) fail
   }
 
   _ = @failed_reads.swap_remove(index)
+  if tile.level == layout.coarsest { @is_stale = false }
   @given = proof_only(@given.with_entry(tile, bytes))
 }

@@ -79,7 +79,7 @@ pub spec fn Layout.covering(self, level: Level, x: Size, y: Size) -> Tile {
   Tile { level, column: tile_along(x, @tile_size, level), row: tile_along(y, @tile_size, level) }
 }
 
-pub spec fn Layout.coarsest_tile(self) -> Tile { Tile { level: @coarsest, column: 0, row: 0 } }
+pub fn Layout.coarsest_tile(self) -> Tile { Tile { level: @coarsest, column: 0, row: 0 } }
 
 // What `index_of` returns.
 pub spec fn Layout.index(self, tile: Tile) -> Int {

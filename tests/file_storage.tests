@@ -81,10 +81,10 @@ test "a repainted skin then looks as it does in a new pool, and only its changed
   })
 
   for level in 0..layout.coarsest { _ = draw(edit pool, newt, level) }
-  expect pool.end_frame(budget: 99).loaded == 4
+  expect pool.end_frame(budget: 99).loaded == 5
 
   var (new_pool, new_newt) = loaded_in_full(layout)
-  for level in 0..layout.coarsest {
+  for level in 0..=layout.coarsest {
     expect draw(edit pool, newt, level) == draw(edit new_pool, new_newt, level)
   }
 }

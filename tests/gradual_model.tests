@@ -25,6 +25,8 @@ fn covering(key: Key) -> List<Key> {
   })
 }
 
+fn coarsest_of(skin: Int) -> Key { Key { skin, level: shapes[skin].coarsest, column: 0 } }
+
 // The level that a sample gets.
 fn level_of(key: Key, loaded: [Key?]) -> Int {
   covering(key).first_where(tile => loaded.has(tile))?.level else shapes[key.skin].coarsest
@@ -40,6 +42,7 @@ type Model {
   loaded: List<Key?>,
   usage: List<Usage>,
   failures: Map<Key, Int> = Map(),
+  stale: Set<Key> = Set(),
   frame_number: Int = 1,
 
   // The tiles that this frame's samples asked for, and those that they missed.
@@ -67,13 +70,15 @@ fn Model.add_skin(edit self) {
 }
 
 fn Model.drop(edit self, key: Key) -> Bool {
+  if key == coarsest_of(key.skin) { @stale.add(key) }
   at = @loaded.find(key) else return false
   (@loaded[at], @usage[at]) = (none, Usage {})
   true
 }
 
-// A tile that's worth the slot `at`. `samples` would count as its uses.
-data Choice { key: Key, want: Int, samples: Int, at: Size }
+// A tile that's worth the slot `at`, or a stale one, which needs none. `samples` would count as its
+// uses.
+data Choice { key: Key, want: Int = 0, samples: Int = 0, at: Size? = none }
 
 fn Model.gradual_choice(self, key: Key) -> Choice? {
   arrived = @loaded + [key]
@@ -102,7 +107,8 @@ fn Model.place_in_line(self, choice: Choice) -> List<Int> {
   Key { skin, level, row, column } = choice.key
   failures = @failures.get(choice.key) else 0
   is_ahead = failures > 0 and @frame_number % 8 == 0
-  [Int(not is_ahead), failures, -choice.want, skin, -level, row, column]
+  is_stale = @stale.has(choice.key)
+  [Int(not is_ahead), failures, Int(not is_stale), -choice.want, skin, -level, row, column]
 }
 
 fn Model.end_frame(edit self, frame: Frame) -> Outcome {
@@ -112,19 +118,22 @@ fn Model.end_frame(edit self, frame: Frame) -> Outcome {
   view_fits = missing <= unasked.size
   var free = if view_fits { unasked } else { @slots() }, tried = List<Key>(), failed = List<Key>()
   while tried.size < frame.budget {
-    choices = tiles
+    choices = (tiles + @stale.keys())
       .filter(key => not failed.any(other => other.skin == key.skin))
       .filter_map(key => {
+        if @stale.has(key) { return Choice { key } }
         if frame.gradually { @gradual_choice(key) } else { @ordinary_choice(key, free, view_fits) }
       })
 
     Choice { key, samples, at, .. } = choices.min_by(choice => @place_in_line(choice)) else break
     tried.push(key)
     if frame.can_read(key) {
-      @loaded[at] = key
-      @usage[at] = Usage { uses: samples, last_used: (@frame_number, samples) }
       @failures[key] = 0
-      free.retain(other => other != at)
+      _ = @stale.swap_remove(key)
+      slot = at else continue
+      @loaded[slot] = key
+      @usage[slot] = Usage { uses: samples, last_used: (@frame_number, samples) }
+      free.retain(other => other != slot)
     } else {
       failed.push(key)
       @failures.increment(key)
@@ -182,21 +191,27 @@ fn random_frame(
   }
 
   wanted = view.flat_map(covering)
+  bad_coarsest = [0, 1, 2].map(coarsest_of).filter(_ => has_faults and rng.below(3) == 0)
   Frame {
     view,
     budget: rng.below(7),
     gradually: rng.below(4) > 0,
     dead_skins: [0, 1, 2].filter(_ => has_faults and rng.below(6) == 0),
-    bad_tiles: wanted.filter(_ => has_faults and rng.below(12) == 0),
+    bad_tiles: wanted.filter(_ => has_faults and rng.below(12) == 0) + bad_coarsest,
     add_at: rng.below(view.size * 8),
   }
 }
 
-// Now and then, drops a tile that covers one of the view's, or else any tile.
+// Now and then, drops a tile that covers one of the view's, or else any tile, or a coarsest one.
 fn drop_some(edit rng: random.Rng, edit preview: Preview, edit model: Model, view: [Key]) {
   while rng.below(8) == 0 {
     choices = view.flat_map(covering) + [random_key(edit rng, preview.handles.size)]
     key = choices[rng.below(choices.size)]
+    expect preview.drop(key) == model.drop(key)
+  }
+
+  if rng.below(10) == 0 {
+    key = coarsest_of(rng.below(preview.handles.size))
     expect preview.drop(key) == model.drop(key)
   }
 }
@@ -226,7 +241,7 @@ fn compare(seed: Int, spare_slots: Int, has_faults: Bool, has_drops: Bool) {
     outcome = preview.end_frame(frame.budget, frame.gradually)
     expect outcome == model.end_frame(frame)
     for key in before.filter_map(key => key) + outcome.tried {
-      expect preview.is_loaded(key) == model.loaded.has(key)
+      expect preview.is_loaded(key) == (model.loaded.has(key) or key == coarsest_of(key.skin))
     }
   }
 }
