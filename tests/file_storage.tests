@@ -88,3 +88,72 @@ test "a repainted skin then looks as it does in a new pool, and only its changed
     expect draw(edit pool, newt, level) == draw(edit new_pool, new_newt, level)
   }
 }
+
+// Two skins in one pool and a third in another, which all read the same file.
+type Studio { stage: Pool<TileFile>, closeup: Pool<TileFile>, tiger: Skin, cub: Skin, double: Skin }
+
+fn Studio.new(layout: Layout) -> Studio {
+  var stage = Pool<TileFile>.new(slots: 64, layout.tile_size)
+  var closeup = Pool<TileFile>.new(slots: 64, layout.tile_size)
+  tiger = stage.add(TileFile { shape: layout, file: io.open("newt.tiles") })
+  cub = stage.add(TileFile { shape: layout, file: io.open("newt.tiles") })
+  double = closeup.add(TileFile { shape: layout, file: io.open("newt.tiles") })
+  Studio { stage, closeup, tiger, cub, double }
+}
+
+// This is how README.md says to repaint the file.
+fn Studio.repaint(edit self, file: io.File, read_row: fn(Int, edit [u8])) {
+  for skin in [@tiger, @cub] { repaint(edit @stage, skin, file, read_row) }
+  repaint(edit @closeup, @double, file, read_row)
+}
+
+// This is how it says to catch up with a file that another program has rewritten.
+fn Studio.catch_up(edit self, file: io.File, read_row: fn(Int, edit [u8])) {
+  @repaint(file, read_row)
+}
+
+fn Studio.middles(edit self, level: Int) -> List<Sample> {
+  [
+    @stage.sample(@tiger, 0.5, 0.5, level),
+    @stage.sample(@cub, 0.5, 0.5, level),
+    @closeup.sample(@double, 0.5, 0.5, level),
+  ]
+}
+
+// Returns how many tiles each pool loaded.
+fn Studio.end_frames(edit self, budget: Size) -> (Int, Int) {
+  (@stage.end_frame(budget).loaded, @closeup.end_frame(budget).loaded)
+}
+
+// Writes the whole file in place, as a painting tool would.
+fn save(file: io.File, layout: Layout, read_row: fn(Int, edit [u8])) {
+  skins.cut(layout, read_row, (tile, texels) => {
+    file.write_at(layout.index_of(tile) * texels.size, texels)
+  })
+}
+
+fn fill_with_red(edit row: [u8], red: u8) {
+  for at in 0..row.size by 4 { row.store_le32(at, Color { r: red, g: 0, b: 0 }.word()) }
+}
+
+test "every skin that reads a file gets its new paint, whoever rewrote it" {
+  layout = Layout(1024, 1024)
+  file = io.open_to_write("newt.tiles")
+  save(file, layout, (_, edit row) => fill_with_red(edit row, 10))
+  var studio = Studio(layout)
+  _ = studio.middles(level: 0)
+  expect studio.end_frames(budget: 8) == (2, 1)
+
+  if each(false, true) {
+    save(file, layout, (_, edit row) => fill_with_red(edit row, 200))
+    studio.catch_up(file, (_, edit row) => fill_with_red(edit row, 200))
+  } else {
+    studio.repaint(file, (_, edit row) => fill_with_red(edit row, 200))
+  }
+
+  for level in [0, 3] { _ = studio.middles(level) }
+  expect studio.end_frames(budget: 8) == (4, 2)
+  for level in [0, 3] {
+    expect studio.middles(level) == [Sample { color: Color { r: 200, g: 0, b: 0 }, level }; 3]
+  }
+}
