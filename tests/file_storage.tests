@@ -157,3 +157,61 @@ test "every skin that reads a file gets its new paint, whoever rewrote it" {
     expect studio.middles(level) == [Sample { color: Color { r: 200, g: 0, b: 0 }, level }; 3]
   }
 }
+
+fn Studio.pictures(edit self) -> List<Sample> {
+  var samples = List<Sample>()
+  for level in 0..=@stage.layout(@tiger).coarsest {
+    for skin in [@tiger, @cub] { samples.append(draw(edit @stage, skin, level)) }
+    samples.append(draw(edit @closeup, @double, level))
+  }
+
+  samples
+}
+
+// Draws every skin at every level, once all its tiles have arrived. It also returns the reads.
+fn Studio.settle(edit self) -> (List<Sample>, (Int, Int)) {
+  _ = @pictures()
+  reads = @end_frames(budget: 99)
+  (@pictures(), reads)
+}
+
+data Dab { x: u8, y: u8, paint: u8 }
+
+fn paint_dabs(dabs: [Dab], y: Int, edit row: [u8]) {
+  row.fill(0)
+  for dab in dabs {
+    if Int(dab.y) % 20 == y { row.chunk(Int(dab.x) % 40, 4).fill(dab.paint) }
+  }
+}
+
+test "after any repainting, each skin looks as in a new pool, and reads no more than it has to" (
+  dabs: [Dab; 4],
+  is_rewritten_by_another: Bool,
+) {
+  set_time_limit(120s)
+  layout = Layout(40, 20, 8)
+  file = io.open_to_write("newt.tiles")
+  save(file, layout, (y, edit row) => paint_dabs(dabs[..2], y, edit row))
+  before = io.read("newt.tiles").chunks(layout.tile_bytes()).map(tile => copy tile)
+  var studio = Studio(layout)
+  _ = studio.settle()
+
+  if is_rewritten_by_another {
+    save(file, layout, (y, edit row) => paint_dabs(dabs[1..], y, edit row))
+    studio.catch_up(file, (y, edit row) => paint_dabs(dabs[1..], y, edit row))
+  } else {
+    studio.repaint(file, (y, edit row) => paint_dabs(dabs[1..], y, edit row))
+  }
+
+  (pictures, reads) = studio.settle()
+  save(file, layout, (y, edit row) => paint_dabs(dabs[1..], y, edit row))
+  var new_studio = Studio(layout)
+  expect pictures == new_studio.settle().0
+
+  var to_read = 0
+  for at, tile in io.read("newt.tiles").chunks(layout.tile_bytes()) {
+    if is_rewritten_by_another or tile != before[at] { to_read += 1 }
+  }
+
+  expect reads == (2 * to_read, to_read)
+}
