@@ -75,33 +75,54 @@ pixel counts as smeared if it's three or more levels too coarse.
 | | Reads until it settles | 127 | 163 |
 
 ## Repainting a skin
-Write each changed tile back to the skin's storage, and then drop it. It leaves the pool at once, so
-its samples fall back on a coarser tile and miss, until a frame's end reads it afresh. Every other
-tile stays loaded. `drop` reads nothing, and may be called even between a frame's samples.
+Write each changed tile back to the storage, and drop it from **every skin that reads that storage,
+in every pool.** It leaves the pool at once, so its samples fall back on a coarser tile and miss,
+until a frame's end reads it afresh. Every other tile stays loaded. `drop` reads nothing, and may be
+called even between a frame's samples.
 
 ```stet
 import io
-import studio/skins { Pool, Skin, Storage }
+import studio/skins { Layout, Pool, Skin, Storage, Tile }
 
-// Cuts the repainted image again, and rewrites and drops each tile that has changed.
-fn repaint<S: Storage>(
-  edit pool: Pool<S>,
-  skin: Skin,
-  file: io.File,
-  read_row: fn(Int, edit [u8]),
-) {
-  layout = copy pool.layout(skin)
+// Cuts the repainted image again, and rewrites each tile that has changed. `drop` is told of it
+// first, so that none is missed if a write fails.
+fn rewrite(file: io.File, layout: Layout, read_row: fn(Int, edit [u8]), drop: fn(Tile)) {
   skins.cut(layout, read_row, (tile, texels) => {
     at = layout.index_of(tile) * texels.size
     if file.read_exact(at, texels.size) != texels {
+      drop(tile)
       file.write_at(at, texels)
-      _ = pool.drop(skin, tile)
     }
   })
 }
+
+// This is for when you can't tell which tiles have changed.
+fn drop_all<S: Storage>(edit pool: Pool<S>, skin: Skin) {
+  for index in 0..pool.layout(skin).tile_count {
+    _ = pool.drop(skin, pool.layout(skin).tile_at(index))
+  }
+}
 ```
-`file` is the one that the skin's storage reads, as in tests/file_storage.tests. A
-`SimulatedStorage` can't be repainted.
+`file` is the one that the skins' storage reads, as in tests/file_storage.tests. Call `rewrite` once
+for the file, and not for each skin, since a second call finds nothing changed. Here two skins in
+one pool read it, and a third in another:
+
+```stet
+rewrite(file, layout, read_row, tile => {
+  for skin in [tiger, cub] { _ = stage.drop(skin, tile) }
+  _ = closeup.drop(double, tile)
+})
+```
+**If another program has already written the file,** `rewrite` finds nothing changed either. Drop
+the tiles that the program says it changed, or if you can't tell, drop them all:
+
+```stet
+for skin in [tiger, cub] { drop_all(edit stage, skin) }
+drop_all(edit closeup, double)
+```
+**The file has to be rewritten in place, and not replaced.** If a new file is renamed over it, as
+many tools do when they save, a storage that has it open goes on reading the old paint. A
+`SimulatedStorage` can't be repainted at all.
 
 `drop` takes out only the tile that it's given. A stroke also changes the coarser tiles that cover
 it, and the borders of their neighbors and its own, so rewrite and drop those too. Comparing the

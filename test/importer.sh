@@ -30,19 +30,33 @@ example() {
 
 example 1 | check
 
-# The second is a function, so it needs a caller.
+# The second has two functions, which the third and the fourth call.
 {
   example 2
   cat <<'PROGRAM'
 
 fn main() {
-  var pool = Pool<skins.SimulatedStorage>.new(slots: 8)
-  storage = skins.SimulatedStorage.from_rows(skins.Layout(9, 9), (_, edit row) => row.fill(1))
-  skin = pool.add(storage)
-  repaint(edit pool, skin, io.open_to_write("tiles"), (_, edit row) => row.fill(2))
+  layout = Layout(9, 9)
+  var stage = Pool<skins.SimulatedStorage>.new(slots: 8)
+  var closeup = Pool<skins.SimulatedStorage>.new(slots: 8)
+  tiger = stage.add(skins.SimulatedStorage.from_rows(layout, read_row))
+  cub = stage.add(skins.SimulatedStorage.from_rows(layout, read_row))
+  double = closeup.add(skins.SimulatedStorage.from_rows(layout, read_row))
+  file = io.open_to_write("tiles")
+PROGRAM
+  { example 3; example 4; } | sed 's/^/  /'
+  cat <<'PROGRAM'
 }
+
+fn read_row(_y: Int, edit row: [u8]) { row.fill(1) }
 PROGRAM
 } | check
+
+# Those functions are the ones that are tested.
+case $(cat "$package/tests/file_storage.tests") in
+  *"$(example 2 | sed '1,/^$/d')"*) ;;
+  *) echo "tests/file_storage.tests should have README.md's functions" >&2; exit 1 ;;
+esac
 
 # Each kind of call, with arguments that the compiler knows nothing of.
 check <<'PROGRAM'

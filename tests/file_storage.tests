@@ -38,26 +38,39 @@ test "a skin can be cut into a file, and loaded from it" {
     == Sample { color: Color { r: 12, g: 12, b: 12, a: 12 }, level: 0 }
 }
 
-// This is README.md's example.
-fn repaint<S: Storage>(
-  edit pool: Pool<S>,
-  skin: Skin,
-  file: io.File,
-  read_row: fn(Int, edit [u8]),
-) {
-  layout = copy pool.layout(skin)
+// The next two functions are README.md's, which test/importer.sh checks.
+
+// Cuts the repainted image again, and rewrites each tile that has changed. `drop` is told of it
+// first, so that none is missed if a write fails.
+fn rewrite(file: io.File, layout: Layout, read_row: fn(Int, edit [u8]), drop: fn(Tile)) {
   skins.cut(layout, read_row, (tile, texels) => {
     at = layout.index_of(tile) * texels.size
     if file.read_exact(at, texels.size) != texels {
+      drop(tile)
       file.write_at(at, texels)
-      _ = pool.drop(skin, tile)
     }
   })
+}
+
+// This is for when you can't tell which tiles have changed.
+fn drop_all<S: Storage>(edit pool: Pool<S>, skin: Skin) {
+  for index in 0..pool.layout(skin).tile_count {
+    _ = pool.drop(skin, pool.layout(skin).tile_at(index))
+  }
 }
 
 // Samples each texel's corner at a level, which takes in the tiles' borders too.
 fn draw(edit pool: Pool<TileFile>, skin: Skin, level: Int) -> List<Sample> {
   List.filled_by(40 * 20, k => pool.sample(skin, F64(k % 40) / 40.0, F64(k / 40) / 20.0, level))
+}
+
+data Dab { x: u8, y: u8, paint: u8 }
+
+fn paint_dabs(dabs: [Dab], y: Int, edit row: [u8]) {
+  row.fill(0)
+  for dab in dabs {
+    if Int(dab.y) % 20 == y { row.chunk(Int(dab.x) % 40, 4).fill(dab.paint) }
+  }
 }
 
 fn loaded_in_full(layout: Layout) -> (Pool<TileFile>, Skin) {
@@ -75,10 +88,13 @@ test "a repainted skin then looks as it does in a new pool, and only its changed
   var (pool, newt) = loaded_in_full(layout)
 
   // The dab is the last texel of the first tile's top row, so it's in the next tile's border too.
-  repaint(edit pool, newt, file, (y, edit row) => {
-    row.fill(0)
-    if y == 0 { row[7 * 4..8 * 4].fill(255) }
-  })
+  dab = Dab { x: 7, y: 0, paint: 255 }
+  rewrite(
+    file,
+    layout,
+    (y, edit row) => paint_dabs([dab], y, edit row),
+    tile => { _ = pool.drop(newt, tile) },
+  )
 
   for level in 0..layout.coarsest { _ = draw(edit pool, newt, level) }
   expect pool.end_frame(budget: 99).loaded == 5
@@ -103,13 +119,17 @@ fn Studio.new(layout: Layout) -> Studio {
 
 // This is how README.md says to repaint the file.
 fn Studio.repaint(edit self, file: io.File, read_row: fn(Int, edit [u8])) {
-  for skin in [@tiger, @cub] { repaint(edit @stage, skin, file, read_row) }
-  repaint(edit @closeup, @double, file, read_row)
+  layout = copy @stage.layout(@tiger)
+  rewrite(file, layout, read_row, tile => {
+    for skin in [@tiger, @cub] { _ = @stage.drop(skin, tile) }
+    _ = @closeup.drop(@double, tile)
+  })
 }
 
 // This is how it says to catch up with a file that another program has rewritten.
-fn Studio.catch_up(edit self, file: io.File, read_row: fn(Int, edit [u8])) {
-  @repaint(file, read_row)
+fn Studio.catch_up(edit self) {
+  for skin in [@tiger, @cub] { drop_all(edit @stage, skin) }
+  drop_all(edit @closeup, @double)
 }
 
 fn Studio.middles(edit self, level: Int) -> List<Sample> {
@@ -146,7 +166,7 @@ test "every skin that reads a file gets its new paint, whoever rewrote it" {
 
   if each(false, true) {
     save(file, layout, (_, edit row) => fill_with_red(edit row, 200))
-    studio.catch_up(file, (_, edit row) => fill_with_red(edit row, 200))
+    studio.catch_up()
   } else {
     studio.repaint(file, (_, edit row) => fill_with_red(edit row, 200))
   }
@@ -175,15 +195,6 @@ fn Studio.settle(edit self) -> (List<Sample>, (Int, Int)) {
   (@pictures(), reads)
 }
 
-data Dab { x: u8, y: u8, paint: u8 }
-
-fn paint_dabs(dabs: [Dab], y: Int, edit row: [u8]) {
-  row.fill(0)
-  for dab in dabs {
-    if Int(dab.y) % 20 == y { row.chunk(Int(dab.x) % 40, 4).fill(dab.paint) }
-  }
-}
-
 test "after any repainting, each skin looks as in a new pool, and reads no more than it has to" (
   dabs: [Dab; 4],
   is_rewritten_by_another: Bool,
@@ -198,7 +209,7 @@ test "after any repainting, each skin looks as in a new pool, and reads no more 
 
   if is_rewritten_by_another {
     save(file, layout, (y, edit row) => paint_dabs(dabs[1..], y, edit row))
-    studio.catch_up(file, (y, edit row) => paint_dabs(dabs[1..], y, edit row))
+    studio.catch_up()
   } else {
     studio.repaint(file, (y, edit row) => paint_dabs(dabs[1..], y, edit row))
   }
