@@ -2,6 +2,7 @@
 
 import ./blur { BlurTree, NodeId }
 import ./indirection { Slot }
+import ./line { Line }
 import ./occupancy { LastUse, Victim }
 import ./planning { Load, Request, is_more_wanted }
 
@@ -24,13 +25,12 @@ pub type GradualPlan {
   tree: BlurTree,
   holders: Map<Slot, Holder>,
 
-  // The tiles whose last read failed, and how many did in a row. They stay out of the queue, so
-  // that if its first tile has too little gain for a slot, the rest do too.
+  // The tiles whose last read failed, and how many did in a row.
   failed_reads: Map<NodeId, Size>,
 
   // A tile or a slot is added again when its gain or cost changes, and what's out of date is
   // dropped once it comes first.
-  queue: Heap<Request> = Heap(),
+  line: Line,
   offers: Heap<Offer> = Heap(),
 
   // The slots that the plan was given. It never offers another, such as a coarsest tile's.
@@ -55,7 +55,16 @@ pub fn GradualPlan.new(
 
   holders = holders_among(victims, tree)
   spec slots = victims.map(victim => victim.slot)
-  var plan = GradualPlan { frame_number, tree, holders, failed_reads, slots: proof_only(slots) }
+  line = Line(failed_reads.values(), frame_number)
+  var plan = GradualPlan {
+    frame_number,
+    tree,
+    holders,
+    failed_reads,
+    line,
+    slots: proof_only(slots),
+  }
+
   for id in 0..u32(plan.tree.nodes.size) { plan.enqueue(id) }
   for victim in victims { plan.offer(victim) }
   plan
@@ -141,15 +150,8 @@ pub fn GradualPlan.most_wanted(edit self) -> Request? {
 
   // This is the cost of the cheapest slot for a tile that's no relative of the one in it.
   price = (try @first_offer()).cost
-  var line = @failed_reads.filter_map((id, _) => @request_for(id))
-  if @first_queued() is some(request) { line.push(request) }
-
-  var best: Request? = none
-  for request in line {
-    if request.misses > price { best = first_of(request, best) }
-  }
-
-  if line.all(request => first_of(request, best) == best) { return best }
+  var best = @first_above(price)
+  if best == @first_above(0) { return best }
 
   // A tile that can't pay that may still be worth a relative's slot, which costs it less.
   var heirs = List<NodeId>()
@@ -165,14 +167,13 @@ fn first_of(request: Request, other: Request?) -> Request {
   if other is some(rival) and is_more_wanted(rival, request) { rival } else { request }
 }
 
-fn GradualPlan.first_queued(edit self) -> Request? {
+// The first in line of the tiles whose gain is more than the price.
+fn GradualPlan.first_above(edit self, price: Size) -> Request? {
   claim if result is some(request) { not @failed_skins.has(request.skin) }
 
-  while @queue.peek() is some(request) {
-    decreases @queue.size
-
+  while @line.first_above(price) is some(request) {
     if @request_for(@tree.id_of(request.skin, request.index)) == request { return request }
-    @queue.pop(is_more_wanted)
+    @line.remove(request)
   }
 
   none
@@ -204,9 +205,7 @@ fn GradualPlan.offer(edit self, victim: Victim) {
 }
 
 fn GradualPlan.enqueue(edit self, id: NodeId) {
-  if @request_for(id) is some(request) and request.failed_reads == 0 {
-    @queue.push(request, is_more_wanted)
-  }
+  if @request_for(id) is some(request) { @line.push(request) }
 }
 
 // It's none if the tile has no gain, or its skin's loading has ended.

@@ -16,7 +16,9 @@ pub fn is_due_a_retry(failed_reads: Size, frame_number: Size) -> Bool {
 
 // The place in line that a tile's failed reads give it, however much it's wanted. The least is
 // first.
-pub fn Request.standing(self) -> (Bool, Size) { (not @is_due_a_retry, @failed_reads) }
+pub fn standing(failed_reads: Size, is_due: Bool) -> (Bool, Size) { (not is_due, failed_reads) }
+
+pub fn Request.standing(self) -> (Bool, Size) { standing(@failed_reads, @is_due_a_retry) }
 
 pub data Load { request: Request, victim: Victim }
 

@@ -1,0 +1,67 @@
+// A line of tiles that are waiting to be read, which quickly finds the first that can pay a price.
+
+import ./planning { Request, is_due_a_retry, is_more_wanted }
+
+// A request's `misses` is what it can pay. Failed reads can put a tile ahead of one that can pay
+// more, so there's a queue for each number of them. If a queue's first can't pay, none of it can.
+pub type Line {
+  // They're in the line's order, and there's a power of two of them.
+  queues: List<Heap<Request>>,
+  queue_for_failures: Map<Size, Size>,
+
+  // A binary tree of the most that any request can pay. Its root is at 1, the children of k are at
+  // 2k and 2k + 1, and its second half has a leaf for each queue.
+  most: List<Size>,
+}
+
+// `failures` has each number of failed reads that a request may have, apart from 0.
+pub fn Line.new(failures: [Size], frame_number: Size) -> Line {
+  counts = Set.of(failures + [0])
+    .keys()
+    .sorted_by(count => planning.standing(count, is_due_a_retry(count, frame_number)))
+  leaves = 1 << (counts.size - 1).bit_width()
+  Line {
+    queues: List.filled_by(leaves, _ => Heap<Request>()),
+    queue_for_failures: Map.of_pairs(List.filled_by(counts.size, at => (counts[at], Size(at)))),
+    most: List.filled(2 * leaves, Size(0)),
+  }
+}
+
+// Returns the first request that can pay more than the price.
+pub fn Line.first_above(self, price: Size) -> Request? {
+  if @most[1] <= price { return none }
+
+  var k = 1
+  while k < @queues.size {
+    decreases @queues.size - k
+
+    k = if @most[2 * k] > price { 2 * k } else { 2 * k + 1 }
+  }
+
+  @queues[k - @queues.size].peek()
+}
+
+pub fn Line.push(edit self, request: Request) {
+  at = @queue_for_failures[request.failed_reads]
+  @queues[at].push(request, is_more_wanted)
+  @update(at)
+}
+
+// Takes out a request that `first_above` has just returned.
+pub fn Line.remove(edit self, request: Request) {
+  at = @queue_for_failures[request.failed_reads]
+  @queues[at].pop(is_more_wanted)
+  @update(at)
+}
+
+// Brings the tree up to date with a queue.
+fn Line.update(edit self, at: Size) {
+  var k = @queues.size + at
+  @most[k] = @queues[at].peek()?.misses else 0
+  while k > 1 {
+    decreases k
+
+    k /= 2
+    @most[k] = max(@most[2 * k], @most[2 * k + 1])
+  }
+}
