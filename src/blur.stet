@@ -68,6 +68,14 @@ pub fn BlurTree.id_of(self, skin: Size, index: Size) -> NodeId { @ids[(skin, ind
 
 pub fn BlurTree.is_loaded(self, id: NodeId) -> Bool { @nodes[id].slot is not none }
 
+pub fn BlurTree.is_coarsest(self, id: NodeId) -> Bool { @nodes[id].parent == id }
+
+pub fn BlurTree.fallback(self, id: NodeId) -> NodeId {
+  var last = id
+  @each_above(id, above => { last = above })
+  last
+}
+
 // The blur that a tile's arrival would take away.
 pub fn BlurTree.gain(self, id: NodeId) -> Size {
   if @is_loaded(id) { 0 } else { @nodes[id].samples * @drop(id) }
@@ -99,13 +107,9 @@ pub fn BlurTree.relatives(self, id: NodeId) -> List<NodeId> {
   relatives
 }
 
-// Adds a loaded tile's heirs, which are the relatives that would gain more than its slot costs
-// them.
-pub fn BlurTree.find_heirs(self, held: NodeId, edit heirs: List<NodeId>) {
-  @each_above(held, wanted => {
-    if @is_heir(wanted, held) { heirs.push(wanted) }
-  })
-
+// Adds the finer relatives of a loaded tile that would gain more than its slot costs them. They
+// need a good share of its samples, so this visits few tiles, however many it covers.
+pub fn BlurTree.find_finer_heirs(self, held: NodeId, edit heirs: List<NodeId>) {
   @each_below(held, wanted => {
     if @is_heir(wanted, held) { heirs.push(wanted) }
 
@@ -128,7 +132,7 @@ pub fn BlurTree.load(edit self, id: NodeId, slot: Slot) {
 }
 
 pub fn BlurTree.evict(edit self, id: NodeId) {
-  require @is_loaded(id), @nodes[id].parent != id
+  require @is_loaded(id), not @is_coarsest(id)
 
   @nodes[id].slot = none
   @pass_up(id, @nodes[id].samples)
@@ -145,7 +149,7 @@ fn BlurTree.pass_up(edit self, id: NodeId, change: Int) {
 }
 
 // Visits the coarser relatives, of which the last is the tile's fallback.
-fn BlurTree.each_above(self, id: NodeId, visit: fn(NodeId)) {
+pub fn BlurTree.each_above(self, id: NodeId, visit: fn(NodeId)) {
   var above = id
   for _ in 0..@drop(id) {
     above = @nodes[above].parent
@@ -165,10 +169,16 @@ fn BlurTree.below(self, id: NodeId) -> List<NodeId> {
 
 // Visits the finer relatives. `visit` says whether to go on to those under the one that it's given.
 fn BlurTree.each_below(self, id: NodeId, visit: fn(NodeId) -> Bool) {
-  var next = @nodes[id].first_child
-  while next is some(child) {
+  @each_child(id, child => {
     // allow(may-not-terminate): each call is a level finer than the last, and there are at most 25.
     if visit(child) and not @is_loaded(child) { @each_below(child, visit) }
+  })
+}
+
+pub fn BlurTree.each_child(self, id: NodeId, visit: fn(NodeId)) {
+  var next = @nodes[id].first_child
+  while next is some(child) {
+    visit(child)
     next = @nodes[child].next_sibling
   }
 }

@@ -1,6 +1,7 @@
 // Decides which tiles a gradual frame loads, and into which slots.
 
 import ./blur { BlurTree, NodeId }
+import ./heirs { Heirs }
 import ./indirection { Slot }
 import ./line { Line }
 import ./occupancy { LastUse, Victim }
@@ -25,12 +26,16 @@ pub type GradualPlan {
   tree: BlurTree,
   holders: Map<Slot, Holder>,
 
+  // Most frames have cheap slots to spare, so heirs are only followed once they first matter.
+  heirs: Heirs? = none,
+
   // The tiles whose last read failed, and how many did in a row.
   failed_reads: Map<NodeId, Size>,
 
   // A tile or a slot is added again when its gain or cost changes, and what's out of date is
   // dropped once it comes first.
   line: Line,
+  heir_line: Heap<Request> = Heap(),
   offers: Heap<Offer> = Heap(),
 
   // The slots that the plan was given. It never offers another, such as a coarsest tile's.
@@ -132,9 +137,11 @@ pub fn GradualPlan.record(edit self, load: Load, has_arrived: Bool) {
   _ = @failed_reads.swap_remove(id)
   gain = @tree.gain(id)
   @tree.load(id, victim.slot)
+  if edit @heirs is some(known) { known.update(@tree, id) }
   if evicted is some(holder) {
     if @tree.cost(holder.id) >= gain { panic("each tile that arrives lessens the blur") }
     @tree.evict(holder.id)
+    if edit @heirs is some(known) { known.update(@tree, holder.id) }
     @refresh_around(holder.id)
   }
 
@@ -150,21 +157,12 @@ pub fn GradualPlan.most_wanted(edit self) -> Request? {
 
   // This is the cost of the cheapest slot for a tile that's no relative of the one in it.
   price = (try @first_offer()).cost
-  var best = @first_above(price)
-  if best == @first_above(0) { return best }
+  paying = @first_above(price)
+  if paying == @first_above(0) { return paying }
 
   // A tile that can't pay that may still be worth a relative's slot, which costs it less.
-  var heirs = List<NodeId>()
-  for _, holder in @holders { @tree.find_heirs(holder.id, edit heirs) }
-  for heir in heirs {
-    if @request_for(heir) is some(request) { best = first_of(request, best) }
-  }
-
-  best
-}
-
-fn first_of(request: Request, other: Request?) -> Request {
-  if other is some(rival) and is_more_wanted(rival, request) { rival } else { request }
+  heir = @first_heir() else return paying
+  if paying is some(request) and is_more_wanted(request, heir) { request } else { heir }
 }
 
 // The first in line of the tiles whose gain is more than the price.
@@ -174,6 +172,25 @@ fn GradualPlan.first_above(edit self, price: Size) -> Request? {
   while @line.first_above(price) is some(request) {
     if @request_for(@tree.id_of(request.skin, request.index)) == request { return request }
     @line.remove(request)
+  }
+
+  none
+}
+
+fn GradualPlan.first_heir(edit self) -> Request? {
+  claim if result is some(request) { not @failed_skins.has(request.skin) }
+
+  if @heirs is none {
+    @heirs = Heirs(@tree)
+    for id in 0..u32(@tree.nodes.size) { @enqueue_heir(id) }
+  }
+
+  while @heir_line.peek() is some(request) {
+    decreases @heir_line.size
+
+    id = @tree.id_of(request.skin, request.index)
+    if @request_for(id) == request and @is_heir(id) { return request }
+    @heir_line.pop(is_more_wanted)
   }
 
   none
@@ -192,10 +209,14 @@ fn GradualPlan.first_offer(edit self) -> Offer? {
 
 // Brings the heaps up to date with a tile's arrival or eviction.
 fn GradualPlan.refresh_around(edit self, changed: NodeId) {
-  for id in @tree.relatives(changed) + [changed] {
+  around = @tree.relatives(changed) + [changed]
+  for id in around {
     if @holder_of(id) is some(holder) { @offer(holder.victim) }
     @enqueue(id)
   }
+
+  if @heirs is none { return }
+  for id in around + heirs.distant_candidates(@tree, changed, around) { @enqueue_heir(id) }
 }
 
 fn GradualPlan.offer(edit self, victim: Victim) {
@@ -207,6 +228,12 @@ fn GradualPlan.offer(edit self, victim: Victim) {
 fn GradualPlan.enqueue(edit self, id: NodeId) {
   if @request_for(id) is some(request) { @line.push(request) }
 }
+
+fn GradualPlan.enqueue_heir(edit self, id: NodeId) {
+  if @is_heir(id) and @request_for(id) is some(request) { @heir_line.push(request, is_more_wanted) }
+}
+
+fn GradualPlan.is_heir(self, id: NodeId) -> Bool { @heirs is some(known) and known.has(@tree, id) }
 
 // It's none if the tile has no gain, or its skin's loading has ended.
 fn GradualPlan.request_for(self, id: NodeId) -> Request? {
