@@ -310,13 +310,15 @@ fn Pool.failed_reads_in(self, tree: BlurTree) -> Map<NodeId, Size> {
 fn Pool.take_blur_tree(edit self) -> (BlurTree, Size) {
   claim @cache.holds_the_same_as(old @cache)
 
-  var tree = BlurTree()
-  for hits in @cache.hits() {
+  all_hits = @cache.hits()
+  var missed = @cache.end_frame(), tree = BlurTree(all_hits.size + missed.size)
+  for hits in all_hits {
     Occupant { skin, tile } = hits.occupant
     tree.ask(skin, @cache.table(skin), tile, hits.count)
   }
 
-  missed = @cache.end_frame()
+  // Tiles that are near each other then have nodes that are too, which a large tree is quicker for.
+  missed.sort_by_int(miss => blur.key_of(miss.skin, miss.index))
   for miss in missed {
     tile = @cache.layout(miss.skin).tile_at(miss.index)
     tree.ask(miss.skin, @cache.table(miss.skin), tile, miss.count)

@@ -30,9 +30,15 @@ pub data Node {
   next_sibling: NodeId? = none,
 }
 
-pub type BlurTree { pub readonly nodes: List<Node> = [], ids: Map<(Size, Size), NodeId> = Map() }
+pub type BlurTree { pub readonly nodes: List<Node> = [], ids: Map<Int, NodeId> = Map() }
 
-pub fn BlurTree.new() -> BlurTree { BlurTree {} }
+// It starts with room for that many tiles of a dense view, and for those that cover them.
+pub fn BlurTree.new(asks: Size = 0) -> BlurTree {
+  var tree = BlurTree {}
+  tree.nodes.reserve(asks + asks / 2)
+  tree.ids.reserve(asks + asks / 2)
+  tree
+}
 
 // Adds some samples that asked for a tile. `table` is its skin's.
 pub fn BlurTree.ask(edit self, skin: Size, table: Table, tile: Tile, samples: Size) {
@@ -45,7 +51,7 @@ fn BlurTree.find_or_add(edit self, skin: Size, table: Table, tile: Tile) -> Node
   decreases tiling.max_level - tile.level
 
   index = table.layout.index_of(tile)
-  if @ids.get((skin, index)) is some(found) { return found }
+  if @ids.get(key_of(skin, index)) is some(found) { return found }
 
   is_coarsest = tile.level == table.layout.coarsest
   parent = if is_coarsest { u32(@nodes.size) } else { @find_or_add(skin, table, tile.parent()) }
@@ -60,11 +66,14 @@ fn BlurTree.find_or_add(edit self, skin: Size, table: Table, tile: Tile) -> Node
   }
 
   @nodes.push(node)
-  @ids[(skin, index)] = id
+  @ids[key_of(skin, index)] = id
   id
 }
 
-pub fn BlurTree.id_of(self, skin: Size, index: Size) -> NodeId { @ids[(skin, index)] }
+pub fn BlurTree.id_of(self, skin: Size, index: Size) -> NodeId { @ids[key_of(skin, index)] }
+
+// Puts tiles in order of skin and then index. One number is quicker to hash or sort by than two.
+pub fn key_of(skin: Size, index: Size) -> Int { (Int(u32(skin)) << 32) + u32(index) }
 
 pub fn BlurTree.is_loaded(self, id: NodeId) -> Bool { @nodes[id].slot is not none }
 

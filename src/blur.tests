@@ -33,7 +33,7 @@ fn BlurTree.check(self, asks: [Ask], loaded: [Int]) {
   blur = plain_blur(asks, loaded)
   for index in 1..layout.tile_count {
     gain = blur - plain_blur(asks, loaded + [index])
-    expect gain == if @ids.get((0, index)) is some(id) { @gain(id) } else { 0 }
+    expect gain == if @ids.get(key_of(0, index)) is some(id) { @gain(id) } else { 0 }
   }
 
   for held in 1..u32(@nodes.size) {

@@ -38,6 +38,10 @@ pub type GradualPlan {
   heir_line: Heap<Request> = Heap(),
   offers: Heap<Offer> = Heap(),
 
+  // The gain that each tile is in `line` with, or 0. A load lessens the gains of all the tiles
+  // under it, so those keep their places until they come first, and only then move back.
+  gains_in_line: List<Size>,
+
   // The slots that the plan was given. It never offers another, such as a coarsest tile's.
   slots: ProofOnly<List<Slot>>,
 }
@@ -61,12 +65,14 @@ pub fn GradualPlan.new(
   holders = holders_among(victims, tree)
   spec slots = victims.map(victim => victim.slot)
   line = Line(failed_reads.values(), frame_number)
+  gains_in_line = List.filled(tree.nodes.size, Size(0))
   var plan = GradualPlan {
     frame_number,
     tree,
     holders,
     failed_reads,
     line,
+    gains_in_line,
     slots: proof_only(slots),
   }
 
@@ -78,13 +84,18 @@ pub fn GradualPlan.new(
 fn holders_among(victims: [Victim], tree: BlurTree) -> Map<Slot, Holder> {
   claim every _, holder in result { victims.has(holder.victim) }
 
-  var ids = Map<Slot, NodeId>(), holders = Map<Slot, Holder>()
+  var ids = List<NodeId?>(), holders = Map<Slot, Holder>()
   for id, node in tree.nodes {
-    if node.slot is some(slot) { ids[slot] = u32(id) }
+    slot = node.slot else continue
+    ids.grow_to(Int(slot) + 1, none)
+    ids[slot] = u32(id)
   }
 
+  holders.reserve(min(victims.size, tree.nodes.size))
   for victim in victims {
-    if ids.get(victim.slot) is some(id) { holders[victim.slot] = Holder { id, victim } }
+    if victim.slot < ids.size and ids[victim.slot] is some(id) {
+      holders[victim.slot] = Holder { id, victim }
+    }
   }
 
   holders
@@ -135,6 +146,7 @@ pub fn GradualPlan.record(edit self, load: Load, has_arrived: Bool) {
   victim = Victim { ..load.victim, uses: last_used.samples, last_used }
   evicted = @holders.put(victim.slot, Holder { id, victim })
   _ = @failed_reads.swap_remove(id)
+  @gains_in_line[id] = 0
   gain = @tree.gain(id)
   @tree.load(id, victim.slot)
   if edit @heirs is some(known) { known.update(@tree, id) }
@@ -170,8 +182,13 @@ fn GradualPlan.first_above(edit self, price: Size) -> Request? {
   claim if result is some(request) { not @failed_skins.has(request.skin) }
 
   while @line.first_above(price) is some(request) {
-    if @request_for(@tree.id_of(request.skin, request.index)) == request { return request }
+    id = @tree.id_of(request.skin, request.index)
+    if @request_for(id) == request { return request }
     @line.remove(request)
+    if request.misses == @gains_in_line[id] {
+      @gains_in_line[id] = 0
+      @enqueue(id)
+    }
   }
 
   none
@@ -226,7 +243,10 @@ fn GradualPlan.offer(edit self, victim: Victim) {
 }
 
 fn GradualPlan.enqueue(edit self, id: NodeId) {
-  if @request_for(id) is some(request) { @line.push(request) }
+  if @tree.gain(id) > @gains_in_line[id] and @request_for(id) is some(request) {
+    @gains_in_line[id] = request.misses
+    @line.push(request)
+  }
 }
 
 fn GradualPlan.enqueue_heir(edit self, id: NodeId) {

@@ -1,13 +1,13 @@
 // A line of tiles that are waiting to be read, which quickly finds the first that can pay a price.
 
-import ./planning { Request, is_due_a_retry, is_more_wanted }
+import ./planning { Request, is_due_a_retry, is_more_wanted, standing }
 
 // A request's `misses` is what it can pay. Failed reads can put a tile ahead of one that can pay
 // more, so there's a queue for each number of them. If a queue's first can't pay, none of it can.
 pub type Line {
-  // They're in the line's order, and there's a power of two of them.
+  // These are in the line's order. Empty queues bring their number up to a power of two.
+  standings: List<(Bool, Size)>,
   queues: List<Heap<Request>>,
-  queue_for_failures: Map<Size, Size>,
 
   // A binary tree of the most that any request can pay. Its root is at 1, the children of k are at
   // 2k and 2k + 1, and its second half has a leaf for each queue.
@@ -16,15 +16,13 @@ pub type Line {
 
 // `failures` has each number of failed reads that a request may have, apart from 0.
 pub fn Line.new(failures: [Size], frame_number: Size) -> Line {
-  counts = Set.of(failures + [0])
-    .keys()
-    .sorted_by(count => planning.standing(count, is_due_a_retry(count, frame_number)))
-  leaves = 1 << (counts.size - 1).bit_width()
-  Line {
-    queues: List.filled_by(leaves, _ => Heap<Request>()),
-    queue_for_failures: Map.of_pairs(List.filled_by(counts.size, at => (counts[at], Size(at)))),
-    most: List.filled(2 * leaves, Size(0)),
-  }
+  var standings =
+    (failures + [0]).map(count => standing(count, is_due_a_retry(count, frame_number)))
+  standings.sort()
+  standings.dedup()
+  leaves = 1 << (standings.size - 1).bit_width()
+  queues = List.filled_by(leaves, _ => Heap<Request>())
+  Line { standings, queues, most: List.filled(2 * leaves, Size(0)) }
 }
 
 // Returns the first request that can pay more than the price.
@@ -42,16 +40,20 @@ pub fn Line.first_above(self, price: Size) -> Request? {
 }
 
 pub fn Line.push(edit self, request: Request) {
-  at = @queue_for_failures[request.failed_reads]
+  at = @queue_for(request)
   @queues[at].push(request, is_more_wanted)
   @update(at)
 }
 
 // Takes out a request that `first_above` has just returned.
 pub fn Line.remove(edit self, request: Request) {
-  at = @queue_for_failures[request.failed_reads]
+  at = @queue_for(request)
   @queues[at].pop(is_more_wanted)
   @update(at)
+}
+
+fn Line.queue_for(self, request: Request) -> Size {
+  @standings.partition_point(other => other < request.standing())
 }
 
 // Brings the tree up to date with a queue.
