@@ -4,7 +4,8 @@
 // here too.
 
 import ./skins {
-  AddError, FrameReport, Layout, Pool, Sample, Skin, SlotCount, Storage, Tile, TileSize,
+  AddError, FrameReport, Layout, Pool, Sample, SimulatedStorage, Skin, SlotCount, Storage, Tile,
+  TileSize,
 }
 import ./src/source { Source }
 
@@ -13,6 +14,10 @@ pub port AnyDisk {
 
   // Returns false if it fails.
   read(id: Int, tile: Tile, edit bytes: [u8]) -> Bool
+}
+
+pub port AnyImage {
+  read_row(y: Int, edit row: [u8])
 }
 
 pub data AnyStorage { id: Int }
@@ -26,7 +31,8 @@ AnyStorage is Storage {
   }
 }
 
-// Storage is only ever handed zeros, so nothing that was read before can end up in its tile.
+// Storage and images are only ever handed zeros, so nothing that was read before can end up in a
+// tile or a row.
 spec fn is_blank(bytes: [u8]) -> Bool {
   every byte in bytes { byte == 0 }
 }
@@ -44,6 +50,18 @@ pub fn read(edit source: Source<AnyStorage>, layout: Layout, tile: Tile, edit by
   }
 
   source.read(layout, tile, edit bytes)
+}
+
+pub fn cut(layout: Layout) {
+  claim before AnyImage.read_row(_, row) { is_blank(row) }
+
+  skins.cut(layout, (y, edit row) => AnyImage.read_row(y, edit row), (_, _) => {})
+}
+
+pub fn from_rows(layout: Layout) -> SimulatedStorage {
+  claim before AnyImage.read_row(_, row) { is_blank(row) }
+
+  SimulatedStorage.from_rows(layout, (y, edit row) => AnyImage.read_row(y, edit row))
 }
 
 pub fn new_pool(slots: SlotCount, tile_size: TileSize) -> Pool<AnyStorage> {
