@@ -17,7 +17,7 @@ None.
 6. A sample takes constant time, however large the skin and whatever is loaded.
 7. A view that fits in the pool gets sharp, whatever was seen before it.
 8. A skin whose storage fails costs the other skins at most one read a frame.
-9. A tile never shows bytes that were read for another tile.
+9. A tile never shows bytes that were read for another tile, nor a row those of another row.
 10. In a gradual frame, each tile that arrives, unless it's stale, lessens the blur, even counting
     the tile that it evicts. So a still view never gets blurrier overall, and stops loading, in a
     pool of any size, unless the caller drops a tile or adds a skin.

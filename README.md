@@ -41,7 +41,7 @@ painted, and each level after it is half the size, down to the first that fits i
 | `cut(layout, read_row, write_tile)` | Cuts an image without ever holding it whole, for a `Storage` of your own. |
 
 tests/file_storage.tests has a `Storage` that keeps its tiles in a file, in a dozen lines. Any byte
-of a tile that yours doesn't write is 0.
+of a tile that yours doesn't write is 0, and so is any byte of a row that `read_row` doesn't write.
 
 ## Ordinary or gradual frames
 An ordinary frame loads just the tiles that samples asked for, so sharp squares appear in a smear. A

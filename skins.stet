@@ -29,8 +29,9 @@ pub type SimulatedStorage = storage.SimulatedStorage
 pub trait Storage = storage.Storage
 
 // Cuts an image into tiles at every level. It calls `read_row` for each row in turn, from the top,
-// and `write_tile` for each tile as soon as it's complete. Both are RGBA bytes. It never holds more
-// than about two rows of tiles, so the image can be far larger than memory.
+// and `write_tile` for each tile as soon as it's complete. Both are RGBA bytes, and a row starts as
+// zeros. It never holds more than about two rows of tiles, so the image can be far larger than
+// memory.
 pub fn cut<E>(
   layout: Layout,
   read_row: fn(Int, edit [u8]) fails E,

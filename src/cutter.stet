@@ -39,7 +39,11 @@ fn fill_bands<E>(
 ) fails E {
   var bands = List.filled_by(layout.coarsest + 1, level => Band(layout, level, rows_kept))
   for y in 0..layout.height {
-    read_row(y, edit bands[0].add_row())
+    // Whatever the caller leaves unwritten would otherwise show an earlier row.
+    edit row = bands[0].add_row()
+    row.fill(0)
+    read_row(y, edit row)
+
     for level in 0..bands.size {
       visit(edit bands[level])
       if level == layout.coarsest or not bands[level].ends_a_pair() { break }

@@ -30,7 +30,8 @@ pub unique type SimulatedStorage {
 // it covers. So it's left empty. Making the next level's from sixteen would slow a frame's loading.
 const derived_level = 1
 
-// Cuts up an image. `read_row` is called for each row in turn, and fills it with RGBA bytes.
+// Cuts up an image. `read_row` is called for each row in turn, and fills it with RGBA bytes. They
+// start as zeros.
 pub fn SimulatedStorage.from_rows<E>(
   layout: Layout,
   read_row: fn(Int, edit [u8]) fails E,
