@@ -85,8 +85,21 @@ pub type Pool<S: Storage> {
       if @cache.held(skin, tile) is some(bytes) { source.given.get(tile) == bytes }
     }
   }
-  // A skin's coarsest tile is never evicted or overwritten, even by a call that fails.
-  claim every pub method { @cache.keeps_coarsest(old @cache) }
+  // A skin's coarsest tile is never evicted, even by a call that fails, and only a frame's end can
+  // overwrite it.
+  claim every pub method except [end_frame] { @cache.keeps_coarsest(old @cache) }
+
+// Each skin still has its coarsest tile. That has the same bytes as in `before`, unless it was
+// stale and no longer is, which takes a successful read of it.
+spec fn Pool.renews_only_stale_tiles(self, before: Pool<S>) -> Bool {
+  @sources.size == before.sources.size and every skin in 0..@sources.size {
+    tile = before.cache.layout(skin).coarsest_tile()
+    @cache.layout(skin) == before.cache.layout(skin)
+      and @cache.held(skin, tile) is not none
+      and (@cache.held(skin, tile) == before.cache.held(skin, tile)
+        or (before.sources[skin].is_stale and not @sources[skin].is_stale))
+  }
+}
 
 // Each skin keeps one of the slots for its coarsest tile, and the rest go to whatever is wanted.
 pub fn Pool.new(slots: SlotCount, tile_size: TileSize = tiling.default_tile_size) -> Pool<S> {
@@ -182,6 +195,11 @@ pub fn Pool.end_frame(edit self, budget: Size, gradually: Bool = false) -> Frame
   claim Source.read.calls.size <= budget
   claim @cache.has_gained_at_most(budget, old @cache)
 
+  claim @renews_only_stale_tiles(old self)
+
+  // A tile only stays stale for want of budget, or because a read failed.
+  claim if succeeds and result.loaded < budget { @sources.all(source => not source.is_stale) }
+
   // A failing skin costs the others at most one read.
   claim before Pool.load(skin: wanted) { Pool.load(skin: wanted) never failed }
 
@@ -195,11 +213,19 @@ pub fn Pool.end_frame(edit self, budget: Size, gradually: Bool = false) -> Frame
   var first_failure: S.Failure? = none
   spec var arrived = List<Occupant>()
   for done in 0..budget {
-    invariant Source.read.calls.size == done and plan.reads() == done and arrived.size == done
+    invariant Source.read.calls.size == done and plan.reads == done and arrived.size == done
 
     // This is why the frame fails just if a load did.
     invariant (first_failure is none) == Pool.load never failed
-    invariant @cache.has_only_gained(arrived, old @cache) and @cache.keeps_coarsest(old @cache)
+    invariant @cache.has_only_gained(arrived, old @cache) and @renews_only_stale_tiles(old self)
+    invariant every request: Request {
+      if plan.is_waiting(request) { (old self).is_for_stale_tile(request) }
+    }
+
+    invariant every at, source in @sources {
+      if source.is_stale and first_failure is none { plan.awaits(at) }
+    }
+
     invariant every victim: Victim {
       if plan.is_free(victim) { @cache.is_spare(victim.slot) }
     }
@@ -224,7 +250,7 @@ pub fn Pool.end_frame(edit self, budget: Size, gradually: Bool = false) -> Frame
   // `arrived` is the list that shows that no more than the budget's tiles were gained.
   proof cache.gains_are_counted(@cache, old @cache, cache.Arrivals { tiles: arrived }, budget)
   if take first_failure is some(failure) { fail failure }
-  FrameReport { missing, loaded: plan.reads() }
+  FrameReport { missing, loaded: plan.reads }
 }
 
 // Takes a tile out of the pool, for when it has been rewritten in its storage, and says whether it
@@ -243,6 +269,13 @@ pub fn Pool.drop(edit self, skin: Skin, tile: Tile) -> Bool {
     @cache.has_only_lost(skin.index, tile, old @cache) and not @sources[skin.index].given.has(tile)
   } else {
     identical(@cache, old @cache)
+  }
+
+  // A coarsest tile becomes stale instead.
+  claim every at, source in @sources {
+    source.is_stale
+      == ((old @sources)[at].is_stale
+        or (at == skin.index and tile == @layout(skin).coarsest_tile()))
   }
 
   claim @cache.frames_ended() == (old @cache).frames_ended()
@@ -268,10 +301,18 @@ pub fn Pool.is_loaded(self, skin: Skin, tile: Tile) -> Bool {
 
 // Ends the frame's counting, and returns its plan and how many tiles it missed.
 fn Pool.plan_frame(edit self, gradually: Bool) -> (FramePlan, Size) {
-  claim @cache.holds_the_same_as(old @cache) and result.0.reads() == 0
+  claim @cache.holds_the_same_as(old @cache) and result.0.reads == 0
   claim (result.0.chooser is :gradual(_)) == gradually
   claim every victim: Victim {
     if result.0.is_free(victim) { @cache.is_spare(victim.slot) }
+  }
+
+  claim every request: Request {
+    if result.0.is_waiting(request) { @is_for_stale_tile(request) }
+  }
+
+  claim every skin, source in @sources {
+    if source.is_stale { result.0.awaits(skin) }
   }
 
   victims = @cache.victims()
@@ -287,10 +328,19 @@ fn Pool.plan_frame(edit self, gradually: Bool) -> (FramePlan, Size) {
   (FramePlan(:gradual(plan), @stale_requests()), missing)
 }
 
+// A coarsest tile's index is 0.
+spec fn Pool.is_for_stale_tile(self, request: Request) -> Bool {
+  request.skin < @sources.size and @sources[request.skin].is_stale and request.index == 0
+}
+
 fn Pool.stale_requests(self) -> List<Request> {
+  claim every request in result { @is_for_stale_tile(request) }
+  claim every skin, source in @sources {
+    if source.is_stale { result.any(request => request.skin == skin) }
+  }
+
   var requests = List<Request>()
   for skin, source in @sources {
-    // A coarsest tile's index is 0.
     if source.is_stale { requests.push(@request_for(skin, index: 0, misses: 0)) }
   }
 
@@ -345,11 +395,25 @@ fn Pool.request_for(self, skin: Size, index: Size, misses: Size) -> Request {
 
 // With no slot, the tile is a stale one.
 fn Pool.load(edit self, skin: Size, tile: Tile, slot: Slot?, misses: Size) fails S.Failure {
-  proved require if slot is some(spare) { @cache.is_spare(spare) }
+  proved require if slot is some(spare) {
+    @cache.is_spare(spare)
+  } else {
+    skin < @sources.size and tile == @cache.layout(skin).coarsest_tile()
+  }
+
   claim Source.read.calls.size == 1 and succeeds == Source.read never failed
   claim if fails { @cache.holds_the_same_as(old @cache) }
   claim @cache.has_only_gained([Occupant { skin, tile }], old @cache)
-    and @cache.keeps_coarsest(old @cache)
+  claim if succeeds and slot is none {
+    @cache.has_only_renewed(skin, old @cache) and not @sources[skin].is_stale
+  } else {
+    @cache.keeps_coarsest(old @cache)
+  }
+
+  claim @sources.size == old @sources.size and every at, source in @sources {
+    if source.is_stale { (old @sources)[at].is_stale }
+  }
+
   claim every other: Slot { @cache.is_spare(other) == (old @cache).is_spare(other) }
 
   @sources[skin].read(@cache.layout(skin), tile, edit @incoming)

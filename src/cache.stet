@@ -80,6 +80,19 @@ pub spec fn Cache.has_only_lost(self, skin: Size, tile: Tile, before: Cache) -> 
   }
 }
 
+// The skin's coarsest tile is still loaded, and every other tile is as it was in `before`.
+pub spec fn Cache.has_only_renewed(self, skin: Size, before: Cache) -> Bool {
+  @skin_count() == before.skin_count() and every at in 0..@skin_count() {
+    @layout(at) == before.layout(at) and every tile: Tile {
+      if at == skin and tile == @layout(at).coarsest_tile() {
+        @held(at, tile) is not none
+      } else {
+        @held(at, tile) == before.held(at, tile)
+      }
+    }
+  }
+}
+
 // A list that can be as long as any budget, which one of code's can't.
 pub spec data Arrivals { tiles: List<Occupant> }
 
@@ -184,7 +197,7 @@ pub fn Cache.add(edit self, layout: Layout, slot: Slot, coarsest: [u8]) {
   @vacate(slot)
   @write(slot, coarsest)
   sampler = Sampler { table: Table(layout, slot), misses: Misses(layout.tile_count) }
-  @slots.pin(slot)
+  @slots.pin(slot, @samplers.size)
   @samplers.push(sampler)
 }
 
@@ -205,10 +218,22 @@ pub fn Cache.load(edit self, skin: Size, tile: Tile, slot: Slot, bytes: [u8], mi
 
 // Overwrites a skin's coarsest tile in its own slot.
 pub fn Cache.renew(edit self, skin: Size, coarsest: [u8]) {
-  proved require coarsest.size == tile_bytes(@tile_size)
+  proved require skin < @skin_count(), coarsest.size == tile_bytes(@tile_size)
+  claim @has_only_renewed(skin, old self) and @held(skin, @layout(skin).coarsest_tile()) == coarsest
+  claim every slot: Slot { @is_spare(slot) == (old self).is_spare(slot) }
 
   @close_window()
-  @write(@table(skin).best_for(@layout(skin).coarsest_tile()).slot(), coarsest)
+  slot = @table(skin).best_for(@layout(skin).coarsest_tile()).slot()
+  prove @table(skin).slot_of(@layout(skin).coarsest_tile()) == slot
+  prove every at, sampler in @samplers {
+    every tile: Tile {
+      if sampler.table.slot_of(tile) == slot {
+        at == skin and tile == @layout(skin).coarsest_tile()
+      }
+    }
+  }
+
+  @write(slot, coarsest)
 }
 
 // Empties a tile's slot, or returns false if it isn't loaded or is a coarsest one.

@@ -14,21 +14,20 @@ pub data Step { request: Request, victim: Victim? }
 pub type FramePlan {
   pub readonly chooser: Chooser,
 
-  // The stale tiles that haven't been tried, and how many have.
+  // The stale tiles that haven't been tried.
   stale: Heap<Request>,
-  rereads: Size = 0,
+
+  // The reads that have been tried, including those that failed.
+  pub readonly reads: Size = 0,
 }
 
 pub fn FramePlan.new(take chooser: Chooser, take stale: List<Request>) -> FramePlan {
-  FramePlan { chooser, stale: Heap.of(stale, is_more_wanted) }
-}
-
-// The reads that have been tried, including those that failed.
-pub fn FramePlan.reads(self) -> Size {
-  @rereads + match @chooser {
-    :ordinary(plan) => plan.reads
-    :gradual(plan) => plan.reads
+  claim identical(result.chooser, old chooser) and result.reads == 0
+  claim every request: Request {
+    result.stale.items().has(request) == (old stale).has(request)
   }
+
+  FramePlan { chooser, stale: Heap.of(stale, is_more_wanted) }
 }
 
 // One of the skin's reads has failed in this frame.
@@ -47,6 +46,16 @@ pub spec fn FramePlan.is_free(self, victim: Victim) -> Bool {
   }
 }
 
+// The request is for a stale tile that hasn't been tried.
+pub spec fn FramePlan.is_waiting(self, request: Request) -> Bool {
+  @stale.items().has(request) and not @has_failed(request.skin)
+}
+
+// One of those requests is the skin's.
+pub spec fn FramePlan.awaits(self, skin: Size) -> Bool {
+  any request: Request { @is_waiting(request) and request.skin == skin }
+}
+
 // The step is one that `next` could just have returned.
 pub spec fn FramePlan.is_next(self, step: Step) -> Bool {
   victim = step.victim else return @stale.peek() == step.request
@@ -58,21 +67,40 @@ pub spec fn FramePlan.is_next(self, step: Step) -> Bool {
 
 // Returns the read to try now, or none if nothing more is worth reading.
 pub fn FramePlan.next(edit self) -> Step? {
-  claim @reads() == (old self).reads()
+  claim @reads == old @reads
   claim every skin: Size { @has_failed(skin) == (old self).has_failed(skin) }
   claim every victim: Victim { @is_free(victim) == (old self).is_free(victim) }
-  claim if result is some(step) { @is_next(step) and not @has_failed(step.request.skin) }
-
-  if @first_stale() is some(request) and not @has_rival_ahead_of(request) {
-    return Step { request, victim: none }
+  claim every request: Request { @is_waiting(request) == (old self).is_waiting(request) }
+  claim if result is some(step) {
+    @is_next(step)
+      and not @has_failed(step.request.skin)
+      and if step.victim is some(victim) { @is_free(victim) } else { @is_waiting(step.request) }
   }
 
-  load = try match edit @chooser {
+  claim every request: Request {
+    if result is none { not @is_waiting(request) }
+  }
+
+  // Any step but a stale tile's is the chooser's own answer, and so is running out.
+  claim (result is some(step) and step.victim is none)
+    or (any Plan.next returned answer { is_step_for(answer, result) })
+    or any GradualPlan.next returned answer { is_step_for(answer, result) }
+
+  reread = @first_stale().map(request => Step { request, victim: none })
+  if reread is some(step) and not @has_rival_ahead_of(step.request) { return step }
+
+  chosen = match edit @chooser {
     :ordinary(plan) => plan.next()
     :gradual(plan) => plan.next()
   }
 
+  load = chosen else return reread
   Step { request: load.request, victim: load.victim }
+}
+
+spec fn is_step_for(answer: Load?, step: Step?) -> Bool {
+  step
+    == if answer is some(load) { Step { request: load.request, victim: load.victim } } else { none }
 }
 
 fn FramePlan.first_stale(edit self) -> Request? {
@@ -99,7 +127,7 @@ fn FramePlan.has_rival_ahead_of(edit self, stale: Request) -> Bool {
 // Takes note of how the step from `next` went.
 pub fn FramePlan.record(edit self, step: Step, has_arrived: Bool) {
   proved require @is_next(step)
-  claim @reads() == (old self).reads() + 1
+  claim @reads == old @reads + 1
   claim every skin: Size {
     @has_failed(skin)
       == ((old self).has_failed(skin) or (skin == step.request.skin and not has_arrived))
@@ -109,6 +137,12 @@ pub fn FramePlan.record(edit self, step: Step, has_arrived: Bool) {
     if @is_free(victim) { (old self).is_free(victim) }
   }
 
+  claim every request: Request {
+    (step.victim is none and request == step.request)
+      or @is_waiting(request) == ((old self).is_waiting(request) and not @has_failed(request.skin))
+  }
+
+  @reads += 1
   if step.victim is some(victim) {
     load = Load { request: step.request, victim }
     match edit @chooser {
@@ -119,7 +153,6 @@ pub fn FramePlan.record(edit self, step: Step, has_arrived: Bool) {
     return
   }
 
-  @rereads += 1
   @stale.pop(is_more_wanted)
   if has_arrived { return }
   match edit @chooser {

@@ -16,9 +16,6 @@ data Holder { id: NodeId, victim: Victim }
 // Gives each read to the tile with the most gain, of those that are worth a slot. Tiles wait in the
 // same order as in an ordinary frame, so a request's `misses` is its tile's gain.
 pub type GradualPlan {
-  // The loads that have been tried, including those that failed.
-  pub readonly reads: Size = 0,
-
   // The skins that have had a read fail in this frame.
   pub readonly failed_skins: Set<Size> = Set(),
 
@@ -57,7 +54,7 @@ pub fn GradualPlan.new(
   take failed_reads: Map<NodeId, Size>,
   frame_number: Size,
 ) -> GradualPlan {
-  claim result.reads == 0 and result.failed_skins.is_empty()
+  claim result.failed_skins.is_empty()
   claim every victim: Victim {
     result.is_free(victim) == victims.any(given => given.slot == victim.slot)
   }
@@ -104,7 +101,7 @@ fn holders_among(victims: [Victim], tree: BlurTree) -> Map<Slot, Holder> {
 // Returns the load to try now, or none if no tile is worth a slot. Its request's `misses` is the
 // samples that the tile would sharpen.
 pub fn GradualPlan.next(edit self) -> Load? {
-  claim @reads == old @reads and identical(@failed_skins, old @failed_skins)
+  claim identical(@failed_skins, old @failed_skins)
   claim every victim: Victim { @is_free(victim) == (old self).is_free(victim) }
   claim if result is some(load) {
     @is_free(load.victim) and not @failed_skins.has(load.request.skin)
@@ -126,7 +123,6 @@ pub fn GradualPlan.next(edit self) -> Load? {
 // Takes note of how the load from `next` went.
 pub fn GradualPlan.record(edit self, load: Load, has_arrived: Bool) {
   proved require @is_free(load.victim)
-  claim @reads == old @reads + 1
   claim every victim: Victim { @is_free(victim) == (old self).is_free(victim) }
 
   // A failure ends the loading of its own skin only.
@@ -135,7 +131,6 @@ pub fn GradualPlan.record(edit self, load: Load, has_arrived: Bool) {
       == ((old @failed_skins).has(skin) or (skin == load.request.skin and not has_arrived))
   }
 
-  @reads += 1
   if not has_arrived {
     @end_loading(load.request.skin)
     return
@@ -165,6 +160,8 @@ pub fn GradualPlan.end_loading(edit self, skin: Size) { @failed_skins.add(skin) 
 
 // The first in line of the tiles that are worth a slot.
 pub fn GradualPlan.most_wanted(edit self) -> Request? {
+  claim identical(@failed_skins, old @failed_skins)
+  claim every victim: Victim { @is_free(victim) == (old self).is_free(victim) }
   claim if result is some(request) { not @failed_skins.has(request.skin) }
 
   // This is the cost of the cheapest slot for a tile that's no relative of the one in it.

@@ -8,8 +8,8 @@ pub type SlotCount = Int where 1 <= it <= max_slots
 // `skin` is the skin's position in the pool.
 pub data Occupant { skin: Size, tile: Tile }
 
-// A pinned slot holds a skin's coarsest tile.
-pub type Content = empty | pinned | evictable(Occupant)
+// A pinned slot holds the coarsest tile of the skin at that position.
+pub type Content = empty | pinned(Size) | evictable(Occupant)
 
 // The last frame that sampled a tile or had it loaded, and how many samples used it or missed it
 // then.
@@ -40,7 +40,7 @@ pub type Slots {
 
 // The slot could be given to another tile.
 pub spec fn Slots.is_spare(self, slot: Slot) -> Bool {
-  slot < @contents.size and @contents[slot] is not :pinned
+  slot < @contents.size and @contents[slot] is not :pinned(_)
 }
 
 // A slot that could be given to another tile, and what that would cost.
@@ -84,7 +84,7 @@ pub fn Slots.victims(self) -> List<Victim> {
 
   var victims = List<Victim>()
   for slot, content in @contents {
-    if content is :pinned { continue }
+    if content is :pinned(_) { continue }
     victims.push(Victim {
       slot,
       uses: @uses(slot),
@@ -104,7 +104,7 @@ pub fn Victim.rank(self) -> (Int, Int, Int, Int) {
 
 // Empties a slot, and returns the tile that was in it.
 pub fn Slots.clear(edit self, slot: Slot) -> Occupant? {
-  require @contents[slot] is not :pinned
+  require @contents[slot] is not :pinned(_)
   proved require @is_spare(slot)
   claim @contents == (old @contents).with_item_at(slot, :empty)
   claim result == if (old @contents)[slot] is :evictable(occupant) { occupant } else { none }
@@ -115,11 +115,11 @@ pub fn Slots.clear(edit self, slot: Slot) -> Occupant? {
 }
 
 // Gives an empty slot to a skin's coarsest tile for good.
-pub fn Slots.pin(edit self, slot: Slot) {
+pub fn Slots.pin(edit self, slot: Slot, skin: Size) {
   proved require @contents.get(slot) == :empty
-  claim @contents == (old @contents).with_item_at(slot, :pinned)
+  claim @contents == (old @contents).with_item_at(slot, :pinned(skin))
 
-  @contents[slot] = :pinned
+  @contents[slot] = :pinned(skin)
 }
 
 // Gives an empty slot to a finer tile, which the last frame missed that many times.

@@ -8,7 +8,7 @@ fn Slots.eviction_order(self) -> List<Int> {
 
 test "empty slots go first, then the longest idle, then the least sampled, and never a pinned one" {
   var slots = Slots(6)
-  slots.pin(0)
+  slots.pin(0, skin: 0)
   for slot in 1..=4 { slots.fill(slot, occupant(slot), misses: 1) }
   slots.end_frame()
   slots.count_hits(3, 1)
@@ -48,7 +48,7 @@ test "a tile doesn't inherit the uses of the one that it replaces" {
 
 test "a tile's hits leave out its fallbacks, and last until the frame ends even if it's evicted" {
   var slots = Slots(4)
-  slots.pin(0)
+  slots.pin(0, skin: 0)
   for slot in 1..=3 { slots.fill(slot, occupant(slot), misses: 1) }
   for slot, hits in [9, 5, 2, 0] {
     slots.count_hits(slot, hits)

@@ -25,9 +25,6 @@ pub data Load { request: Request, victim: Victim }
 // Pairs the most wanted tiles with the least used slots. It gives one load at a time, since the
 // next depends on whether that tile could be read.
 pub type Plan {
-  // The loads that have been tried, including those that failed.
-  pub readonly reads: Size = 0,
-
   // The view fits if each missing tile can have a slot whose tile no sample asked for. Then only
   // those slots are taken, however many samples fell back on them.
   view_fits: Bool,
@@ -40,7 +37,6 @@ pub type Plan {
   // The requests that left the queue without being tried.
   passed_over: ProofOnly<List<Request>> = proof_only([]),
 }
-  claim @reads + @queue.size <= 1 << 48
   claim is_heap(@queue.items(), is_more_wanted) and is_heap(@free.items(), goes_first)
   claim if @view_fits { @queue.size <= @free.size }
   claim every request in @passed_over {
@@ -63,7 +59,7 @@ pub spec fn Plan.is_next(self, load: Load) -> Bool {
 
 pub fn Plan.new(take requests: List<Request>, take victims: List<Victim>) -> Plan {
   spec fits = (old requests).size <= (old victims).count(victim => not victim.is_asked_for)
-  claim result.reads == 0 and result.failed_skins.is_empty() and result.view_fits == fits
+  claim result.failed_skins.is_empty() and result.view_fits == fits
   claim every request: Request { result.is_waiting(request) == (old requests).has(request) }
 
   // A view that fits loses no tile that it asked for.
@@ -79,7 +75,7 @@ pub fn Plan.new(take requests: List<Request>, take victims: List<Victim>) -> Pla
 
 // Returns the load to try now, or none if nothing more is worth loading.
 pub fn Plan.next(edit self) -> Load? {
-  claim @reads == old @reads and @view_fits == old @view_fits
+  claim @view_fits == old @view_fits
   claim identical(@failed_skins, old @failed_skins) and identical(@free, old @free)
   claim every request: Request { @is_waiting(request) == (old self).is_waiting(request) }
   claim if result is some(load) {
@@ -137,7 +133,7 @@ pub fn Plan.next(edit self) -> Load? {
 // Takes note of how the load from `next` went.
 pub fn Plan.record(edit self, load: Load, has_arrived: Bool) {
   proved require @is_next(load)
-  claim @reads == old @reads + 1 and @view_fits == old @view_fits
+  claim @view_fits == old @view_fits
 
   // A failure ends the loading of its own skin only, and leaves the slot for the next tile.
   claim every skin: Size {
@@ -155,7 +151,6 @@ pub fn Plan.record(edit self, load: Load, has_arrived: Bool) {
     (victim == load.victim and has_arrived) or @is_free(victim) == (old self).is_free(victim)
   }
 
-  @reads += 1
   @queue.pop(is_more_wanted)
   if has_arrived { @free.pop(goes_first) } else { @end_loading(load.request.skin) }
 }

@@ -13,9 +13,11 @@ pub type Source<S: Storage> {
   // The coarsest tile has been dropped since it was last read.
   pub readonly is_stale: Bool = false,
 
-  // The bytes of each tile's last successful read, unless it has been dropped since.
+  // The bytes of each tile's last successful read, unless it has left the pool by a drop since.
   pub readonly given: ProofOnly<SpecMap<Tile, List<u8>>>,
 }
+  // Nothing but a read ends staleness.
+  claim every pub method except [read] { @is_stale or not old @is_stale }
 
 pub fn Source.new(take storage: S) -> Source<S> {
   Source { storage, failed_reads: Map(), given: proof_only(SpecMap<Tile, List<u8>>()) }
@@ -31,6 +33,7 @@ pub fn Source.mark_stale(edit self) { @is_stale = true }
 
 pub fn Source.read(edit self, layout: Layout, tile: Tile, edit bytes: [u8]) fails S.Failure {
   claim @given == if succeeds { (old @given).with_entry(tile, bytes) } else { old @given }
+  claim @is_stale == (old @is_stale and not (succeeds and tile == layout.coarsest_tile()))
   claim every index: Size {
     before = (old self).failures(index)
     @failures(index)
@@ -47,6 +50,6 @@ pub fn Source.read(edit self, layout: Layout, tile: Tile, edit bytes: [u8]) fail
   }
 
   _ = @failed_reads.swap_remove(index)
-  if tile.level == layout.coarsest { @is_stale = false }
+  if tile == layout.coarsest_tile() { @is_stale = false }
   @given = proof_only(@given.with_entry(tile, bytes))
 }

@@ -9,7 +9,7 @@ spec fn agrees(table: Table, skin: Int, contents: [Content]) -> Bool {
     if table.slot_of(tile) is some(slot) {
       slot < contents.size
         and if tile.level == table.layout.coarsest {
-          contents[slot] is :pinned
+          contents[slot] is :pinned(owner) and owner == skin
         } else {
           contents[slot] is :evictable(occupant) and occupant.skin == skin and occupant.tile == tile
         }
