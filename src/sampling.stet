@@ -41,7 +41,10 @@ pub inline fn Sampler.sample(self, texels: [u8], key: Key, u: F64, v: F64) -> (W
   color =
     filter.color_in_tile(@tile_in(texels, lookup.best), layout.tile_size, x >> found, y >> found)
   proof {
+    // The word's bytes are the color's channels.
     rules.word_has_channels(color)
+
+    // The tile that was blended is the one in the table's slot.
     unfold rules.bytes_in_slot(texels, layout.tile_size, lookup.best.slot())
 
     // The table points at the finest loaded tile, so blending that one is enough.
