@@ -133,6 +133,9 @@ fn check_dropping(edit pool: Pool<Generated>, skin: Skin) {
     check(was_dropped == (level < coarsest), "any tile but the coarsest should be dropped")
     check(pool.sample(skin, 0.0, 0.0).level == coarsest, "the coarsest tile should be used")
   }
+
+  report = pool.end_frame(budget: 9)
+  check(report.missing == 1 and report.loaded == 2, "the stale tile should be read again")
 }
 
 fn check_rows_match_samples(edit pool: Pool<Generated>, skin: Skin, level: Int) {
