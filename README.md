@@ -34,7 +34,7 @@ painted, and each level after it is half the size, down to the first that fits i
 | `pool.add(storage)` | Loads a skin's coarsest tile, which keeps its slot for good, and returns a handle. A skin of more than 2^28 tiles, counting all its levels, is refused with `AddError.too_large`. |
 | `pool.sample(skin, u, v, level = 0)` | Returns a bilinear color and the level used, which is the finest that's loaded at `level` or coarser. |
 | `pool.sample_all(skin, us, vs, level, …)` | Does the same for a row of pixels, about three times as fast, and writes RGBA bytes. |
-| `pool.end_frame(budget)` | Loads the most missed tiles, and says how many were missing and how many it loaded. |
+| `pool.end_frame(budget)` | Loads any stale tiles and the most missed ones, and says how many were missing and how many it loaded. |
 | `pool.end_frame(budget, gradually: true)` | Loads the tiles that take away the most blur, including those in between. So it may load more than were missing. |
 | `pool.drop(skin, tile)` | Takes a repainted tile out of the pool, and says whether it did. It says no if the tile isn't loaded, or is the skin's coarsest, which a frame then reads again in place. |
 | `layout.level_for(du, dv)` | Chooses the level for a pixel that spans that much of the skin. |
@@ -195,18 +195,32 @@ Dropping a tile costs what evicting it does, in a pool of any size. That's a few
 fine tile. For the coarsest that can be dropped, it's 0.01 ms in a 65,536-texel skin, 13 ms at
 1,048,576, and 70 ms at the limit of 2^28 tiles.
 
-Those frames are ordinary. These are the times to end a gradual one, apart from its reads, on a
-machine that takes about a third longer over the shot. The memory is freed when `end_frame` returns.
+Those frames are ordinary. These are the times to end a gradual one, apart from its reads, on an AMD
+EPYC that takes about a third less over the shot. The memory is freed when `end_frame` returns.
 
 | Gradual frame | Skin's side | Time | Memory |
 |-|-|-|-|
-| 1080p, with a budget of 8 | 65,536 | 0.25 ms, and 1.1 ms at worst | |
-| 100,000 scattered tiles missing, 4,096 slots and a budget of 1,000 | 65,536 | 0.3 s | 55 MB |
-| The same | 1,048,576 | 1 s | 170 MB |
+| 1080p, with a budget of 8 | 65,536 | 0.07 ms, and 0.3 ms at worst | |
+| 100,000 scattered tiles missing, 4,096 slots and a budget of 1,000 | 65,536 | 0.06 s | 21 MB |
+| The same | 1,048,576 | 0.4 s | 70 MB |
 
-The last takes about 2 s in a skin of 2^28 tiles. Gradual frames load more coarse tiles, so they
+The last takes about 0.7 s in a skin of 2^28 tiles. Gradual frames load more coarse tiles, so they
 rewrite more of the table. After a cut to a distant view of a 1,048,576-texel skin, a 1080p frame
 can take 13 ms.
+
+    stet build test/vast_frames.stet -o tmp/vast_frames && tmp/vast_frames
+
+That ends three much larger ones, whose times include putting each tile in its slot.
+
+| Gradual frame | Slots | Reads | Time |
+|-|-|-|-|
+| A zoom by one level, in a full pool | 65,537 | 65,536 | 0.4 s |
+| 400,000 scattered samples, which don't fit | 65,536 | 76,499 | 1.9 s, against 0.9 s for an ordinary one |
+| 102,400 tiles in view, after 1,100 frames of failed reads | 204,800 | 136,400 | 0.4 s |
+
+Four times the view, slots and budget is four or five times the work, whether or not the pool is
+full or reads have failed. The time grows faster at the size where a frame outgrows the processor's
+caches.
 
 ## What's proved
 These hold with storage that gives any bytes and fails at any time (proved.stet), and for both kinds
@@ -219,7 +233,7 @@ of frame unless they name one. They don't rule out a panic, or say how long a ca
   from a neighbor in the pool.
 - **A loaded tile has just the bytes that its own storage wrote when it was last read,** and zeros
   elsewhere. That `cut` and the simulated storage give the right bytes, border included, is only
-  tested.
+  tested. That they hand `read_row` a row of zeros is proved.
 - Sampling always ends, never allocates, reads no storage and changes nothing that's loaded. It
   looks up at most one tile for each sample. That it takes constant time is only tested.
 
@@ -227,12 +241,17 @@ The first two start from a position in 256ths of a texel. That u and v are round
 position, and to the same one by every way of sampling, is only tested.
 
 ### Adding, dropping and loading
-- **No call evicts, drops or overwrites a skin's coarsest tile,** even if it fails.
-- **Once a tile is dropped, no sample comes from it until it has been read again.** Every other
-  tile, of every skin, is as it was. `drop` says yes just if the tile was loaded and isn't a
-  coarsest one, and otherwise changes nothing. It reads nothing, and leaves the record of failed
-  reads and the frame's number alone.
-- **`end_frame` never reads or loads more tiles than its budget,** even if a read fails.
+- **No call evicts or drops a skin's coarsest tile,** even if it fails. Its bytes only change if
+  it's stale, when `end_frame` has read that same tile successfully.
+- **Once a tile is dropped, no sample comes from it until it has been read again,** unless it's a
+  coarsest one. Every other tile, of every skin, is as it was. `drop` says yes just if the tile was
+  loaded and isn't a coarsest one, and otherwise changes nothing that's loaded. It reads nothing,
+  and leaves the record of failed reads and the frame's number alone.
+- **Dropping a coarsest tile makes it stale, and only a successful read of it ends that.** If a
+  frame ends with budget left and no failed read, no tile is stale. Its place in line is only
+  tested.
+- **`end_frame` never reads or loads more tiles than its budget,** counting the stale ones, even if
+  a read fails.
 - **Once a skin's read has failed, it isn't read again in that frame.** A failed read evicts
   nothing, and `end_frame` fails just if a read did. That it passes on the first failure, and goes
   on loading the other skins, is only tested.
@@ -246,7 +265,8 @@ Only the choice is proved. It's only tested that the misses, uses and slots that
 counted rightly, that the least used slot goes first, and that each chosen tile then arrives and
 evicts only the tile in its slot. A gradual frame's choice is only tested.
 
-These are about the skins that haven't had a read fail in the frame.
+These are about the tiles that aren't stale, and the budget that stale ones leave, in the skins that
+haven't had a read fail in the frame.
 - **It chooses the most missed tiles first,** of those whose last read didn't fail.
 - If all the tiles that the frame asked for would fit in the pool, it gives up none of them, and
   chooses as many of the missing ones as the budget allows.
@@ -262,12 +282,17 @@ src/rules.stet says what a right sample is, and `stet prove --list-claims` lists
 - That a sample has exactly the color that the whole image would give at its level.
   tests/model.tests compares a pool with a plain version through generated runs, and also checks
   which tiles are loaded and evicted, and that a view which fits in the pool ends up sharp.
-- Which tiles a gradual frame reads and evicts, even when reads fail. tests/gradual_model.tests runs
-  both kinds of frame against a plain version, which finds each gain and cost by taking every sample
-  again.
-- That each tile of a gradual frame lessens the blur, so that a still view stops loading, and that a
-  view which fits never gets coarser and ends up sharp. tests/gradual_rules.tests judges those by
-  real samples, and test/busy_frames.stet times the built code on large frames.
+- Which tiles a gradual frame reads and evicts, even when reads fail, and where stale tiles come in
+  either kind. tests/gradual_model.tests runs both kinds of frame against a plain version, which
+  finds each gain and cost by taking every sample again.
+- That each new tile of a gradual frame lessens the blur, so that a still view stops loading, and
+  that a view which fits never gets coarser and ends up sharp. tests/gradual_rules.tests judges
+  those by real samples.
+- How long a gradual frame takes. test/busy_frames.stet and test/vast_frames.stet time the built
+  code on large ones. test/frame_time.sh counts how its work grows in 32 drawn scenes, and is
+  skipped without valgrind.
+- That the ways of repainting above leave no old paint, and that `rewrite` has only the changed
+  tiles read again (tests/file_storage.tests).
 - That a dropped tile's slot is filled first, and how the samples before a drop count
   (tests/dropping.tests and tests/gradual_model.tests). That a drop takes no longer in a larger
   pool is counted by test/drop_time.sh, which is skipped without valgrind.

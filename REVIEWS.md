@@ -1,4 +1,6 @@
 # Reviews
+Both reviews' bugs have since been fixed, and questions 1, 5, 6 and 9 settled as README.md now says.
+The owner has chosen to leave the others as the program has them.
 
 ## 2027-01-07, at c25aab4
 One bug was found, and it's about time. No call gave an answer that the rules forbid.
