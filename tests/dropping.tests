@@ -1,14 +1,9 @@
 // Worked cases of dropping a tile.
 
 import skins { FrameReport, Sample, SlotCount }
-import ./preview { Drive, FakeDrive, Key, Outcome, Preview, blue, red }
+import ./preview { Drive, FakeDrive, Key, Preview, blue, in_second_skin, loads, red, strip, tile }
 
 with Drive = FakeDrive {}
-
-// Its levels are 0 to 4.
-const strip = (64, 4)
-
-fn tile(level: Int, column: Int) -> Key { Key { level, column } }
 
 // Each of `loaded` has arrived in a frame of its own. There's a second skin if one of them needs
 // it.
@@ -21,10 +16,6 @@ fn strips_with(loaded: [Key], slots: SlotCount = 200) -> Preview {
   }
 
   preview
-}
-
-fn loads(tiles: [Key], missing: Size) -> Outcome {
-  Outcome { tried: tiles, ending: :reported(FrameReport { missing, loaded: tiles.size }) }
 }
 
 test "a repainted tile shows its old paint until it's dropped, and is then read afresh" {
@@ -79,10 +70,10 @@ test "a coarsest tile isn't dropped, so there's still something to draw" {
 }
 
 test "another skin keeps its tile in the same place" {
-  in_second_skin = Key { ..tile(0, 0), skin: 1 }
-  var preview = strips_with([tile(0, 0), in_second_skin])
+  twin = in_second_skin(tile(0, 0))
+  var preview = strips_with([tile(0, 0), twin])
   expect preview.drop(tile(0, 0))
-  expect preview.is_loaded(in_second_skin) and not preview.is_loaded(tile(0, 0))
+  expect preview.is_loaded(twin) and not preview.is_loaded(tile(0, 0))
 }
 
 test "a dropped tile's slot is the first to be filled" {

@@ -43,14 +43,14 @@ test "each tile that arrives lessens the blur, so a still view stops loading in 
   view = view_of(spots)
   var levels = preview.draw(view)
   loop {
-    loaded = preview.end_frame(1 + extra_budget).tried.size
+    loaded = preview.end_frame(1 + extra_budget, gradually: true).tried.size
     if loaded == 0 { break }
     before = replace(edit levels, preview.draw(view))
     expect levels.sum() <= before.sum() - loaded
   }
 
   expect preview.draw(view) == levels
-  expect preview.end_frame(budget: 99).tried.is_empty()
+  expect preview.end_frame(budget: 99, gradually: true).tried.is_empty()
 }
 
 test "a view that fits never has a sample get coarser, and ends up fully sharp" (
@@ -64,7 +64,7 @@ test "a view that fits never has a sample get coarser, and ends up fully sharp" 
   preview.replay(history)
   var levels = preview.draw(view)
   while levels != view.map(key => key.level) {
-    expect preview.end_frame(1 + extra_budget).tried.size > 0
+    expect preview.end_frame(1 + extra_budget, gradually: true).tried.size > 0
     before = replace(edit levels, preview.draw(view))
     for at, level in levels { expect level <= before[at] }
   }
@@ -84,7 +84,7 @@ test "whatever fails, a frame keeps to its budget, and a view that fits gets no 
   for faults in frames {
     Drive.dead_skins = [0, 1].filter(skin => faults.dead_skins[skin])
     Drive.bad_tiles = faults.bad_tiles.map(spot => spot.key())
-    expect preview.end_frame(faults.budget).tried.size <= faults.budget
+    expect preview.end_frame(faults.budget, gradually: true).tried.size <= faults.budget
     before = replace(edit levels, preview.draw(view))
     for at, level in levels { expect level <= before[at] }
   }

@@ -6,9 +6,17 @@ pub const tile_size = 4
 pub const red = Color { r: 255, g: 0, b: 0 }
 pub const blue = Color { r: 0, g: 0, b: 255 }
 
+// A skin of one row of tiles, whose levels are 0 to 4.
+pub const strip = (64, 4)
+
 // `skin` is the skin's position in the pool.
 pub data Key { skin: Int = 0, level: Int, row: Int = 0, column: Int }
 pub data Unreadable { key: Key }
+
+// A tile in the first skin's top row.
+pub fn tile(level: Int, column: Int) -> Key { Key { level, column } }
+
+pub fn in_second_skin(key: Key) -> Key { Key { ..key, skin: 1 } }
 
 fn Key.tile(self) -> Tile { Tile { level: @level, column: @column, row: @row } }
 
@@ -71,6 +79,15 @@ pub fn Preview.sample(edit self, key: Key) -> Sample {
   @pool.sample(@handles[key.skin], u, v, key.level)
 }
 
+// Samples the middle of a tile, just so that the frame asks for it.
+pub fn Preview.look(edit self, key: Key, times: Int = 1) {
+  handle = @handles[key.skin]
+  grid = @pool.layout(handle).grid(key.level)
+  u = (F64(key.column) + 0.5) / F64(grid.columns)
+  v = (F64(key.row) + 0.5) / F64(grid.rows)
+  for _ in 0..times { _ = @pool.sample(handle, u, v, key.level) }
+}
+
 // Samples the tiles in one run. They're all of the same skin and level.
 pub fn Preview.sample_all(edit self, run: [Key]) -> List<Sample> {
   (us, vs) = (run.map(key => @position_in(key).0), run.map(key => @position_in(key).1))
@@ -106,7 +123,15 @@ pub fn Preview.is_loaded(self, key: Key) -> Bool { @pool.is_loaded(@handles[key.
 pub type Ending = reported(FrameReport) | failed_at(Key)
 pub data Outcome { tried: List<Key>, ending: Ending }
 
-pub fn Preview.end_frame(edit self, budget: Size, gradually: Bool = true) -> Outcome {
+// A frame that reads just these tiles, and succeeds.
+pub fn loads(tiles: [Key], missing: Size) -> Outcome {
+  Outcome { tried: tiles, ending: :reported(FrameReport { missing, loaded: tiles.size }) }
+}
+
+// A frame whose only read fails.
+pub fn fails_at(key: Key) -> Outcome { Outcome { tried: [key], ending: :failed_at(key) } }
+
+pub fn Preview.end_frame(edit self, budget: Size, gradually: Bool = false) -> Outcome {
   before = Drive.read.calls.size
   ending = Ending.reported(@pool.end_frame(budget, gradually)) catch failure {
     Ending.failed_at(failure.key)

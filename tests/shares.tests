@@ -1,84 +1,23 @@
 // Several skins on shares that drop out.
 
-import skins { FrameReport, Layout, Pool, Side, Skin, SlotCount, Storage, Tile }
+import skins { FrameReport, SlotCount }
+import ./preview { Drive, FakeDrive, Key, Outcome, Preview, fails_at, loads, tile_size }
 
-const tile_size = 4
+with Drive = FakeDrive {}
 
-// `skin` is the skin's position in the pool.
-data Key { skin: Int, column: Int, level: Int = 0 }
-data Unreadable { key: Key }
-
-port Shares {
-  // Returns false if it fails.
-  read(key: Key) -> Bool
-}
-
-shared type FakeShares {
-  dead_skins: List<Int> = [],
-  bad_tiles: List<Key> = [],
-  tried: List<Key> = [],
-}
-
-FakeShares is Shares {
-  fn read(edit self, key: Key) -> Bool {
-    @tried.push(key)
-    not @dead_skins.has(key.skin) and not @bad_tiles.has(key)
-  }
-}
-
-with Shares = FakeShares {}
-
-// One row of tiles. The coarsest can always be read.
-type Strip { skin: Int, shape: Layout }
-
-Strip is Storage {
-  fn layout(self) -> Layout { @shape }
-
-  fn read_tile(edit self, tile: Tile, edit texels: [u8]) fails Unreadable {
-    texels.fill(0)
-    key = Key { skin: @skin, column: tile.column, level: tile.level }
-    if tile.level < @shape.coarsest and not Shares.read(key) { fail Unreadable { key } }
-  }
-}
-
-type Preview { pool: Pool<Strip>, handles: List<Skin> }
-
-fn Preview.new(skin_count: Int, width: Side, slots: SlotCount = 200) -> Preview {
-  var pool = Pool<Strip>.new(slots, tile_size), handles = List<Skin>()
-  for skin in 0..skin_count {
-    handles.push(pool.add(Strip { skin, shape: Layout(width, tile_size, tile_size) }))
-  }
-
-  Preview { pool, handles }
-}
-
-fn Preview.look(edit self, key: Key, times: Int = 1) {
-  handle = @handles[key.skin]
-  u = (F64(key.column) + 0.5) / F64(@pool.layout(handle).grid(key.level).columns)
-  for _ in 0..times { _ = @pool.sample(handle, u, 0.5, key.level) }
-}
-
-fn Preview.is_loaded(self, key: Key) -> Bool {
-  @pool.is_loaded(@handles[key.skin], Tile { level: key.level, column: key.column, row: 0 })
-}
-
-type Ending = reported(FrameReport) | failed_at(Key)
-data Outcome { tried: List<Key>, ending: Ending }
-
-fn Preview.end_frame(edit self, budget: Size) -> Outcome {
-  Shares.tried.clear()
-  ending = Ending.reported(@pool.end_frame(budget)) catch failure { Ending.failed_at(failure.key) }
-  Outcome { tried: copy Shares.tried, ending }
+// Each skin is one row of tiles.
+fn strips(skin_count: Int, width: Int, slots: SlotCount = 200) -> Preview {
+  Preview(List.filled(skin_count, (width, tile_size)), slots)
 }
 
 // Finest tiles of the first, second and third skin.
-fn a(column: Int) -> Key { Key { skin: 0, column } }
-fn b(column: Int) -> Key { Key { skin: 1, column } }
-fn c(column: Int) -> Key { Key { skin: 2, column } }
+fn a(column: Int) -> Key { Key { skin: 0, level: 0, column } }
+fn b(column: Int) -> Key { Key { skin: 1, level: 0, column } }
+fn c(column: Int) -> Key { Key { skin: 2, level: 0, column } }
 
 test "a dead skin costs a healthy one a single read, even while the camera pans" {
-  var preview = Preview(skin_count: 2, width: 8192)
-  Shares.dead_skins = [0]
+  var preview = strips(skin_count: 2, width: 8192)
+  Drive.dead_skins = [0]
   for frame in 0..20 {
     healthy = List.filled_by(7, k => b(frame * 7 + k))
     for column in frame..frame + 64 { preview.look(a(column), times: 10) }
@@ -90,8 +29,8 @@ test "a dead skin costs a healthy one a single read, even while the camera pans"
 }
 
 test "each dead skin is read once, and the first failure is passed on" {
-  var preview = Preview(skin_count: 3, width: 64)
-  Shares.dead_skins = [0, 1]
+  var preview = strips(skin_count: 3, width: 64)
+  Drive.dead_skins = [0, 1]
   view = [(b(0), 9), (a(0), 5), (a(1), 4), (c(0), 3), (c(1), 2), (c(2), 1)]
   for (key, times) in view { preview.look(key, times) }
   expect preview.end_frame(budget: 4)
@@ -100,8 +39,8 @@ test "each dead skin is read once, and the first failure is passed on" {
 }
 
 test "the slot that a failed tile would have had goes to the next, if there's budget left" {
-  var preview = Preview(skin_count: 2, width: 64, slots: 3)
-  Shares.dead_skins = [0]
+  var preview = strips(skin_count: 2, width: 64, slots: 3)
+  Drive.dead_skins = [0]
   preview.look(a(0), times: 9)
   preview.look(b(0))
   budget = each(1, 2)
@@ -116,17 +55,13 @@ fn Preview.pan(edit self, frame: Int) -> Outcome {
   @end_frame(budget: 2)
 }
 
-const corner_fails = Outcome { tried: [a(0)], ending: :failed_at(a(0)) }
-
-fn loads_two(first: Int, second: Int) -> Outcome {
-  Outcome { tried: [a(first), a(second)], ending: :reported(FrameReport { missing: 3, loaded: 2 }) }
-}
+fn loads_two(first: Int, second: Int) -> Outcome { loads([a(first), a(second)], missing: 3) }
 
 test "a tile that failed once is read in frame 8, though a moving camera fills the budget" {
-  var preview = Preview(skin_count: 1, width: 16384)
-  Shares.bad_tiles = [a(0)]
-  expect preview.pan(1) == corner_fails
-  Shares.bad_tiles = []
+  var preview = strips(skin_count: 1, width: 16384)
+  Drive.bad_tiles = [a(0)]
+  expect preview.pan(1) == fails_at(a(0))
+  Drive.bad_tiles = []
   for frame in 2..=7 {
     expect preview.pan(frame) == loads_two(frame * 2, frame * 2 + 1)
   }
@@ -136,19 +71,19 @@ test "a tile that failed once is read in frame 8, though a moving camera fills t
 }
 
 test "a tile that can never be read spoils only every eighth frame" {
-  var preview = Preview(skin_count: 1, width: 16384)
-  Shares.bad_tiles = [a(0)]
+  var preview = strips(skin_count: 1, width: 16384)
+  Drive.bad_tiles = [a(0)]
   for frame in 1..=24 {
     is_tried = [1, 8, 16, 24].has(frame)
     expect preview.pan(frame)
-      == if is_tried { corner_fails } else { loads_two(frame * 2, frame * 2 + 1) }
+      == if is_tried { fails_at(a(0)) } else { loads_two(frame * 2, frame * 2 + 1) }
     expect preview.is_loaded(a(frame * 2)) == not is_tried
   }
 }
 
 // Generated runs have three skins, each with four finest tiles and two of level 1.
 fn three_skins(spare_slots: Int) -> Preview {
-  Preview(skin_count: 3, width: 16, slots: 3 + spare_slots)
+  strips(skin_count: 3, width: 16, slots: 3 + spare_slots)
 }
 
 type Few = Int where 0 <= it <= 5
@@ -168,8 +103,8 @@ fn Frame.can_read(self, key: Key) -> Bool {
 }
 
 fn Preview.run(edit self, frame: Frame) -> Outcome {
-  Shares.dead_skins = [0, 1, 2].filter(skin => frame.dead_skins[skin])
-  Shares.bad_tiles = frame.bad_tiles.map(spot => spot.key())
+  Drive.dead_skins = [0, 1, 2].filter(skin => frame.dead_skins[skin])
+  Drive.bad_tiles = frame.bad_tiles.map(spot => spot.key())
   for key in frame.samples() { @look(key) }
   @end_frame(frame.budget)
 }
@@ -195,20 +130,20 @@ test "a tile that can be read again arrives within eight frames, however busy th
   rivals: [(Third, Few); 8],
   extra_budget: Few,
 ) {
-  var preview = Preview(skin_count: 3, width: 1024, slots: 60)
+  var preview = strips(skin_count: 3, width: 1024, slots: 60)
   wanted = spot.key()
-  Shares.bad_tiles = [wanted]
+  Drive.bad_tiles = [wanted]
   for _ in 0..=failures {
     preview.look(wanted)
     expect preview.end_frame(budget: 1).ending == :failed_at(wanted)
   }
 
-  Shares.bad_tiles = []
+  Drive.bad_tiles = []
   for _ in 0..idle_frames { _ = preview.end_frame(budget: 0) }
   for frame, (skin, times) in rivals {
     preview.look(wanted)
     for k in 0..8 {
-      preview.look(Key { skin, column: (frame + 1) * 8 + k }, times)
+      preview.look(Key { skin, level: 0, column: (frame + 1) * 8 + k }, times)
     }
 
     _ = preview.end_frame(budget: 1 + extra_budget)

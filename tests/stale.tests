@@ -1,22 +1,12 @@
 // Worked cases of a coarsest tile that's dropped, and so becomes stale.
 
-import skins { FrameReport }
-import ./preview { Drive, FakeDrive, Key, Outcome, Preview, blue, red }
+import ./preview {
+  Drive, FakeDrive, Key, Preview, blue, fails_at, in_second_skin, loads, red, strip, tile,
+}
 
 with Drive = FakeDrive {}
 
-// Its levels are 0 to 4.
-const strip = (64, 4)
-
 const coarsest = Key { level: 4, column: 0 }
-
-fn tile(level: Int, column: Int) -> Key { Key { level, column } }
-
-fn loads(tiles: [Key], missing: Size) -> Outcome {
-  Outcome { tried: tiles, ending: :reported(FrameReport { missing, loaded: tiles.size }) }
-}
-
-fn fails_at(key: Key) -> Outcome { Outcome { tried: [key], ending: :failed_at(key) } }
 
 test "a dropped coarsest tile shows its old paint until a frame has the budget to read it, once" {
   (size, slots, key) = each((strip, 200, coarsest), ((4, 4), 1, tile(0, 0)))
@@ -39,9 +29,8 @@ test "a dropped coarsest tile shows its old paint until a frame has the budget t
 test "stale tiles go before the most missed one, and the earlier skin's goes first" {
   gradually = each(false, true)
   var preview = Preview([strip, strip], slots: 200)
-  in_second_skin = Key { ..coarsest, skin: 1 }
-  _ = (preview.drop(in_second_skin), preview.drop(coarsest))
-  for read in [coarsest, in_second_skin, tile(0, 5)] {
+  _ = (preview.drop(in_second_skin(coarsest)), preview.drop(coarsest))
+  for read in [coarsest, in_second_skin(coarsest), tile(0, 5)] {
     _ = preview.draw(List.filled(100, tile(0, 5)))
     expect preview.end_frame(budget: 1, gradually) == loads([read], missing: 1)
   }
