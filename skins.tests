@@ -41,6 +41,17 @@ test "a position beyond the skin gets its edge" {
   for u in [1.0, 1.1, 1e300, F64.infinity()] { expect pool.sample(skin, u, v).color == blue }
 }
 
+test "a coarser texel rounds a half to even, and an odd last column pairs with itself" {
+  reds = [u8(1), 2, 2, 3, 9]
+  layout = Layout(5, 1, 4)
+  var painted = SimulatedStorage.paint(layout, (x, _) => Color { r: reds[x], g: 0, b: 0 })
+  var texels = List.filled(layout.tile_bytes(), u8(0))
+  painted.read_tile(Tile { level: 1, column: 0, row: 0 }, edit texels)
+
+  // The tile's own texels come after the six of its top border, and one of its left.
+  expect [7, 8, 9].map(at => texels[at * texel_bytes]) == [2, 2, 9]
+}
+
 test "any position and level has an answer" (u: F64, v: F64, level: Int) {
   var pool = new_pool(1)
   skin = pool.add(flat(red))

@@ -38,6 +38,22 @@ test "a skin can be cut into a file, and loaded from it" {
     == Sample { color: Color { r: 12, g: 12, b: 12, a: 12 }, level: 0 }
 }
 
+data BadRow {}
+
+test "a file whose cutting stopped halfway is accepted, and its coarsest tile is all zeros" {
+  layout = Layout(1024, 1024)
+  file = io.open_to_write("newt.tiles")
+  expect skins.cut(
+    layout,
+    (y, edit row) => if y == 600 { fail BadRow {} } else { row.fill(200) },
+    (tile, texels) => { file.write_at(layout.index_of(tile) * texels.size, texels) },
+  ) fails BadRow {}
+
+  var pool = Pool<TileFile>.new(slots: 2)
+  newt = pool.add(TileFile { shape: layout, file: io.open("newt.tiles") })
+  expect pool.sample(newt, 0.1, 0.1).color == Color { r: 0, g: 0, b: 0, a: 0 }
+}
+
 // The next two functions are README.md's, which test/importer.sh checks.
 
 // Cuts the repainted image again, and rewrites each tile that has changed. `drop` is told of it

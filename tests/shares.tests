@@ -81,6 +81,23 @@ test "a tile that can never be read spoils only every eighth frame" {
   }
 }
 
+test "after an outage, a tile waits until an unreadable one of its skin has failed as often" {
+  var preview = strips(skin_count: 1, width: 64)
+  Drive.bad_tiles = [a(0)]
+  for _ in 1..=5 {
+    preview.look(a(0))
+    expect preview.end_frame(budget: 100) == fails_at(a(0))
+  }
+
+  Drive.bad_tiles = [a(9)]
+  for frame in 6..=11 {
+    for key in [a(0), a(9)] { preview.look(key) }
+    tried: List<Key> = if frame < 11 { [a(9)] } else { [a(0), a(9)] }
+    expect preview.end_frame(budget: 100) == Outcome { tried, ending: :failed_at(a(9)) }
+    expect preview.is_loaded(a(0)) == (frame == 11)
+  }
+}
+
 // Generated runs have three skins, each with four finest tiles and two of level 1.
 fn three_skins(spare_slots: Int) -> Preview {
   strips(skin_count: 3, width: 16, slots: 3 + spare_slots)

@@ -1,7 +1,8 @@
 // Worked cases of a coarsest tile that's dropped, and so becomes stale.
 
+import skins { AddError }
 import ./preview {
-  Drive, FakeDrive, Key, Preview, blue, fails_at, in_second_skin, loads, red, strip, tile,
+  Drive, FakeDrive, Key, Outcome, Preview, blue, fails_at, in_second_skin, loads, red, strip, tile,
 }
 
 with Drive = FakeDrive {}
@@ -86,4 +87,33 @@ test "a tile of the coarsest level that the skin doesn't have makes nothing stal
   var preview = Preview([strip], slots: 200)
   expect not preview.drop(each(tile(4, 1), tile(4, -1), tile(5, 0), Key { ..coarsest, row: 1 }))
   expect preview.end_frame(budget: 5, gradually: each(false, true)) == loads([], missing: 0)
+}
+
+test "a stale tile's failure ends its own skin's loading, and puts it behind that skin's tiles" {
+  gradually = each(false, true)
+  var preview = Preview([strip, strip], slots: 200)
+  view = [tile(0, 3), in_second_skin(tile(0, 3))]
+  _ = preview.drop(coarsest)
+  Drive.bad_tiles = [coarsest]
+  for key in view { preview.look(key) }
+  expect preview.end_frame(budget: 9, gradually)
+    == Outcome { tried: [coarsest, in_second_skin(tile(0, 3))], ending: :failed_at(coarsest) }
+
+  Drive.bad_tiles = []
+  _ = preview.drop(in_second_skin(coarsest))
+  for key in view { preview.look(key) }
+  expect preview.end_frame(budget: 9, gradually)
+    == loads([in_second_skin(coarsest), tile(0, 3), coarsest], missing: 1)
+}
+
+test "adding a skin neither reads a stale tile nor takes its slot" {
+  var preview = Preview([strip], slots: 2)
+  _ = preview.drop(coarsest)
+
+  // Every read asks for a color, even the one that adds a skin.
+  before = Drive.color_of.calls.size
+  preview.add(strip.0, strip.1)
+  expect preview.add(strip.0, strip.1) fails AddError.pool_full
+  expect Drive.color_of.calls[before..].map(call => call.args.key) == [in_second_skin(coarsest)]
+  expect preview.end_frame(budget: 9, gradually: each(false, true)) == loads([coarsest], missing: 0)
 }
