@@ -10,7 +10,8 @@ import ./src/frame_plan { FramePlan }
 import ./src/gradual { GradualPlan }
 import ./src/indirection { Slot, Table }
 import ./src/occupancy { Occupant, Victim }
-import ./src/planning { Plan, Request }
+import ./src/ordinary { OrdinaryPlan }
+import ./src/requests { Request }
 import ./src/sampling
 import ./src/source { Source }
 import ./src/storage
@@ -319,7 +320,7 @@ fn Pool.plan_frame(edit self, gradually: Bool) -> (FramePlan, Size) {
   if not gradually {
     requests = @take_requests()
     missing = requests.size
-    return (FramePlan(:ordinary(Plan(requests, victims)), @stale_requests()), missing)
+    return (FramePlan(:ordinary(OrdinaryPlan(requests, victims)), @stale_requests()), missing)
   }
 
   (tree, missing) = @take_blur_tree()
@@ -389,7 +390,7 @@ fn Pool.take_requests(edit self) -> List<Request> {
 // The frame's counting has to have ended, since that gives it its number.
 fn Pool.request_for(self, skin: Size, index: Size, misses: Size) -> Request {
   failed_reads = @sources[skin].failures(index)
-  is_due_a_retry = planning.is_due_a_retry(failed_reads, @cache.frames_ended())
+  is_due_a_retry = requests.is_due_a_retry(failed_reads, @cache.frames_ended())
   Request { skin, index, misses, failed_reads, is_due_a_retry }
 }
 

@@ -3,10 +3,11 @@
 
 import ./gradual { GradualPlan }
 import ./occupancy { Victim }
-import ./planning { Load, Plan, Request, is_more_wanted }
+import ./ordinary { OrdinaryPlan }
+import ./requests { Load, Request, is_more_wanted }
 
 // Chooses among the tiles that aren't loaded.
-pub type Chooser = ordinary(Plan) | gradual(GradualPlan)
+pub type Chooser = ordinary(OrdinaryPlan) | gradual(GradualPlan)
 
 // A tile to read. A stale one has no victim, since it goes back into its own slot.
 pub data Step { request: Request, victim: Victim? }
@@ -83,7 +84,7 @@ pub fn FramePlan.next(edit self) -> Step? {
 
   // Any step but a stale tile's is the chooser's own answer, and so is running out.
   claim (result is some(step) and step.victim is none)
-    or (any Plan.next returned answer { is_step_for(answer, result) })
+    or (any OrdinaryPlan.next returned answer { is_step_for(answer, result) })
     or any GradualPlan.next returned answer { is_step_for(answer, result) }
 
   reread = @first_stale().map(request => Step { request, victim: none })

@@ -5,7 +5,7 @@ import ./heirs { Heirs }
 import ./indirection { Slot }
 import ./line { Line }
 import ./occupancy { LastUse, Victim }
-import ./planning { Load, Request, is_more_wanted }
+import ./requests { Load, Request, is_more_wanted }
 
 // A slot, and the blur that taking it would add.
 data Offer { cost: Size, victim: Victim }
@@ -259,7 +259,7 @@ fn GradualPlan.request_for(self, id: NodeId) -> Request? {
   if gain == 0 or @failed_skins.has(node.skin) { return none }
 
   failed_reads = @failed_reads.get(id) else 0
-  is_due_a_retry = planning.is_due_a_retry(failed_reads, @frame_number)
+  is_due_a_retry = requests.is_due_a_retry(failed_reads, @frame_number)
   Request { skin: node.skin, index: node.index, misses: gain, failed_reads, is_due_a_retry }
 }
 

@@ -1,6 +1,6 @@
 // A line of tiles that are waiting to be read, which quickly finds the first that can pay a price.
 
-import ./planning { Request, is_due_a_retry, is_more_wanted, standing }
+import ./requests { Request, is_due_a_retry, is_more_wanted, standing }
 
 // A request's `misses` is what it can pay. Failed reads can put a tile ahead of one that can pay
 // more, so there's a queue for each number of them. If a queue's first can't pay, none of it can.

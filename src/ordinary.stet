@@ -1,30 +1,11 @@
 // Decides which tiles an ordinary frame loads, and into which slots.
 
 import ./occupancy { Victim }
-
-// A tile that was missed, or is stale. `skin` is its skin's position in the pool, and `index` its
-// own in the skin.
-pub data Request { skin: Size, index: Size, misses: Size, failed_reads: Size, is_due_a_retry: Bool }
-
-const frames_between_retries = 8
-
-// A tile that couldn't be read usually waits behind the others, or it could spoil every frame's
-// loading. Now and then it goes ahead of them, or a moving camera could keep it out for good.
-pub fn is_due_a_retry(failed_reads: Size, frame_number: Size) -> Bool {
-  failed_reads > 0 and frame_number % frames_between_retries == 0
-}
-
-// The place in line that a tile's failed reads give it, however much it's wanted. The least is
-// first.
-pub fn standing(failed_reads: Size, is_due: Bool) -> (Bool, Size) { (not is_due, failed_reads) }
-
-pub fn Request.standing(self) -> (Bool, Size) { standing(@failed_reads, @is_due_a_retry) }
-
-pub data Load { request: Request, victim: Victim }
+import ./requests { Load, Request, is_more_wanted }
 
 // Pairs the most wanted tiles with the least used slots. It gives one load at a time, since the
 // next depends on whether that tile could be read.
-pub type Plan {
+pub type OrdinaryPlan {
   // The view fits if each missing tile can have a slot whose tile no sample asked for. Then only
   // those slots are taken, however many samples fell back on them.
   view_fits: Bool,
@@ -45,19 +26,19 @@ pub type Plan {
   }
 
 // The tile was missed and hasn't been tried, and none of its skin's reads has failed in this frame.
-spec fn Plan.is_waiting(self, request: Request) -> Bool {
+spec fn OrdinaryPlan.is_waiting(self, request: Request) -> Bool {
   (@queue.items().has(request) or @passed_over.has(request)) and not @failed_skins.has(request.skin)
 }
 
 // The slot may still be given to a tile.
-pub spec fn Plan.is_free(self, victim: Victim) -> Bool { @free.items().has(victim) }
+pub spec fn OrdinaryPlan.is_free(self, victim: Victim) -> Bool { @free.items().has(victim) }
 
 // `next` has just returned this.
-pub spec fn Plan.is_next(self, load: Load) -> Bool {
+pub spec fn OrdinaryPlan.is_next(self, load: Load) -> Bool {
   @queue.peek() == load.request and @free.peek() == load.victim
 }
 
-pub fn Plan.new(take requests: List<Request>, take victims: List<Victim>) -> Plan {
+pub fn OrdinaryPlan.new(take requests: List<Request>, take victims: List<Victim>) -> OrdinaryPlan {
   spec fits = (old requests).size <= (old victims).count(victim => not victim.is_asked_for)
   claim result.failed_skins.is_empty() and result.view_fits == fits
   claim every request: Request { result.is_waiting(request) == (old requests).has(request) }
@@ -70,11 +51,15 @@ pub fn Plan.new(take requests: List<Request>, take victims: List<Victim>) -> Pla
   view_fits = requests.size <= victims.count(victim => not victim.is_asked_for)
   if view_fits { victims.retain(victim => not victim.is_asked_for) }
 
-  Plan { view_fits, queue: Heap.of(requests, is_more_wanted), free: Heap.of(victims, goes_first) }
+  OrdinaryPlan {
+    view_fits,
+    queue: Heap.of(requests, is_more_wanted),
+    free: Heap.of(victims, goes_first),
+  }
 }
 
 // Returns the load to try now, or none if nothing more is worth loading.
-pub fn Plan.next(edit self) -> Load? {
+pub fn OrdinaryPlan.next(edit self) -> Load? {
   claim @view_fits == old @view_fits
   claim identical(@failed_skins, old @failed_skins) and identical(@free, old @free)
   claim every request: Request { @is_waiting(request) == (old self).is_waiting(request) }
@@ -131,7 +116,7 @@ pub fn Plan.next(edit self) -> Load? {
 }
 
 // Takes note of how the load from `next` went.
-pub fn Plan.record(edit self, load: Load, has_arrived: Bool) {
+pub fn OrdinaryPlan.record(edit self, load: Load, has_arrived: Bool) {
   proved require @is_next(load)
   claim @view_fits == old @view_fits
 
@@ -156,11 +141,6 @@ pub fn Plan.record(edit self, load: Load, has_arrived: Bool) {
 }
 
 // One of the skin's reads has failed, so no more of its tiles are tried in this frame.
-pub fn Plan.end_loading(edit self, skin: Size) { @failed_skins.add(skin) }
-
-// A tie goes to the skin that was added first, and then to the coarser tile, whose index is lower.
-pub fn is_more_wanted(a: Request, b: Request) -> Bool {
-  (a.standing(), -a.misses, a.skin, a.index) < (b.standing(), -b.misses, b.skin, b.index)
-}
+pub fn OrdinaryPlan.end_loading(edit self, skin: Size) { @failed_skins.add(skin) }
 
 fn goes_first(a: Victim, b: Victim) -> Bool { a.rank() < b.rank() }
