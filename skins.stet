@@ -11,7 +11,7 @@ import ./src/gradual { GradualPlan }
 import ./src/indirection { Slot, Table }
 import ./src/occupancy { Occupant, Victim }
 import ./src/ordinary { OrdinaryPlan }
-import ./src/requests { Request }
+import ./src/requests { Request, Standing }
 import ./src/sampling
 import ./src/source { Source }
 import ./src/storage
@@ -239,7 +239,7 @@ pub fn Pool.end_frame(edit self, budget: Size, gradually: Bool = false) -> Frame
     skin = step.request.skin
     tile = @cache.layout(skin).tile_at(step.request.index)
     spec arrived = arrived + [Occupant { skin, tile }]
-    @load(skin, tile, step.victim?.slot, step.request.misses) catch failure {
+    @load(skin, tile, step.victim?.slot, step.uses) catch failure {
       if first_failure is none { first_failure = failure }
       plan.record(step, has_arrived: false)
       continue
@@ -389,13 +389,12 @@ fn Pool.take_requests(edit self) -> List<Request> {
 
 // The frame's counting has to have ended, since that gives it its number.
 fn Pool.request_for(self, skin: Size, index: Size, misses: Size) -> Request {
-  failed_reads = @sources[skin].failures(index)
-  is_due_a_retry = requests.is_due_a_retry(failed_reads, @cache.frames_ended())
-  Request { skin, index, misses, failed_reads, is_due_a_retry }
+  standing = Standing(@sources[skin].failures(index), @cache.frames_ended())
+  Request { skin, index, worth: misses, standing }
 }
 
 // With no slot, the tile is a stale one.
-fn Pool.load(edit self, skin: Size, tile: Tile, slot: Slot?, misses: Size) fails S.Failure {
+fn Pool.load(edit self, skin: Size, tile: Tile, slot: Slot?, uses: Size) fails S.Failure {
   proved require if slot is some(spare) {
     @cache.is_spare(spare)
   } else {
@@ -419,7 +418,7 @@ fn Pool.load(edit self, skin: Size, tile: Tile, slot: Slot?, misses: Size) fails
 
   @sources[skin].read(@cache.layout(skin), tile, edit @incoming)
   if slot is some(spare) {
-    @cache.load(skin, tile, spare, @incoming, misses)
+    @cache.load(skin, tile, spare, @incoming, uses)
   } else {
     @cache.renew(skin, @incoming)
   }

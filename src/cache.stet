@@ -201,7 +201,7 @@ pub fn Cache.add(edit self, layout: Layout, slot: Slot, coarsest: [u8]) {
   @samplers.push(sampler)
 }
 
-pub fn Cache.load(edit self, skin: Size, tile: Tile, slot: Slot, bytes: [u8], misses: Size) {
+pub fn Cache.load(edit self, skin: Size, tile: Tile, slot: Slot, bytes: [u8], uses: Size) {
   proved require @is_spare(slot), bytes.size == tile_bytes(@tile_size)
   claim @skin_count() == (old self).skin_count() and @held(skin, tile) == bytes
   claim @has_only_gained([Occupant { skin, tile }], old self)
@@ -213,7 +213,7 @@ pub fn Cache.load(edit self, skin: Size, tile: Tile, slot: Slot, bytes: [u8], mi
   @vacate(slot)
   @write(slot, bytes)
   @samplers[skin].table.load(tile, slot)
-  @slots.fill(slot, Occupant { skin, tile }, misses)
+  @slots.fill(slot, Occupant { skin, tile }, uses)
 }
 
 // Overwrites a skin's coarsest tile in its own slot.

@@ -10,7 +10,7 @@ import ./requests { Load, Request, is_more_wanted }
 pub type Chooser = ordinary(OrdinaryPlan) | gradual(GradualPlan)
 
 // A tile to read. A stale one has no victim, since it goes back into its own slot.
-pub data Step { request: Request, victim: Victim? }
+pub data Step { request: Request, victim: Victim?, uses: Size = 0 }
 
 pub type FramePlan {
   pub readonly chooser: Chooser,
@@ -61,7 +61,7 @@ pub spec fn FramePlan.awaits(self, skin: Size) -> Bool {
 pub spec fn FramePlan.is_next(self, step: Step) -> Bool {
   victim = step.victim else return @stale.peek() == step.request
   match @chooser {
-    :ordinary(plan) => plan.is_next(Load { request: step.request, victim })
+    :ordinary(plan) => plan.is_next(Load { request: step.request, victim, uses: step.uses })
     :gradual(plan) => plan.is_free(victim)
   }
 }
@@ -96,12 +96,16 @@ pub fn FramePlan.next(edit self) -> Step? {
   }
 
   load = chosen else return reread
-  Step { request: load.request, victim: load.victim }
+  Step { request: load.request, victim: load.victim, uses: load.uses }
 }
 
 spec fn is_step_for(answer: Load?, step: Step?) -> Bool {
   step
-    == if answer is some(load) { Step { request: load.request, victim: load.victim } } else { none }
+    == if answer is some(load) {
+      Step { request: load.request, victim: load.victim, uses: load.uses }
+    } else {
+      none
+    }
 }
 
 fn FramePlan.first_stale(edit self) -> Request? {
@@ -122,7 +126,7 @@ fn FramePlan.has_rival_ahead_of(edit self, stale: Request) -> Bool {
     :gradual(plan) => plan.most_wanted()
   }
 
-  rival is some(request) and request.standing() < stale.standing()
+  rival is some(request) and request.standing < stale.standing
 }
 
 // Takes note of how the step from `next` went.
@@ -145,7 +149,7 @@ pub fn FramePlan.record(edit self, step: Step, has_arrived: Bool) {
 
   @reads += 1
   if step.victim is some(victim) {
-    load = Load { request: step.request, victim }
+    load = Load { request: step.request, victim, uses: step.uses }
     match edit @chooser {
       :ordinary(plan) => plan.record(load, has_arrived)
       :gradual(plan) => plan.record(load, has_arrived)

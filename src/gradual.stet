@@ -5,7 +5,7 @@ import ./heirs { Heirs }
 import ./indirection { Slot }
 import ./line { Line }
 import ./occupancy { LastUse, Victim }
-import ./requests { Load, Request, is_more_wanted }
+import ./requests { Load, Request, Standing, is_more_wanted }
 
 // A slot, and the blur that taking it would add.
 data Offer { cost: Size, victim: Victim }
@@ -14,7 +14,7 @@ data Offer { cost: Size, victim: Victim }
 data Holder { id: NodeId, victim: Victim }
 
 // Gives each read to the tile with the most gain, of those that are worth a slot. Tiles wait in the
-// same order as in an ordinary frame, so a request's `misses` is its tile's gain.
+// same order as in an ordinary frame, but a request's worth is its tile's gain.
 pub type GradualPlan {
   // The skins that have had a read fail in this frame.
   pub readonly failed_skins: Set<Size> = Set(),
@@ -98,8 +98,7 @@ fn holders_among(victims: [Victim], tree: BlurTree) -> Map<Slot, Holder> {
   holders
 }
 
-// Returns the load to try now, or none if no tile is worth a slot. Its request's `misses` is the
-// samples that the tile would sharpen.
+// Returns the load to try now, or none if no tile is worth a slot.
 pub fn GradualPlan.next(edit self) -> Load? {
   claim identical(@failed_skins, old @failed_skins)
   claim every victim: Victim { @is_free(victim) == (old self).is_free(victim) }
@@ -116,8 +115,7 @@ pub fn GradualPlan.next(edit self) -> Load? {
     if is_cheaper(offer, cheapest) { cheapest = offer }
   }
 
-  sharpened = @tree.nodes[wanted].samples
-  Load { request: Request { ..request, misses: sharpened }, victim: cheapest.victim }
+  Load { request, victim: cheapest.victim, uses: @tree.nodes[wanted].samples }
 }
 
 // Takes note of how the load from `next` went.
@@ -137,7 +135,7 @@ pub fn GradualPlan.record(edit self, load: Load, has_arrived: Bool) {
   }
 
   id = @tree.id_of(load.request.skin, load.request.index)
-  last_used = LastUse { frame: @frame_number, samples: load.request.misses }
+  last_used = LastUse { frame: @frame_number, samples: load.uses }
   victim = Victim { ..load.victim, uses: last_used.samples, last_used }
   evicted = @holders.put(victim.slot, Holder { id, victim })
   _ = @failed_reads.swap_remove(id)
@@ -182,7 +180,7 @@ fn GradualPlan.first_above(edit self, price: Size) -> Request? {
     id = @tree.id_of(request.skin, request.index)
     if @request_for(id) == request { return request }
     @line.remove(request)
-    if request.misses == @gains_in_line[id] {
+    if request.worth == @gains_in_line[id] {
       @gains_in_line[id] = 0
       @enqueue(id)
     }
@@ -241,7 +239,7 @@ fn GradualPlan.offer(edit self, victim: Victim) {
 
 fn GradualPlan.enqueue(edit self, id: NodeId) {
   if @tree.gain(id) > @gains_in_line[id] and @request_for(id) is some(request) {
-    @gains_in_line[id] = request.misses
+    @gains_in_line[id] = request.worth
     @line.push(request)
   }
 }
@@ -258,9 +256,8 @@ fn GradualPlan.request_for(self, id: NodeId) -> Request? {
   gain = @tree.gain(id)
   if gain == 0 or @failed_skins.has(node.skin) { return none }
 
-  failed_reads = @failed_reads.get(id) else 0
-  is_due_a_retry = requests.is_due_a_retry(failed_reads, @frame_number)
-  Request { skin: node.skin, index: node.index, misses: gain, failed_reads, is_due_a_retry }
+  standing = Standing(@failed_reads.get(id) else 0, @frame_number)
+  Request { skin: node.skin, index: node.index, worth: gain, standing }
 }
 
 // The offer of the victim's slot as it is now, which may have been given another tile since.

@@ -1,12 +1,12 @@
 // A line of tiles that are waiting to be read, which quickly finds the first that can pay a price.
 
-import ./requests { Request, is_due_a_retry, is_more_wanted, standing }
+import ./requests { Request, Standing, is_more_wanted }
 
-// A request's `misses` is what it can pay. Failed reads can put a tile ahead of one that can pay
+// A request can pay what it's worth. Failed reads can put a tile ahead of one that can pay
 // more, so there's a queue for each number of them. If a queue's first can't pay, none of it can.
 pub type Line {
   // These are in the line's order. Empty queues bring their number up to a power of two.
-  standings: List<(Bool, Size)>,
+  standings: List<Standing>,
   queues: List<Heap<Request>>,
 
   // A binary tree of the most that any request can pay. Its root is at 1, the children of k are at
@@ -16,8 +16,7 @@ pub type Line {
 
 // `failures` has each number of failed reads that a request may have, apart from 0.
 pub fn Line.new(failures: [Size], frame_number: Size) -> Line {
-  var standings =
-    (failures + [0]).map(count => standing(count, is_due_a_retry(count, frame_number)))
+  var standings = (failures + [0]).map(count => Standing(count, frame_number))
   standings.sort()
   standings.dedup()
   leaves = 1 << (standings.size - 1).bit_width()
@@ -53,13 +52,13 @@ pub fn Line.remove(edit self, request: Request) {
 }
 
 fn Line.queue_for(self, request: Request) -> Size {
-  @standings.partition_point(other => other < request.standing())
+  @standings.partition_point(other => other < request.standing)
 }
 
 // Brings the tree up to date with a queue.
 fn Line.update(edit self, at: Size) {
   var k = @queues.size + at
-  @most[k] = @queues[at].peek()?.misses else 0
+  @most[k] = @queues[at].peek()?.worth else 0
   while k > 1 {
     decreases k
 

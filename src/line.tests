@@ -10,14 +10,19 @@ test "it finds what a search of every request would, whatever has come and gone"
   var line = Line(failures.filter(count => count > 0), frame_number), waiting = List<Request>()
   for (a, b, price) in steps {
     for Arrival { skin, gain, failed_reads } in [a, b] {
-      is_due = is_due_a_retry(failed_reads, frame_number)
-      request = Request { skin, index: 0, misses: gain, failed_reads, is_due_a_retry: is_due }
+      request = Request {
+        skin,
+        index: 0,
+        worth: gain,
+        standing: Standing(failed_reads, frame_number),
+      }
+
       line.push(request)
       waiting.push(request)
     }
 
     waiting.sort_with(is_more_wanted)
-    at = waiting.find_where(request => request.misses > price)
+    at = waiting.find_where(request => request.worth > price)
     expect line.first_above(price) == at.map(found => waiting[found])
     if at is some(found) { line.remove(waiting.remove(found)) }
   }

@@ -11,7 +11,7 @@ pub data Occupant { skin: Size, tile: Tile }
 // A pinned slot holds the coarsest tile of the skin at that position.
 pub type Content = empty | pinned(Size) | evictable(Occupant)
 
-// The last frame that sampled a tile or had it loaded, and how many samples used it or missed it
+// The last frame that sampled a tile or had it loaded, and how many samples used it or wanted it
 // then.
 pub data LastUse { frame: Int, samples: Size }
 
@@ -122,13 +122,14 @@ pub fn Slots.pin(edit self, slot: Slot, skin: Size) {
   @contents[slot] = :pinned(skin)
 }
 
-// Gives an empty slot to a finer tile, which the last frame missed that many times.
-pub fn Slots.fill(edit self, slot: Slot, occupant: Occupant, misses: Size) {
+// Gives an empty slot to a finer tile, which counts as used by that many of the last frame's
+// samples.
+pub fn Slots.fill(edit self, slot: Slot, occupant: Occupant, uses: Size) {
   proved require @contents.get(slot) == :empty
   claim @contents == (old @contents).with_item_at(slot, :evictable(occupant))
 
   @contents[slot] = :evictable(occupant)
-  @last_used[slot] = LastUse { frame: @frames_ended, samples: misses }
+  @last_used[slot] = LastUse { frame: @frames_ended, samples: uses }
 }
 
 // A tile that's loaded after this counts as used by the frame that has just ended, which wanted it.

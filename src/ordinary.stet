@@ -1,4 +1,5 @@
-// Decides which tiles an ordinary frame loads, and into which slots.
+// Decides which tiles an ordinary frame loads, and into which slots. A request's worth is the
+// number of samples that missed its tile.
 
 import ./occupancy { Victim }
 import ./requests { Load, Request, is_more_wanted }
@@ -22,7 +23,7 @@ pub type OrdinaryPlan {
   claim if @view_fits { @queue.size <= @free.size }
   claim every request in @passed_over {
     @failed_skins.has(request.skin)
-      or (not @view_fits and every victim in @free.items() { request.misses <= victim.uses })
+      or (not @view_fits and every victim in @free.items() { request.worth <= victim.uses })
   }
 
 // The tile was missed and hasn't been tried, and none of its skin's reads has failed in this frame.
@@ -69,8 +70,8 @@ pub fn OrdinaryPlan.next(edit self) -> Load? {
 
   // No readable tile is passed over for one that was missed less, unless that's due a retry.
   claim every request: Request {
-    if result is some(load) and @is_waiting(request) and request.failed_reads == 0 {
-      load.request.is_due_a_retry or load.request.misses >= request.misses
+    if result is some(load) and @is_waiting(request) and request.standing.failed_reads == 0 {
+      load.request.standing.is_due_a_retry() or load.request.worth >= request.worth
     }
   }
 
@@ -79,11 +80,11 @@ pub fn OrdinaryPlan.next(edit self) -> Load? {
   claim every request: Request {
     if result is some(load)
         and @is_waiting(request)
-        and (@view_fits or request.misses > load.victim.uses) {
-      if load.request.is_due_a_retry == request.is_due_a_retry {
-        load.request.failed_reads <= request.failed_reads
+        and (@view_fits or request.worth > load.victim.uses) {
+      if load.request.standing.is_due_a_retry() == request.standing.is_due_a_retry() {
+        load.request.standing.failed_reads <= request.standing.failed_reads
       } else {
-        load.request.is_due_a_retry
+        load.request.standing.is_due_a_retry()
       }
     }
   }
@@ -92,20 +93,20 @@ pub fn OrdinaryPlan.next(edit self) -> Load? {
   // stays blurred while there's budget.
   claim every request: Request {
     if result is none and @is_waiting(request) {
-      not @view_fits and every victim in @free.items() { request.misses <= victim.uses }
+      not @view_fits and every victim in @free.items() { request.worth <= victim.uses }
     }
   }
 
   // Without this, a view that needs more than the pool would trade the same tiles forever.
-  claim if result is some(load) { @view_fits or load.request.misses > load.victim.uses }
+  claim if result is some(load) { @view_fits or load.request.worth > load.victim.uses }
 
   victim = try @free.peek()
   while @queue.peek() is some(request) {
     decreases @queue.size
     invariant every other: Request { @is_waiting(other) == (old self).is_waiting(other) }
 
-    if not @failed_skins.has(request.skin) and (@view_fits or request.misses > victim.uses) {
-      return Load { request, victim }
+    if not @failed_skins.has(request.skin) and (@view_fits or request.worth > victim.uses) {
+      return Load { request, victim, uses: request.worth }
     }
 
     @passed_over = proof_only(@passed_over + [request])

@@ -2,27 +2,40 @@
 
 import ./occupancy { Victim }
 
-// A tile that was missed, or is stale. `skin` is its skin's position in the pool, and `index` its
-// own in the skin.
-pub data Request { skin: Size, index: Size, misses: Size, failed_reads: Size, is_due_a_retry: Bool }
-
 const frames_between_retries = 8
+
+// The place in line that a tile's failed reads give it, however much it's wanted. The least is
+// first, so the order of the fields matters.
+pub data Standing { awaits_its_turn: Bool, failed_reads: Size }
+
+Standing is Ordered
 
 // A tile that couldn't be read usually waits behind the others, or it could spoil every frame's
 // loading. Now and then it goes ahead of them, or a moving camera could keep it out for good.
-pub fn is_due_a_retry(failed_reads: Size, frame_number: Size) -> Bool {
-  failed_reads > 0 and frame_number % frames_between_retries == 0
+pub fn Standing.new(failed_reads: Size, frame_number: Size) -> Standing {
+  is_due_a_retry = failed_reads > 0 and frame_number % frames_between_retries == 0
+  Standing { awaits_its_turn: not is_due_a_retry, failed_reads }
 }
 
-// The place in line that a tile's failed reads give it, however much it's wanted. The least is
-// first.
-pub fn standing(failed_reads: Size, is_due: Bool) -> (Bool, Size) { (not is_due, failed_reads) }
+pub spec fn Standing.is_due_a_retry(self) -> Bool { not @awaits_its_turn }
 
-pub fn Request.standing(self) -> (Bool, Size) { standing(@failed_reads, @is_due_a_retry) }
+// A tile that isn't loaded, and that a frame wants.
+pub data Request {
+  // Its skin's position in the pool, and its own in the skin.
+  skin: Size,
+  index: Size,
 
-pub data Load { request: Request, victim: Victim }
+  // What its arrival is worth. That's its misses in an ordinary frame, and its gain in a gradual
+  // one.
+  worth: Size,
+  standing: Standing,
+}
 
 // A tie goes to the skin that was added first, and then to the coarser tile, whose index is lower.
 pub fn is_more_wanted(a: Request, b: Request) -> Bool {
-  (a.standing(), -a.misses, a.skin, a.index) < (b.standing(), -b.misses, b.skin, b.index)
+  (a.standing, -a.worth, a.skin, a.index) < (b.standing, -b.worth, b.skin, b.index)
 }
+
+// A request that has been given a slot. Its tile will count as used by `uses` of the frame's
+// samples, which are those that missed it, or in a gradual frame those that it sharpens.
+pub data Load { request: Request, victim: Victim, uses: Size }
