@@ -20,10 +20,15 @@ pub type FramePlan {
 
   // The reads that have been tried, including those that failed.
   pub readonly reads: Size = 0,
+
+  // The skins that have had a read fail, which ends their loading for this frame.
+  failed_skins: Set<Size> = Set(),
 }
 
 pub fn FramePlan.new(take chooser: Chooser, take stale: List<Request>) -> FramePlan {
-  claim identical(result.chooser, old chooser) and result.reads == 0
+  claim identical(result.chooser, old chooser)
+    and result.reads == 0
+    and result.failed_skins.is_empty()
   claim every request: Request {
     result.stale.items().has(request) == (old stale).has(request)
   }
@@ -32,12 +37,7 @@ pub fn FramePlan.new(take chooser: Chooser, take stale: List<Request>) -> FrameP
 }
 
 // One of the skin's reads has failed in this frame.
-pub fn FramePlan.has_failed(self, skin: Size) -> Bool {
-  match @chooser {
-    :ordinary(plan) => plan.failed_skins.has(skin)
-    :gradual(plan) => plan.failed_skins.has(skin)
-  }
-}
+pub fn FramePlan.has_failed(self, skin: Size) -> Bool { @failed_skins.has(skin) }
 
 // The slot may still be given to a tile.
 pub spec fn FramePlan.is_free(self, victim: Victim) -> Bool {
@@ -91,8 +91,8 @@ pub fn FramePlan.next(edit self) -> Step? {
   if reread is some(step) and not @has_rival_ahead_of(step.request) { return step }
 
   chosen = match edit @chooser {
-    :ordinary(plan) => plan.next()
-    :gradual(plan) => plan.next()
+    :ordinary(plan) => plan.next(@failed_skins)
+    :gradual(plan) => plan.next(@failed_skins)
   }
 
   load = chosen else return reread
@@ -122,8 +122,8 @@ fn FramePlan.first_stale(edit self) -> Request? {
 // A stale tile is wanted more than any other, so only failed reads can put one ahead of it.
 fn FramePlan.has_rival_ahead_of(edit self, stale: Request) -> Bool {
   rival = match edit @chooser {
-    :ordinary(plan) => plan.next()?.request
-    :gradual(plan) => plan.most_wanted()
+    :ordinary(plan) => plan.next(@failed_skins)?.request
+    :gradual(plan) => plan.most_wanted(@failed_skins)
   }
 
   rival is some(request) and request.standing < stale.standing
@@ -147,21 +147,22 @@ pub fn FramePlan.record(edit self, step: Step, has_arrived: Bool) {
       or @is_waiting(request) == ((old self).is_waiting(request) and not @has_failed(request.skin))
   }
 
-  @reads += 1
-  if step.victim is some(victim) {
-    load = Load { request: step.request, victim, uses: step.uses }
-    match edit @chooser {
-      :ordinary(plan) => plan.record(load, has_arrived)
-      :gradual(plan) => plan.record(load, has_arrived)
-    }
+  // A failed read leaves its slot for the next tile, and the other skins' tiles still waiting.
+  claim (has_arrived and step.victim is not none) or identical(@chooser, old @chooser)
 
+  @reads += 1
+  if not has_arrived {
+    @failed_skins.add(step.request.skin)
     return
   }
 
-  @stale.pop(is_more_wanted)
-  if has_arrived { return }
-  match edit @chooser {
-    :ordinary(plan) => plan.end_loading(step.request.skin)
-    :gradual(plan) => plan.end_loading(step.request.skin)
+  if step.victim is some(victim) {
+    load = Load { request: step.request, victim, uses: step.uses }
+    match edit @chooser {
+      :ordinary(plan) => plan.record_arrival(load)
+      :gradual(plan) => plan.record_arrival(load)
+    }
+  } else {
+    @stale.pop(is_more_wanted)
   }
 }

@@ -16,9 +16,6 @@ data Holder { id: NodeId, victim: Victim }
 // Gives each read to the tile with the most gain, of those that are worth a slot. Tiles wait in the
 // same order as in an ordinary frame, but a request's worth is its tile's gain.
 pub type GradualPlan {
-  // The skins that have had a read fail in this frame.
-  pub readonly failed_skins: Set<Size> = Set(),
-
   frame_number: Size,
   tree: BlurTree,
   holders: Map<Slot, Holder>,
@@ -54,7 +51,6 @@ pub fn GradualPlan.new(
   take failed_reads: Map<NodeId, Size>,
   frame_number: Size,
 ) -> GradualPlan {
-  claim result.failed_skins.is_empty()
   claim every victim: Victim {
     result.is_free(victim) == victims.any(given => given.slot == victim.slot)
   }
@@ -98,15 +94,15 @@ fn holders_among(victims: [Victim], tree: BlurTree) -> Map<Slot, Holder> {
   holders
 }
 
-// Returns the load to try now, or none if no tile is worth a slot.
-pub fn GradualPlan.next(edit self) -> Load? {
-  claim identical(@failed_skins, old @failed_skins)
+// Returns the load to try now, or none if no tile is worth a slot. It leaves out the tiles of
+// `failed_skins`.
+pub fn GradualPlan.next(edit self, failed_skins: Set<Size>) -> Load? {
   claim every victim: Victim { @is_free(victim) == (old self).is_free(victim) }
   claim if result is some(load) {
-    @is_free(load.victim) and not @failed_skins.has(load.request.skin)
+    @is_free(load.victim) and not failed_skins.has(load.request.skin)
   }
 
-  request = try @most_wanted()
+  request = try @most_wanted(failed_skins)
   var cheapest = try @first_offer()
   wanted = @tree.id_of(request.skin, request.index)
   for relative in @tree.relatives(wanted) {
@@ -118,21 +114,10 @@ pub fn GradualPlan.next(edit self) -> Load? {
   Load { request, victim: cheapest.victim, uses: @tree.nodes[wanted].samples }
 }
 
-// Takes note of how the load from `next` went.
-pub fn GradualPlan.record(edit self, load: Load, has_arrived: Bool) {
+// Takes note that the load from `next` has arrived.
+pub fn GradualPlan.record_arrival(edit self, load: Load) {
   proved require @is_free(load.victim)
   claim every victim: Victim { @is_free(victim) == (old self).is_free(victim) }
-
-  // A failure ends the loading of its own skin only.
-  claim every skin: Size {
-    @failed_skins.has(skin)
-      == ((old @failed_skins).has(skin) or (skin == load.request.skin and not has_arrived))
-  }
-
-  if not has_arrived {
-    @end_loading(load.request.skin)
-    return
-  }
 
   id = @tree.id_of(load.request.skin, load.request.index)
   last_used = LastUse { frame: @frame_number, samples: load.uses }
@@ -153,30 +138,31 @@ pub fn GradualPlan.record(edit self, load: Load, has_arrived: Bool) {
   @refresh_around(id)
 }
 
-// One of the skin's reads has failed, so no more of its tiles are tried in this frame.
-pub fn GradualPlan.end_loading(edit self, skin: Size) { @failed_skins.add(skin) }
-
 // The first in line of the tiles that are worth a slot.
-pub fn GradualPlan.most_wanted(edit self) -> Request? {
-  claim identical(@failed_skins, old @failed_skins)
+pub fn GradualPlan.most_wanted(edit self, failed_skins: Set<Size>) -> Request? {
   claim every victim: Victim { @is_free(victim) == (old self).is_free(victim) }
-  claim if result is some(request) { not @failed_skins.has(request.skin) }
+  claim if result is some(request) { not failed_skins.has(request.skin) }
 
   // This is the cost of the cheapest slot for a tile that's no relative of the one in it.
   price = (try @first_offer()).cost
-  paying = @first_above(price)
-  if paying == @first_above(0) { return paying }
+  paying = @first_above(price, failed_skins)
+  if paying == @first_above(0, failed_skins) { return paying }
 
   // A tile that can't pay that may still be worth a relative's slot, which costs it less.
-  heir = @first_heir() else return paying
+  heir = @first_heir(failed_skins) else return paying
   if paying is some(request) and is_more_wanted(request, heir) { request } else { heir }
 }
 
 // The first in line of the tiles whose gain is more than the price.
-fn GradualPlan.first_above(edit self, price: Size) -> Request? {
-  claim if result is some(request) { not @failed_skins.has(request.skin) }
+fn GradualPlan.first_above(edit self, price: Size, failed_skins: Set<Size>) -> Request? {
+  claim if result is some(request) { not failed_skins.has(request.skin) }
 
   while @line.first_above(price) is some(request) {
+    if failed_skins.has(request.skin) {
+      @line.remove(request)
+      continue
+    }
+
     id = @tree.id_of(request.skin, request.index)
     if @request_for(id) == request { return request }
     @line.remove(request)
@@ -189,8 +175,8 @@ fn GradualPlan.first_above(edit self, price: Size) -> Request? {
   none
 }
 
-fn GradualPlan.first_heir(edit self) -> Request? {
-  claim if result is some(request) { not @failed_skins.has(request.skin) }
+fn GradualPlan.first_heir(edit self, failed_skins: Set<Size>) -> Request? {
+  claim if result is some(request) { not failed_skins.has(request.skin) }
 
   if @heirs is none {
     @heirs = Heirs(@tree)
@@ -201,7 +187,10 @@ fn GradualPlan.first_heir(edit self) -> Request? {
     decreases @heir_line.size
 
     id = @tree.id_of(request.skin, request.index)
-    if @request_for(id) == request and @is_heir(id) { return request }
+    if not failed_skins.has(request.skin) and @request_for(id) == request and @is_heir(id) {
+      return request
+    }
+
     @heir_line.pop(is_more_wanted)
   }
 
@@ -250,11 +239,11 @@ fn GradualPlan.enqueue_heir(edit self, id: NodeId) {
 
 fn GradualPlan.is_heir(self, id: NodeId) -> Bool { @heirs is some(known) and known.has(@tree, id) }
 
-// It's none if the tile has no gain, or its skin's loading has ended.
+// It's none if the tile has no gain.
 fn GradualPlan.request_for(self, id: NodeId) -> Request? {
   node = @tree.nodes[id]
   gain = @tree.gain(id)
-  if gain == 0 or @failed_skins.has(node.skin) { return none }
+  if gain == 0 { return none }
 
   standing = Standing(@failed_reads.get(id) else 0, @frame_number)
   Request { skin: node.skin, index: node.index, worth: gain, standing }

@@ -13,22 +13,23 @@ pub type OrdinaryPlan {
   queue: Heap<Request>,
   free: Heap<Victim>,
 
-  // The skins that have had a read fail in this frame.
-  pub readonly failed_skins: Set<Size> = Set(),
-
-  // The requests that left the queue without being tried.
+  // The requests that left the queue because they weren't worth a slot.
   passed_over: ProofOnly<List<Request>> = proof_only([]),
 }
   claim is_heap(@queue.items(), is_more_wanted) and is_heap(@free.items(), goes_first)
   claim if @view_fits { @queue.size <= @free.size }
   claim every request in @passed_over {
-    @failed_skins.has(request.skin)
-      or (not @view_fits and every victim in @free.items() { request.worth <= victim.uses })
+    not @view_fits and every victim in @free.items() { request.worth <= victim.uses }
   }
 
-// The tile was missed and hasn't been tried, and none of its skin's reads has failed in this frame.
+// The tile was missed and hasn't arrived.
 spec fn OrdinaryPlan.is_waiting(self, request: Request) -> Bool {
-  (@queue.items().has(request) or @passed_over.has(request)) and not @failed_skins.has(request.skin)
+  @queue.items().has(request) or @passed_over.has(request)
+}
+
+// It may still be tried, since none of its skin's reads has failed in this frame.
+spec fn OrdinaryPlan.may_try(self, request: Request, failed_skins: Set<Size>) -> Bool {
+  @is_waiting(request) and not failed_skins.has(request.skin)
 }
 
 // The slot may still be given to a tile.
@@ -41,7 +42,7 @@ pub spec fn OrdinaryPlan.is_next(self, load: Load) -> Bool {
 
 pub fn OrdinaryPlan.new(take requests: List<Request>, take victims: List<Victim>) -> OrdinaryPlan {
   spec fits = (old requests).size <= (old victims).count(victim => not victim.is_asked_for)
-  claim result.failed_skins.is_empty() and result.view_fits == fits
+  claim result.view_fits == fits
   claim every request: Request { result.is_waiting(request) == (old requests).has(request) }
 
   // A view that fits loses no tile that it asked for.
@@ -59,18 +60,23 @@ pub fn OrdinaryPlan.new(take requests: List<Request>, take victims: List<Victim>
   }
 }
 
-// Returns the load to try now, or none if nothing more is worth loading.
-pub fn OrdinaryPlan.next(edit self) -> Load? {
-  claim @view_fits == old @view_fits
-  claim identical(@failed_skins, old @failed_skins) and identical(@free, old @free)
-  claim every request: Request { @is_waiting(request) == (old self).is_waiting(request) }
+// Returns the load to try now, or none if nothing more is worth loading. It leaves out the tiles
+// of `failed_skins`.
+pub fn OrdinaryPlan.next(edit self, failed_skins: Set<Size>) -> Load? {
+  claim @view_fits == old @view_fits and identical(@free, old @free)
+  claim every request: Request {
+    @may_try(request, failed_skins) == (old self).may_try(request, failed_skins)
+  }
+
   claim if result is some(load) {
-    @is_next(load) and @is_waiting(load.request) and @is_free(load.victim)
+    @is_next(load) and @may_try(load.request, failed_skins) and @is_free(load.victim)
   }
 
   // No readable tile is passed over for one that was missed less, unless that's due a retry.
   claim every request: Request {
-    if result is some(load) and @is_waiting(request) and request.standing.failed_reads == 0 {
+    if result is some(load)
+        and @may_try(request, failed_skins)
+        and request.standing.failed_reads == 0 {
       load.request.standing.is_due_a_retry() or load.request.worth >= request.worth
     }
   }
@@ -79,7 +85,7 @@ pub fn OrdinaryPlan.next(edit self) -> Load? {
   // whose reads have failed more often is never tried before another.
   claim every request: Request {
     if result is some(load)
-        and @is_waiting(request)
+        and @may_try(request, failed_skins)
         and (@view_fits or request.worth > load.victim.uses) {
       if load.request.standing.is_due_a_retry() == request.standing.is_due_a_retry() {
         load.request.standing.failed_reads <= request.standing.failed_reads
@@ -92,7 +98,7 @@ pub fn OrdinaryPlan.next(edit self) -> Load? {
   // It only runs out if no waiting tile is worth a slot that's left. So a view that fits never
   // stays blurred while there's budget.
   claim every request: Request {
-    if result is none and @is_waiting(request) {
+    if result is none and @may_try(request, failed_skins) {
       not @view_fits and every victim in @free.items() { request.worth <= victim.uses }
     }
   }
@@ -103,9 +109,11 @@ pub fn OrdinaryPlan.next(edit self) -> Load? {
   victim = try @free.peek()
   while @queue.peek() is some(request) {
     decreases @queue.size
-    invariant every other: Request { @is_waiting(other) == (old self).is_waiting(other) }
+    invariant every other: Request {
+      @may_try(other, failed_skins) == (old self).may_try(other, failed_skins)
+    }
 
-    if not @failed_skins.has(request.skin) and (@view_fits or request.worth > victim.uses) {
+    if not failed_skins.has(request.skin) and (@view_fits or request.worth > victim.uses) {
       return Load { request, victim, uses: request.worth }
     }
 
@@ -116,32 +124,20 @@ pub fn OrdinaryPlan.next(edit self) -> Load? {
   none
 }
 
-// Takes note of how the load from `next` went.
-pub fn OrdinaryPlan.record(edit self, load: Load, has_arrived: Bool) {
+// Takes note that the load from `next` has arrived.
+pub fn OrdinaryPlan.record_arrival(edit self, load: Load) {
   proved require @is_next(load)
   claim @view_fits == old @view_fits
-
-  // A failure ends the loading of its own skin only, and leaves the slot for the next tile.
-  claim every skin: Size {
-    @failed_skins.has(skin)
-      == ((old @failed_skins).has(skin) or (skin == load.request.skin and not has_arrived))
-  }
-
   claim every request: Request {
-    request == load.request
-      or @is_waiting(request)
-        == ((old self).is_waiting(request) and not @failed_skins.has(request.skin))
+    request == load.request or @is_waiting(request) == (old self).is_waiting(request)
   }
 
   claim every victim: Victim {
-    (victim == load.victim and has_arrived) or @is_free(victim) == (old self).is_free(victim)
+    victim == load.victim or @is_free(victim) == (old self).is_free(victim)
   }
 
   @queue.pop(is_more_wanted)
-  if has_arrived { @free.pop(goes_first) } else { @end_loading(load.request.skin) }
+  @free.pop(goes_first)
 }
-
-// One of the skin's reads has failed, so no more of its tiles are tried in this frame.
-pub fn OrdinaryPlan.end_loading(edit self, skin: Size) { @failed_skins.add(skin) }
 
 fn goes_first(a: Victim, b: Victim) -> Bool { a.rank() < b.rank() }
