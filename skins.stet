@@ -3,10 +3,10 @@
 pub module
 
 import ./src/blur { BlurTree, NodeId }
-import ./src/cache { Cache }
+import ./src/cache { Cache, Miss }
 import ./src/colors
 import ./src/cutter
-import ./src/frame_plan { FramePlan }
+import ./src/frame_plan { FramePlan, StaleTile, Step }
 import ./src/gradual { GradualPlan }
 import ./src/indirection { Slot, Table }
 import ./src/occupancy { Occupant, Victim }
@@ -202,12 +202,14 @@ pub fn Pool.end_frame(edit self, budget: Size, gradually: Bool = false) -> Frame
   claim if succeeds and result.loaded < budget { @sources.all(source => not source.is_stale) }
 
   // A failing skin costs the others at most one read.
-  claim before Pool.load(skin: wanted) { Pool.load(skin: wanted) never failed }
+  claim before Pool.carry_out(step: next) {
+    every Pool.carry_out(step: earlier) failed { earlier.skin() != next.skin() }
+  }
 
   // A failure doesn't cut the plan short.
   claim Source.read.calls.size == budget or last FramePlan.next returned none
 
-  claim succeeds == Pool.load never failed
+  claim succeeds == Pool.carry_out never failed
   claim if succeeds { result.loaded == Source.read.calls.size }
 
   var (plan, missing) = @plan_frame(gradually)
@@ -217,10 +219,10 @@ pub fn Pool.end_frame(edit self, budget: Size, gradually: Bool = false) -> Frame
     invariant Source.read.calls.size == done and plan.reads == done and arrived.size == done
 
     // This is why the frame fails just if a load did.
-    invariant (first_failure is none) == Pool.load never failed
+    invariant (first_failure is none) == Pool.carry_out never failed
     invariant @cache.has_only_gained(arrived, old @cache) and @renews_only_stale_tiles(old self)
-    invariant every request: Request {
-      if plan.is_waiting(request) { (old self).is_for_stale_tile(request) }
+    invariant every stale: StaleTile {
+      if plan.is_waiting(stale) { (old self).is_stale(stale.skin) }
     }
 
     invariant every at, source in @sources {
@@ -231,21 +233,17 @@ pub fn Pool.end_frame(edit self, budget: Size, gradually: Bool = false) -> Frame
       if plan.is_free(victim) { @cache.is_spare(victim.slot) }
     }
 
-    invariant every failed: Size {
-      plan.has_failed(failed) or Pool.load(skin: failed) never failed
-    }
+    invariant every Pool.carry_out(step: earlier) failed { plan.failed_skins.has(earlier.skin()) }
 
     step = plan.next() else break
-    skin = step.request.skin
-    tile = @cache.layout(skin).tile_at(step.request.index)
-    spec arrived = arrived + [Occupant { skin, tile }]
-    @load(skin, tile, step.victim?.slot, step.uses) catch failure {
+    spec arrived = arrived + [@occupant_for(step)]
+    @carry_out(step) catch failure {
       if first_failure is none { first_failure = failure }
-      plan.record(step, has_arrived: false)
+      plan.record_failure(step)
       continue
     }
 
-    plan.record(step, has_arrived: true)
+    plan.record_arrival(step)
   }
 
   // `arrived` is the list that shows that no more than the budget's tiles were gained.
@@ -308,8 +306,8 @@ fn Pool.plan_frame(edit self, gradually: Bool) -> (FramePlan, Size) {
     if result.0.is_free(victim) { @cache.is_spare(victim.slot) }
   }
 
-  claim every request: Request {
-    if result.0.is_waiting(request) { @is_for_stale_tile(request) }
+  claim every stale: StaleTile {
+    if result.0.is_waiting(stale) { @is_stale(stale.skin) }
   }
 
   claim every skin, source in @sources {
@@ -320,32 +318,31 @@ fn Pool.plan_frame(edit self, gradually: Bool) -> (FramePlan, Size) {
   if not gradually {
     requests = @take_requests()
     missing = requests.size
-    return (FramePlan(:ordinary(OrdinaryPlan(requests, victims)), @stale_requests()), missing)
+    return (FramePlan(:ordinary(OrdinaryPlan(requests, victims)), @stale_tiles()), missing)
   }
 
   (tree, missing) = @take_blur_tree()
   failed_reads = @failed_reads_in(tree)
   plan = GradualPlan(tree, victims, failed_reads, @cache.frames_ended())
-  (FramePlan(:gradual(plan), @stale_requests()), missing)
+  (FramePlan(:gradual(plan), @stale_tiles()), missing)
 }
 
-// A coarsest tile's index is 0.
-spec fn Pool.is_for_stale_tile(self, request: Request) -> Bool {
-  request.skin < @sources.size and @sources[request.skin].is_stale and request.index == 0
-}
+spec fn Pool.is_stale(self, skin: Size) -> Bool { skin < @sources.size and @sources[skin].is_stale }
 
-fn Pool.stale_requests(self) -> List<Request> {
-  claim every request in result { @is_for_stale_tile(request) }
+fn Pool.stale_tiles(self) -> List<StaleTile> {
+  claim every stale in result { @is_stale(stale.skin) }
   claim every skin, source in @sources {
-    if source.is_stale { result.any(request => request.skin == skin) }
+    if source.is_stale { result.any(stale => stale.skin == skin) }
   }
 
-  var requests = List<Request>()
+  var tiles = List<StaleTile>()
   for skin, source in @sources {
-    if source.is_stale { requests.push(@request_for(skin, index: 0, misses: 0)) }
+    if source.is_stale {
+      tiles.push(StaleTile { skin, standing: @standing_of(skin, tiling.coarsest_index) })
+    }
   }
 
-  requests
+  tiles
 }
 
 fn Pool.failed_reads_in(self, tree: BlurTree) -> Map<NodeId, Size> {
@@ -384,28 +381,39 @@ fn Pool.take_requests(edit self) -> List<Request> {
   claim @cache.holds_the_same_as(old @cache)
 
   missed = @cache.end_frame()
-  missed.map(miss => @request_for(miss.skin, miss.index, miss.count))
+  missed.map(miss => {
+    Miss { skin, index, count } = miss
+    Request { skin, index, worth: count, standing: @standing_of(skin, index) }
+  })
 }
 
 // The frame's counting has to have ended, since that gives it its number.
-fn Pool.request_for(self, skin: Size, index: Size, misses: Size) -> Request {
-  standing = Standing(@sources[skin].failures(index), @cache.frames_ended())
-  Request { skin, index, worth: misses, standing }
+fn Pool.standing_of(self, skin: Size, index: Size) -> Standing {
+  Standing(@sources[skin].failures(index), @cache.frames_ended())
 }
 
-// With no slot, the tile is a stale one.
-fn Pool.load(edit self, skin: Size, tile: Tile, slot: Slot?, uses: Size) fails S.Failure {
-  proved require if slot is some(spare) {
-    @cache.is_spare(spare)
-  } else {
-    skin < @sources.size and tile == @cache.layout(skin).coarsest_tile()
+// The tile that a step reads.
+fn Pool.occupant_for(self, step: Step) -> Occupant {
+  layout = @cache.layout(step.skin())
+  tile = match step {
+    :load(load) => layout.tile_at(load.request.index)
+    :renew(_) => layout.coarsest_tile()
+  }
+
+  Occupant { skin: step.skin(), tile }
+}
+
+fn Pool.carry_out(edit self, step: Step) fails S.Failure {
+  proved require match step {
+    :load(load) => @cache.is_spare(load.victim.slot)
+    :renew(stale) => stale.skin < @sources.size
   }
 
   claim Source.read.calls.size == 1 and succeeds == Source.read never failed
   claim if fails { @cache.holds_the_same_as(old @cache) }
-  claim @cache.has_only_gained([Occupant { skin, tile }], old @cache)
-  claim if succeeds and slot is none {
-    @cache.has_only_renewed(skin, old @cache) and not @sources[skin].is_stale
+  claim @cache.has_only_gained([(old self).occupant_for(step)], old @cache)
+  claim if succeeds and step is :renew(stale) {
+    @cache.has_only_renewed(stale.skin, old @cache) and not @sources[stale.skin].is_stale
   } else {
     @cache.keeps_coarsest(old @cache)
   }
@@ -416,11 +424,11 @@ fn Pool.load(edit self, skin: Size, tile: Tile, slot: Slot?, uses: Size) fails S
 
   claim every other: Slot { @cache.is_spare(other) == (old @cache).is_spare(other) }
 
+  Occupant { skin, tile } = @occupant_for(step)
   @sources[skin].read(@cache.layout(skin), tile, edit @incoming)
-  if slot is some(spare) {
-    @cache.load(skin, tile, spare, @incoming, uses)
-  } else {
-    @cache.renew(skin, @incoming)
+  match step {
+    :load(load) => @cache.load(skin, tile, load.victim.slot, @incoming, load.uses)
+    :renew(_) => @cache.renew(skin, @incoming)
   }
 
   prove every at, source in @sources {

@@ -4,40 +4,44 @@
 import ./gradual { GradualPlan }
 import ./occupancy { Victim }
 import ./ordinary { OrdinaryPlan }
-import ./requests { Load, Request, is_more_wanted }
+import ./requests { Load, Standing }
 
 // Chooses among the tiles that aren't loaded.
 pub type Chooser = ordinary(OrdinaryPlan) | gradual(GradualPlan)
 
-// A tile to read. A stale one has no victim, since it goes back into its own slot.
-pub data Step { request: Request, victim: Victim?, uses: Size = 0 }
+// A skin's coarsest tile, which has been dropped since it was last read.
+pub data StaleTile { skin: Size, standing: Standing }
+
+// One read. It either loads a tile into a victim's slot, or renews a stale tile in its own.
+pub type Step = load(Load) | renew(StaleTile)
+
+pub fn Step.skin(self) -> Size {
+  match self {
+    :load(load) => load.request.skin
+    :renew(stale) => stale.skin
+  }
+}
 
 pub type FramePlan {
   pub readonly chooser: Chooser,
 
-  // The stale tiles that haven't been tried.
-  stale: Heap<Request>,
+  // The stale tiles that haven't been renewed.
+  stale: Heap<StaleTile>,
 
   // The reads that have been tried, including those that failed.
   pub readonly reads: Size = 0,
 
   // The skins that have had a read fail, which ends their loading for this frame.
-  failed_skins: Set<Size> = Set(),
+  pub readonly failed_skins: Set<Size> = Set(),
 }
 
-pub fn FramePlan.new(take chooser: Chooser, take stale: List<Request>) -> FramePlan {
+pub fn FramePlan.new(take chooser: Chooser, take stale: List<StaleTile>) -> FramePlan {
   claim identical(result.chooser, old chooser)
-    and result.reads == 0
-    and result.failed_skins.is_empty()
-  claim every request: Request {
-    result.stale.items().has(request) == (old stale).has(request)
-  }
+  claim result.reads == 0 and result.failed_skins.is_empty()
+  claim every tile: StaleTile { result.is_waiting(tile) == (old stale).has(tile) }
 
-  FramePlan { chooser, stale: Heap.of(stale, is_more_wanted) }
+  FramePlan { chooser, stale: Heap.of(stale, is_renewed_first) }
 }
-
-// One of the skin's reads has failed in this frame.
-pub fn FramePlan.has_failed(self, skin: Size) -> Bool { @failed_skins.has(skin) }
 
 // The slot may still be given to a tile.
 pub spec fn FramePlan.is_free(self, victim: Victim) -> Bool {
@@ -47,80 +51,68 @@ pub spec fn FramePlan.is_free(self, victim: Victim) -> Bool {
   }
 }
 
-// The request is for a stale tile that hasn't been tried.
-pub spec fn FramePlan.is_waiting(self, request: Request) -> Bool {
-  @stale.items().has(request) and not @has_failed(request.skin)
+// The stale tile hasn't been tried, and still may be.
+pub spec fn FramePlan.is_waiting(self, stale: StaleTile) -> Bool {
+  @stale.items().has(stale) and not @failed_skins.has(stale.skin)
 }
 
-// One of those requests is the skin's.
+// One of those tiles is the skin's.
 pub spec fn FramePlan.awaits(self, skin: Size) -> Bool {
-  any request: Request { @is_waiting(request) and request.skin == skin }
+  any stale: StaleTile { @is_waiting(stale) and stale.skin == skin }
 }
 
 // The step is one that `next` could just have returned.
 pub spec fn FramePlan.is_next(self, step: Step) -> Bool {
-  victim = step.victim else return @stale.peek() == step.request
-  match @chooser {
-    :ordinary(plan) => plan.is_next(Load { request: step.request, victim, uses: step.uses })
-    :gradual(plan) => plan.is_free(victim)
+  match step {
+    :load(load) => match @chooser {
+      :ordinary(plan) => plan.is_next(load)
+      :gradual(plan) => plan.is_free(load.victim)
+    }
+    :renew(stale) => @stale.peek() == stale
   }
 }
 
 // Returns the read to try now, or none if nothing more is worth reading.
 pub fn FramePlan.next(edit self) -> Step? {
-  claim @reads == old @reads
-  claim every skin: Size { @has_failed(skin) == (old self).has_failed(skin) }
+  claim @reads == old @reads and identical(@failed_skins, old @failed_skins)
   claim every victim: Victim { @is_free(victim) == (old self).is_free(victim) }
-  claim every request: Request { @is_waiting(request) == (old self).is_waiting(request) }
-  claim if result is some(step) {
-    @is_next(step)
-      and not @has_failed(step.request.skin)
-      and if step.victim is some(victim) { @is_free(victim) } else { @is_waiting(step.request) }
+  claim every stale: StaleTile { @is_waiting(stale) == (old self).is_waiting(stale) }
+  claim if result is some(step) { @is_next(step) and not @failed_skins.has(step.skin()) }
+  claim match result {
+    some(:load(load)) => @is_free(load.victim) and is_choosers_answer(load)
+    some(:renew(stale)) => @is_waiting(stale)
+    none => is_choosers_answer(none) and every stale: StaleTile { not @is_waiting(stale) }
   }
 
-  claim every request: Request {
-    if result is none { not @is_waiting(request) }
-  }
-
-  // Any step but a stale tile's is the chooser's own answer, and so is running out.
-  claim (result is some(step) and step.victim is none)
-    or (any OrdinaryPlan.next returned answer { is_step_for(answer, result) })
-    or any GradualPlan.next returned answer { is_step_for(answer, result) }
-
-  reread = @first_stale().map(request => Step { request, victim: none })
-  if reread is some(step) and not @has_rival_ahead_of(step.request) { return step }
+  first_stale = @first_stale()
+  if first_stale is some(stale) and not @has_rival_ahead_of(stale) { return Step.renew(stale) }
 
   chosen = match edit @chooser {
     :ordinary(plan) => plan.next(@failed_skins)
     :gradual(plan) => plan.next(@failed_skins)
   }
 
-  load = chosen else return reread
-  Step { request: load.request, victim: load.victim, uses: load.uses }
+  if chosen is some(load) { Step.load(load) } else { Step.renew(try first_stale) }
 }
 
-spec fn is_step_for(answer: Load?, step: Step?) -> Bool {
-  step
-    == if answer is some(load) {
-      Step { request: load.request, victim: load.victim, uses: load.uses }
-    } else {
-      none
-    }
+spec fn is_choosers_answer(load: Load?) -> Bool {
+  (any OrdinaryPlan.next returned answer { answer == load })
+    or any GradualPlan.next returned answer { answer == load }
 }
 
-fn FramePlan.first_stale(edit self) -> Request? {
-  while @stale.peek() is some(request) {
+fn FramePlan.first_stale(edit self) -> StaleTile? {
+  while @stale.peek() is some(stale) {
     decreases @stale.size
 
-    if not @has_failed(request.skin) { return request }
-    @stale.pop(is_more_wanted)
+    if not @failed_skins.has(stale.skin) { return stale }
+    @stale.pop(is_renewed_first)
   }
 
   none
 }
 
 // A stale tile is wanted more than any other, so only failed reads can put one ahead of it.
-fn FramePlan.has_rival_ahead_of(edit self, stale: Request) -> Bool {
+fn FramePlan.has_rival_ahead_of(edit self, stale: StaleTile) -> Bool {
   rival = match edit @chooser {
     :ordinary(plan) => plan.next(@failed_skins)?.request
     :gradual(plan) => plan.most_wanted(@failed_skins)
@@ -129,40 +121,43 @@ fn FramePlan.has_rival_ahead_of(edit self, stale: Request) -> Bool {
   rival is some(request) and request.standing < stale.standing
 }
 
-// Takes note of how the step from `next` went.
-pub fn FramePlan.record(edit self, step: Step, has_arrived: Bool) {
+// Takes note that the step from `next` has read its tile.
+pub fn FramePlan.record_arrival(edit self, step: Step) {
   proved require @is_next(step)
-  claim @reads == old @reads + 1
-  claim every skin: Size {
-    @has_failed(skin)
-      == ((old self).has_failed(skin) or (skin == step.request.skin and not has_arrived))
-  }
-
+  claim @reads == old @reads + 1 and identical(@failed_skins, old @failed_skins)
   claim every victim: Victim {
     if @is_free(victim) { (old self).is_free(victim) }
   }
 
-  claim every request: Request {
-    (step.victim is none and request == step.request)
-      or @is_waiting(request) == ((old self).is_waiting(request) and not @has_failed(request.skin))
+  claim every stale: StaleTile {
+    step == :renew(stale) or @is_waiting(stale) == (old self).is_waiting(stale)
   }
-
-  // A failed read leaves its slot for the next tile, and the other skins' tiles still waiting.
-  claim (has_arrived and step.victim is not none) or identical(@chooser, old @chooser)
 
   @reads += 1
-  if not has_arrived {
-    @failed_skins.add(step.request.skin)
-    return
-  }
-
-  if step.victim is some(victim) {
-    load = Load { request: step.request, victim, uses: step.uses }
-    match edit @chooser {
+  match step {
+    :load(load) => match edit @chooser {
       :ordinary(plan) => plan.record_arrival(load)
       :gradual(plan) => plan.record_arrival(load)
     }
-  } else {
-    @stale.pop(is_more_wanted)
+    :renew(_) => { @stale.pop(is_renewed_first) }
   }
+}
+
+// Takes note that the step from `next` couldn't read its tile.
+pub fn FramePlan.record_failure(edit self, step: Step) {
+  claim @reads == old @reads + 1
+
+  // It ends the loading of its own skin only, and leaves the slot for the next tile.
+  claim every skin: Size {
+    @failed_skins.has(skin) == ((old @failed_skins).has(skin) or skin == step.skin())
+  }
+
+  claim identical(@chooser, old @chooser) and identical(@stale, old @stale)
+
+  @reads += 1
+  @failed_skins.add(step.skin())
+}
+
+fn is_renewed_first(a: StaleTile, b: StaleTile) -> Bool {
+  (a.standing, a.skin) < (b.standing, b.skin)
 }

@@ -9,6 +9,9 @@ pub const max_tile_size = 4096
 
 pub const default_tile_size = 128
 
+// A skin's tiles are numbered from its coarsest.
+pub const coarsest_index = 0
+
 // A texel is a byte each of red, green, blue and alpha.
 pub const texel_bytes = 4
 
