@@ -2,16 +2,13 @@
 
 pub module
 
-import ./src/blur { BlurTree, NodeId }
-import ./src/cache { Cache, Miss }
+import ./src/cache { Cache }
 import ./src/colors
 import ./src/cutter
 import ./src/frame_plan { FramePlan, StaleTile, Step }
-import ./src/gradual { GradualPlan }
 import ./src/indirection { Slot, Table }
 import ./src/occupancy { Occupant, Victim }
-import ./src/ordinary { OrdinaryPlan }
-import ./src/requests { Request, Standing }
+import ./src/planning
 import ./src/sampling
 import ./src/source { Source }
 import ./src/storage
@@ -212,7 +209,7 @@ pub fn Pool.end_frame(edit self, budget: Size, gradually: Bool = false) -> Frame
   claim succeeds == Pool.carry_out never failed
   claim if succeeds { result.loaded == Source.read.calls.size }
 
-  var (plan, missing) = @plan_frame(gradually)
+  var (plan, missing) = planning.plan_frame(edit @cache, @sources, gradually)
   var first_failure: S.Failure? = none
   spec var arrived = List<Occupant>()
   for done in 0..budget {
@@ -222,7 +219,7 @@ pub fn Pool.end_frame(edit self, budget: Size, gradually: Bool = false) -> Frame
     invariant (first_failure is none) == Pool.carry_out never failed
     invariant @cache.has_only_gained(arrived, old @cache) and @renews_only_stale_tiles(old self)
     invariant every stale: StaleTile {
-      if plan.is_waiting(stale) { (old self).is_stale(stale.skin) }
+      if plan.is_waiting(stale) { planning.is_stale(old @sources, stale.skin) }
     }
 
     invariant every at, source in @sources {
@@ -296,100 +293,6 @@ pub fn Pool.is_loaded(self, skin: Skin, tile: Tile) -> Bool {
   claim result == (@cache.held(skin.index, tile) is not none)
 
   @cache.is_loaded(skin.index, tile)
-}
-
-// Ends the frame's counting, and returns its plan and how many tiles it missed.
-fn Pool.plan_frame(edit self, gradually: Bool) -> (FramePlan, Size) {
-  claim @cache.holds_the_same_as(old @cache) and result.0.reads == 0
-  claim (result.0.chooser is :gradual(_)) == gradually
-  claim every victim: Victim {
-    if result.0.is_free(victim) { @cache.is_spare(victim.slot) }
-  }
-
-  claim every stale: StaleTile {
-    if result.0.is_waiting(stale) { @is_stale(stale.skin) }
-  }
-
-  claim every skin, source in @sources {
-    if source.is_stale { result.0.awaits(skin) }
-  }
-
-  victims = @cache.victims()
-  if not gradually {
-    requests = @take_requests()
-    missing = requests.size
-    return (FramePlan(:ordinary(OrdinaryPlan(requests, victims)), @stale_tiles()), missing)
-  }
-
-  (tree, missing) = @take_blur_tree()
-  failed_reads = @failed_reads_in(tree)
-  plan = GradualPlan(tree, victims, failed_reads, @cache.frames_ended())
-  (FramePlan(:gradual(plan), @stale_tiles()), missing)
-}
-
-spec fn Pool.is_stale(self, skin: Size) -> Bool { skin < @sources.size and @sources[skin].is_stale }
-
-fn Pool.stale_tiles(self) -> List<StaleTile> {
-  claim every stale in result { @is_stale(stale.skin) }
-  claim every skin, source in @sources {
-    if source.is_stale { result.any(stale => stale.skin == skin) }
-  }
-
-  var tiles = List<StaleTile>()
-  for skin, source in @sources {
-    if source.is_stale {
-      tiles.push(StaleTile { skin, standing: @standing_of(skin, tiling.coarsest_index) })
-    }
-  }
-
-  tiles
-}
-
-fn Pool.failed_reads_in(self, tree: BlurTree) -> Map<NodeId, Size> {
-  var failed_reads = Map<NodeId, Size>()
-  for id, node in tree.nodes {
-    failures = @sources[node.skin].failures(node.index)
-    if failures > 0 { failed_reads[u32(id)] = failures }
-  }
-
-  failed_reads
-}
-
-// Ends the frame's counting, and returns all that it asked for and how many tiles it missed.
-fn Pool.take_blur_tree(edit self) -> (BlurTree, Size) {
-  claim @cache.holds_the_same_as(old @cache)
-
-  all_hits = @cache.hits()
-  var missed = @cache.end_frame(), tree = BlurTree(all_hits.size + missed.size)
-  for hits in all_hits {
-    Occupant { skin, tile } = hits.occupant
-    tree.ask(skin, @cache.table(skin), tile, hits.count)
-  }
-
-  // Tiles that are near each other then have nodes that are too, which a large tree is quicker for.
-  missed.sort_by_int(miss => blur.key_of(miss.skin, miss.index))
-  for miss in missed {
-    tile = @cache.layout(miss.skin).tile_at(miss.index)
-    tree.ask(miss.skin, @cache.table(miss.skin), tile, miss.count)
-  }
-
-  (tree, missed.size)
-}
-
-// Ends the frame's counting, and returns the tiles that it missed.
-fn Pool.take_requests(edit self) -> List<Request> {
-  claim @cache.holds_the_same_as(old @cache)
-
-  missed = @cache.end_frame()
-  missed.map(miss => {
-    Miss { skin, index, count } = miss
-    Request { skin, index, worth: count, standing: @standing_of(skin, index) }
-  })
-}
-
-// The frame's counting has to have ended, since that gives it its number.
-fn Pool.standing_of(self, skin: Size, index: Size) -> Standing {
-  Standing(@sources[skin].failures(index), @cache.frames_ended())
 }
 
 // The tile that a step reads.

@@ -264,11 +264,11 @@ test "a skin whose coarsest tile can't be read leaves the pool as it was" {
 
 // Returns how often each tile was missed or hit and how each slot was used, and then ends the
 // frame.
-fn Pool.counts(edit self) -> (List<Request>, List<occupancy.Hits>, List<(Int, Bool)>) {
+fn Pool.counts(edit self) -> (List<cache.Miss>, List<occupancy.Hits>, List<(Int, Bool)>) {
   hits = @cache.hits()
   uses = @cache.victims().map(victim => (Int(victim.uses), victim.is_asked_for))
-  requests = @take_requests().sorted_by(request => (request.skin, request.index))
-  (requests, hits, uses)
+  misses = @cache.end_frame().sorted_by(miss => (miss.skin, miss.index))
+  (misses, hits, uses)
 }
 
 test "a run counts just the misses, hits and uses that its single samples do" (seed: u8) {

@@ -4,7 +4,9 @@
 // Think of a sample as climbing from the tile that it asked for to the first one that's loaded. The
 // tree has the tiles that were asked for and all that cover them, since no other can matter.
 
+import ./cache { Cache, Miss }
 import ./indirection { Slot, Table }
+import ./occupancy { Hits }
 import ./tiling { Tile }
 
 // A tile's position in the tree.
@@ -32,16 +34,27 @@ pub data Node {
 
 pub type BlurTree { pub readonly nodes: List<Node> = [], ids: Map<Int, NodeId> = Map() }
 
-// It starts with room for that many tiles of a dense view, and for those that cover them.
-pub fn BlurTree.new(asks: Size = 0) -> BlurTree {
+pub fn BlurTree.new(cache: Cache, hits: [Hits], take missed: List<Miss>) -> BlurTree {
+  // This is room for the tiles of a dense view, and for those that cover them.
+  room = (hits.size + missed.size) * 3 / 2
   var tree = BlurTree {}
-  tree.nodes.reserve(asks + asks / 2)
-  tree.ids.reserve(asks + asks / 2)
+  tree.nodes.reserve(room)
+  tree.ids.reserve(room)
+  for Hits { occupant, count } in hits {
+    tree.ask(occupant.skin, cache.table(occupant.skin), occupant.tile, count)
+  }
+
+  // Tiles that are near each other then have nodes that are too, which a large tree is quicker for.
+  missed.sort_by_int(miss => key_of(miss.skin, miss.index))
+  for Miss { skin, index, count } in missed {
+    tree.ask(skin, cache.table(skin), cache.layout(skin).tile_at(index), count)
+  }
+
   tree
 }
 
 // Adds some samples that asked for a tile. `table` is its skin's.
-pub fn BlurTree.ask(edit self, skin: Size, table: Table, tile: Tile, samples: Size) {
+fn BlurTree.ask(edit self, skin: Size, table: Table, tile: Tile, samples: Size) {
   id = @find_or_add(skin, table, tile)
   @nodes[id].samples += samples
   if not @is_loaded(id) { @pass_up(id, samples) }
@@ -73,7 +86,7 @@ fn BlurTree.find_or_add(edit self, skin: Size, table: Table, tile: Tile) -> Node
 pub fn BlurTree.id_of(self, skin: Size, index: Size) -> NodeId { @ids[key_of(skin, index)] }
 
 // Puts tiles in order of skin and then index. One number is quicker to hash or sort by than two.
-pub fn key_of(skin: Size, index: Size) -> Int { (Int(u32(skin)) << 32) + u32(index) }
+fn key_of(skin: Size, index: Size) -> Int { (Int(u32(skin)) << 32) + u32(index) }
 
 pub fn BlurTree.is_loaded(self, id: NodeId) -> Bool { @nodes[id].slot is not none }
 

@@ -23,7 +23,7 @@ fn plain_blur(asks: [Ask], loaded: [Int]) -> Int {
 }
 
 fn tree_of(asks: [Ask], loaded: [Int]) -> BlurTree {
-  var table = Table(layout, coarsest_slot: 0), tree = BlurTree()
+  var table = Table(layout, coarsest_slot: 0), tree = BlurTree {}
   for index in loaded { table.load(layout.tile_at(index), slot: index) }
   for ask in asks { tree.ask(0, table, layout.tile_at(ask.index), ask.samples) }
   tree

@@ -45,14 +45,22 @@ pub type GradualPlan {
 // A slot stays on offer even once a tile has arrived in it.
 pub spec fn GradualPlan.is_free(self, victim: Victim) -> Bool { @slots.has(victim.slot) }
 
+// `failures_of` takes a skin and a tile's index, and says how many of its reads have failed in a
+// row.
 pub fn GradualPlan.new(
   take tree: BlurTree,
   victims: [Victim],
-  take failed_reads: Map<NodeId, Size>,
   frame_number: Size,
+  failures_of: fn(Size, Size) -> Size,
 ) -> GradualPlan {
   claim every victim: Victim {
     result.is_free(victim) == victims.any(given => given.slot == victim.slot)
+  }
+
+  var failed_reads = Map<NodeId, Size>()
+  for id, node in tree.nodes {
+    failures = failures_of(node.skin, node.index)
+    if failures > 0 { failed_reads[u32(id)] = failures }
   }
 
   holders = holders_among(victims, tree)
