@@ -1,9 +1,9 @@
 // Decides which tiles a gradual frame loads, and into which slots.
 
-import ./blur { BlurTree, NodeId }
-import ./heirs { Heirs }
+import ./gradual/blur { BlurTree, NodeId }
+import ./gradual/heirs { Heirs }
 import ./indirection { Slot }
-import ./line { Line }
+import ./gradual/line { Line }
 import ./occupancy { LastUse, Victim }
 import ./requests { Load, Request, Standing, is_more_wanted }
 

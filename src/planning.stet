@@ -1,6 +1,6 @@
 // Makes a frame's plan, from what its samples counted and what's remembered of earlier reads.
 
-import ./blur { BlurTree }
+import ./gradual/blur { BlurTree }
 import ./cache { Cache, Miss }
 import ./frame_plan { Chooser, FramePlan, StaleTile }
 import ./gradual { GradualPlan }

@@ -1,6 +1,6 @@
 // A line of tiles that are waiting to be read, which quickly finds the first that can pay a price.
 
-import ./requests { Request, Standing, is_more_wanted }
+import ../requests { Request, Standing, is_more_wanted }
 
 // A request can pay what it's worth. Failed reads can put a tile ahead of one that can pay
 // more, so there's a queue for each number of them. If a queue's first can't pay, none of it can.

@@ -4,10 +4,10 @@
 // Think of a sample as climbing from the tile that it asked for to the first one that's loaded. The
 // tree has the tiles that were asked for and all that cover them, since no other can matter.
 
-import ./cache { Cache, Miss }
-import ./indirection { Slot, Table }
-import ./occupancy { Hits }
-import ./tiling { Tile }
+import ../cache { Cache, Miss }
+import ../indirection { Slot, Table }
+import ../occupancy { Hits }
+import ../tiling { Tile }
 
 // A tile's position in the tree.
 pub type NodeId = u32
@@ -50,6 +50,7 @@ pub fn BlurTree.new(cache: Cache, hits: [Hits], take missed: List<Miss>) -> Blur
     tree.ask(skin, cache.table(skin), cache.layout(skin).tile_at(index), count)
   }
 
+  tree.climb()
   tree
 }
 
@@ -57,7 +58,13 @@ pub fn BlurTree.new(cache: Cache, hits: [Hits], take missed: List<Miss>) -> Blur
 fn BlurTree.ask(edit self, skin: Size, table: Table, tile: Tile, samples: Size) {
   id = @find_or_add(skin, table, tile)
   @nodes[id].samples += samples
-  if not @is_loaded(id) { @pass_up(id, samples) }
+}
+
+// Once every sample has asked, has them all climb. A tile comes after its parent in `nodes`.
+fn BlurTree.climb(edit self) {
+  for id in reverse 0..u32(@nodes.size) {
+    if not @is_loaded(id) { @nodes[@nodes[id].parent].samples += @nodes[id].samples }
+  }
 }
 
 fn BlurTree.find_or_add(edit self, skin: Size, table: Table, tile: Tile) -> NodeId {
@@ -100,11 +107,13 @@ pub fn BlurTree.fallback(self, id: NodeId) -> NodeId {
 
 // The blur that a tile's arrival would take away.
 pub fn BlurTree.gain(self, id: NodeId) -> Size {
-  if @is_loaded(id) { 0 } else { @nodes[id].samples * @drop(id) }
+  if @is_loaded(id) { 0 } else { @nodes[id].samples * @levels_to_fallback(id) }
 }
 
 // The blur that evicting a tile would add, if none of its relatives arrived first.
-pub fn BlurTree.cost(self, held: NodeId) -> Size { @nodes[held].samples * @drop(held) }
+pub fn BlurTree.cost(self, held: NodeId) -> Size {
+  @nodes[held].samples * @levels_to_fallback(held)
+}
 
 // The blur that evicting a tile would add once `wanted`, which is its relative, had arrived.
 pub fn BlurTree.cost_after(self, held: NodeId, wanted: NodeId) -> Size {
@@ -114,17 +123,23 @@ pub fn BlurTree.cost_after(self, held: NodeId, wanted: NodeId) -> Size {
   if levels_above > 0 {
     @nodes[held].samples * levels_above
   } else {
-    (@nodes[held].samples - @nodes[wanted].samples) * @drop(held)
+    (@nodes[held].samples - @nodes[wanted].samples) * @levels_to_fallback(held)
   }
 }
 
-// How many levels coarser than a tile its fallback is.
-fn BlurTree.drop(self, id: NodeId) -> Size { @nodes[id].fallback_level - @nodes[id].level }
+fn BlurTree.levels_to_fallback(self, id: NodeId) -> Size {
+  @nodes[id].fallback_level - @nodes[id].level
+}
 
 // The tiles that cover this one or that it covers, with no loaded tile in between. Only their gains
 // and costs depend on whether it's loaded.
 pub fn BlurTree.relatives(self, id: NodeId) -> List<NodeId> {
-  var relatives = @below(id)
+  var relatives = List<NodeId>()
+  @each_below(id, below => {
+    relatives.push(below)
+    true
+  })
+
   @each_above(id, above => relatives.push(above))
   relatives
 }
@@ -149,44 +164,32 @@ pub fn BlurTree.load(edit self, id: NodeId, slot: Slot) {
   require not @is_loaded(id)
 
   @nodes[id].slot = u32(slot)
-  @pass_up(id, -@nodes[id].samples)
-  for below in @below(id) { @nodes[below].fallback_level = @nodes[id].level }
+  @update_relatives(id, change: -@nodes[id].samples, fallback_level: @nodes[id].level)
 }
 
 pub fn BlurTree.evict(edit self, id: NodeId) {
   require @is_loaded(id), not @is_coarsest(id)
 
   @nodes[id].slot = none
-  @pass_up(id, @nodes[id].samples)
-  for below in @below(id) { @nodes[below].fallback_level = @nodes[id].fallback_level }
+  @update_relatives(id, change: @nodes[id].samples, fallback_level: @nodes[id].fallback_level)
 }
 
-// Changes the number of samples that climb from a tile to its fallback.
-fn BlurTree.pass_up(edit self, id: NodeId, change: Int) {
-  var above = id
-  for _ in 0..@drop(id) {
-    above = @nodes[above].parent
-    @nodes[above].samples += change
+// Changes the samples that climb to a tile's coarser relatives, and the finer ones' fallback.
+fn BlurTree.update_relatives(edit self, id: NodeId, change: Int, fallback_level: u8) {
+  level = @nodes[id].level
+  for relative in @relatives(id) {
+    edit node = @nodes[relative]
+    if node.level > level { node.samples += change } else { node.fallback_level = fallback_level }
   }
 }
 
 // Visits the coarser relatives, of which the last is the tile's fallback.
 pub fn BlurTree.each_above(self, id: NodeId, visit: fn(NodeId)) {
   var above = id
-  for _ in 0..@drop(id) {
+  for _ in 0..@levels_to_fallback(id) {
     above = @nodes[above].parent
     visit(above)
   }
-}
-
-fn BlurTree.below(self, id: NodeId) -> List<NodeId> {
-  var found = List<NodeId>()
-  @each_below(id, below => {
-    found.push(below)
-    true
-  })
-
-  found
 }
 
 // Visits the finer relatives. `visit` says whether to go on to those under the one that it's given.

@@ -1,5 +1,5 @@
 import ./heirs { Heirs, distant_candidates }
-import ./tiling { Layout }
+import ../tiling { Layout }
 
 // Its levels have 18, 6, 2 and 1 tiles.
 const layout = Layout(6, 3, tile_size: 1)
@@ -26,6 +26,7 @@ fn tree_of(asks: [Ask], loaded: [Int]) -> BlurTree {
   var table = Table(layout, coarsest_slot: 0), tree = BlurTree {}
   for index in loaded { table.load(layout.tile_at(index), slot: index) }
   for ask in asks { tree.ask(0, table, layout.tile_at(ask.index), ask.samples) }
+  tree.climb()
   tree
 }
 
