@@ -1,9 +1,10 @@
 // Makes a frame's plan, from what its samples counted and what's remembered of earlier reads.
 
-import ./gradual/blur { BlurTree }
 import ./cache { Cache, Miss }
 import ./frame_plan { Chooser, FramePlan, StaleTile }
 import ./gradual { GradualPlan }
+import ./gradual/blur { BlurTree }
+import ./gradual/demand { Demand }
 import ./occupancy { Hits, Victim }
 import ./ordinary { OrdinaryPlan }
 import ./requests { Request, Standing }
@@ -45,9 +46,8 @@ pub fn plan_frame<S: Storage>(
 
   chooser: Chooser = if gradually {
     tree = BlurTree(cache, hits, missed)
-    :gradual(
-      GradualPlan(tree, victims, frame_number, (skin, index) => sources[skin].failures(index))
-    )
+    demand = Demand(tree, frame_number, (skin, index) => sources[skin].failures(index))
+    :gradual(GradualPlan(demand, victims))
   } else {
     :ordinary(OrdinaryPlan(requests_for(missed, sources, frame_number), victims))
   }

@@ -1,13 +1,5 @@
 import ./heirs { Heirs, distant_candidates }
-import ../tiling { Layout }
-
-// Its levels have 18, 6, 2 and 1 tiles.
-const layout = Layout(6, 3, tile_size: 1)
-
-// Any tile but the coarsest. A tile's slot is its index.
-type Index = Int where 1 <= it <= 26
-type Few = Int where 1 <= it <= 5
-data Ask { index: Index, samples: Few }
+import ./scenes { Ask, Index, layout, tree_of }
 
 // Takes each sample again, and adds up the levels that it falls short by.
 fn plain_blur(asks: [Ask], loaded: [Int]) -> Int {
@@ -20,14 +12,6 @@ fn plain_blur(asks: [Ask], loaded: [Int]) -> Int {
 
     levels * ask.samples
   })
-}
-
-fn tree_of(asks: [Ask], loaded: [Int]) -> BlurTree {
-  var table = Table(layout, coarsest_slot: 0), tree = BlurTree {}
-  for index in loaded { table.load(layout.tile_at(index), slot: index) }
-  for ask in asks { tree.ask(0, table, layout.tile_at(ask.index), ask.samples) }
-  tree.climb()
-  tree
 }
 
 fn BlurTree.check(self, asks: [Ask], loaded: [Int]) {

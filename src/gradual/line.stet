@@ -1,68 +1,61 @@
-// A line of tiles that are waiting to be read, which quickly finds the first that can pay a price.
+// The tiles that are waiting to be read in a gradual frame, whose gains change as it goes on.
 
-import ../requests { Request, Standing, is_more_wanted }
+import ../requests { Request }
+import ./blur { NodeId }
+import ./demand { Demand }
+import ./queues { Queues }
 
-// A request can pay what it's worth. Failed reads can put a tile ahead of one that can pay
-// more, so there's a queue for each number of them. If a queue's first can't pay, none of it can.
+// A load lessens the gains of all the tiles under it, which may be very many. So a tile whose gain
+// has fallen keeps its place until it comes first, and only then moves back.
 pub type Line {
-  // These are in the line's order. Empty queues bring their number up to a power of two.
-  standings: List<Standing>,
-  queues: List<Heap<Request>>,
+  queues: Queues,
 
-  // A binary tree of the most that any request can pay. Its root is at 1, the children of k are at
-  // 2k and 2k + 1, and its second half has a leaf for each queue.
-  most: List<Size>,
+  // The gain that each tile was last placed by. Its earlier requests are out of date.
+  gains: List<Size>,
 }
 
-// `failures` has each number of failed reads that a request may have, apart from 0.
-pub fn Line.new(failures: [Size], frame_number: Size) -> Line {
-  var standings = (failures + [0]).map(count => Standing(count, frame_number))
-  standings.sort()
-  standings.dedup()
-  leaves = 1 << (standings.size - 1).bit_width()
-  queues = List.filled_by(leaves, _ => Heap<Request>())
-  Line { standings, queues, most: List.filled(2 * leaves, Size(0)) }
+pub fn Line.new(demand: Demand) -> Line {
+  tile_count = demand.tree.nodes.size
+  var line = Line { queues: Queues(demand.standings()), gains: List.filled(tile_count, Size(0)) }
+  for id in 0..u32(tile_count) { line.place(demand, id) }
+  line
 }
 
-// Returns the first request that can pay more than the price.
-pub fn Line.first_above(self, price: Size) -> Request? {
-  if @most[1] <= price { return none }
+// This has to follow any change to a tile's gain.
+pub fn Line.update(edit self, demand: Demand, id: NodeId) {
+  gain = demand.tree.gain(id)
 
-  var k = 1
-  while k < @queues.size {
-    decreases @queues.size - k
+  // A tile with no gain gives up its place, since it may come back with another standing.
+  if gain > @gains[id] or gain == 0 { @place(demand, id) }
+}
 
-    k = if @most[2 * k] > price { 2 * k } else { 2 * k + 1 }
+// The first in line of the tiles whose gain is more than the price, in a skin that hasn't failed.
+pub fn Line.first_above(
+  edit self,
+  price: Size,
+  demand: Demand,
+  failed_skins: Set<Size>,
+) -> Request? {
+  claim if result is some(request) { not failed_skins.has(request.skin) }
+
+  while @queues.first_above(price) is some(request) {
+    if failed_skins.has(request.skin) {
+      @queues.remove(request)
+      continue
+    }
+
+    id = demand.id_of(request)
+    if demand.request_for(id) == request { return request }
+    @queues.remove(request)
+    if request.worth == @gains[id] { @place(demand, id) }
   }
 
-  @queues[k - @queues.size].peek()
+  none
 }
 
-pub fn Line.push(edit self, request: Request) {
-  at = @queue_for(request)
-  @queues[at].push(request, is_more_wanted)
-  @update(at)
-}
-
-// Takes out a request that `first_above` has just returned.
-pub fn Line.remove(edit self, request: Request) {
-  at = @queue_for(request)
-  @queues[at].pop(is_more_wanted)
-  @update(at)
-}
-
-fn Line.queue_for(self, request: Request) -> Size {
-  @standings.partition_point(other => other < request.standing)
-}
-
-// Brings the tree up to date with a queue.
-fn Line.update(edit self, at: Size) {
-  var k = @queues.size + at
-  @most[k] = @queues[at].peek()?.worth else 0
-  while k > 1 {
-    decreases k
-
-    k /= 2
-    @most[k] = max(@most[2 * k], @most[2 * k + 1])
-  }
+// Gives a tile the place that its gain earns it now, which is none if that's 0.
+fn Line.place(edit self, demand: Demand, id: NodeId) {
+  request = demand.request_for(id)
+  @gains[id] = request?.worth else 0
+  if request is some(wanted) { @queues.push(wanted) }
 }

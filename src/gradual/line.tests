@@ -1,29 +1,33 @@
-type Few = Int where 0 <= it <= 9
-data Arrival { skin: Few, gain: Few, failed_reads: Few }
+import ../requests { is_more_wanted }
+import ./scenes { Ask, Few, Index, tree_of }
 
-test "it finds what a search of every request would, whatever has come and gone" (
-  steps: List<(Arrival, Arrival, Few)>,
+test "it finds what a search of every tile would, after any loads and evictions" (
+  asks: [Ask; 8],
+  failures: [Index; 12],
   is_retry_frame: Bool,
+  steps: [(u8, Few); 16],
 ) {
   frame_number = if is_retry_frame { 8 } else { 7 }
-  failures = steps.flat_map(((a, b, _)) => [Size(a.failed_reads), Size(b.failed_reads)])
-  var line = Line(failures.filter(count => count > 0), frame_number), waiting = List<Request>()
-  for (a, b, price) in steps {
-    for Arrival { skin, gain, failed_reads } in [a, b] {
-      request = Request {
-        skin,
-        index: 0,
-        worth: gain,
-        standing: Standing(failed_reads, frame_number),
-      }
-
-      line.push(request)
-      waiting.push(request)
+  var wants =
+    Demand(tree_of(asks, []), frame_number, (_, index) => failures.count(at => at == index))
+  var line = Line(wants)
+  ids = List.filled_by(wants.tree.nodes.size, id => u32(id))
+  for (change, few) in steps {
+    changed = ids[1 + Int(change) % (ids.size - 1)]
+    if wants.tree.is_loaded(changed) {
+      wants.evict(changed)
+    } else {
+      wants.load(changed, slot: changed)
     }
 
+    for id in wants.tree.relatives(changed) + [changed] { line.update(wants, id) }
+
+    price = (few - 1) * 3
+    var waiting =
+      ids.filter_map(id => wants.request_for(id)).filter(request => request.worth > price)
     waiting.sort_with(is_more_wanted)
-    at = waiting.find_where(request => request.worth > price)
-    expect line.first_above(price) == at.map(found => waiting[found])
-    if at is some(found) { line.remove(waiting.remove(found)) }
+    expect line.first_above(price, wants, failed_skins: Set()) == waiting.first()
   }
+
+  expect line.first_above(0, wants, failed_skins: Set.of([Size(0)])) is none
 }

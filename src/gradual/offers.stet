@@ -1,8 +1,8 @@
 // The slots that a gradual frame may take, and which of them is the cheapest.
 
 import ./blur { BlurTree, NodeId }
-import /src/indirection { Slot }
-import /src/occupancy { Victim }
+import ../indirection { Slot }
+import ../occupancy { Victim }
 
 // A slot, and the blur that taking it would add.
 data Offer { cost: Size, victim: Victim }
