@@ -8,8 +8,9 @@ import ./gradual/offers { Offers }
 import ./occupancy { LastUse, Victim }
 import ./requests { Load, Request, is_more_wanted }
 
-// Gives each read to the tile with the most gain, of those that are worth a slot. Tiles wait in the
-// same order as in an ordinary frame, but a request's worth is its tile's gain.
+// Gives each read to the tile with the most gain, of those that are worth a slot. The demand says
+// what each tile would gain and each slot would cost. The other three each keep an order by that,
+// and have to be told when it changes.
 pub type GradualPlan {
   demand: Demand,
   line: Line,
@@ -17,7 +18,6 @@ pub type GradualPlan {
 
   // Most frames have cheap slots to spare, so heirs are only followed once they first matter.
   heirs: Heirs? = none,
-  heir_line: Heap<Request> = Heap(),
 }
 
 // The slot may still be given to a tile.
@@ -55,16 +55,14 @@ pub fn GradualPlan.record_arrival(edit self, load: Load) {
   victim = Victim { ..load.victim, uses: last_used.samples, last_used }
   evicted = @offers.fill(victim, id)
   gain = @demand.tree.gain(id)
-  @demand.load(id, victim.slot)
-  if edit @heirs is some(known) { known.update(@demand.tree, id) }
+  around = @demand.load(id, victim.slot)
   if evicted is some(held) {
     if @demand.tree.cost(held) >= gain { panic("each tile that arrives lessens the blur") }
-    @demand.evict(held)
-    if edit @heirs is some(known) { known.update(@demand.tree, held) }
-    @refresh_around(held)
+    around_held = @demand.evict(held)
+    @update_queues([id, held], around + around_held)
+  } else {
+    @update_queues([id], around)
   }
-
-  @refresh_around(id)
 }
 
 // The first in line of the tiles that are worth a slot.
@@ -74,9 +72,12 @@ pub fn GradualPlan.most_wanted(edit self, failed_skins: Set<Size>) -> Request? {
 
   price = try @offers.price(@demand.tree)
   paying = @line.first_above(price, @demand, failed_skins)
+
+  // If the very first in line can pay, or the line is empty, then no heir can be ahead of that
+  // answer. So most frames never have to look for any.
   if paying == @line.first_above(0, @demand, failed_skins) { return paying }
 
-  // A tile that can't pay that may still be worth a relative's slot, which costs it less.
+  // A tile that can't pay the price may still be worth a relative's slot, which costs it less.
   heir = @first_heir(failed_skins) else return paying
   if paying is some(request) and is_more_wanted(request, heir) { request } else { heir }
 }
@@ -84,43 +85,17 @@ pub fn GradualPlan.most_wanted(edit self, failed_skins: Set<Size>) -> Request? {
 fn GradualPlan.first_heir(edit self, failed_skins: Set<Size>) -> Request? {
   claim if result is some(request) { not failed_skins.has(request.skin) }
 
-  if @heirs is none {
-    @heirs = Heirs(@demand.tree)
-    for id in 0..u32(@demand.tree.nodes.size) { @enqueue_heir(id) }
-  }
-
-  while @heir_line.peek() is some(request) {
-    decreases @heir_line.size
-
-    id = @demand.id_of(request)
-    if not failed_skins.has(request.skin) and @demand.request_for(id) == request and @is_heir(id) {
-      return request
-    }
-
-    @heir_line.pop(is_more_wanted)
-  }
-
-  none
+  if @heirs is none { @heirs = Heirs(@demand) }
+  edit known = @heirs else panic("they've just been found")
+  known.first(@demand, failed_skins)
 }
 
-// Brings the heaps up to date with a tile's arrival or eviction.
-fn GradualPlan.refresh_around(edit self, changed: NodeId) {
-  around = @demand.tree.relatives(changed) + [changed]
+// `changed` is the tiles that came or went, and `around` is those and their relatives.
+fn GradualPlan.update_queues(edit self, changed: [NodeId], around: [NodeId]) {
   for id in around {
     @offers.update(@demand.tree, id)
     @line.update(@demand, id)
   }
 
-  if @heirs is none { return }
-  for id in around + heirs.distant_candidates(@demand.tree, changed, around) { @enqueue_heir(id) }
-}
-
-fn GradualPlan.enqueue_heir(edit self, id: NodeId) {
-  if @is_heir(id) and @demand.request_for(id) is some(request) {
-    @heir_line.push(request, is_more_wanted)
-  }
-}
-
-fn GradualPlan.is_heir(self, id: NodeId) -> Bool {
-  @heirs is some(known) and known.has(@demand.tree, id)
+  if edit @heirs is some(known) { known.update(@demand, changed, around) }
 }

@@ -144,43 +144,32 @@ pub fn BlurTree.relatives(self, id: NodeId) -> List<NodeId> {
   relatives
 }
 
-// Adds the finer relatives of a loaded tile that would gain more than its slot costs them. They
-// need a good share of its samples, so this visits few tiles, however many it covers.
-pub fn BlurTree.find_finer_heirs(self, held: NodeId, edit heirs: List<NodeId>) {
-  @each_below(held, wanted => {
-    if @is_heir(wanted, held) { heirs.push(wanted) }
-
-    // No tile under this one would gain more than the first of these, or cost less than the second.
-    not @is_loaded(wanted)
-      and @nodes[wanted].samples * @nodes[held].level > @cost_after(held, wanted)
-  })
-}
-
-fn BlurTree.is_heir(self, wanted: NodeId, held: NodeId) -> Bool {
-  not @is_loaded(wanted) and @gain(wanted) > @cost_after(held, wanted)
-}
-
-pub fn BlurTree.load(edit self, id: NodeId, slot: Slot) {
+// These two return the tiles whose gain or cost may have changed: this one and its relatives.
+pub fn BlurTree.load(edit self, id: NodeId, slot: Slot) -> List<NodeId> {
   require not @is_loaded(id)
 
   @nodes[id].slot = u32(slot)
-  @update_relatives(id, change: -@nodes[id].samples, fallback_level: @nodes[id].level)
+  @update_around(id, change: -@nodes[id].samples, fallback_level: @nodes[id].level)
 }
 
-pub fn BlurTree.evict(edit self, id: NodeId) {
+pub fn BlurTree.evict(edit self, id: NodeId) -> List<NodeId> {
   require @is_loaded(id), not @is_coarsest(id)
 
   @nodes[id].slot = none
-  @update_relatives(id, change: @nodes[id].samples, fallback_level: @nodes[id].fallback_level)
+  @update_around(id, change: @nodes[id].samples, fallback_level: @nodes[id].fallback_level)
 }
 
 // Changes the samples that climb to a tile's coarser relatives, and the finer ones' fallback.
-fn BlurTree.update_relatives(edit self, id: NodeId, change: Int, fallback_level: u8) {
+fn BlurTree.update_around(edit self, id: NodeId, change: Int, fallback_level: u8) -> List<NodeId> {
   level = @nodes[id].level
-  for relative in @relatives(id) {
+  var around = @relatives(id)
+  for relative in around {
     edit node = @nodes[relative]
     if node.level > level { node.samples += change } else { node.fallback_level = fallback_level }
   }
+
+  around.push(id)
+  around
 }
 
 // Visits the coarser relatives, of which the last is the tile's fallback.
@@ -193,7 +182,7 @@ pub fn BlurTree.each_above(self, id: NodeId, visit: fn(NodeId)) {
 }
 
 // Visits the finer relatives. `visit` says whether to go on to those under the one that it's given.
-fn BlurTree.each_below(self, id: NodeId, visit: fn(NodeId) -> Bool) {
+pub fn BlurTree.each_below(self, id: NodeId, visit: fn(NodeId) -> Bool) {
   @each_child(id, child => {
     // allow(may-not-terminate): each call is a level finer than the last, and there are at most 25.
     if visit(child) and not @is_loaded(child) { @each_below(child, visit) }

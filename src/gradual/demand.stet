@@ -44,10 +44,11 @@ pub fn Demand.standings(self) -> List<Standing> {
   (@failed_reads.values() + [0]).map(count => Standing(count, @frame_number))
 }
 
-// The tile's failures are forgotten, even if it's evicted and wanted again in this frame.
-pub fn Demand.load(edit self, id: NodeId, slot: Slot) {
+// These two return the tiles whose gain or cost may have changed.
+pub fn Demand.load(edit self, id: NodeId, slot: Slot) -> List<NodeId> {
+  // Its failures are forgotten, even if it's evicted and wanted again in this frame.
   _ = @failed_reads.swap_remove(id)
   @tree.load(id, slot)
 }
 
-pub fn Demand.evict(edit self, id: NodeId) { @tree.evict(id) }
+pub fn Demand.evict(edit self, id: NodeId) -> List<NodeId> { @tree.evict(id) }

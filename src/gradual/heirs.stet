@@ -1,20 +1,25 @@
-// Tells which tiles are heirs. An heir is a tile that would gain more than the slot of one of its
-// relatives costs it, so it's worth a slot even if all the others cost too much.
+// Finds the heirs. An heir is a tile that would gain more than the slot of one of its relatives
+// costs it, so it's worth a slot even if all the others cost too much.
 
+import ../requests { Request, is_more_wanted }
 import ./blur { BlurTree, NodeId }
+import ./demand { Demand }
 
-// A coarse tile may have most of the pool under it. Among its relatives of one level, the one with
-// the fewest samples is the cheapest, so that's all that is kept.
 pub type Heirs {
   // For each tile and each finer level, the fewest samples that a loaded relative of that level
-  // has.
+  // has. A coarse tile may have most of the pool under it, and that one is its level's cheapest.
   fewest: List<Size?>,
 
   // Where each tile's levels start in that list.
   starts: List<Size>,
+
+  // A tile is added again when its gain changes, and a request that's out of date is discarded once
+  // it comes first.
+  queue: Heap<Request> = Heap(),
 }
 
-pub fn Heirs.new(tree: BlurTree) -> Heirs {
+pub fn Heirs.new(demand: Demand) -> Heirs {
+  tree = demand.tree
   var starts = List<Size>(), total: Size = 0
   for node in tree.nodes {
     starts.push(total)
@@ -24,10 +29,50 @@ pub fn Heirs.new(tree: BlurTree) -> Heirs {
   // A tile comes after its parent.
   var heirs = Heirs { fewest: List.filled(total, none), starts }
   for id in reverse 0..u32(tree.nodes.size) { heirs.recount(tree, id) }
+  for id in 0..u32(tree.nodes.size) { heirs.consider(demand, id) }
   heirs
 }
 
-pub fn Heirs.has(self, tree: BlurTree, id: NodeId) -> Bool {
+// The first in line of the heirs, in a skin that hasn't failed.
+pub fn Heirs.first(edit self, demand: Demand, failed_skins: Set<Size>) -> Request? {
+  claim if result is some(request) { not failed_skins.has(request.skin) }
+
+  while @queue.peek() is some(request) {
+    decreases @queue.size
+
+    id = demand.id_of(request)
+    if not failed_skins.has(request.skin)
+        and demand.request_for(id) == request
+        and @is_heir(demand.tree, id) {
+      return request
+    }
+
+    @queue.pop(is_more_wanted)
+  }
+
+  none
+}
+
+// This has to follow each load and its eviction. `around` is those tiles and their relatives.
+pub fn Heirs.update(edit self, demand: Demand, changed: [NodeId], around: [NodeId]) {
+  tree = demand.tree
+  for id in changed {
+    tree.each_above(id, above => @recount(tree, above))
+
+    // The fallback's samples have changed too.
+    tree.each_above(tree.fallback(id), above => @recount(tree, above))
+  }
+
+  for id in around + distant_candidates(tree, changed, around) { @consider(demand, id) }
+}
+
+fn Heirs.consider(edit self, demand: Demand, id: NodeId) {
+  if @is_heir(demand.tree, id) and demand.request_for(id) is some(request) {
+    @queue.push(request, is_more_wanted)
+  }
+}
+
+fn Heirs.is_heir(self, tree: BlurTree, id: NodeId) -> Bool {
   gain = tree.gain(id)
   if gain == 0 { return false }
 
@@ -37,15 +82,12 @@ pub fn Heirs.has(self, tree: BlurTree, id: NodeId) -> Bool {
   }
 
   fallback = tree.fallback(id)
-  not tree.is_coarsest(fallback) and gain > tree.cost_after(fallback, id)
+  not tree.is_coarsest(fallback) and is_worth_slot_of(tree, id, held: fallback)
 }
 
-// This has to follow each of the tree's loads and evictions.
-pub fn Heirs.update(edit self, tree: BlurTree, changed: NodeId) {
-  tree.each_above(changed, id => @recount(tree, id))
-
-  // The fallback's samples have changed too.
-  tree.each_above(tree.fallback(changed), id => @recount(tree, id))
+// The two tiles are relatives, and `held` is loaded.
+fn is_worth_slot_of(tree: BlurTree, wanted: NodeId, held: NodeId) -> Bool {
+  not tree.is_loaded(wanted) and tree.gain(wanted) > tree.cost_after(held, wanted)
 }
 
 // Works out a tile's counts from its children's.
@@ -69,15 +111,30 @@ fn Heirs.lower(edit self, at: Size, samples: Size) {
 }
 
 // Returns the tiles that a load or an eviction may have made heirs, though their own gains are the
-// same. `around` is the tile and its relatives, whose slots are the only ones with new costs.
-pub fn distant_candidates(tree: BlurTree, changed: NodeId, around: [NodeId]) -> List<NodeId> {
+// same. Only the slots of the tiles `around` it have new costs.
+fn distant_candidates(tree: BlurTree, changed: [NodeId], around: [NodeId]) -> List<NodeId> {
   var found = List<NodeId>()
-  tree.each_above(tree.fallback(changed), id => found.push(id))
+  for id in changed {
+    tree.each_above(tree.fallback(id), above => found.push(above))
+  }
+
   for held in around {
-    if held != changed and tree.is_loaded(held) and not tree.is_coarsest(held) {
-      tree.find_finer_heirs(held, edit found)
+    if tree.is_loaded(held) and not tree.is_coarsest(held) and not changed.has(held) {
+      find_finer_heirs(tree, held, edit found)
     }
   }
 
   found
+}
+
+// Adds the finer relatives of a loaded tile that are worth its slot. They need a good share of its
+// samples, so this visits few tiles, however many it covers.
+fn find_finer_heirs(tree: BlurTree, held: NodeId, edit heirs: List<NodeId>) {
+  tree.each_below(held, wanted => {
+    if is_worth_slot_of(tree, wanted, held) { heirs.push(wanted) }
+
+    // No tile under this one would gain more than the first of these, or cost less than the second.
+    not tree.is_loaded(wanted)
+      and tree.nodes[wanted].samples * tree.nodes[held].level > tree.cost_after(held, wanted)
+  })
 }

@@ -14,13 +14,13 @@ test "it finds what a search of every tile would, after any loads and evictions"
   ids = List.filled_by(wants.tree.nodes.size, id => u32(id))
   for (change, few) in steps {
     changed = ids[1 + Int(change) % (ids.size - 1)]
-    if wants.tree.is_loaded(changed) {
+    around = if wants.tree.is_loaded(changed) {
       wants.evict(changed)
     } else {
       wants.load(changed, slot: changed)
     }
 
-    for id in wants.tree.relatives(changed) + [changed] { line.update(wants, id) }
+    for id in around { line.update(wants, id) }
 
     price = (few - 1) * 3
     var waiting =
