@@ -1,6 +1,7 @@
 // Compares ordinary and gradual frames on a 1080p view of a 65,536-texel skin.
 
-import skins { Layout, Pool, Skin, Storage, Tile }
+import skins { Layout, Pool, Skin }
+import /support/blank { Blank }
 
 const side = 65_536
 const screen_width = 1920
@@ -11,14 +12,6 @@ const frames = 100
 
 // A pixel counts as smeared if it's at least this many levels too coarse.
 const smear = 3
-
-// Its reads take no time, so that the times are the pool's own.
-type Blank {}
-
-Blank is Storage {
-  fn layout(self) -> Layout { Layout(side, side) }
-  fn read_tile(edit self, _tile: Tile, edit _texels: [u8]) {}
-}
 
 // `speed` is in pixels a frame.
 data Scene { name: Str, slots: Int, speed: Int }
@@ -41,7 +34,7 @@ fn main() {
 
 fn run(scene: Scene, gradually: Bool) -> List<Frame> {
   var pool = Pool<Blank>.new(scene.slots)
-  skin = pool.add(Blank {})
+  skin = pool.add(Blank { shape: Layout(side, side) })
   List.filled_by(frames, frame => {
     levels = draw(edit pool, skin, left: 10_000 + frame * scene.speed, top: 20_000)
     start = Clock.monotonic()

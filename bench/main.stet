@@ -2,6 +2,7 @@
 
 import random
 import skins { Layout, Pool, Skin, Storage, Tile }
+import /support/programs { timed }
 
 const slots = 256
 const budget = 16
@@ -97,12 +98,6 @@ fn draw_singly(edit pool: Pool<Generated>, skin: Skin, positions: [F64], level: 
 fn total(sample: skins.Sample) -> Int {
   color = sample.color
   Int(color.r) + color.g + color.b + color.a + sample.level
-}
-
-fn timed(work: fn()) -> Duration {
-  start = Clock.monotonic()
-  work()
-  Clock.monotonic() - start
 }
 
 fn mean(times: [Duration]) -> Duration {

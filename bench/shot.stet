@@ -6,6 +6,7 @@
 import math { tau }
 import random
 import skins { Color, Layout, Pool, SimulatedStorage, Skin, Storage, Tile }
+import /support/programs { timed }
 
 const slots = 1024
 const budget = 16
@@ -220,10 +221,4 @@ fn hash(seed: u64, bytes: [u8]) -> u64 {
   }
 
   (sum ^ sum_of_sums.rotate_left(31)) *% 0x9e37_79b9_7f4a_7c15
-}
-
-fn timed(work: fn()) -> Duration {
-  start = Clock.monotonic()
-  work()
-  Clock.monotonic() - start
 }

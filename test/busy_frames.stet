@@ -1,14 +1,9 @@
 // Ends large frames gradually in the built code, and checks their blur and how long they take.
 
 import random
-import skins { Layout, Pool, Skin, Storage, Tile }
-
-type Blank { shape: Layout }
-
-Blank is Storage {
-  fn layout(self) -> Layout { @shape }
-  fn read_tile(edit self, _tile: Tile, edit _texels: [u8]) {}
-}
+import skins { Layout, Pool, Skin }
+import /support/blank { Blank }
+import /support/programs { check }
 
 // A script shares the machine with the others, so only the quickest of a few tries is judged.
 const tries = 3
@@ -69,8 +64,4 @@ fn pan() -> List<Duration> {
     check(pool.end_frame(budget: 8, gradually: true).loaded == 8, "a pan should use its budget")
     Clock.monotonic() - start
   })
-}
-
-fn check(is_true: Bool, rule: Str) {
-  if not is_true { panic("{rule}") }
 }

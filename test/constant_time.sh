@@ -1,27 +1,19 @@
 #!/bin/sh
 # A sample runs as many instructions in a vast skin and a large pool as in tiny ones, however far
-# it has to fall back. Valgrind counts them, so a busy machine gives the same answer.
+# it has to fall back.
 
 set -eu
 
-if ! command -v valgrind >/dev/null; then
-  echo "it needs valgrind" >"${SKIP_FILE:-/dev/stderr}"
-  exit 0
-fi
+. test/counting/valgrind.sh
+build test/counting/samples.stet
 
-scratch=$(mktemp -d)
-trap 'rm -r "$scratch"' EXIT
-stet build bench/work.stet -o "$scratch/work"
-
-# Takes the program's arguments, and prints the instructions of its whole run.
+# Counts a run, and checks that its samples fell back as far as they were meant to.
 run() {
-  valgrind -q --tool=callgrind --callgrind-out-file="$scratch/counts" "$scratch/work" "$@" \
-    >"$scratch/printed"
-  if [ "$(cat "$scratch/printed")" != "level $4" ]; then
+  instructions "$@"
+  if [ "$(printed)" != "level $4" ]; then
     echo "the samples didn't come from level $4" >&2
     exit 1
   fi
-  sed -n 's/^summary: //p' "$scratch/counts"
 }
 
 # The instructions of 10,000 samples. Taking one run from another leaves out the setting up.

@@ -1,29 +1,15 @@
 #!/bin/sh
-# Dropping a tile runs as many instructions in a large pool as in a small one. Valgrind counts them,
-# so a busy machine gives the same answer.
+# Dropping a tile runs as many instructions in a large pool as in a small one.
 
 set -eu
 
-if ! command -v valgrind >/dev/null; then
-  echo "it needs valgrind" >"${SKIP_FILE:-/dev/stderr}"
-  exit 0
-fi
-
-scratch=$(mktemp -d)
-trap 'rm -r "$scratch"' EXIT
-stet build bench/drops.stet -o "$scratch/drops"
-
-# Takes the program's arguments, and prints the instructions of its whole run.
-run() {
-  valgrind -q --tool=callgrind --callgrind-out-file="$scratch/counts" "$scratch/drops" "$@" \
-    || exit 1
-  sed -n 's/^summary: //p' "$scratch/counts"
-}
+. test/counting/valgrind.sh
+build test/counting/drops.stet
 
 # The instructions of 200 drops. Taking one run from another leaves out the setting up.
 count() {
-  shorter=$(run "$1" 200)
-  longer=$(run "$1" 400)
+  shorter=$(instructions "$1" 200)
+  longer=$(instructions "$1" 400)
   echo $((longer - shorter))
 }
 

@@ -2,6 +2,7 @@
 
 import random
 import skins { Color, Layout, Pool, Sample, SimulatedStorage, Skin, Storage, Tile }
+import /support/programs { check }
 
 fn main() {
   check_painted_skin()
@@ -154,8 +155,4 @@ fn check_rows_match_samples(edit pool: Pool<Generated>, skin: Skin, level: Int) 
     check(rgba[k * 4..k * 4 + 4] == color.bytes() and levels[k] == found, "both ways should agree")
     check(color.r == found, "a color should come from the level that's reported")
   }
-}
-
-fn check(is_true: Bool, rule: Str) {
-  if not is_true { panic("{rule}") }
 }

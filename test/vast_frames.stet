@@ -1,21 +1,9 @@
 // Times gradual frames in a large, full pool, and after a long outage of storage. It needs 5 GB.
 
 import random
-import skins { FrameReport, Layout, Pool, Skin, Storage, Tile }
-
-data Unreadable {}
-
-// Its reads take no time. After the one that adds it, the next `outage` of them fail.
-type Blank { shape: Layout, outage: Size = 0, reads: Size = 0 }
-
-Blank is Storage {
-  fn layout(self) -> Layout { @shape }
-
-  fn read_tile(edit self, _tile: Tile, edit _texels: [u8]) fails Unreadable {
-    @reads += 1
-    if 1 < @reads <= 1 + @outage { fail Unreadable {} }
-  }
-}
+import skins { FrameReport, Layout, Pool, Skin }
+import /support/blank { Blank }
+import /support/programs { check }
 
 fn main() {
   check_zoom()
@@ -84,8 +72,4 @@ fn end_frame(edit pool: Pool<Blank>, budget: Size, gradually: Bool) -> (FrameRep
   start = Clock.monotonic()
   report = pool.end_frame(budget, gradually)
   (report, Clock.monotonic() - start)
-}
-
-fn check(is_true: Bool, rule: Str) {
-  if not is_true { panic("{rule}") }
 }

@@ -2,16 +2,11 @@
 //
 //     drops SLOTS DROPS
 
-import skins { Layout, Pool, Storage, Tile }
+import skins { Layout, Pool, Tile }
+import /support/blank { Blank }
+import /support/programs { number }
 
 const columns = 1 << 16
-
-type Blank { shape: Layout }
-
-Blank is Storage {
-  fn layout(self) -> Layout { @shape }
-  fn read_tile(edit self, _tile: Tile, edit _texels: [u8]) {}
-}
 
 fn main() {
   [slots, drops] = Env.args().map(arg => number(arg)) else panic("it takes two arguments")
@@ -30,5 +25,3 @@ fn main() {
 }
 
 fn middle_of(column: Int) -> F64 { (F64(column) + 0.5) / F64(columns) }
-
-fn number(text: Str) -> Int { text.to_int() else panic("an argument isn't a number") }

@@ -5,21 +5,9 @@
 // The seed draws a scene, whose view, slots and budget all grow with the square of the side.
 
 import random
-import skins { Layout, Pool, Skin, Storage, Tile }
-
-data Unreadable {}
-
-// After the read that adds it, the next `outage` of them fail.
-type Blank { shape: Layout, outage: Size, reads: Size = 0 }
-
-Blank is Storage {
-  fn layout(self) -> Layout { @shape }
-
-  fn read_tile(edit self, _tile: Tile, edit _texels: [u8]) fails Unreadable {
-    @reads += 1
-    if 1 < @reads <= 1 + @outage { fail Unreadable {} }
-  }
-}
+import skins { Layout, Pool, Skin }
+import /support/blank { Blank }
+import /support/programs { number }
 
 data Scene {
   // Each skin's view is that many points a side, with `spacing` finest tiles for each.
@@ -94,5 +82,3 @@ fn Scene.draw(self, edit pool: Pool<Blank>, handles: [Skin], level: Int) {
     }
   }
 }
-
-fn number(text: Str) -> Int { text.to_int() else panic("an argument isn't a number") }

@@ -1,18 +1,12 @@
 // Takes samples for test/constant_time.sh, which counts the instructions that they run.
 //
-//     work sample|sample_all SIDE SLOTS LOADED_LEVEL SAMPLES
+//     samples sample|sample_all SIDE SLOTS LOADED_LEVEL SAMPLES
 
-import skins { Layout, Pool, Skin, Storage, Tile }
+import skins { Layout, Pool, Skin }
+import /support/blank { Blank }
+import /support/programs { number }
 
 const run_size = 1000
-
-type Blank { shape: Layout }
-
-Blank is Storage {
-  fn layout(self) -> Layout { @shape }
-
-  fn read_tile(edit self, _tile: Tile, edit texels: [u8]) { texels.fill(0) }
-}
 
 fn main() {
   [call, side, slots, loaded_level, samples] = Env.args() else panic("it takes five arguments")
@@ -54,5 +48,3 @@ fn sample_run(edit pool: Pool<Blank>, skin: Skin, us: [F64]) -> Int {
   pool.sample_all(skin, us, us, 0, edit rgba, edit levels)
   levels.sum(level => Int(level))
 }
-
-fn number(text: Str) -> Int { text.to_int() else panic("an argument isn't a number") }
