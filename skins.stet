@@ -199,9 +199,7 @@ pub fn Pool.end_frame(edit self, budget: Size, gradually: Bool = false) -> Frame
   claim if succeeds and result.loaded < budget { @sources.all(source => not source.is_stale) }
 
   // A failing skin costs the others at most one read.
-  claim before Pool.carry_out(step: next) {
-    every Pool.carry_out(step: earlier) failed { earlier.skin() != next.skin() }
-  }
+  claim before Pool.carry_out(skin: wanted) { Pool.carry_out(skin: wanted) never failed }
 
   // A failure doesn't cut the plan short.
   claim Source.read.calls.size == budget or last FramePlan.next returned none
@@ -230,11 +228,15 @@ pub fn Pool.end_frame(edit self, budget: Size, gradually: Bool = false) -> Frame
       if plan.is_free(victim) { @cache.is_spare(victim.slot) }
     }
 
-    invariant every Pool.carry_out(step: earlier) failed { plan.failed_skins.has(earlier.skin()) }
+    invariant every failed: Size {
+      plan.failed_skins.has(failed) or Pool.carry_out(skin: failed) never failed
+    }
 
     step = plan.next() else break
-    spec arrived = arrived + [@occupant_for(step)]
-    @carry_out(step) catch failure {
+    skin = step.skin()
+    tile = step.tile(@cache.layout(skin))
+    spec arrived = arrived + [Occupant { skin, tile }]
+    @carry_out(step, skin, tile) catch failure {
       if first_failure is none { first_failure = failure }
       plan.record_failure(step)
       continue
@@ -295,28 +297,19 @@ pub fn Pool.is_loaded(self, skin: Skin, tile: Tile) -> Bool {
   @cache.is_loaded(skin.index, tile)
 }
 
-// The tile that a step reads.
-fn Pool.occupant_for(self, step: Step) -> Occupant {
-  layout = @cache.layout(step.skin())
-  tile = match step {
-    :load(load) => layout.tile_at(load.request.index)
-    :renew(_) => layout.coarsest_tile()
-  }
-
-  Occupant { skin: step.skin(), tile }
-}
-
-fn Pool.carry_out(edit self, step: Step) fails S.Failure {
+// Reads the step's tile, and puts it in its slot. `skin` and `tile` are the step's own, and are
+// parameters so that claims can name them.
+fn Pool.carry_out(edit self, step: Step, skin: Size, tile: Tile) fails S.Failure {
   proved require match step {
     :load(load) => @cache.is_spare(load.victim.slot)
-    :renew(stale) => stale.skin < @sources.size
+    :renew(_) => skin < @sources.size and tile == @cache.layout(skin).coarsest_tile()
   }
 
   claim Source.read.calls.size == 1 and succeeds == Source.read never failed
   claim if fails { @cache.holds_the_same_as(old @cache) }
-  claim @cache.has_only_gained([(old self).occupant_for(step)], old @cache)
-  claim if succeeds and step is :renew(stale) {
-    @cache.has_only_renewed(stale.skin, old @cache) and not @sources[stale.skin].is_stale
+  claim @cache.has_only_gained([Occupant { skin, tile }], old @cache)
+  claim if succeeds and step is :renew(_) {
+    @cache.has_only_renewed(skin, old @cache) and not @sources[skin].is_stale
   } else {
     @cache.keeps_coarsest(old @cache)
   }
@@ -327,7 +320,6 @@ fn Pool.carry_out(edit self, step: Step) fails S.Failure {
 
   claim every other: Slot { @cache.is_spare(other) == (old @cache).is_spare(other) }
 
-  Occupant { skin, tile } = @occupant_for(step)
   @sources[skin].read(@cache.layout(skin), tile, edit @incoming)
   match step {
     :load(load) => @cache.load(skin, tile, load.victim.slot, @incoming, load.uses)

@@ -5,6 +5,7 @@ import ./gradual { GradualPlan }
 import ./occupancy { Victim }
 import ./ordinary { OrdinaryPlan }
 import ./requests { Load, Standing }
+import ./tiling { Layout, Tile }
 
 // Chooses among the tiles that aren't loaded.
 pub type Chooser = ordinary(OrdinaryPlan) | gradual(GradualPlan)
@@ -19,6 +20,14 @@ pub fn Step.skin(self) -> Size {
   match self {
     :load(load) => load.request.skin
     :renew(stale) => stale.skin
+  }
+}
+
+// `layout` is its skin's.
+pub fn Step.tile(self, layout: Layout) -> Tile {
+  match self {
+    :load(load) => layout.tile_at(load.request.index)
+    :renew(_) => layout.coarsest_tile()
   }
 }
 

@@ -72,6 +72,9 @@ pub fn OrdinaryPlan.next(edit self, failed_skins: Set<Size>) -> Load? {
     @is_next(load) and @may_try(load.request, failed_skins) and @is_free(load.victim)
   }
 
+  // Its tile will count as used by the samples that missed it.
+  claim if result is some(load) { load.uses == load.request.worth }
+
   // No readable tile is passed over for one that was missed less, unless that's due a retry.
   claim every request: Request {
     if result is some(load)
@@ -113,11 +116,14 @@ pub fn OrdinaryPlan.next(edit self, failed_skins: Set<Size>) -> Load? {
       @may_try(other, failed_skins) == (old self).may_try(other, failed_skins)
     }
 
-    if not failed_skins.has(request.skin) and (@view_fits or request.worth > victim.uses) {
-      return Load { request, victim, uses: request.worth }
+    if not failed_skins.has(request.skin) {
+      if @view_fits or request.worth > victim.uses {
+        return Load { request, victim, uses: request.worth }
+      }
+
+      @passed_over = proof_only(@passed_over + [request])
     }
 
-    @passed_over = proof_only(@passed_over + [request])
     @queue.pop(is_more_wanted)
   }
 
