@@ -30,6 +30,10 @@ example() {
 
 example 1 | check
 
+# It prints what README.md shows.
+stet run >printed
+awk '/^```/ { inside = /text/; next } inside' "$package/README.md" | diff - printed >&2
+
 # The second has two functions, which the third and the fourth call.
 {
   example 2
