@@ -1,4 +1,4 @@
-// A storage for the programs in bench/ and test/. Its reads take no time, so that what they measure
+// A storage for the benchmarks and test programs. Its reads take no time, so that what they measure
 // is the pool's own work.
 
 import skins { Layout, Storage, Tile }

@@ -1,4 +1,4 @@
-// Helpers for the programs in bench/ and test/.
+// Helpers for the benchmarks and test programs.
 
 pub fn check(is_true: Bool, rule: Str) {
   if not is_true { panic("{rule}") }

@@ -4,8 +4,8 @@
 
 set -eu
 
-. test/counting/valgrind.sh
-build test/counting/samples.stet
+. support/counting/valgrind.sh
+build support/counting/samples.stet
 
 # Counts a run, and checks that its samples fell back as far as they were meant to.
 run() {

@@ -3,8 +3,8 @@
 
 set -eu
 
-. test/counting/valgrind.sh
-build test/counting/drops.stet
+. support/counting/valgrind.sh
+build support/counting/drops.stet
 
 # The instructions of 200 drops. Taking one run from another leaves out the setting up.
 count() {

@@ -4,8 +4,8 @@
 
 set -eu
 
-. test/counting/valgrind.sh
-build test/counting/frames.stet
+. support/counting/valgrind.sh
+build support/counting/frames.stet
 
 # The instructions of the frame. Taking one run from another leaves out the setting up.
 count() {
